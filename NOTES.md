@@ -1,0 +1,22 @@
+# Notes
+
+## Open questions
+- **Does the archive hold anything but times?** The spec only speaks of timestamps, so it doesn't.
+  The caller's table keeps each row's kind, message and links, and the archive replaces its column
+  of times. The rows of a kind have to stay in the order in which they were packed.
+- **What if two linked events have the same time?** Neither followed the other, so they may stay
+  tied or move apart, but the link's `later` event never comes back before its `earlier` one.
+- **What if a link's `later` event has the earlier time,** as when two servers' clocks disagree? The
+  link is accepted, and the order that was recorded is the one that's kept.
+
+## Rules that must always hold
+1. No event is lost or made up, and each row gets its own time back.
+2. No event moves by more than the tolerance.
+3. No event leaves the minute that it happened in.
+4. An event that followed a linked event still follows it.
+5. A count from the archive is exactly what I'd get by decoding the events and counting them.
+6. A damaged archive is refused. It doesn't crash my program.
+
+## Other rules
+- A minute is a minute of Unix time. It includes its first instant and not the next minute's.
+- Events that aren't linked may swap places in time.
