@@ -1,0 +1,97 @@
+// Works out how far each event may move. Any choice of one time from each window keeps the
+// package's promises, so the code that fits runs needn't know about tolerances, minutes or links.
+
+must only panic explicitly
+
+import parallel
+
+const minute = 60_000_000
+
+// A Moment's microseconds, with room for the rest of the first and last minutes.
+pub type Micros = Int where -(1 << 59) - minute <= it <= (1 << 59) + minute
+
+// Both ends are included.
+pub data Window { earliest: Micros, latest: Micros }
+
+// Two related events, by their positions in the list of events.
+pub data Link { earlier: Size, later: Size }
+
+pub fn Window.has(self, time: Moment) -> Bool { @earliest <= time.micros() <= @latest }
+
+// Whether an event may be moved from `original` to `moved`, if it has no links.
+pub spec fn is_close(original: Int, moved: Int, tolerance: Duration) -> Bool {
+  -tolerance.micros() <= moved - original <= tolerance.micros()
+    and moved.floor_div(60_000_000) == original.floor_div(60_000_000)
+}
+
+// Whether two linked events that were at `a` and `b` are in the same order at `new_a` and `new_b`.
+pub spec fn is_same_order(a: Int, b: Int, new_a: Int, new_b: Int) -> Bool {
+  if a < b { new_a < new_b } else if a > b { new_a > new_b } else { new_a <= new_b }
+}
+
+// A window always has the event's own time, so there's always a way to pack.
+pub spec fn is_safe(window: Window, time: Moment, tolerance: Duration) -> Bool {
+  window.earliest <= time.micros() <= window.latest
+    and is_close(time.micros(), window.earliest, tolerance)
+    and is_close(time.micros(), window.latest, tolerance)
+}
+
+pub spec fn are_apart(a: Moment, b: Moment, of_a: Window, of_b: Window) -> Bool {
+  if a < b {
+    of_a.latest < of_b.earliest
+  } else if a > b {
+    of_b.latest < of_a.earliest
+  } else {
+    of_a.latest <= of_b.earliest
+  }
+}
+
+pub fn of_events(times: [Moment], links: [Link], tolerance: Duration) -> List<Window> {
+  require tolerance >= 0s
+  proved require every link in links { link.earlier < times.size and link.later < times.size }
+  claim result.size == times.size
+  claim every i in 0..times.size { is_safe(result[i], times[i], tolerance) }
+  claim every link in links {
+    are_apart(times[link.earlier], times[link.later], result[link.earlier], result[link.later])
+  }
+
+  var windows = parallel.map(times, time => around(time, tolerance))
+  for at, link in links {
+    invariant windows.size == times.size
+    invariant every i in 0..times.size { is_safe(windows[i], times[i], tolerance) }
+    invariant every done in links[..at] {
+      are_apart(times[done.earlier], times[done.later], windows[done.earlier], windows[done.later])
+    }
+
+    is_reversed = times[link.later] < times[link.earlier]
+    (first, second) = if is_reversed {
+      (link.later, link.earlier)
+    } else {
+      (link.earlier, link.later)
+    }
+
+    if windows[first].latest < windows[second].earliest { continue }
+
+    // Each event keeps its own side of the point halfway between them.
+    gap = times[second].micros() - times[first].micros()
+    halfway = times[first].micros() + gap / 2
+    windows[first].latest = min(windows[first].latest, halfway)
+    windows[second].earliest = max(windows[second].earliest, halfway + min(gap, 1))
+  }
+
+  windows
+}
+
+// Returns the widest window that the tolerance and the minute allow.
+fn around(time: Moment, tolerance: Duration) -> Window {
+  require tolerance >= 0s
+  claim is_safe(result, time, tolerance)
+  claim not is_close(time.micros(), result.earliest - 1, tolerance)
+  claim not is_close(time.micros(), result.latest + 1, tolerance)
+
+  minute_start = time.micros().floor_div(minute) * minute
+  Window {
+    earliest: max(time.micros() - tolerance.micros(), minute_start),
+    latest: min(time.micros() + tolerance.micros(), minute_start + minute - 1),
+  }
+}
