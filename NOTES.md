@@ -20,3 +20,5 @@
 ## Other rules
 - A minute is a minute of Unix time. It includes its first instant and not the next minute's.
 - Events that aren't linked may swap places in time.
+- A negative tolerance, or a link to a row that doesn't exist, is refused. A link from an event to
+  itself, a repeated link and a cycle of links are all accepted.

@@ -35,7 +35,7 @@ pub fn Model.new() -> Model {
 // Returns the number in `low..=high` that ends in the most zero bits.
 pub fn roundest(low: Number, high: Number) -> Number {
   require low <= high
-  tested claim low <= result <= high
+  claim low <= result <= high by bits
 
   if low <= 0 <= high { return 0 }
   (near, far) = if low > 0 { (Int(low), Int(high)) } else { (-high, -low) }

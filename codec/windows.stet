@@ -7,8 +7,10 @@ import parallel
 
 const minute = 60_000_000
 
-// A Moment's microseconds, with room for the rest of the first and last minutes.
-pub type Micros = Int where -(1 << 59) - minute <= it <= (1 << 59) + minute
+// The last Moment. Its minute goes on after it, but no event can be moved there.
+pub const max_micros = 1 << 59
+
+pub type Micros = Int where -max_micros <= it <= max_micros
 
 // Both ends are included.
 pub data Window { earliest: Micros, latest: Micros }
@@ -86,12 +88,20 @@ pub fn of_events(times: [Moment], links: [Link], tolerance: Duration) -> List<Wi
 fn around(time: Moment, tolerance: Duration) -> Window {
   require tolerance >= 0s
   claim is_safe(result, time, tolerance)
-  claim not is_close(time.micros(), result.earliest - 1, tolerance)
-  claim not is_close(time.micros(), result.latest + 1, tolerance)
+  claim result.earliest == -max_micros
+    or not is_close(time.micros(), result.earliest - 1, tolerance)
+  claim result.latest == max_micros or not is_close(time.micros(), result.latest + 1, tolerance)
 
   minute_start = time.micros().floor_div(minute) * minute
   Window {
-    earliest: max(time.micros() - tolerance.micros(), minute_start),
-    latest: min(time.micros() + tolerance.micros(), minute_start + minute - 1),
+    earliest: max(time.micros() - tolerance.micros(), max(minute_start, -max_micros)),
+    latest: min(time.micros() + tolerance.micros(), min(minute_start + minute - 1, max_micros)),
   }
+}
+
+// Returns the multiples of `tick` that are in the window, as counts of ticks.
+pub fn Window.in_ticks(self, tick: Int) -> Window {
+  require tick >= 1
+
+  Window { earliest: @earliest.ceil_div(tick), latest: @latest.floor_div(tick) }
 }

@@ -1,0 +1,23 @@
+// What a block of one kind's events is made of, once it's been fitted or read.
+
+// A time in the archive's own unit, which is a second, a millisecond or a microsecond.
+pub type Tick = Int where -(1 << 60) <= it <= 1 << 60
+
+// Blocks are fitted and read independently, so they can use every core.
+pub const block_size = 1 << 16
+
+// Each piece holds the next few rows. Loose events fit no run, and each has a time of its own.
+pub type Piece = loose(List<Tick>)
+
+pub fn Piece.size(self) -> Size {
+  match self {
+    :loose(times) => times.size
+  }
+}
+
+// Calls `visit` with the time of each event, in the order of their rows.
+pub inline fn Piece.each_time(self, visit: fn(Int)) {
+  match self {
+    :loose(times) => for time in times { visit(time) }
+  }
+}

@@ -1,0 +1,30 @@
+// The promises, written from the spec's words with none of the package's own code.
+import mailtimes { Archive, Event, Kind, Link }
+
+pub const noon = Moment.from_seconds(1_799_409_600)
+
+pub fn at_ms(ms: Int) -> Moment { noon + ms * 1ms }
+
+pub fn attempts(offsets_ms: [Int]) -> List<Event> {
+  offsets_ms.map(ms => Event { kind: :attempt, time: at_ms(ms) })
+}
+
+// Packs the events, opens the bytes afresh, and checks every promise.
+pub fn packed(events: [Event], links: [Link], tolerance: Duration) -> Archive {
+  archive = Archive.open(mailtimes.pack(events, links, tolerance).bytes())
+  moved = archive.unpack(events.map(event => event.kind))
+  expect moved.size == events.size
+  for row, event in events {
+    expect (moved[row] - event.time).abs() <= tolerance
+    expect moved[row].seconds().floor_div(60) == event.time.seconds().floor_div(60)
+  }
+
+  for link in links {
+    (a, b) = (link.earlier, link.later)
+    if events[a].time < events[b].time { expect moved[a] < moved[b] }
+    if events[a].time > events[b].time { expect moved[a] > moved[b] }
+    if events[a].time == events[b].time { expect moved[a] <= moved[b] }
+  }
+
+  archive
+}
