@@ -22,3 +22,4 @@
 - Events that aren't linked may swap places in time.
 - A negative tolerance, or a link to a row that doesn't exist, is refused. A link from an event to
   itself, a repeated link and a cycle of links are all accepted.
+- A period that ends before it starts has no events.

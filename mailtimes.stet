@@ -8,6 +8,7 @@ import ./codec/block_format
 import ./codec/container { Contents, PackedBlock, TickSize }
 import ./codec/fitting
 import ./codec/pieces { Piece, block_size }
+import ./codec/tally { Tally }
 import ./codec/windows { Window, is_close, is_same_order }
 
 pub type Kind = attempt | delay | acceptance
@@ -43,7 +44,7 @@ KindMismatch is Shown {
 pub type Archive { bytes: List<u8>, tick: TickSize, streams: List<List<Block>> }
   where streams.size == container.stream_count
 
-type Block { size: Size, pieces: List<Piece> }
+type Block { size: Size, pieces: List<Piece>, tally: Tally }
 
 // Packs the events' times. Each may move by up to `tolerance`, but stays in its minute, and stays
 // on the same side of every event that it's linked to.
@@ -123,12 +124,12 @@ pub fn Archive.open(bytes: [u8], max_events: Size = system.default_decode_limit)
 
 fn read_block(packed: PackedBlock, tick: TickSize) -> Block fails OpenError {
   pieces = block_format.read(packed.bytes, packed.size) catch _ { fail :damaged }
-  for piece in pieces {
-    :loose(times) = piece
-    if times.any(time => time.abs() > windows.max_micros / tick) { fail :damaged }
-  }
+  tally = Tally.of(pieces)
 
-  Block { size: packed.size, pieces }
+  // Every time has to be one that a Moment can hold.
+  last = windows.max_micros / tick
+  if tally.count_before(last + 1) - tally.count_before(-last) != packed.size { fail :damaged }
+  Block { size: packed.size, pieces, tally }
 }
 
 // The bytes to save.
@@ -136,6 +137,40 @@ pub fn Archive.bytes(self) -> [u8] { @bytes }
 
 // The number of events of a kind.
 pub fn Archive.size(self, kind: Kind) -> Int { @streams[Int(kind)].sum(block => block.size) }
+
+// Counts the events of a kind at `from` or later and before `until`, without decoding them.
+pub fn Archive.count(self, kind: Kind, from: Moment, until: Moment) -> Int {
+  if until <= from { return 0 }
+  @count_before(kind, until.micros()) - @count_before(kind, from.micros())
+}
+
+// Counts the events of a kind in each of `buckets` periods of the same width, one after another.
+pub fn Archive.histogram(
+  self,
+  kind: Kind,
+  from: Moment,
+  width: Duration,
+  buckets: Size,
+) -> List<Int> {
+  require width > 0s
+  claim result.size == buckets
+
+  var counts = List<Int>(), edge = from.micros(), earlier = @count_before(kind, edge)
+  for _ in 0..buckets {
+    // There are no events past the last Moment, so the edge needn't go further.
+    edge = min(edge + width.micros(), windows.max_micros + 1)
+    total = @count_before(kind, edge)
+    counts.push(total - earlier)
+    earlier = total
+  }
+
+  counts
+}
+
+fn Archive.count_before(self, kind: Kind, micros: Int) -> Int {
+  limit = micros.ceil_div(@tick)
+  @streams[Int(kind)].sum(block => block.tally.count_before(limit))
+}
 
 // Decodes the times of one kind's events, in the order of their rows.
 pub fn Archive.times(self, kind: Kind) -> List<Moment> {

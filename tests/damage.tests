@@ -1,7 +1,7 @@
 import crc
 import mailtimes { Archive, Event, Kind }
 import random
-import ./helpers { at_ms, attempts, packed }
+import ./helpers { at_ms, expect_exact_counts, packed }
 
 fn sample() -> List<u8> {
   events = List.filled_by(90, i => Event { kind: Kind.all[i % 3], time: at_ms(i * i * 7) })
@@ -14,7 +14,7 @@ fn sealed(body: [u8]) -> List<u8> { concat([body, crc.crc32(0, body).le_bytes()]
 // Bytes may happen to be some other archive, but then it has to be a usable one.
 fn expect_refused_or_usable(bytes: [u8]) {
   archive = Archive.open(bytes) catch _ { return }
-  for kind in Kind.all { expect archive.times(kind).size == archive.size(kind) }
+  expect_exact_counts(archive)
 }
 
 test "an archive that's cut short or has grown is refused" {

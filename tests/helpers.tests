@@ -3,6 +3,8 @@ import mailtimes { Archive, Event, Kind, Link }
 
 pub const noon = Moment.from_seconds(1_799_409_600)
 
+pub const dawn = Moment.checked_from_micros(-(1 << 59)) else never
+
 pub fn at_ms(ms: Int) -> Moment { noon + ms * 1ms }
 
 pub fn attempts(offsets_ms: [Int]) -> List<Event> {
@@ -26,5 +28,20 @@ pub fn packed(events: [Event], links: [Link], tolerance: Duration) -> Archive {
     if events[a].time == events[b].time { expect moved[a] <= moved[b] }
   }
 
+  expect_exact_counts(archive)
   archive
+}
+
+// Compares the archive's counts with its decoded times, on both sides of some of those times, or of
+// all of them if there are few.
+pub fn expect_exact_counts(archive: Archive) {
+  for kind in Kind.all {
+    times = archive.times(kind).sorted()
+    expect times.size == archive.size(kind)
+    for i in 0..times.size by 1 + times.size / 300 {
+      for until in [times[i], times[i] + 1us] {
+        expect archive.count(kind, dawn, until) == times.partition_point(time => time < until)
+      }
+    }
+  }
 }
