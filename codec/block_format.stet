@@ -8,7 +8,8 @@
 must only panic explicitly
 
 import ./numbers { Model }
-import ./pieces { Piece, Tick, block_size }
+import ./line { Tick }
+import ./pieces { Piece, block_size }
 import ./range_coder { Decoder, Encoder }
 
 pub type Malformed {}

@@ -1,7 +1,8 @@
 // Chooses a block's pieces, so that each event's time is inside its window.
 
 import ./numbers
-import ./pieces { Piece, Tick }
+import ./line { Tick }
+import ./pieces { Piece }
 import ./windows { Window }
 
 // The windows are in ticks, and none is empty.

@@ -1,7 +1,6 @@
 // What a block of one kind's events is made of, once it's been fitted or read.
 
-// A time in the archive's own unit, which is a second, a millisecond or a microsecond.
-pub type Tick = Int where -(1 << 60) <= it <= 1 << 60
+import ./line { Tick }
 
 // Blocks are fitted and read independently, so they can use every core.
 pub const block_size = 1 << 16
