@@ -1,0 +1,99 @@
+// Finds the steps of all the straight lines that pass through a series of windows, in constant
+// amortized time for each window. This is O'Rourke's algorithm (CACM 24(9), 1981).
+//
+// It works in floats, and so only proposes. The fitter settles each line in whole numbers.
+
+// The steps from `least` to `most`, in ticks.
+pub data Steps { least: F64, most: F64 }
+
+pub const any_step = Steps { least: -F64.infinity(), most: F64.infinity() }
+
+pub fn Steps.is_empty(self) -> Bool { @least > @most }
+
+// A line passes through a gate if its height at `x` is from `floor` to `ceiling`.
+pub data Gate { x: F64, floor: F64, ceiling: F64 }
+
+// `falling` sees every gate upside down, so its steepest line is the one with the least step.
+pub type Corridor { rising: Side, falling: Side }
+
+// The steepest line so far has the step `limit`, and rests on `hull[pivot]`. The hull is the upper
+// convex hull of the floors that it might yet rest on.
+type Side { hull: List<Point> = [], pivot: Size = 0, limit: F64 = 0.0 }
+type Point { x: F64, y: F64 }
+
+pub fn Corridor.new(first: Gate) -> Corridor {
+  var corridor = Corridor { rising: Side {}, falling: Side {} }
+  corridor.restart(first)
+  corridor
+}
+
+// Forgets every gate, but keeps the memory.
+pub fn Corridor.restart(edit self, first: Gate) {
+  @rising.restart(Point { x: first.x, y: first.floor })
+  @falling.restart(Point { x: first.x, y: -first.ceiling })
+}
+
+// Returns those of `steps` that would be left if the gate were added.
+pub fn Corridor.steps_through(self, gate: Gate, steps: Steps) -> Steps {
+  (most, _) = @rising.steepest_under(gate.x, gate.ceiling)
+  (least, _) = @falling.steepest_under(gate.x, -gate.floor)
+  steps.within(-least, most)
+}
+
+// Adds a gate beyond the others, and narrows `steps` to suit it. If no step would be left, it
+// changes nothing and returns false.
+pub inline fn Corridor.add(edit self, gate: Gate, edit steps: Steps) -> Bool {
+  (most, rising_pivot) = @rising.steepest_under(gate.x, gate.ceiling)
+  (least, falling_pivot) = @falling.steepest_under(gate.x, -gate.floor)
+  narrowed = steps.within(-least, most)
+  if narrowed.is_empty() { return false }
+  steps = narrowed
+
+  // A ceiling that the steepest line clears can never matter, and nor can a floor of that sort.
+  ceiling_matters = most < @rising.limit
+  floor_matters = least < @falling.limit
+  (@rising.limit, @rising.pivot) = (most, rising_pivot)
+  (@falling.limit, @falling.pivot) = (least, falling_pivot)
+  if floor_matters { @rising.push(Point { x: gate.x, y: gate.floor }) }
+  if ceiling_matters { @falling.push(Point { x: gate.x, y: -gate.ceiling }) }
+  true
+}
+
+pub inline fn Steps.within(self, least: F64, most: F64) -> Steps {
+  Steps {
+    least: if least > @least { least } else { @least },
+    most: if most < @most { most } else { @most },
+  }
+}
+
+fn Side.restart(edit self, floor: Point) {
+  @hull.clear()
+  @hull.push(floor)
+  (@pivot, @limit) = (0, F64.infinity())
+}
+
+// Returns the limit and the pivot of the steepest line that also stays under this ceiling.
+inline fn Side.steepest_under(self, x: F64, y: F64) -> (F64, Size) {
+  var pivot = @pivot
+  if @hull[pivot].y + @limit * (x - @hull[pivot].x) <= y { return (@limit, pivot) }
+
+  ceiling = Point { x, y }
+  while pivot + 1 < @hull.size and not is_under(@hull[pivot + 1], @hull[pivot], ceiling) {
+    pivot += 1
+  }
+
+  ((y - @hull[pivot].y) / (x - @hull[pivot].x), pivot)
+}
+
+fn Side.push(edit self, floor: Point) {
+  while @hull.size > @pivot + 1 and is_under(@hull[@hull.size - 1], @hull[@hull.size - 2], floor) {
+    _ = @hull.pop()
+  }
+
+  @hull.push(floor)
+}
+
+// Whether a point is under the line between a point to its left and one to its right.
+inline fn is_under(point: Point, left: Point, right: Point) -> Bool {
+  (point.y - left.y) * (right.x - left.x) < (right.y - left.y) * (point.x - left.x)
+}
