@@ -1,0 +1,52 @@
+import mailtimes { Event }
+import random
+import ./helpers { attempts, noon, packed }
+
+// The header, the checksum and one run.
+const one_run = 32
+
+test "a steady rate takes one run, across many minutes" {
+  step = each(1, 7, 250, 90_000)
+  expect packed(attempts(List.filled_by(5000, i => i * step + 3)), [], 0s).bytes().size <= one_run
+}
+
+test "a rate that doesn't divide a second takes one run, even with no tolerance" {
+  events = attempts(List.filled_by(5000, i => (i * 1000 + 4) / 7))
+  expect packed(events, [], 0s).bytes().size <= one_run + 2
+}
+
+test "rows that are listed newest first take one run" {
+  expect packed(attempts(List.filled_by(5000, i => 3 - i * 40)), [], 0s).bytes().size <= one_run
+}
+
+test "jitter that's within the tolerance costs nothing" (seed: u32) {
+  var rng = random.new(seed)
+  events = attempts(List.filled_by(2000, i => i * 500 + 250 + rng.below(161) - 80))
+  expect packed(events, [], 100ms).bytes().size <= one_run
+}
+
+test "a burst costs a few bytes, however many events it has" {
+  var rng = random.new(1), offsets = List<Int>()
+  for burst in 0..20 {
+    for _ in 0..100 + rng.below(200) {
+      offsets.push(burst * burst * 60_000 + 5000 + rng.below(900))
+    }
+  }
+
+  expect packed(attempts(offsets), [], 500ms).bytes().size <= one_run + 20 * 6
+}
+
+test "a run may be longer than the span of one line" {
+  events = List.filled_by(400, i => Event { kind: :attempt, time: noon + 24h * i + 1us })
+  _ = packed(events, [], each(0s, 1s))
+}
+
+test "random arrivals keep the promises at any density" (seed: u32, mean_gap: u8, tolerance: u8) {
+  var rng = random.new(seed), now = 59_000
+  offsets = List.filled_by(300, _ => {
+    now += rng.below(2 * Int(mean_gap) + 1)
+    now
+  })
+
+  _ = packed(attempts(offsets), [], Int(tolerance) * 1ms)
+}
