@@ -3,8 +3,11 @@
 // Each piece starts with a choice that says whether it's a run.
 //
 //   loose events   how many there are, less one, and each one's offset from the time before it
-//   a run          its size, less one; whether it has the last run's step, and if not, its step; its
-//                  first time, as an offset from the time before it; and its phase
+//   a run          its slots, less one; whether it has the last run's step, and if not, its step;
+//                  its first time, as an offset from the time before it; its phase; and its number
+//                  of exceptions, followed by each of them
+//   an exception   how many ordinary slots come before it; whether it vacates its slot; if so,
+//                  whether its event is missing; and if there's an event, its offset
 //
 // The time before a block's first piece is 0, and so is the step. Each field has a model of its
 // own, which starts afresh in every block.
@@ -14,7 +17,7 @@ must only panic explicitly
 import ./numbers { Model }
 import ./line { Line, LineSize, Phase, Step, Tick }
 import ./numbers { Model }
-import ./pieces { Piece, block_size }
+import ./pieces { Change, Exception, Piece, Run, block_size, max_slots_per_row }
 import ./range_coder { Decoder, Encoder, Odds }
 
 pub type Malformed {}
@@ -29,6 +32,11 @@ type Models {
   step: Model = Model.new(),
   first_offset: Model = Model.new(),
   phase: Model = Model.new(),
+  exception_count: Model = Model.new(),
+  exception_gap: Model = Model.new(),
+  vacates_slot: Odds = Odds.even(),
+  is_missing: Odds = Odds.even(),
+  exception_offset: Model = Model.new(),
 }
 
 type Writer { encoder: Encoder, models: Models = Models {}, previous: Tick = 0, step: Step = 0 }
@@ -56,9 +64,10 @@ pub fn read(bytes: [u8], size: Size) -> List<Piece> fails Malformed {
   var left = Int(size), is_run = false
   while left > 0 {
     is_run = reader.decoder.get(edit reader.models.is_run[Int(is_run)])
-    piece: Piece = if is_run { :run(reader.get_run()) } else { :loose(reader.get_loose(left)) }
+    piece: Piece = if is_run { :run(reader.get_run(left)) } else { :loose(reader.get_loose(left)) }
     rows = piece.size()
     if not (1 <= rows <= left) { fail Malformed {} }
+    if piece is :run(run) and run.slots() > rows * max_slots_per_row { fail Malformed {} }
     left -= rows
     pieces.push(piece)
   }
@@ -87,17 +96,18 @@ fn Reader.get_loose(edit self, most: Int) -> List<Tick> {
   times
 }
 
-fn Writer.put_run(edit self, run: Line) {
-  @models.run_size.put(edit @encoder, run.size - 1)
-  @encoder.put(edit @models.is_same_step, run.step == @step)
-  if run.step != @step { @models.step.put(edit @encoder, run.step) }
-  @step = run.step
-  @models.first_offset.put(edit @encoder, run.first - @previous)
-  @models.phase.put(edit @encoder, run.phase)
-  @previous = Tick.of(run.time(run.size - 1)) else panic("a fitted run ends in a window")
+fn Writer.put_run(edit self, run: Run) {
+  @models.run_size.put(edit @encoder, run.slots() - 1)
+  @encoder.put(edit @models.is_same_step, run.line.step == @step)
+  if run.line.step != @step { @models.step.put(edit @encoder, run.line.step) }
+  @step = run.line.step
+  @models.first_offset.put(edit @encoder, run.line.first - @previous)
+  @models.phase.put(edit @encoder, run.line.phase)
+  @previous = Tick.of(run.time(run.slots() - 1)) else panic("a fitted run ends in a window")
+  @put_exceptions(run)
 }
 
-fn Reader.get_run(edit self) -> Line {
+fn Reader.get_run(edit self, most_rows: Size) -> Run {
   size = LineSize.of(1 + @models.run_size.get(edit @decoder)) else fail Malformed {}
   if not @decoder.get(edit @models.is_same_step) {
     @step = Step.of(@models.step.get(edit @decoder)) else fail Malformed {}
@@ -106,7 +116,52 @@ fn Reader.get_run(edit self) -> Line {
   if not line.is_within_reach(@step, size) { fail Malformed {} }
   first = Tick.of(@previous + @models.first_offset.get(edit @decoder)) else fail Malformed {}
   phase = Phase.of(@models.phase.get(edit @decoder)) else fail Malformed {}
-  run = Line { first, phase, step: @step, size }
+  var run = Run { line: Line { first, phase, step: @step, size }, exceptions: [] }
   @previous = Tick.of(run.time(size - 1)) else fail Malformed {}
+  run.exceptions = @get_exceptions(run, most_rows)
   run
+}
+
+fn Writer.put_exceptions(edit self, run: Run) {
+  @models.exception_count.put(edit @encoder, run.exceptions.size)
+  var next = 0
+  for at, exception in run.exceptions {
+    @models.exception_gap.put(edit @encoder, exception.slot - next)
+    next = exception.next_slot()
+    @encoder.put(edit @models.vacates_slot, exception.change.vacates_slot())
+    if exception.change.vacates_slot() {
+      @encoder.put(edit @models.is_missing, exception.change is :missing)
+    }
+
+    if exception.change.time() is some(time) {
+      base = run.exception_base(run.exceptions[..at], exception.slot)
+      @models.exception_offset.put(edit @encoder, time - base)
+    }
+  }
+}
+
+fn Reader.get_exceptions(edit self, run: Run, most_rows: Size) -> List<Exception> {
+  count = @models.exception_count.get(edit @decoder)
+  if not (0 <= count <= most_rows * max_slots_per_row) { fail Malformed {} }
+
+  var exceptions = List<Exception>(), next = 0
+  for _ in 0..count {
+    gap = @models.exception_gap.get(edit @decoder)
+    if not (0 <= gap < run.slots() - next) { fail Malformed {} }
+    slot = next + gap
+    exception = Exception { slot, change: @get_change(run.exception_base(exceptions, slot)) }
+    next = exception.next_slot()
+    exceptions.push(exception)
+  }
+
+  exceptions
+}
+
+fn Reader.get_change(edit self, base: Int) -> Change {
+  require -(1 << 61) <= base <= 1 << 61
+
+  vacates_slot = @decoder.get(edit @models.vacates_slot)
+  if vacates_slot and @decoder.get(edit @models.is_missing) { return :missing }
+  time = Tick.of(base + @models.exception_offset.get(edit @decoder)) else fail Malformed {}
+  if vacates_slot { :moved(time) } else { :extra(time) }
 }

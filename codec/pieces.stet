@@ -5,13 +5,57 @@ import ./line { Line, Tick }
 // Blocks are fitted and read independently, so they can use every core.
 pub const block_size = 1 << 16
 
+// A run has at most this many slots for each of its events, so that it's never much more work to
+// read than its events would be.
+pub const max_slots_per_row = 4
+
 // Each piece holds the next few rows. Loose events fit no run, and each has a time of its own.
-pub type Piece = loose(List<Tick>) | run(Line)
+pub type Piece = loose(List<Tick>) | run(Run)
+
+// Each time on the line is a slot, which holds one event unless an exception says otherwise. The
+// exceptions are in the order of their slots.
+pub data Run { line: Line, exceptions: List<Exception> }
+
+pub data Exception { slot: Size, change: Change }
+
+// An extra event comes in the row before the slot's own, and a slot may have several. The other two
+// leave the slot's time unused.
+pub type Change = extra(Tick) | moved(Tick) | missing
+
+pub fn Change.time(self) -> Tick? {
+  match self {
+    :extra(time) | :moved(time) => time
+    :missing => none
+  }
+}
+
+pub fn Change.vacates_slot(self) -> Bool { self is not :extra(_) }
+
+// The first slot that the next exception may have.
+pub fn Exception.next_slot(self) -> Int { @slot + Int(@change.vacates_slot()) }
+
+pub fn Run.slots(self) -> Size { @line.size }
+
+pub fn Run.time(self, slot: Size) -> Int { @line.time(slot) }
+
+// The time that's nearest to hand for the next exception at `slot`, which is written as an offset
+// from it. Extra events in a row tend to be closer to each other than to the run.
+pub fn Run.exception_base(self, earlier: [Exception], slot: Size) -> Int {
+  if earlier.last() is some(Exception { slot: last_slot, change: :extra(time) })
+      and last_slot == slot {
+    return time
+  }
+
+  @time(slot)
+}
 
 pub fn Piece.size(self) -> Int {
   match self {
     :loose(times) => times.size
-    :run(run) => run.size
+    :run(run) => {
+      extra = run.exceptions.count(exception => exception.change is :extra(_))
+      run.slots() + extra - run.exceptions.count(exception => exception.change is :missing)
+    }
   }
 }
 
@@ -19,6 +63,15 @@ pub fn Piece.size(self) -> Int {
 pub inline fn Piece.each_time(self, visit: fn(Int)) {
   match self {
     :loose(times) => for time in times { visit(time) }
-    :run(run) => for at in 0..run.size { visit(run.time(at)) }
+    :run(run) => {
+      var next = 0
+      for exception in run.exceptions {
+        for slot in next..exception.slot { visit(run.time(slot)) }
+        if exception.change.time() is some(time) { visit(time) }
+        next = exception.next_slot()
+      }
+
+      for slot in next..run.slots() { visit(run.time(slot)) }
+    }
   }
 }

@@ -6,6 +6,8 @@ import ./pieces { Piece }
 pub type Tally {
   // The times that are stored one by one, sorted.
   singles: List<Int>,
+  // The times of the slots that don't hold their own event, sorted.
+  vacated: List<Int>,
   // The runs' lines, sorted by their earliest times.
   entries: List<Entry>,
 }
@@ -14,15 +16,22 @@ pub type Tally {
 type Entry { line: Line, earliest: Int, total: Int, reach: Int }
 
 pub fn Tally.of(pieces: [Piece]) -> Tally {
-  var singles = List<Int>(), lines = List<Line>()
+  var singles = List<Int>(), vacated = List<Int>(), lines = List<Line>()
   for piece in pieces {
     match piece {
       :loose(times) => for time in times { singles.push(time) }
-      :run(run) => lines.push(run)
+      :run(run) => {
+        lines.push(run.line)
+        for exception in run.exceptions {
+          if exception.change.time() is some(time) { singles.push(time) }
+          if exception.change.vacates_slot() { vacated.push(run.time(exception.slot)) }
+        }
+      }
     }
   }
 
   singles.sort()
+  vacated.sort()
   lines.sort_by(line => line.earliest())
 
   var total = 0, reach = Int.min_value()
@@ -32,12 +41,14 @@ pub fn Tally.of(pieces: [Piece]) -> Tally {
     Entry { line, earliest: line.earliest(), total, reach }
   })
 
-  Tally { singles, entries }
+  Tally { singles, vacated, entries }
 }
 
 // Returns the number of events whose times are less than `limit`.
 pub fn Tally.count_before(self, limit: Int) -> Int {
-  sorted_count_before(@singles, limit) + @lines_count_before(limit)
+  @lines_count_before(limit)
+    - sorted_count_before(@vacated, limit)
+    + sorted_count_before(@singles, limit)
 }
 
 // Only the lines that might span the limit are looked at. The totals cover the rest.

@@ -1,6 +1,6 @@
 import mailtimes { Event }
 import random
-import ./helpers { attempts, noon, packed }
+import ./helpers { at_ms, attempts, noon, packed }
 
 // The header, the checksum and one run.
 const one_run = 32
@@ -49,4 +49,30 @@ test "random arrivals keep the promises at any density" (seed: u32, mean_gap: u8
   })
 
   _ = packed(attempts(offsets), [], Int(tolerance) * 1ms)
+}
+
+type Upset = late(i16) | stray(i16) | gap(u8) | leap(Moment)
+
+test "a steady rate with any upsets keeps the promises" (
+  upsets: List<(u8, Upset)>,
+  step: i16,
+  tolerance: u8,
+) {
+  var events = List<Event>(), slot = 0
+  for (steady_rows, upset) in upsets {
+    for _ in 0..steady_rows % 24 {
+      events.push(Event { kind: :attempt, time: at_ms(slot * step) })
+      slot += 1
+    }
+
+    match upset {
+      :late(ms) | :stray(ms) => events.push(Event { kind: :attempt, time: at_ms(slot * step + ms) })
+      :gap(slots) => slot += slots % 6
+      :leap(time) => events.push(Event { kind: :attempt, time })
+    }
+
+    if upset is :late(_) { slot += 1 }
+  }
+
+  _ = packed(events, [], Int(tolerance) * 1ms)
 }

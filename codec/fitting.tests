@@ -1,0 +1,44 @@
+import ./pieces { Exception }
+
+fn exactly(times: [Int]) -> List<Window> {
+  times.map(time => Window { earliest: time, latest: time })
+}
+
+fn steady(from: Int, until: Int) -> List<Int> {
+  List.filled_by(until - from, i => (from + i) * 100)
+}
+
+// Expects the times to make one run, and returns its exceptions.
+fn exceptions_of(times: [Int]) -> List<Exception> {
+  [:run(run)] = fit(exactly(times)) else panic("it should be one run")
+  run.exceptions
+}
+
+test "a late event is an exception, and doesn't end the run" {
+  expect exceptions_of(steady(0, 20) + [2055] + steady(21, 40))
+    == [Exception { slot: 20, change: :moved(2055) }]
+}
+
+test "stray events between two slots are exceptions" {
+  expect exceptions_of(steady(0, 20) + [1930, 1970] + steady(20, 40))
+    == [Exception { slot: 20, change: :extra(1930) }, Exception { slot: 20, change: :extra(1970) }]
+}
+
+test "slots with no event are exceptions" {
+  expect exceptions_of(steady(0, 20) + steady(22, 40))
+    == [20, 21].map(slot => Exception { slot, change: :missing })
+}
+
+test "a change of rate starts a new run" {
+  pieces = fit(exactly(steady(0, 20) + List.filled_by(20, i => 5000 + i * 7)))
+  expect pieces.map(piece => (piece is :run(_), piece.size())) == [(true, 20), (true, 20)]
+}
+
+test "events with no rhythm are left loose" {
+  expect fit(exactly([5, 900, 1300, 7000, 7001])) == [:loose([5, 900, 1300, 7000, 7001])]
+}
+
+test "a rate that drifts starts a new run, and doesn't pile up exceptions" {
+  windows = List.filled_by(2000, i => Window { earliest: i * i / 100, latest: i * i / 100 + 200 })
+  expect fit(windows).all(piece => piece is :run(run) and run.exceptions.is_empty())
+}
