@@ -3,9 +3,9 @@
 // Each piece starts with a choice that says whether it's a run.
 //
 //   loose events   how many there are, less one, and each one's offset from the time before it
-//   a run          its slots, less one; whether it has the last run's step, and if not, its step;
-//                  its first time, as an offset from the time before it; its phase; and its number
-//                  of exceptions, followed by each of them
+//   a run          its slots, less one; its lanes, less one; whether it has the last run's step, and
+//                  if not, its step; each lane; and its number of exceptions, and each of those
+//   a lane         its first time, as an offset from the time before it, and its phase
 //   an exception   how many ordinary slots come before it; whether it vacates its slot; if so,
 //                  whether its event is missing; and if there's an event, its offset
 //
@@ -17,7 +17,7 @@ must only panic explicitly
 import ./numbers { Model }
 import ./line { Line, LineSize, Phase, Step, Tick }
 import ./numbers { Model }
-import ./pieces { Change, Exception, Piece, Run, block_size, max_slots_per_row }
+import ./pieces { Change, Exception, Period, Piece, Run, block_size, lane_size, max_slots_per_row }
 import ./range_coder { Decoder, Encoder, Odds }
 
 pub type Malformed {}
@@ -28,9 +28,11 @@ type Models {
   loose_count: Model = Model.new(),
   loose_offset: Model = Model.new(),
   run_size: Model = Model.new(),
+  period: Model = Model.new(),
   is_same_step: Odds = Odds.even(),
   step: Model = Model.new(),
-  first_offset: Model = Model.new(),
+  // The second is for the lanes after the first.
+  first_offset: [Model; 2] = [Model.new(); 2],
   phase: Model = Model.new(),
   exception_count: Model = Model.new(),
   exception_gap: Model = Model.new(),
@@ -67,7 +69,7 @@ pub fn read(bytes: [u8], size: Size) -> List<Piece> fails Malformed {
     piece: Piece = if is_run { :run(reader.get_run(left)) } else { :loose(reader.get_loose(left)) }
     rows = piece.size()
     if not (1 <= rows <= left) { fail Malformed {} }
-    if piece is :run(run) and run.slots() > rows * max_slots_per_row { fail Malformed {} }
+    if piece is :run(run) and run.slots > rows * max_slots_per_row { fail Malformed {} }
     left -= rows
     pieces.push(piece)
   }
@@ -97,29 +99,42 @@ fn Reader.get_loose(edit self, most: Int) -> List<Tick> {
 }
 
 fn Writer.put_run(edit self, run: Run) {
-  @models.run_size.put(edit @encoder, run.slots() - 1)
-  @encoder.put(edit @models.is_same_step, run.line.step == @step)
-  if run.line.step != @step { @models.step.put(edit @encoder, run.line.step) }
-  @step = run.line.step
-  @models.first_offset.put(edit @encoder, run.line.first - @previous)
-  @models.phase.put(edit @encoder, run.line.phase)
-  @previous = Tick.of(run.time(run.slots() - 1)) else panic("a fitted run ends in a window")
+  @models.run_size.put(edit @encoder, run.slots - 1)
+  @models.period.put(edit @encoder, run.lanes.size - 1)
+  @encoder.put(edit @models.is_same_step, run.step() == @step)
+  if run.step() != @step { @models.step.put(edit @encoder, run.step()) }
+  @step = run.step()
+  for at, lane in run.lanes {
+    @models.first_offset[min(at, 1)].put(edit @encoder, lane.first - @previous)
+    @models.phase.put(edit @encoder, lane.phase)
+    @previous = lane.first
+  }
+
+  @previous = Tick.of(run.time(run.slots - 1)) else panic("a fitted run ends in a window")
   @put_exceptions(run)
 }
 
 fn Reader.get_run(edit self, most_rows: Size) -> Run {
-  size = LineSize.of(1 + @models.run_size.get(edit @decoder)) else fail Malformed {}
+  slots = LineSize.of(1 + @models.run_size.get(edit @decoder)) else fail Malformed {}
+  period = Period.of(1 + @models.period.get(edit @decoder)) else fail Malformed {}
+  if period > slots { fail Malformed {} }
   if not @decoder.get(edit @models.is_same_step) {
     @step = Step.of(@models.step.get(edit @decoder)) else fail Malformed {}
   }
 
-  if not line.is_within_reach(@step, size) { fail Malformed {} }
-  first = Tick.of(@previous + @models.first_offset.get(edit @decoder)) else fail Malformed {}
-  phase = Phase.of(@models.phase.get(edit @decoder)) else fail Malformed {}
-  var run = Run { line: Line { first, phase, step: @step, size }, exceptions: [] }
-  @previous = Tick.of(run.time(size - 1)) else fail Malformed {}
+  var run = Run { slots, lanes: [], exceptions: [] }
+  for at in 0..period { run.lanes.push(@get_lane(at, lane_size(slots, period, at))) }
+  @previous = Tick.of(run.time(slots - 1)) else fail Malformed {}
   run.exceptions = @get_exceptions(run, most_rows)
   run
+}
+
+fn Reader.get_lane(edit self, at: Size, size: LineSize) -> Line {
+  offset = @models.first_offset[min(at, 1)].get(edit @decoder)
+  @previous = Tick.of(@previous + offset) else fail Malformed {}
+  phase = Phase.of(@models.phase.get(edit @decoder)) else fail Malformed {}
+  if not line.is_within_reach(@step, size) { fail Malformed {} }
+  Line { first: @previous, phase, step: @step, size }
 }
 
 fn Writer.put_exceptions(edit self, run: Run) {
@@ -147,7 +162,7 @@ fn Reader.get_exceptions(edit self, run: Run, most_rows: Size) -> List<Exception
   var exceptions = List<Exception>(), next = 0
   for _ in 0..count {
     gap = @models.exception_gap.get(edit @decoder)
-    if not (0 <= gap < run.slots() - next) { fail Malformed {} }
+    if not (0 <= gap < run.slots - next) { fail Malformed {} }
     slot = next + gap
     exception = Exception { slot, change: @get_change(run.exception_base(exceptions, slot)) }
     next = exception.next_slot()

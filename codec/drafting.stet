@@ -1,18 +1,19 @@
 // Finds how far a run can reach from a given row, and which of its rows have to be exceptions.
 
 import ./corridor { Corridor, Gate, Steps, any_step }
-import ./pieces { max_slots_per_row }
+import ./pieces { Period, max_slots_per_row }
 import ./windows { Window }
 
 // A run ends before it's this many ticks from its start, which keeps its arithmetic in range. Even
-// in microseconds that's 12 days.
-const max_span = 1 << 40
+// in microseconds that's 6 days.
+const max_span = 1 << 39
 
 // Times are rounded down, so a line may pass almost a tick above a window's last tick.
 const headroom = 1.0 - 1.0 / 1024.0
 
-// A run that's shorter than this may be chance, so it ends at the first row that doesn't fit.
-const min_rows_before_skip = 4
+// Until a run has two cycles and this many more rows, it may be chance, so it ends at the first row
+// that doesn't fit.
+const min_rows_before_skip = 2
 
 // A skip is only made if this many rows fit after it.
 const confirming_rows = 2
@@ -20,41 +21,71 @@ const confirming_rows = 2
 // The longest interruption that a run looks past.
 const max_skipped_rows = 8
 
-// A run that can be fitted, though its numbers haven't been chosen. Its first and last rows fit.
-pub data Draft { rows: Int, slots: Int, steps: Steps, skips: List<Skip> }
+// A run that can be fitted, though its numbers haven't been chosen. Its first cycle and its last
+// row fit. `has_drifted` says that it ended at a near miss, and not at a jump.
+pub data Draft {
+  period: Period,
+  rows: Int,
+  slots: Int,
+  steps: Steps,
+  skips: List<Skip>,
+  has_drifted: Bool = false,
+}
 
 // At row `at`, some rows and some slots are passed over. With both, those events are moved. With
 // only rows they're extra, and with only slots they're missing.
 pub data Skip { at: Int, rows: Int, slots: Int }
 
-// Keeps its memory from one draft to the next.
-pub type Drafter { corridor: Corridor, base: Int }
+// Keeps its memory from one draft to the next. The current one uses the first `period` lanes.
+pub type Drafter { lanes: List<Corridor>, period: Period, base: Int }
 
-pub fn Drafter.new() -> Drafter {
-  Drafter { corridor: Corridor.new(Gate { x: 0.0, floor: 0.0, ceiling: 0.0 }), base: 0 }
-}
+pub fn Drafter.new() -> Drafter { Drafter { lanes: [], period: 1, base: 0 } }
 
-// Drafts the run that starts at the first of the windows.
-pub fn Drafter.draft(edit self, windows: [Window]) -> Draft {
-  @base = windows[0].earliest
-  @corridor.restart(@gate(windows[0], 0))
-
-  var steps = any_step, row = 1, slot = 1, skips = List<Skip>()
-  while row < windows.size and @is_in_span(windows[row]) {
-    if @corridor.add(@gate(windows[row], slot), edit steps) {
-      row += 1
-      slot += 1
-      continue
-    }
-
-    if row < min_rows_before_skip or @is_drift(windows[row], slot, steps) { break }
-    skip = @find_skip(windows, row, slot, steps) else break
-    row += skip.rows
-    slot += skip.slots
-    skips.push(skip)
+// Drafts the run with this many lanes that starts at the first of the windows.
+pub fn Drafter.draft(edit self, windows: [Window], period: Period) -> Draft {
+  (@period, @base) = (period, windows[0].earliest)
+  var draft = Draft { period, rows: 0, slots: 0, steps: any_step, skips: [] }
+  for lane, window in windows.first_items(period) {
+    if not @is_in_span(window) { return draft }
+    gate = @gate(window, 0)
+    if lane < @lanes.size { @lanes[lane].restart(gate) } else { @lanes.push(Corridor.new(gate)) }
+    (draft.rows, draft.slots) = (lane + 1, lane + 1)
   }
 
-  Draft { rows: row, slots: slot, steps, skips }
+  loop {
+    fitted = @add_while_fitting(windows[draft.rows..], draft.slots, edit draft.steps)
+    draft.rows += fitted
+    draft.slots += fitted
+    misfit = windows.get(draft.rows) else break
+    if draft.rows < 2 * period + min_rows_before_skip { break }
+    draft.has_drifted = @is_drift(misfit, draft.slots, draft.steps)
+    if draft.has_drifted { break }
+
+    skip = @find_skip(windows, draft.rows, draft.slots, draft.steps) else break
+    draft.rows += skip.rows
+    draft.slots += skip.slots
+    draft.skips.push(skip)
+  }
+
+  draft
+}
+
+// Gives windows to the slots from `first_slot` on, and returns how many fitted.
+fn Drafter.add_while_fitting(
+  edit self,
+  windows: [Window],
+  first_slot: Int,
+  edit steps: Steps,
+) -> Int {
+  var lane = first_slot % @period, cycle = first_slot / @period
+  for row, window in windows {
+    gate = @gate(window, cycle)
+    if not (@is_in_span(window) and @lanes[lane].add(gate, edit steps)) { return row }
+    lane += 1
+    if lane == @period { (lane, cycle) = (0, cycle + 1) }
+  }
+
+  windows.size
 }
 
 // Where events are closer together than their windows are wide, a near miss means that the rate has
@@ -63,10 +94,10 @@ fn Drafter.is_drift(self, window: Window, slot: Int, steps: Steps) -> Bool {
   width = F64(window.latest - window.earliest)
   if (steps.least + steps.most).abs() / 2.0 >= width * 2.0 { return false }
 
-  gate = @gate(window, slot)
+  gate = @gate(window, slot / @period)
   margin = 4.0 * width
   wider = Gate { ..gate, floor: gate.floor - margin, ceiling: gate.ceiling + margin }
-  not @corridor.steps_through(wider, steps).is_empty()
+  not @lanes[slot % @period].steps_through(wider, steps).is_empty()
 }
 
 // Returns the shortest skip after which the run goes on.
@@ -85,7 +116,8 @@ fn Drafter.find_skip(self, windows: [Window], at: Int, slot: Int, steps: Steps) 
 fn Drafter.all_fit(self, windows: [Window], first_slot: Int, steps: Steps) -> Bool {
   var left = steps
   for i, window in windows {
-    left = @corridor.steps_through(@gate(window, first_slot + i), left)
+    slot = first_slot + i
+    left = @lanes[slot % @period].steps_through(@gate(window, slot / @period), left)
     if left.is_empty() or not @is_in_span(window) { return false }
   }
 
@@ -96,9 +128,9 @@ inline fn Drafter.is_in_span(self, window: Window) -> Bool {
   (window.earliest - @base).abs() < max_span
 }
 
-inline fn Drafter.gate(self, window: Window, slot: Int) -> Gate {
+inline fn Drafter.gate(self, window: Window, cycle: Int) -> Gate {
   Gate {
-    x: F64(slot),
+    x: F64(cycle),
     floor: F64(window.earliest - @base),
     ceiling: F64(window.latest - @base) + headroom,
   }

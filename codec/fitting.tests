@@ -42,3 +42,20 @@ test "a rate that drifts starts a new run, and doesn't pile up exceptions" {
   windows = List.filled_by(2000, i => Window { earliest: i * i / 100, latest: i * i / 100 + 200 })
   expect fit(windows).all(piece => piece is :run(run) and run.exceptions.is_empty())
 }
+
+// Each message is tried four times, with a longer wait each time, and a new one starts every 7
+// ticks.
+fn retries(from: Int, until: Int) -> List<Int> {
+  List.filled_by(until - from, i => (from + i) / 4 * 7 + [0, 60, 360, 1260][(from + i) % 4])
+}
+
+test "a retry schedule is one run, with a lane for each try" {
+  [:run(run)] = fit(exactly(retries(0, 102))) else panic("it should be one run")
+  expect run.lanes.map(lane => (Int(lane.first), Int(lane.size)))
+    == [(0, 26), (60, 26), (360, 25), (1260, 25)]
+}
+
+test "a message that needs fewer tries is an exception to the pattern" {
+  expect exceptions_of(retries(0, 42) + retries(44, 100))
+    == [42, 43].map(slot => Exception { slot, change: :missing })
+}

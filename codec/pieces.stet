@@ -1,6 +1,6 @@
 // What a block of one kind's events is made of, once it's been fitted or read.
 
-import ./line { Line, Tick }
+import ./line { Line, LineSize, Step, Tick }
 
 // Blocks are fitted and read independently, so they can use every core.
 pub const block_size = 1 << 16
@@ -9,12 +9,26 @@ pub const block_size = 1 << 16
 // read than its events would be.
 pub const max_slots_per_row = 4
 
+// The number of lanes in a run.
+pub const max_period = 256
+pub type Period = Int where 1 <= it <= max_period
+
 // Each piece holds the next few rows. Loose events fit no run, and each has a time of its own.
 pub type Piece = loose(List<Tick>) | run(Run)
 
-// Each time on the line is a slot, which holds one event unless an exception says otherwise. The
+// A run takes a time from each of its lanes in turn, and the lanes share one step. A steady rate or
+// a burst has one lane, and a retry pattern has one for each event in its cycle.
+//
+// Each of those times is a slot, which holds one event unless an exception says otherwise. The
 // exceptions are in the order of their slots.
-pub data Run { line: Line, exceptions: List<Exception> }
+pub data Run { slots: LineSize, lanes: List<Line>, exceptions: List<Exception> }
+
+// The number of slots that fall to one lane. The last cycle needn't be whole.
+pub fn lane_size(slots: LineSize, period: Period, lane: Int) -> LineSize {
+  require 0 <= lane < period <= slots
+
+  (slots - lane).ceil_div(period)
+}
 
 pub data Exception { slot: Size, change: Change }
 
@@ -34,9 +48,9 @@ pub fn Change.vacates_slot(self) -> Bool { self is not :extra(_) }
 // The first slot that the next exception may have.
 pub fn Exception.next_slot(self) -> Int { @slot + Int(@change.vacates_slot()) }
 
-pub fn Run.slots(self) -> Size { @line.size }
+pub fn Run.step(self) -> Step { @lanes[0].step }
 
-pub fn Run.time(self, slot: Size) -> Int { @line.time(slot) }
+pub fn Run.time(self, slot: Size) -> Int { @lanes[slot % @lanes.size].time(slot / @lanes.size) }
 
 // The time that's nearest to hand for the next exception at `slot`, which is written as an offset
 // from it. Extra events in a row tend to be closer to each other than to the run.
@@ -54,7 +68,7 @@ pub fn Piece.size(self) -> Int {
     :loose(times) => times.size
     :run(run) => {
       extra = run.exceptions.count(exception => exception.change is :extra(_))
-      run.slots() + extra - run.exceptions.count(exception => exception.change is :missing)
+      run.slots + extra - run.exceptions.count(exception => exception.change is :missing)
     }
   }
 }
@@ -66,12 +80,22 @@ pub inline fn Piece.each_time(self, visit: fn(Int)) {
     :run(run) => {
       var next = 0
       for exception in run.exceptions {
-        for slot in next..exception.slot { visit(run.time(slot)) }
+        run.each_slot_time(next, exception.slot, visit)
         if exception.change.time() is some(time) { visit(time) }
         next = exception.next_slot()
       }
 
-      for slot in next..run.slots() { visit(run.time(slot)) }
+      run.each_slot_time(next, run.slots, visit)
     }
+  }
+}
+
+// Gives the same times as `time`, with no division for each one.
+inline fn Run.each_slot_time(self, from: Int, until: Int, visit: fn(Int)) {
+  var lane = from % @lanes.size, cycle = from / @lanes.size
+  for _ in from..until {
+    visit(@lanes[lane].time(cycle))
+    lane += 1
+    if lane == @lanes.size { (lane, cycle) = (0, cycle + 1) }
   }
 }

@@ -5,10 +5,10 @@ import ./corridor { Steps }
 import ./drafting { Draft }
 import ./line { Line, fraction_bits, one_tick }
 import ./numbers { roundest }
-import ./pieces { Exception, Run }
+import ./pieces { Exception, Run, lane_size }
 import ./windows { Window }
 
-// The starts that a line may still have, in fractions of a tick after `base`.
+// The starts that a lane may still have, in fractions of a tick after `base`.
 type Starts { base: Int, low: Int = 0, high: Int = Int.max_value() }
 
 // An exception whose time hasn't been chosen. It has no window if its event is missing.
@@ -17,16 +17,21 @@ type Misfit { slot: Size, window: Window?, vacates_slot: Bool }
 // `previous` and `last_step` are what the run's first time and step will be written against.
 pub fn settle(draft: Draft, windows: [Window], previous: Int, last_step: Int) -> Run {
   step = choose_step(draft.steps, last_step)
-  var starts = Starts { base: windows[0].earliest }, misfits = List<Misfit>(), row = 0, slot = 0
+  period = draft.period
+  var starts = windows[..period].map(window => Starts { base: window.earliest })
+  var misfits = List<Misfit>(), row = 0, slot = 0
   for stretch in 0..=draft.skips.size {
     end = draft.skips.get(stretch)?.at else draft.rows
+    var lane = slot % period, travel = slot / period * step
     for window in windows[row..end] {
       // The draft's floats and its rounded step can, rarely, miss a window by a hair.
-      if not starts.narrow(window, slot * step) {
+      if not starts[lane].narrow(window, travel) {
         misfits.push(Misfit { slot, window, vacates_slot: true })
       }
 
       slot += 1
+      lane += 1
+      if lane == period { (lane, travel) = (0, travel + step) }
     }
 
     skip = draft.skips.get(stretch) else break
@@ -39,8 +44,12 @@ pub fn settle(draft: Draft, windows: [Window], previous: Int, last_step: Int) ->
     row = end + skip.rows
   }
 
-  (first, phase) = starts.choose(previous)
-  var run = Run { line: Line { first, phase, step, size: draft.slots }, exceptions: [] }
+  var run = Run { slots: draft.slots, lanes: [], exceptions: [] }
+  for lane in 0..period {
+    (first, phase) = starts[lane].choose(run.lanes.last()?.first else previous)
+    run.lanes.push(Line { first, phase, step, size: lane_size(draft.slots, period, lane) })
+  }
+
   for misfit in misfits { run.exceptions.push(misfit.to_exception(run)) }
   run
 }

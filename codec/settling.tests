@@ -1,8 +1,16 @@
 test "a window that the draft was wrong about becomes an exception" {
   windows = [0, 10, 21, 30].map(time => Window { earliest: time, latest: time })
-  draft = Draft { rows: 4, slots: 4, steps: Steps { least: 10.0, most: 10.0 }, skips: [] }
+  draft = Draft {
+    period: 1,
+    rows: 4,
+    slots: 4,
+    steps: Steps { least: 10.0, most: 10.0 },
+    skips: [],
+  }
+
   expect settle(draft, windows, 0, 0) == Run {
-    line: Line { first: 0, phase: 0, step: 10 * one_tick, size: 4 },
+    slots: 4,
+    lanes: [Line { first: 0, phase: 0, step: 10 * one_tick, size: 4 }],
     exceptions: [Exception { slot: 2, change: :moved(21) }],
   }
 }

@@ -8,7 +8,7 @@ pub type Tally {
   singles: List<Int>,
   // The times of the slots that don't hold their own event, sorted.
   vacated: List<Int>,
-  // The runs' lines, sorted by their earliest times.
+  // The runs' lanes, sorted by their earliest times.
   entries: List<Entry>,
 }
 
@@ -21,7 +21,7 @@ pub fn Tally.of(pieces: [Piece]) -> Tally {
     match piece {
       :loose(times) => for time in times { singles.push(time) }
       :run(run) => {
-        lines.push(run.line)
+        lines.extend(run.lanes)
         for exception in run.exceptions {
           if exception.change.time() is some(time) { singles.push(time) }
           if exception.change.vacates_slot() { vacated.push(run.time(exception.slot)) }

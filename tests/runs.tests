@@ -51,22 +51,29 @@ test "random arrivals keep the promises at any density" (seed: u32, mean_gap: u8
   _ = packed(attempts(offsets), [], Int(tolerance) * 1ms)
 }
 
+fn slot_ms(cycle: [i16], step: Int, slot: Int) -> Int {
+  slot / cycle.size * step + cycle[slot % cycle.size]
+}
+
 type Upset = late(i16) | stray(i16) | gap(u8) | leap(Moment)
 
-test "a steady rate with any upsets keeps the promises" (
+test "a steady rate or a pattern with any upsets keeps the promises" (
   upsets: List<(u8, Upset)>,
   step: i16,
+  lanes: List<i16>,
   tolerance: u8,
 ) {
+  cycle = [i16(0)] + lanes.first_items(4)
   var events = List<Event>(), slot = 0
   for (steady_rows, upset) in upsets {
     for _ in 0..steady_rows % 24 {
-      events.push(Event { kind: :attempt, time: at_ms(slot * step) })
+      events.push(Event { kind: :attempt, time: at_ms(slot_ms(cycle, step, slot)) })
       slot += 1
     }
 
     match upset {
-      :late(ms) | :stray(ms) => events.push(Event { kind: :attempt, time: at_ms(slot * step + ms) })
+      :late(ms) | :stray(ms) =>
+        events.push(Event { kind: :attempt, time: at_ms(slot_ms(cycle, step, slot) + ms) })
       :gap(slots) => slot += slots % 6
       :leap(time) => events.push(Event { kind: :attempt, time })
     }
@@ -75,4 +82,13 @@ test "a steady rate with any upsets keeps the promises" (
   }
 
   _ = packed(events, [], Int(tolerance) * 1ms)
+}
+
+test "a repeating pattern costs no more than its first cycle" {
+  period = each(2, 3, 12, 256)
+  var rng = random.new(period)
+  cycle = List.filled_by(period, _ => rng.below(900) * 1000 + 500)
+  offsets =
+    List.filled_by(period * 40, i => i / period * 900_000 + cycle[i % period] + rng.below(50))
+  expect packed(attempts(offsets), [], 100ms).bytes().size <= one_run + 3 * period
 }
