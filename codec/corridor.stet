@@ -1,5 +1,5 @@
-// Finds the steps of all the straight lines that pass through a series of windows, in constant
-// amortized time for each window. This is O'Rourke's algorithm (CACM 24(9), 1981).
+// Finds the steps of all the straight lines that pass through a series of windows, without
+// going back over them. This is O'Rourke's algorithm (CACM 24(9), 1981).
 //
 // It works in floats, and so only proposes. The fitter settles each line in whole numbers.
 
@@ -74,14 +74,13 @@ fn Side.restart(edit self, floor: Point) {
 
 // Returns the limit and the pivot of the steepest line that also stays under this ceiling.
 inline fn Side.steepest_under(self, x: F64, y: F64) -> (F64, Size) {
-  var pivot = @pivot
-  if @hull[pivot].y + @limit * (x - @hull[pivot].x) <= y { return (@limit, pivot) }
+  if @hull[@pivot].y + @limit * (x - @hull[@pivot].x) <= y { return (@limit, @pivot) }
 
+  // This bisects, since a caller may try many gates that it never adds.
   ceiling = Point { x, y }
-  while pivot + 1 < @hull.size and not is_under(@hull[pivot + 1], @hull[pivot], ceiling) {
-    pivot += 1
-  }
-
+  ahead = @hull[@pivot..]
+  pivot =
+    @pivot + (ahead.size - 1).partition_point(i => not is_under(ahead[i + 1], ahead[i], ceiling))
   ((y - @hull[pivot].y) / (x - @hull[pivot].x), pivot)
 }
 

@@ -1,7 +1,7 @@
 // Chooses a block's pieces, so that each event's time is inside its window.
 //
 // It's greedy. From each row it drafts the longest steady run that it can, and sometimes a
-// repeating pattern too. It keeps whichever looks cheapest, or else leaves that row's event loose.
+// repeating pattern too. It keeps whichever looks cheapest, or else leaves an event loose.
 
 import ./drafting { Draft, Drafter }
 import ./line { Tick }
@@ -30,14 +30,19 @@ pub fn fit(windows: [Window]) -> List<Piece> {
       next_search = row + search.comparisons / search_budget
       if search.period is some(period) {
         pattern = drafter.draft(rest, period)
+        next_search += pattern.rows / 4
         if beats_loose(pattern, rest) and is_cheaper(pattern, draft, rest) { draft = pattern }
       }
     }
 
     if not beats_loose(draft, rest) {
-      previous = settling.cheapest(rest[0], previous)
-      loose.push(previous)
-      row += 1
+      // Moving on by part of the draft, and not by one row, keeps the total work linear.
+      for window in rest[..draft.rows.ceil_div(4)] {
+        previous = settling.cheapest(window, previous)
+        loose.push(previous)
+        row += 1
+      }
+
       continue
     }
 

@@ -92,3 +92,15 @@ test "a repeating pattern costs no more than its first cycle" {
     List.filled_by(period * 40, i => i / period * 900_000 + cycle[i % period] + rng.below(50))
   expect packed(attempts(offsets), [], 100ms).bytes().size <= one_run + 3 * period
 }
+
+// A run could cover all of these events, but with so many gaps that it isn't worth having. Drafting
+// it again from every row would take minutes.
+test "a long run that's rejected isn't drafted over and over" {
+  var rng = random.new(1), offsets = List<Int>(), now = 0
+  while offsets.size < 65_000 {
+    for i in 0..3 + rng.below(3) { offsets.push(now + 7 * i) }
+    now = offsets[offsets.size - 1] + 7 * (3 + rng.below(2))
+  }
+
+  _ = packed(attempts(offsets), [], 0s)
+}
