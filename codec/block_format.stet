@@ -61,6 +61,7 @@ pub fn write(pieces: [Piece]) -> List<u8> {
 // Reads the pieces of a block that has `size` events.
 pub fn read(bytes: [u8], size: Size) -> List<Piece> fails Malformed {
   require size <= block_size
+  claim never panics
 
   var reader = Reader { decoder: Decoder.new(bytes) }, pieces = List<Piece>()
   var left = Int(size), is_run = false
@@ -122,14 +123,23 @@ fn Reader.get_run(edit self, most_rows: Size) -> Run {
     @step = Step.of(@models.step.get(edit @decoder)) else fail Malformed {}
   }
 
-  var run = Run { slots, lanes: [], exceptions: [] }
-  for at in 0..period { run.lanes.push(@get_lane(at, lane_size(slots, period, at))) }
+  var lanes = List<Line>()
+  for at in 0..period {
+    invariant lanes.size == at
+    invariant every done in 0..at { lanes[done].size == (slots - done).ceil_div(period) }
+
+    lanes.push(@get_lane(at, lane_size(slots, period, at)))
+  }
+
+  var run = Run { slots, lanes, exceptions: [] }
   @previous = Tick.of(run.time(slots - 1)) else fail Malformed {}
   run.exceptions = @get_exceptions(run, most_rows)
   run
 }
 
 fn Reader.get_lane(edit self, at: Size, size: LineSize) -> Line {
+  claim if succeeds { result.size == size }
+
   offset = @models.first_offset[min(at, 1)].get(edit @decoder)
   @previous = Tick.of(@previous + offset) else fail Malformed {}
   phase = Phase.of(@models.phase.get(edit @decoder)) else fail Malformed {}

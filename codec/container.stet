@@ -54,6 +54,8 @@ pub fn write(contents: Contents) -> List<u8> {
 }
 
 pub fn read(bytes: [u8], max_events: Size) -> Contents fails OpenError {
+  claim never panics
+
   if not bytes.starts_with(magic) { fail :not_an_archive }
   found = bytes.get(magic.size) else fail :damaged
   if found != version { fail :unknown_version(found) }

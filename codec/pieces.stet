@@ -22,6 +22,8 @@ pub type Piece = loose(List<Tick>) | run(Run)
 // Each of those times is a slot, which holds one event unless an exception says otherwise. The
 // exceptions are in the order of their slots.
 pub data Run { slots: LineSize, lanes: List<Line>, exceptions: List<Exception> }
+  where 1 <= lanes.size <= min(slots, max_period)
+    and every at in 0..lanes.size { lanes[at].size == (slots - at).ceil_div(lanes.size) }
 
 // The number of slots that fall to one lane. The last cycle needn't be whole.
 pub fn lane_size(slots: LineSize, period: Period, lane: Int) -> LineSize {
@@ -50,7 +52,12 @@ pub fn Exception.next_slot(self) -> Int { @slot + Int(@change.vacates_slot()) }
 
 pub fn Run.step(self) -> Step { @lanes[0].step }
 
-pub fn Run.time(self, slot: Size) -> Int { @lanes[slot % @lanes.size].time(slot / @lanes.size) }
+pub fn Run.time(self, slot: Size) -> Int {
+  require slot < @slots
+  claim -(1 << 61) <= result <= 1 << 61
+
+  @lanes[slot % @lanes.size].time(slot / @lanes.size)
+}
 
 // The time that's nearest to hand for the next exception at `slot`, which is written as an offset
 // from it. Extra events in a row tend to be closer to each other than to the run.

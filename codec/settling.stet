@@ -44,12 +44,13 @@ pub fn settle(draft: Draft, windows: [Window], previous: Int, last_step: Int) ->
     row = end + skip.rows
   }
 
-  var run = Run { slots: draft.slots, lanes: [], exceptions: [] }
+  var lanes = List<Line>()
   for lane in 0..period {
-    (first, phase) = starts[lane].choose(run.lanes.last()?.first else previous)
-    run.lanes.push(Line { first, phase, step, size: lane_size(draft.slots, period, lane) })
+    (first, phase) = starts[lane].choose(lanes.last()?.first else previous)
+    lanes.push(Line { first, phase, step, size: lane_size(draft.slots, period, lane) })
   }
 
+  var run = Run { slots: draft.slots, lanes, exceptions: [] }
   for misfit in misfits { run.exceptions.push(misfit.to_exception(run)) }
   run
 }

@@ -1,12 +1,9 @@
 import crc
 import mailtimes { Archive, Event, Kind }
 import random
-import ./helpers { at_ms, expect_exact_counts, packed }
+import ./helpers { expect_exact_counts, packed, varied_events }
 
-fn sample() -> List<u8> {
-  events = List.filled_by(90, i => Event { kind: Kind.all[i % 3], time: at_ms(i * i * 7) })
-  packed(events, [], 20ms).bytes()
-}
+fn sample() -> List<u8> { packed(varied_events(), [], 0s).bytes() }
 
 // Adds a good checksum, so that the damage reaches the code behind it.
 fn sealed(body: [u8]) -> List<u8> { concat([body, crc.crc32(0, body).le_bytes()]) }

@@ -11,6 +11,23 @@ pub fn attempts(offsets_ms: [Int]) -> List<Event> {
   offsets_ms.map(ms => Event { kind: :attempt, time: at_ms(ms) })
 }
 
+// These need loose events, a pattern, a burst, a falling run, a phase and every sort of exception.
+pub fn varied_events() -> List<Event> {
+  var events = List<Event>()
+  for i in 0..40 {
+    events.push(Event { kind: :attempt, time: at_ms(i / 3 * 7 + [0, 60_000, 360_000][i % 3]) })
+    if i != 30 {
+      events.push(Event { kind: :delay, time: at_ms(if i == 10 { 5 } else { 9000 - i * 100 }) })
+    }
+
+    if i == 20 { events.push(Event { kind: :delay, time: at_ms(77) }) }
+    accepted = if i < 5 { i.pow(5) } else if i < 20 { 4000 } else { (i * 1000 + 4) / 7 + 9000 }
+    events.push(Event { kind: :acceptance, time: at_ms(accepted) })
+  }
+
+  events
+}
+
 // Packs the events, opens the bytes afresh, and checks every promise.
 pub fn packed(events: [Event], links: [Link], tolerance: Duration) -> Archive {
   archive = Archive.open(mailtimes.pack(events, links, tolerance).bytes())
