@@ -8,11 +8,13 @@ import ./traffic { Traffic }
 const queries = 10_000
 
 fn main() -> u8 {
-  [size, tolerance_ms] = Env.args().map(arg => Size.of(try arg.to_int())) else return usage()
+  [events, tolerance] = Env.args() else return usage()
+  size = events.to_int() else return usage()
+  tolerance_ms = tolerance.to_int() else return usage()
+  if size < 1 or tolerance_ms < 0 { return usage() }
+
   var rows: List<List<Text>> = [["traffic", "bits/event", "pack", "open", "unpack", "a count"]]
-  for shape in Traffic.all {
-    rows.push(measure(shape, size else return usage(), (tolerance_ms else return usage()) * 1ms))
-  }
+  for shape in Traffic.all { rows.push(measure(shape, size, tolerance_ms * 1ms)) }
 
   Console.print(unicode.format_table(rows, [:left, :right, :right, :right, :right, :right]))
   0
