@@ -44,4 +44,5 @@ test "a run that's nearly all gaps is refused" {
   gaps = List.filled_by(7, slot => (Size(slot), Change.missing))
   expect read(write([pattern(gaps[..6])]), 2) succeeds
   expect read(write([pattern(gaps)]), 1) fails Malformed {}
+  expect read(write([pattern(gaps), :loose([1, 2])]), 3) fails Malformed {}
 }

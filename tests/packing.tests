@@ -96,3 +96,11 @@ test "kinds that don't match the archive are refused" {
     stored: 0,
   }
 }
+
+test "a failure says what was wrong" {
+  expect "{mailtimes.PackError.no_such_row(4)}" == "link 4 names a row that has no event"
+  expect "{mailtimes.OpenError.too_many_events(9)}"
+    == "the archive has more events than max_events, which is 9"
+  expect "{KindMismatch { kind: :delay, given: 2, stored: 3 }}"
+    == "2 rows are of kind delay, but the archive has 3"
+}

@@ -1,0 +1,51 @@
+// Packs five million events of each sort of traffic, checks every promise, and checks that the
+// archives haven't grown.
+
+import mailtimes { Archive, Kind }
+import ../bench/traffic { Log, Traffic }
+
+const size = 5_000_000
+const tolerance = 1s
+
+table most_bits_per_event(shape: Traffic) -> F64 {
+  :campaign   => 0.02
+  :busy       => 0.035
+  :light      => 1.7
+  :sparse     => 7.8
+  :throttled  => 0.4
+  :stuck      => 0.005
+  :greylisted => 0.005
+}
+
+fn main() {
+  for shape in Traffic.all {
+    log = traffic.generate(shape, size, 2)
+    archive = Archive.open(mailtimes.pack(log.events, log.links, tolerance).bytes())
+    bits = F64(archive.bytes().size * 8) / F64(log.events.size)
+    if bits > most_bits_per_event(shape) { panic("{shape.name} takes {bits} bits an event") }
+    check_times(log, archive.unpack(log.events.map(event => event.kind)))
+    for kind in Kind.all { check_counts(archive, kind) }
+  }
+}
+
+fn check_times(log: Log, moved: [Moment]) {
+  if moved.size != log.events.size { panic("an event was lost") }
+  for row, event in log.events {
+    if (moved[row] - event.time).abs() > tolerance { panic("row {row} moved too far") }
+    if moved[row].round_down(1m) != event.time.round_down(1m) { panic("row {row} left its minute") }
+  }
+
+  if log.links.any(link => moved[link.earlier] >= moved[link.later]) { panic("a link was broken") }
+}
+
+// The buckets' width is odd, so that their edges fall inside runs and between ticks.
+fn check_counts(archive: Archive, kind: Kind) {
+  buckets = 20_000
+  times = archive.times(kind)
+  width = ((times.max() else return) - traffic.start) / buckets + 1001us
+  var expected = List.filled(buckets, 0)
+  for time in times { expected[(time - traffic.start) / width] += 1 }
+  if archive.histogram(kind, traffic.start, width, buckets) != expected {
+    panic("a count is wrong")
+  }
+}
