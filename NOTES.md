@@ -23,3 +23,6 @@
 - A negative tolerance, or a link to a row that doesn't exist, is refused. A link from an event to
   itself, a repeated link and a cycle of links are all accepted.
 - A period that ends before it starts has no events.
+- A histogram's width has to be above zero. Any other is the caller's bug, and panics.
+- `unpack` refuses kinds whose totals don't match the archive's. It can't tell if they're reordered.
+- Archives of version 1 have to stay readable. The bytes that `pack` writes may change.
