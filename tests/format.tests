@@ -1,13 +1,104 @@
-import codec
-import mailtimes { Archive }
-import ./helpers { varied_events }
+// People keep archives for years, so the bytes here and in version_1/ must stay readable however
+// the fitter changes. Version 1's `pack` wrote them, from the logs below. Never write them again:
+// if one of these tests fails, the reader has changed, and that needs a new version.
 
-// People keep archives for years, so these bytes must stay readable however the fitter changes.
+import codec
+import crc
+import mailtimes { Archive, Event, Kind }
+import random
+import ./helpers { at_ms, dawn, expect_exact_counts, noon, varied_events }
+
 const version_1 = "4d544301e8072812828180c2cd281295c345ec3cba97f62d589928168281cb4b4280775245ea5501"
   + "0194980f3a2ffebe3ff4281c014a04a570d17a0046d72f9698e677f48d212c9585046f6791776f4828169612"
 
-test "an archive of version 1 can still be read" {
-  events = varied_events()
-  archive = Archive.open(codec.from_hex(version_1) else panic("it's hex"))
+// These were packed with no tolerance.
+const in_seconds: [u8] = embed "version_1/seconds.mtc"
+const in_milliseconds: [u8] = embed "version_1/milliseconds.mtc"
+const in_microseconds: [u8] = embed "version_1/microseconds.mtc"
+const in_several_blocks: [u8] = embed "version_1/blocks.mtc"
+const across_all_time: [u8] = embed "version_1/far.mtc"
+
+// This is `irregular_events(1us)` again, with a tolerance of 40 us.
+const with_round_numbers: [u8] = embed "version_1/moved.mtc"
+
+// Each kind has enough loose events, runs, lanes and exceptions that the odds of every field stop
+// being new.
+fn irregular_events(unit: Duration) -> List<Event> {
+  var rng = random.new(unit.micros()), events = List<Event>(), now = 0
+  for stretch in 0..240 {
+    kind = Kind.all[stretch % 3]
+    offsets = List.filled_by([1, 1, 2, 5][rng.below(4)], _ => rng.below(3000))
+    sevenths = [0, 70_000, 70_000, -9000, rng.below(1 << 20)][rng.below(5)]
+    for slot in 0..rng.below(70) {
+      time = now + offsets[slot % offsets.size] + (slot / offsets.size * sevenths + 3) / 7
+      shifts: List<Int> = match rng.below(40) {
+        0 => []
+        1 => [rng.below(900)]
+        2 => [-rng.below(900), -rng.below(900), 0]
+        else => [0]
+      }
+
+      for shift in shifts {
+        events.push(Event { kind, time: noon + unit * (time + shift) })
+      }
+    }
+
+    now += rng.below(1 << rng.below(24))
+  }
+
+  events
+}
+
+// The attempts spill into a third block, the delays fill exactly one, and the acceptances are one
+// short of that. Each stream changes its pace, so that no two blocks are alike.
+fn long_streams() -> List<Event> {
+  var events = List<Event>()
+  for (kind, size) in [(Kind.attempt, 131_073), (:delay, 65_536), (:acceptance, 65_535)] {
+    for i in 0..size {
+      events.push(Event { kind, time: at_ms(i * (3 + i / 50_000)) })
+    }
+  }
+
+  events
+}
+
+// The offsets between these need every length that a number can have, and reach both ends of time.
+fn far_events() -> List<Event> {
+  var events = List<Event>()
+  for bits in 0..=60 {
+    for micros in [0, 1 << bits, 0, (1 << bits) - 1, (1 << bits) / 3] {
+      events.push(Event { kind: :delay, time: dawn + micros * 1us })
+    }
+  }
+
+  events
+}
+
+fn expect_holds(bytes: [u8], events: [Event]) {
+  archive = Archive.open(bytes)
   expect archive.unpack(events.map(event => event.kind)) == events.map(event => event.time)
+  expect_exact_counts(archive)
+}
+
+test "an archive of version 1 can still be read" {
+  expect_holds(codec.from_hex(version_1) else panic("it's hex"), varied_events())
+}
+
+test "version 1 can still be read in each unit" {
+  expect_holds(in_seconds, irregular_events(1s))
+  expect_holds(in_milliseconds, irregular_events(1ms))
+  expect_holds(in_microseconds, irregular_events(1us))
+}
+
+test "version 1 can still be read across blocks" { expect_holds(in_several_blocks, long_streams()) }
+
+test "version 1 can still be read at the ends of time" {
+  expect_holds(across_all_time, far_events())
+}
+
+test "times that version 1 moved are still read as it moved them" {
+  events = irregular_events(1us)
+  moved = Archive.open(with_round_numbers).unpack(events.map(event => event.kind))
+  for row, event in events { expect (moved[row] - event.time).abs() <= 40us }
+  expect crc.crc32(0, moved.map(time => "{time.micros()}").join(" ")) == 2_069_913_210
 }
