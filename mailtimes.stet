@@ -140,6 +140,9 @@ pub fn Archive.size(self, kind: Kind) -> Int { @streams[Int(kind)].sum(block => 
 
 // Counts the events of a kind at `from` or later and before `until`, without decoding them.
 pub fn Archive.count(self, kind: Kind, from: Moment, until: Moment) -> Int {
+  claim never allocates
+  claim never uses Piece.each_time
+
   if until <= from { return 0 }
   @count_before(kind, until.micros()) - @count_before(kind, from.micros())
 }
@@ -154,6 +157,7 @@ pub fn Archive.histogram(
 ) -> List<Int> {
   require width > 0s
   claim result.size == buckets
+  claim never uses Piece.each_time
 
   var counts = List<Int>(), edge = from.micros(), earlier = @count_before(kind, edge)
   for _ in 0..buckets {

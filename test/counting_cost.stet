@@ -1,0 +1,60 @@
+// Checks that opening an archive and counting from it don't expand its runs. It compares their
+// times with that of decoding, so the machine's speed doesn't matter, and each limit is more than
+// ten times what's been measured.
+
+import mailtimes { Archive }
+import ../bench/traffic { Traffic }
+
+const size = 2_000_000
+const queries = 100
+
+// A count that expanded even half of one block would take longer than decoding this many events.
+const events_per_count = 10_000
+
+fn main() {
+  for shape in [Traffic.greylisted, :stuck] { check(shape) }
+}
+
+fn check(shape: Traffic) {
+  log = traffic.generate(shape, size, 3)
+  archive = mailtimes.pack(log.events, log.links, 1s)
+  times = archive.times(:attempt)
+  width = (times[times.size - 1] - traffic.start) / queries
+
+  decoding = fastest(() => archive.times(:attempt).count(time => time >= traffic.start))
+  opening = fastest(() => Archive.open(archive.bytes()).size(:attempt))
+  counting = fastest(
+    () => List
+      .filled_by(queries, i => {
+        from = traffic.start + width * i
+        archive.count(:attempt, from, from + width)
+      })
+      .sum()
+  )
+  bucketing = fastest(() => archive.histogram(:attempt, traffic.start, width, queries).sum())
+  if opening > decoding {
+    panic("{shape.name}: open took {opening}, and decoding {decoding}")
+  }
+
+  limit = decoding * (queries * events_per_count) / times.size
+  if counting > limit {
+    panic("{shape.name}: counts took {counting}, and may take {limit}")
+  }
+
+  if bucketing > limit {
+    panic("{shape.name}: a histogram took {bucketing}, and may take {limit}")
+  }
+}
+
+// The best of several tries leaves out any time for which the machine was busy. The work returns a
+// number of events, so that it can't be optimized away.
+fn fastest<E>(work: fn() -> Int fails E) -> Duration fails E {
+  var best = 1h
+  for _ in 0..15 {
+    began = Clock.monotonic()
+    if work() == 0 { panic("no events were found") }
+    best = min(best, Clock.monotonic() - began)
+  }
+
+  best
+}
