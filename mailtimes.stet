@@ -45,6 +45,7 @@ pub type Archive { bytes: List<u8>, tick: TickSize, streams: List<List<Block>> }
   where streams.size == container.stream_count
 
 type Block { size: Size, pieces: List<Piece>, tally: Tally }
+  claim every piece in @pieces { piece.is_ordered() }
 
 // Packs the events' times. Each may move by up to `tolerance`, but stays in its minute, and stays
 // on the same side of every event that it's linked to.
@@ -141,7 +142,7 @@ pub fn Archive.size(self, kind: Kind) -> Int { @streams[Int(kind)].sum(block => 
 // Counts the events of a kind at `from` or later and before `until`, without decoding them.
 pub fn Archive.count(self, kind: Kind, from: Moment, until: Moment) -> Int {
   claim never allocates
-  claim never uses Piece.each_time
+  claim never uses Piece.decode
 
   if until <= from { return 0 }
   @count_before(kind, until.micros()) - @count_before(kind, from.micros())
@@ -157,7 +158,7 @@ pub fn Archive.histogram(
 ) -> List<Int> {
   require width > 0s
   claim result.size == buckets
-  claim never uses Piece.each_time
+  claim never uses Piece.decode
 
   var counts = List<Int>(), edge = from.micros(), earlier = @count_before(kind, edge)
   for _ in 0..buckets {
@@ -186,12 +187,11 @@ pub fn Archive.times(self, kind: Kind) -> List<Moment> {
 }
 
 fn Block.expand(self, tick: TickSize, edit out: [Moment]) {
-  var row = 0
-  for piece in @pieces {
-    piece.each_time(time => {
-      out[row] = Moment.checked_from_micros(time * tick) else panic("open checked every time")
-      row += 1
-    })
+  var ticks = List<Int>()
+  ticks.reserve(@size)
+  for piece in @pieces { piece.decode(edit ticks) }
+  for row, time in ticks {
+    out[row] = Moment.checked_from_micros(time * tick) else panic("open checked every time")
   }
 }
 

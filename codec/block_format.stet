@@ -14,10 +14,12 @@
 
 must only panic explicitly
 
-import ./numbers { Model }
 import ./line { Line, LineSize, Phase, Step, Tick }
 import ./numbers { Model }
-import ./pieces { Change, Exception, Period, Piece, Run, block_size, lane_size, max_slots_per_row }
+import ./pieces {
+  Change, Exception, Period, Piece, Run, block_size, lane_size, max_slots_per_row, are_ordered,
+  times_of,
+}
 import ./range_coder { Decoder, Encoder, Odds }
 
 pub type Malformed {}
@@ -62,10 +64,18 @@ pub fn write(pieces: [Piece]) -> List<u8> {
 pub fn read(bytes: [u8], size: Size) -> List<Piece> fails Malformed {
   require size <= block_size
   claim never panics
+  claim terminates
+  claim if succeeds { result.size <= size and times_of(result).size == size }
+  claim if succeeds {
+    every piece in result { piece.is_ordered() }
+  }
 
   var reader = Reader { decoder: Decoder.new(bytes) }, pieces = List<Piece>()
   var left = Int(size), is_run = false
   while left > 0 {
+    invariant 0 <= left and pieces.size <= size - left and times_of(pieces).size == size - left
+    invariant every piece in pieces { piece.is_ordered() }
+
     is_run = reader.decoder.get(edit reader.models.is_run[Int(is_run)])
     piece: Piece = if is_run { :run(reader.get_run(left)) } else { :loose(reader.get_loose(left)) }
     rows = piece.size()
@@ -116,6 +126,8 @@ fn Writer.put_run(edit self, run: Run) {
 }
 
 fn Reader.get_run(edit self, most_rows: Size) -> Run {
+  claim if succeeds { are_ordered(result.exceptions, result.slots) }
+
   slots = LineSize.of(1 + @models.run_size.get(edit @decoder)) else fail Malformed {}
   period = Period.of(1 + @models.period.get(edit @decoder)) else fail Malformed {}
   if period > slots { fail Malformed {} }
@@ -166,11 +178,16 @@ fn Writer.put_exceptions(edit self, run: Run) {
 }
 
 fn Reader.get_exceptions(edit self, run: Run, most_rows: Size) -> List<Exception> {
+  claim if succeeds { are_ordered(result, run.slots) }
+
   count = @models.exception_count.get(edit @decoder)
   if not (0 <= count <= most_rows * max_slots_per_row) { fail Malformed {} }
 
   var exceptions = List<Exception>(), next = 0
   for _ in 0..count {
+    invariant are_ordered(exceptions, run.slots)
+    invariant next == (exceptions.last()?.next_slot() else 0)
+
     gap = @models.exception_gap.get(edit @decoder)
     if not (0 <= gap < run.slots - next) { fail Malformed {} }
     slot = next + gap

@@ -28,7 +28,7 @@ test "every sort of piece reads back" {
 
 test "a run's times, worked by hand" {
   var times = List<Int>()
-  every_sort_of_piece()[1].each_time(time => times.push(time))
+  every_sort_of_piece()[1].decode(edit times)
   expect times == [100, 5, 6, 200, 90, 111, 101, 121, 124]
 }
 

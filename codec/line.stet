@@ -25,9 +25,15 @@ pub fn is_within_reach(step: Step, size: LineSize) -> Bool {
   -max_travel <= i128(step) * i128(size - 1) <= max_travel
 }
 
+pub spec fn Line.exact_time(self, at: Int) -> Int {
+  opaque
+
+  @first + (@phase + at * @step).floor_div(one_tick)
+}
+
 pub fn Line.time(self, at: Int) -> Int {
   require 0 <= at < @size
-  claim result == @first + (@phase + at * @step).floor_div(one_tick)
+  claim result == @exact_time(at)
   claim -(1 << 42) <= result - @first <= 1 << 42
 
   @first + ((@phase + at * @step) >> fraction_bits)

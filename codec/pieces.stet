@@ -1,5 +1,7 @@
 // What a block of one kind's events is made of, once it's been fitted or read.
 
+part proofs/pieces
+
 import ./line { Line, LineSize, Step, Tick }
 
 // Blocks are fitted and read independently, so they can use every core.
@@ -54,6 +56,7 @@ pub fn Run.step(self) -> Step { @lanes[0].step }
 
 pub fn Run.time(self, slot: Size) -> Int {
   require slot < @slots
+  claim result == @slot_time(slot)
   claim -(1 << 61) <= result <= 1 << 61
 
   @lanes[slot % @lanes.size].time(slot / @lanes.size)
@@ -71,38 +74,117 @@ pub fn Run.exception_base(self, earlier: [Exception], slot: Size) -> Int {
 }
 
 pub fn Piece.size(self) -> Int {
+  claim if @is_ordered() { result == @times().size }
+
   match self {
     :loose(times) => times.size
     :run(run) => {
+      proof if @is_ordered() { rows_through(run, run.exceptions.size) }
       extra = run.exceptions.count(exception => exception.change is :extra(_))
       run.slots + extra - run.exceptions.count(exception => exception.change is :missing)
     }
   }
 }
 
-// Calls `visit` with the time of each event, in the order of their rows.
-pub inline fn Piece.each_time(self, visit: fn(Int)) {
+// Adds the time of each event to `out`, in the order of their rows.
+pub fn Piece.decode(self, edit out: List<Int>) {
+  proved require @is_ordered()
+  claim never panics
+  claim out == old out + @times()
+
   match self {
-    :loose(times) => for time in times { visit(time) }
+    :loose(times) => for time in times { out.push(time) }
     :run(run) => {
       var next = 0
-      for exception in run.exceptions {
-        run.each_slot_time(next, exception.slot, visit)
-        if exception.change.time() is some(time) { visit(time) }
+      for at, exception in run.exceptions {
+        invariant next == run.slot_after(at)
+        invariant out == old out + run.times_through(at)
+
+        run.decode_slots(next, exception.slot, edit out)
+        if exception.change.time() is some(time) { out.push(time) }
         next = exception.next_slot()
       }
 
-      run.each_slot_time(next, run.slots, visit)
+      run.decode_slots(next, run.slots, edit out)
     }
   }
 }
 
 // Gives the same times as `time`, with no division for each one.
-inline fn Run.each_slot_time(self, from: Int, until: Int, visit: fn(Int)) {
+inline fn Run.decode_slots(self, from: Int, until: Int, edit out: List<Int>) {
+  proved require 0 <= from <= until <= @slots
+  claim never panics
+  claim out == old out + @slot_times(from, until)
+
   var lane = from % @lanes.size, cycle = from / @lanes.size
-  for _ in from..until {
-    visit(@lanes[lane].time(cycle))
+  for slot in from..until {
+    invariant lane == slot % @lanes.size and cycle == slot / @lanes.size
+    invariant out == old out + @slot_times(from, slot)
+
+    out.push(@lanes[lane].time(cycle))
     lane += 1
     if lane == @lanes.size { (lane, cycle) = (0, cycle + 1) }
   }
+}
+
+// The rest of this file says which times a piece stands for. The decoder and the tally are each
+// proved against it.
+
+pub spec fn times_of(pieces: [Piece]) -> [Int] { pieces.flat_map(piece => piece.times()) }
+
+pub spec fn Piece.times(self) -> [Int] {
+  match self {
+    :loose(times) => times.map(time => Int(time))
+    :run(run) => run.times()
+  }
+}
+
+pub spec fn Run.times(self) -> [Int] {
+  @times_through(@exceptions.size) + @slot_times(@slot_after(@exceptions.size), @slots)
+}
+
+// The times of the rows up to the end of the first `count` exceptions.
+pub spec fn Run.times_through(self, count: Int) -> [Int] {
+  decreases count
+
+  if not (1 <= count <= @exceptions.size) { return [] }
+  last = @exceptions[count - 1]
+  @times_through(count - 1) + @slot_times(@slot_after(count - 1), last.slot) + last.change.times()
+}
+
+// The first slot that's left after the first `count` exceptions.
+pub spec fn Run.slot_after(self, count: Int) -> Int {
+  if not (1 <= count <= @exceptions.size) { return 0 }
+  last = @exceptions[count - 1]
+  if last.change is :extra(_) { last.slot } else { last.slot + 1 }
+}
+
+pub spec fn Change.times(self) -> [Int] {
+  match self {
+    :extra(time) | :moved(time) => [Int(time)]
+    :missing => []
+  }
+}
+
+pub spec fn Run.slot_times(self, from: Int, until: Int) -> [Int] {
+  decreases until - from
+  claim result.size == max(until - from, 0)
+
+  if until <= from { [] } else { @slot_times(from, until - 1) + [@slot_time(until - 1)] }
+}
+
+pub spec fn Run.slot_time(self, slot: Int) -> Int {
+  opaque
+
+  @lanes[slot.floor_mod(@lanes.size)].exact_time(slot.floor_div(@lanes.size))
+}
+
+// Whether each exception is inside its run, and comes after any slot that was vacated before it.
+pub spec fn Piece.is_ordered(self) -> Bool {
+  if self is :run(run) { are_ordered(run.exceptions, run.slots) } else { true }
+}
+
+pub spec fn are_ordered(exceptions: [Exception], slots: Int) -> Bool {
+  every exception in exceptions { exception.slot < slots }
+    and every at in 1..exceptions.size { exceptions[at - 1].next_slot() <= exceptions[at].slot }
 }
