@@ -55,6 +55,7 @@ pub fn Line.latest(self) -> Int {
 pub fn Line.count_before(self, limit: Int) -> Int {
   // Those are exactly its first `result` times, or its last ones if it runs backward.
   claim 0 <= result <= @size
+  claim result == @number_before(limit, @size) by { sorted_count(self, limit, result, @size) }
   claim every at in 0..@size {
     (@time(at) < limit) == if @step < 0 { at >= @size - result } else { at < result }
   }
@@ -64,4 +65,36 @@ pub fn Line.count_before(self, limit: Int) -> Int {
 
   distance = (limit - @first) * one_tick - @phase
   if @step > 0 { distance.ceil_div(@step) } else { @size - 1 - distance.floor_div(@step) }
+}
+
+// How many of the line's first `count` times are less than `limit`.
+pub spec fn Line.number_before(self, limit: Int, count: Int) -> Int {
+  decreases count
+  claim 0 <= result <= max(count, 0)
+
+  if count <= 0 { return 0 }
+  @number_before(limit, count - 1) + Int(@exact_time(count - 1) < limit)
+}
+
+proof fn sorted_count(line: Line, limit: Int, total: Int, count: Int) {
+  require 0 <= total <= line.size, 0 <= count <= line.size
+  require every at in 0..line.size {
+    (line.exact_time(at) < limit)
+      == if line.step < 0 { at >= line.size - total } else { at < total }
+  }
+
+  decreases count
+  claim line.number_before(limit, count)
+    == if line.step < 0 { max(count - (line.size - total), 0) } else { min(count, total) }
+
+  if count > 0 { sorted_count(line, limit, total, count - 1) }
+}
+
+// A line is counted whole, or not at all, if the limit is outside it.
+pub proof fn Line.count_outside(self, limit: Int) {
+  claim if limit <= @earliest() { @number_before(limit, @size) == 0 }
+  claim if limit > @latest() { @number_before(limit, @size) == @size }
+
+  if limit <= @earliest() { sorted_count(self, limit, 0, @size) }
+  if limit > @latest() { sorted_count(self, limit, @size, @size) }
 }

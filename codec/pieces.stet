@@ -188,3 +188,26 @@ pub spec fn are_ordered(exceptions: [Exception], slots: Int) -> Bool {
   every exception in exceptions { exception.slot < slots }
     and every at in 1..exceptions.size { exceptions[at - 1].next_slot() <= exceptions[at].slot }
 }
+
+pub spec fn number_before(times: [Int], limit: Int) -> Int { times.count(time => time < limit) }
+
+pub spec fn lanes_before(lanes: [Line], limit: Int) -> Int {
+  lanes.sum(line => line.number_before(limit, line.size))
+}
+
+// The times that the first `count` exceptions store.
+pub spec fn Run.single_times(self, count: Int) -> [Int] {
+  decreases count
+
+  if not (1 <= count <= @exceptions.size) { return [] }
+  @single_times(count - 1) + @exceptions[count - 1].change.times()
+}
+
+// The times of the slots that the first `count` exceptions vacate.
+pub spec fn Run.vacated_times(self, count: Int) -> [Int] {
+  decreases count
+
+  if not (1 <= count <= @exceptions.size) { return [] }
+  last = @exceptions[count - 1]
+  @vacated_times(count - 1) + if last.change is :extra(_) { [] } else { [@slot_time(last.slot)] }
+}

@@ -1,7 +1,11 @@
 // Counts a block's events by time, from its pieces.
 
+must only panic explicitly
+
+part proofs/tally
+
 import ./line { Line }
-import ./pieces { Piece }
+import ./pieces { Piece, block_size, lanes_before, max_period, number_before, times_of }
 
 pub type Tally {
   // The times that are stored one by one, sorted.
@@ -11,55 +15,139 @@ pub type Tally {
   // The runs' lanes, sorted by their earliest times.
   entries: List<Entry>,
 }
+  claim is_rising(@singles) and is_rising(@vacated)
+  claim is_index(@entries)
 
 // `total` and `reach` are the number of times and the latest time in this line and all before it.
 type Entry { line: Line, earliest: Int, total: Int, reach: Int }
 
+const max_lines = block_size * max_period
+
 pub fn Tally.of(pieces: [Piece]) -> Tally {
+  proved require pieces.size <= block_size and every piece in pieces { piece.is_ordered() }
+  claim never panics
+  claim every limit: Int {
+    result.number_before(limit) == number_before(times_of(pieces), limit)
+  }
+
   var singles = List<Int>(), vacated = List<Int>(), lines = List<Line>()
-  for piece in pieces {
-    match piece {
-      :loose(times) => for time in times { singles.push(time) }
-      :run(run) => {
-        lines.extend(run.lanes)
-        for exception in run.exceptions {
-          if exception.change.time() is some(time) { singles.push(time) }
-          if exception.change.vacates_slot() { vacated.push(run.time(exception.slot)) }
-        }
-      }
+  for done, piece in pieces {
+    invariant lines.size <= done * max_period
+    invariant every limit: Int {
+      net_before(lines, vacated, singles, limit) == number_before(times_of(pieces[..done]), limit)
     }
+
+    add_piece(piece, edit lines, edit vacated, edit singles)
   }
 
   singles.sort()
   vacated.sort()
   lines.sort_by(line => line.earliest())
+  Tally { singles, vacated, entries: index(lines) }
+}
 
-  var total = 0, reach = Int.min_value()
-  entries = lines.map(line => {
+fn add_piece(
+  piece: Piece,
+  edit lines: List<Line>,
+  edit vacated: List<Int>,
+  edit singles: List<Int>,
+) {
+  proved require piece.is_ordered()
+  claim never panics
+  claim lines.size <= old lines.size + max_period
+  claim every limit: Int {
+    net_before(lines, vacated, singles, limit)
+      == net_before(old lines, old vacated, old singles, limit)
+        + number_before(piece.times(), limit)
+  } by {
+    if piece is :run(run) { run.count_by_lanes(limit) }
+  }
+
+  match piece {
+    :loose(times) => for at, time in times {
+      invariant singles == old singles + piece.times()[..at]
+
+      singles.push(time)
+    }
+    :run(run) => {
+      lines.extend(run.lanes)
+      for at, exception in run.exceptions {
+        invariant singles == old singles + run.single_times(at)
+        invariant vacated == old vacated + run.vacated_times(at)
+
+        if exception.change.time() is some(time) { singles.push(time) }
+        if exception.change.vacates_slot() { vacated.push(run.time(exception.slot)) }
+      }
+    }
+  }
+}
+
+fn index(lines: [Line]) -> List<Entry> {
+  proved require lines.size <= max_lines
+  proved require every j in 0..lines.size {
+    every i in 0..j { lines[i].earliest() <= lines[j].earliest() }
+  }
+
+  claim never panics
+  claim is_index(result) and lines_of(result) == lines
+
+  var entries = List<Entry>(), total = 0, reach = Int.min_value()
+  entries.reserve(lines.size)
+  for at, line in lines {
+    invariant entries.size == at and every i in 0..at { entries[i].line == lines[i] }
+    invariant 0 <= total <= at << 20
+    invariant total == (entries.last()?.total else 0)
+    invariant every i in 0..at { lines[i].latest() <= reach }
+    invariant is_index(entries)
+
     total += line.size
     reach = max(reach, line.latest())
-    Entry { line, earliest: line.earliest(), total, reach }
-  })
+    entries.push(Entry { line, earliest: line.earliest(), total, reach })
+  }
 
-  Tally { singles, vacated, entries }
+  entries
 }
 
 // Returns the number of events whose times are less than `limit`.
 pub fn Tally.count_before(self, limit: Int) -> Int {
-  @lines_count_before(limit)
+  claim never panics
+  claim result == @number_before(limit)
+
+  lines_count_before(@entries, limit)
     - sorted_count_before(@vacated, limit)
     + sorted_count_before(@singles, limit)
 }
 
 // Only the lines that might span the limit are looked at. The totals cover the rest.
-fn Tally.lines_count_before(self, limit: Int) -> Int {
-  last = @entries.last() else return 0
-  if limit <= @entries[0].earliest { return 0 }
-  if limit > last.reach { return last.total }
+fn lines_count_before(entries: [Entry], limit: Int) -> Int {
+  proved require is_index(entries)
+  claim never panics
+  claim 0 <= result <= max_lines << 20
+  claim result == entries_before(entries, limit)
 
+  last = entries.last() else return 0
+  if limit <= entries[0].earliest {
+    proof none_before(entries, 0, limit)
+    return 0
+  }
+
+  if limit > last.reach {
+    proof all_before(entries, entries.size - 1, entries.size - 1, limit)
+    return last.total
+  }
+
+  end = entries.partition_point(entry => entry.earliest < limit)
+  proof none_before(entries, end, limit)
   var count = 0
-  for entry in reverse @entries[..@entries.partition_point(entry => entry.earliest < limit)] {
-    if entry.reach < limit { return count + entry.total }
+  for at, entry in reverse entries[..end] {
+    invariant count == entries_before(entries[at..], limit)
+    invariant 0 <= count <= (end - at) << 20
+
+    if entry.reach < limit {
+      proof all_before(entries, at, at, limit)
+      return count + entry.total
+    }
+
     count += entry.line.count_before(limit)
   }
 
@@ -67,8 +155,16 @@ fn Tally.lines_count_before(self, limit: Int) -> Int {
 }
 
 fn sorted_count_before(times: [Int], limit: Int) -> Int {
+  proved require is_rising(times)
+  claim never panics
+  claim result == number_before(times, limit)
+
   // Most blocks are wholly on one side of any limit.
   if times.is_empty() or limit <= times[0] { return 0 }
   if limit > times[times.size - 1] { return times.size }
   times.partition_point(time => time < limit)
+}
+
+pub spec fn Tally.number_before(self, limit: Int) -> Int {
+  net_before(lines_of(@entries), @vacated, @singles, limit)
 }
