@@ -7,8 +7,8 @@ import system
 import ./codec/block_format
 import ./codec/container { Contents, PackedBlock, TickSize }
 import ./codec/fitting
-import ./codec/pieces { Piece, block_size }
-import ./codec/tally { Tally }
+import ./codec/pieces { Piece, block_size, number_before }
+import ./codec/stream { Stream }
 import ./codec/windows { Window, is_close, is_same_order }
 
 pub type Kind = attempt | delay | acceptance
@@ -41,11 +41,8 @@ KindMismatch is Shown {
 }
 
 // The packed times of a list of events, as one stream for each kind.
-pub type Archive { bytes: List<u8>, tick: TickSize, streams: List<List<Block>> }
+pub type Archive { bytes: List<u8>, streams: List<Stream> }
   where streams.size == container.stream_count
-
-type Block { size: Size, pieces: List<Piece>, tally: Tally }
-  claim every piece in @pieces { piece.is_ordered() }
 
 // Packs the events' times. Each may move by up to `tolerance`, but stays in its minute, and stays
 // on the same side of every event that it's linked to.
@@ -117,35 +114,29 @@ fn encode(kinds: [Kind], allowed: [Window], tick: TickSize) -> List<u8> {
 // if they come from someone that you don't trust.
 pub fn Archive.open(bytes: [u8], max_events: Size = system.default_decode_limit) -> Archive
     fails OpenError {
+  claim never panics
+  claim terminates
+
   contents = container.read(bytes, max_events)
-  streams =
-    contents.streams.map(blocks => parallel.map(blocks, block => read_block(block, contents.tick)))
-  Archive { bytes, tick: contents.tick, streams }
-}
-
-fn read_block(packed: PackedBlock, tick: TickSize) -> Block fails OpenError {
-  pieces = block_format.read(packed.bytes, packed.size) catch _ { fail :damaged }
-  tally = Tally.of(pieces)
-
-  // Every time has to be one that a Moment can hold.
-  last = windows.max_micros / tick
-  if tally.count_before(last + 1) - tally.count_before(-last) != packed.size { fail :damaged }
-  Block { size: packed.size, pieces, tally }
+  Archive { bytes, streams: contents.streams.map(blocks => Stream.read(blocks, contents.tick)) }
 }
 
 // The bytes to save.
 pub fn Archive.bytes(self) -> [u8] { @bytes }
 
 // The number of events of a kind.
-pub fn Archive.size(self, kind: Kind) -> Int { @streams[Int(kind)].sum(block => block.size) }
+pub fn Archive.size(self, kind: Kind) -> Int { @streams[Int(kind)].size }
 
 // Counts the events of a kind at `from` or later and before `until`, without decoding them.
 pub fn Archive.count(self, kind: Kind, from: Moment, until: Moment) -> Int {
+  claim result == @times(kind).count(time => from <= time < until)
+  claim never panics
   claim never allocates
   claim never uses Piece.decode
 
   if until <= from { return 0 }
-  @count_before(kind, until.micros()) - @count_before(kind, from.micros())
+  events = @streams[Int(kind)]
+  events.count_before(until.micros()) - events.count_before(from.micros())
 }
 
 // Counts the events of a kind in each of `buckets` periods of the same width, one after another.
@@ -158,13 +149,28 @@ pub fn Archive.histogram(
 ) -> List<Int> {
   require width > 0s
   claim result.size == buckets
+  claim every at in 0..buckets {
+    result[at] == number_in_bucket(@times(kind), from, width, at)
+  }
+
+  claim never panics
   claim never uses Piece.decode
 
-  var counts = List<Int>(), edge = from.micros(), earlier = @count_before(kind, edge)
-  for _ in 0..buckets {
+  events = @streams[Int(kind)]
+  var counts = List<Int>(), edge = from.micros(), earlier = events.count_before(edge)
+  for at in 0..buckets {
+    invariant edge == min(from.micros() + at * width.micros(), windows.max_micros + 1)
+    invariant earlier == number_before(events.micros(), edge)
+    invariant counts.size == at
+    invariant every done in 0..at {
+      counts[done] == number_in_bucket(@times(kind), from, width, done)
+    }
+
+    proof bucket_between_edges(@times(kind), from, width, at)
+
     // There are no events past the last Moment, so the edge needn't go further.
     edge = min(edge + width.micros(), windows.max_micros + 1)
-    total = @count_before(kind, edge)
+    total = events.count_before(edge)
     counts.push(total - earlier)
     earlier = total
   }
@@ -172,27 +178,30 @@ pub fn Archive.histogram(
   counts
 }
 
-fn Archive.count_before(self, kind: Kind, micros: Int) -> Int {
-  limit = micros.ceil_div(@tick)
-  @streams[Int(kind)].sum(block => block.tally.count_before(limit))
+spec fn number_in_bucket(times: [Moment], from: Moment, width: Duration, bucket: Int) -> Int {
+  opaque
+
+  start = from.micros() + bucket * width.micros()
+  times.count(time => start <= time.micros() < start + width.micros())
+}
+
+proof fn bucket_between_edges(times: [Moment], from: Moment, width: Duration, bucket: Int) {
+  require width > 0s
+
+  spec micros = times.map(time => time.micros())
+  spec start = min(from.micros() + bucket * width.micros(), windows.max_micros + 1)
+  spec end = min(start + width.micros(), windows.max_micros + 1)
+  claim number_in_bucket(times, from, width, bucket)
+    == number_before(micros, end) - number_before(micros, start)
 }
 
 // Decodes the times of one kind's events, in the order of their rows.
 pub fn Archive.times(self, kind: Kind) -> List<Moment> {
-  blocks = @streams[Int(kind)]
-  var times = List.filled(@size(kind), Moment.epoch())
-  bounds = List.filled_by(blocks.size + 1, block => min(block * block_size, times.size))
-  parallel.parts(edit times, bounds, (block, edit part) => blocks[block].expand(@tick, edit part))
-  times
-}
+  claim result.size == @size(kind)
+  claim never panics
+  claim terminates
 
-fn Block.expand(self, tick: TickSize, edit out: [Moment]) {
-  var ticks = List<Int>()
-  ticks.reserve(@size)
-  for piece in @pieces { piece.decode(edit ticks) }
-  for row, time in ticks {
-    out[row] = Moment.checked_from_micros(time * tick) else panic("open checked every time")
-  }
+  @streams[Int(kind)].times()
 }
 
 // Decodes the time of every row. The archive holds only times, so it needs the rows' kinds, in the

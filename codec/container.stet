@@ -39,6 +39,12 @@ OpenError is Shown {
 pub data PackedBlock { size: Size, bytes: List<u8> } where 1 <= size <= block_size
 pub data Contents { tick: TickSize, streams: List<List<PackedBlock>> }
 
+// Whether every block but the last is full.
+pub spec fn is_stream(blocks: [PackedBlock]) -> Bool {
+  blocks.size * block_size <= Size.largest()
+    and every at in 0..blocks.size - 1 { blocks[at].size == block_size }
+}
+
 pub fn write(contents: Contents) -> List<u8> {
   var out = copy magic.bytes
   out.push(version)
@@ -55,6 +61,10 @@ pub fn write(contents: Contents) -> List<u8> {
 
 pub fn read(bytes: [u8], max_events: Size) -> Contents fails OpenError {
   claim never panics
+  claim if succeeds { result.streams.size == stream_count }
+  claim if succeeds {
+    every blocks in result.streams { is_stream(blocks) }
+  }
 
   if not bytes.starts_with(magic) { fail :not_an_archive }
   found = bytes.get(magic.size) else fail :damaged

@@ -1,0 +1,149 @@
+// One kind's events, as the blocks that were read from an archive.
+
+must only panic explicitly
+
+import parallel
+import ./block_format
+import ./container { OpenError, PackedBlock, TickSize, is_stream }
+import ./pieces { Piece, block_size, number_before, times_of }
+import ./tally { Tally }
+import ./windows { max_micros }
+
+pub type Stream { tick: TickSize, pub readonly size: Size, blocks: List<Block> }
+  claim @size <= @blocks.size * block_size < @size + block_size
+  claim every at, block in @blocks { block.size == min(@size - at * block_size, block_size) }
+  claim every block in @blocks { are_moments(block.ticks(), @tick) }
+
+type Block { size: Size, pieces: List<Piece>, tally: Tally }
+  claim every piece in @pieces { piece.is_ordered() }
+  claim times_of(@pieces).size == @size
+  claim every limit: Int {
+    @tally.number_before(limit) == number_before(times_of(@pieces), limit)
+  }
+
+// The times of the stream's events in microseconds, in the order of their rows.
+pub spec fn Stream.micros(self) -> [Int] {
+  opaque
+
+  claim result.size == @size by { micros_layout(self, @blocks.size) }
+
+  @micros_through(@blocks.size)
+}
+
+spec fn Stream.micros_through(self, count: Int) -> [Int] {
+  decreases count
+
+  if not (1 <= count <= @blocks.size) { return [] }
+  @micros_through(count - 1) + in_micros(@blocks[count - 1].ticks(), @tick)
+}
+
+spec fn Block.ticks(self) -> [Int] { times_of(@pieces) }
+spec fn in_micros(ticks: [Int], tick: Int) -> [Int] { ticks.map(time => time * tick) }
+
+spec fn are_moments(ticks: [Int], tick: Int) -> Bool {
+  every time in ticks { -max_micros <= time * tick <= max_micros }
+}
+
+pub fn Stream.read(packed: [PackedBlock], tick: TickSize) -> Stream fails OpenError {
+  proved require is_stream(packed)
+  claim never panics
+  claim terminates
+
+  blocks = parallel.map(packed, block => Block.read(block, tick))
+  last = packed.last() else return Stream { tick, size: 0, blocks }
+  Stream { tick, size: (packed.size - 1) * block_size + last.size, blocks }
+}
+
+fn Block.read(packed: PackedBlock, tick: TickSize) -> Block fails OpenError {
+  claim never panics
+  claim if succeeds {
+    result.size == packed.size and are_moments(result.ticks(), tick)
+  }
+
+  pieces = block_format.read(packed.bytes, packed.size) catch _ { fail :damaged }
+  tally = Tally.of(pieces)
+
+  // Every time has to be one that a Moment can hold.
+  last = max_micros / tick
+  if tally.count_before(last + 1) - tally.count_before(-last) != packed.size { fail :damaged }
+  proof all_within(times_of(pieces), last, tick)
+  Block { size: packed.size, pieces, tally }
+}
+
+// Returns the number of events that are before a time in microseconds.
+pub fn Stream.count_before(self, micros: Int) -> Size {
+  claim never panics
+  claim result == number_before(@micros(), micros)
+
+  limit = micros.ceil_div(@tick)
+  var count = 0
+  for at, block in @blocks {
+    invariant count == number_before(@micros_through(at), micros)
+    invariant 0 <= count <= min(at * block_size, @size)
+
+    proof count_in_micros(block.ticks(), @tick, micros)
+    count += block.tally.count_before(limit)
+  }
+
+  count
+}
+
+pub fn Stream.times(self) -> List<Moment> {
+  claim never panics
+  claim result.size == @size and every row in 0..@size { result[row].micros() == @micros()[row] }
+
+  var times = List.filled(@size, Moment.epoch())
+  bounds = List.filled_by(@blocks.size + 1, block => min(block * block_size, times.size))
+  proof micros_layout(self, @blocks.size)
+  parallel.parts(edit times, bounds, (block, edit part) => {
+    invariant times.size == @size
+    invariant every row in 0..min(block * block_size, @size) {
+      times[row].micros() == @micros()[row]
+    }
+
+    @blocks[block].expand(@tick, edit part)
+  })
+
+  times
+}
+
+fn Block.expand(self, tick: TickSize, edit out: [Moment]) {
+  proved require out.size == @size and are_moments(@ticks(), tick)
+  claim never panics
+  claim every row in 0..@size { out[row].micros() == in_micros(@ticks(), tick)[row] }
+
+  var ticks = List<Int>()
+  ticks.reserve(@size)
+  for at, piece in @pieces {
+    invariant ticks == times_of(@pieces[..at])
+
+    piece.decode(edit ticks)
+  }
+
+  for row, time in ticks {
+    out[row] = Moment.checked_from_micros(time * tick) else never
+  }
+}
+
+proof fn all_within(ticks: [Int], last: Int, tick: Int) {
+  require tick >= 1, last == max_micros / tick
+  require number_before(ticks, last + 1) - number_before(ticks, -last) == ticks.size
+  claim are_moments(ticks, tick)
+}
+
+proof fn count_in_micros(ticks: [Int], tick: Int, micros: Int) {
+  require tick >= 1
+  claim number_before(in_micros(ticks, tick), micros) == number_before(ticks, micros.ceil_div(tick))
+}
+
+proof fn micros_layout(stream: Stream, count: Int) {
+  require 0 <= count <= stream.blocks.size
+  decreases count
+  claim stream.micros_through(count).size == min(count * block_size, stream.size)
+  claim every row in 0..min(count * block_size, stream.size) {
+    stream.micros_through(count)[row]
+      == in_micros(stream.blocks[row / block_size].ticks(), stream.tick)[row % block_size]
+  }
+
+  if count > 0 { micros_layout(stream, count - 1) }
+}
