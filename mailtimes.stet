@@ -207,6 +207,17 @@ pub fn Archive.times(self, kind: Kind) -> List<Moment> {
 // Decodes the time of every row. The archive holds only times, so it needs the rows' kinds, in the
 // order in which they were packed.
 pub fn Archive.unpack(self, kinds: [Kind]) -> List<Moment> fails KindMismatch {
+  claim fails == any kind in Kind.all { rows_of(kinds, kind) != @size(kind) }
+
+  // The rows of each kind get that kind's times, in order.
+  claim if succeeds { result.size == kinds.size }
+  claim if succeeds {
+    every row, kind in kinds { @times(kind).get(rows_of(kinds[..row], kind)) == result[row] }
+  }
+
+  claim never panics
+  claim terminates
+
   for kind in Kind.all {
     given = kinds.count(other => other == kind)
     if given != @size(kind) { fail KindMismatch { kind, given, stored: @size(kind) } }
@@ -214,8 +225,18 @@ pub fn Archive.unpack(self, kinds: [Kind]) -> List<Moment> fails KindMismatch {
 
   streams = Kind.all.map(kind => @times(kind))
   var taken = [0; container.stream_count]
-  kinds.map(kind => {
-    taken[Int(kind)] += 1
-    streams[Int(kind)][taken[Int(kind)] - 1]
+  List.filled_by(kinds.size, row => {
+    invariant every kind: Kind { taken[Int(kind)] == rows_of(kinds[..row], kind) }
+
+    prove rows_of(kinds[..row], kinds[row]) < rows_of(kinds, kinds[row]) by {
+      prove kinds == kinds[..row] + [kinds[row]] + kinds[row + 1..]
+    }
+
+    at = Int(kinds[row])
+    prove streams[at].size == @size(kinds[row])
+    taken[at] += 1
+    streams[at][taken[at] - 1]
   })
 }
+
+spec fn rows_of(kinds: [Kind], kind: Kind) -> Int { kinds.count(other => other == kind) }
