@@ -52,6 +52,13 @@ pub fn pack(events: [Event], links: [Link], tolerance: Duration) -> Archive fail
     is_faithful(events, links, tolerance, result.unpack(events.map(event => event.kind)))
   }
 
+  // The saved bytes open as this very archive, under any limit that has room for the events.
+  claim every limit: Size {
+    if succeeds and limit >= events.size { Archive.open(result.bytes(), limit) == result }
+  } by {
+    if succeeds { limit_only_refuses(result.bytes(), events.size, limit) }
+  }
+
   if tolerance < 0s { fail :negative_tolerance }
   if links.find_where(link => max(link.earlier, link.later) >= events.size) is some(at) {
     fail :no_such_row(at)
@@ -114,11 +121,32 @@ fn encode(kinds: [Kind], allowed: [Window], tick: TickSize) -> List<u8> {
 // if they come from someone that you don't trust.
 pub fn Archive.open(bytes: [u8], max_events: Size = system.default_decode_limit) -> Archive
     fails OpenError {
+  claim if succeeds { result.bytes() == bytes and result.total() <= max_events }
   claim never panics
   claim terminates
 
-  contents = container.read(bytes, max_events)
-  Archive { bytes, streams: contents.streams.map(blocks => Stream.read(blocks, contents.tick)) }
+  Archive { bytes, streams: read_streams(container.read(bytes, max_events)) }
+}
+
+fn read_streams(contents: Contents) -> List<Stream> fails OpenError {
+  proved require every blocks in contents.streams { container.is_stream(blocks) }
+  claim if succeeds {
+    result.size == contents.streams.size
+      and every at, read in result { read.size == container.events_in(contents.streams[at]) }
+  }
+
+  contents.streams.map(blocks => Stream.read(blocks, contents.tick))
+}
+
+spec fn Archive.total(self) -> Int { @size(:attempt) + @size(:delay) + @size(:acceptance) }
+
+// An archive opens as the same one under any limit that has room for its events.
+proof fn limit_only_refuses(bytes: [u8], limit: Size, other: Size) {
+  claim if Archive.open(bytes, limit) returns archive and archive.total() <= other {
+    Archive.open(bytes, other) == archive
+  }
+
+  container.limit_only_refuses(bytes, limit, other)
 }
 
 // The bytes to save.

@@ -45,6 +45,13 @@ pub spec fn is_stream(blocks: [PackedBlock]) -> Bool {
     and every at in 0..blocks.size - 1 { blocks[at].size == block_size }
 }
 
+pub spec fn events_in(blocks: [PackedBlock]) -> Int {
+  last = blocks.last() else return 0
+  (blocks.size - 1) * block_size + last.size
+}
+
+pub spec fn Contents.events(self) -> Int { @streams.sum(blocks => events_in(blocks)) }
+
 pub fn write(contents: Contents) -> List<u8> {
   var out = copy magic.bytes
   out.push(version)
@@ -61,7 +68,10 @@ pub fn write(contents: Contents) -> List<u8> {
 
 pub fn read(bytes: [u8], max_events: Size) -> Contents fails OpenError {
   claim never panics
-  claim if succeeds { result.streams.size == stream_count }
+  claim if succeeds {
+    result.streams.size == stream_count and result.events() <= max_events
+  }
+
   claim if succeeds {
     every blocks in result.streams { is_stream(blocks) }
   }
@@ -82,18 +92,27 @@ fn read_body(body: [u8], max_events: Size) -> Contents {
   for _ in 0..stream_count {
     size = input.varint_size()
     room = Size.of(room - size) else fail OpenError.too_many_events(max_events)
-
-    var blocks = List<PackedBlock>()
-    for start in 0..size by block_size {
-      blocks.push(PackedBlock {
-        size: min(size - start, block_size),
-        bytes: input.length_prefixed(),
-      })
-    }
-
-    streams.push(blocks)
+    streams.push(read_blocks(edit input, size))
   }
 
   if not input.is_at_end() { fail OpenError.damaged }
   Contents { tick, streams }
+}
+
+fn read_blocks(edit input: cursor.Cursor, size: Size) -> List<PackedBlock> {
+  claim if succeeds { is_stream(result) and events_in(result) == size }
+
+  var blocks = List<PackedBlock>()
+  for start in 0..size by block_size {
+    blocks.push(PackedBlock { size: min(size - start, block_size), bytes: input.length_prefixed() })
+  }
+
+  blocks
+}
+
+// The limit decides whether an archive is read, and never what it's read as.
+pub proof fn limit_only_refuses(bytes: [u8], limit: Size, other: Size) {
+  claim if read(bytes, limit) returns contents and contents.events() <= other {
+    read(bytes, other) == contents
+  }
 }

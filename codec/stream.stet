@@ -4,7 +4,7 @@ must only panic explicitly
 
 import parallel
 import ./block_format
-import ./container { OpenError, PackedBlock, TickSize, is_stream }
+import ./container { OpenError, PackedBlock, TickSize, events_in, is_stream }
 import ./pieces { Piece, block_size, number_before, times_of }
 import ./tally { Tally }
 import ./windows { max_micros }
@@ -46,6 +46,7 @@ spec fn are_moments(ticks: [Int], tick: Int) -> Bool {
 
 pub fn Stream.read(packed: [PackedBlock], tick: TickSize) -> Stream fails OpenError {
   proved require is_stream(packed)
+  claim if succeeds { result.size == events_in(packed) }
   claim never panics
   claim terminates
 
