@@ -53,11 +53,7 @@ pub fn pack(events: [Event], links: [Link], tolerance: Duration) -> Archive fail
   }
 
   // The saved bytes open as this very archive, under any limit that has room for the events.
-  claim every limit: Size {
-    if succeeds and limit >= events.size { Archive.open(result.bytes(), limit) == result }
-  } by {
-    if succeeds { limit_only_refuses(result.bytes(), events.size, limit) }
-  }
+  claim if succeeds { result.reopens(events.size) }
 
   if tolerance < 0s { fail :negative_tolerance }
   if links.find_where(link => max(link.earlier, link.later) >= events.size) is some(at) {
@@ -67,17 +63,43 @@ pub fn pack(events: [Event], links: [Link], tolerance: Duration) -> Archive fail
   kinds = events.map(event => event.kind)
   times = parallel.map(events, event => event.time)
   allowed = windows.of_events(times, links, tolerance)
-  bytes = encode(kinds, allowed, coarsest_tick(times))
-
-  // The caller is likely to throw the originals away, so the bytes are read back and checked first.
-  archive = Archive.open(bytes, events.size) catch _ { panic("a new archive can't be opened") }
-  moved = archive.unpack(kinds) catch _ { panic("a new archive has the wrong number of events") }
-  if not (moved.size == allowed.size
-      and moved.size.all_below(row => allowed[row].has(moved[row]))) {
-    panic("an event was moved out of its window")
+  tick = coarsest_tick(times)
+  prove every row in 0..events.size { allowed[row].has_tick(tick) } by {
+    windows.safe_windows_have_ticks(allowed[row], times[row], tolerance, tick)
   }
 
+  read_back(encode(kinds, allowed, tick), kinds, allowed)
+}
+
+// The caller is likely to throw the originals away, so the bytes are read back and checked first.
+fn read_back(bytes: [u8], kinds: [Kind], allowed: [Window]) -> Archive {
+  claim are_allowed(result.unpack(kinds), allowed)
+  claim result.reopens(kinds.size)
+
+  archive = Archive.open(bytes, kinds.size) catch _ { panic("a new archive can't be opened") }
+  prove every limit: Size {
+    if limit >= kinds.size { archive.reopens_under(limit) }
+  } by {
+    container.limit_only_refuses(bytes, kinds.size, limit)
+  }
+
+  moved = archive.unpack(kinds) catch _ { panic("a new archive has the wrong number of events") }
+  if not are_allowed(moved, allowed) { panic("an event was moved out of its window") }
   archive
+}
+
+fn are_allowed(moved: [Moment], allowed: [Window]) -> Bool {
+  moved.size == allowed.size and moved.size.all_below(row => allowed[row].has(moved[row]))
+}
+
+spec fn Archive.reopens(self, events: Int) -> Bool {
+  every limit: Size {
+    if limit >= events { @reopens_under(limit) }
+  }
+}
+
+spec fn Archive.reopens_under(self, limit: Size) -> Bool {
+  Archive.open(@bytes(), limit) returns again and again == self
 }
 
 // Whether `moved` has a time for each event that keeps every promise of `pack`.
@@ -101,20 +123,38 @@ spec fn is_faithful(events: [Event], links: [Link], tolerance: Duration, moved: 
 // A log in whole milliseconds has to come back in whole milliseconds. Otherwise two linked events
 // could be less than one apart, and would tie when the caller rounded them.
 fn coarsest_tick(times: [Moment]) -> TickSize {
+  claim every time in times { time.micros() % result == 0 }
+  claim never panics
+
   container.tick_sizes.first_where(tick => times.all(time => time.micros() % tick == 0)) else never
 }
 
 fn encode(kinds: [Kind], allowed: [Window], tick: TickSize) -> List<u8> {
-  var rows_by_kind = List.filled(container.stream_count, List<Int>())
-  for row, kind in kinds { rows_by_kind[Int(kind)].push(row) }
+  proved require kinds.size == allowed.size and every window in allowed { window.has_tick(tick) }
 
-  streams = rows_by_kind.map(rows => parallel.filled_by(rows.size.ceil_div(block_size), block => {
+  streams = rows_by_kind(kinds).map(rows => encode_stream(rows, allowed, tick))
+  container.write(Contents { tick, streams })
+}
+
+fn rows_by_kind(kinds: [Kind]) -> List<List<Size>> {
+  claim result.size == container.stream_count
+  claim every rows in result {
+    every row in rows { row < kinds.size }
+  }
+
+  var rows = List.filled(container.stream_count, List<Size>())
+  for row, kind in kinds { rows[Int(kind)].push(row) }
+  rows
+}
+
+fn encode_stream(rows: [Size], allowed: [Window], tick: TickSize) -> List<PackedBlock> {
+  proved require every row in rows { row < allowed.size and allowed[row].has_tick(tick) }
+
+  parallel.filled_by(rows.size.ceil_div(block_size), block => {
     block_windows =
       rows[block * block_size..].first_items(block_size).map(row => allowed[row].in_ticks(tick))
     PackedBlock { size: block_windows.size, bytes: block_format.write(fitting.fit(block_windows)) }
-  }))
-
-  container.write(Contents { tick, streams })
+  })
 }
 
 // Reads what `bytes` returned. A few bytes can stand for thousands of events, so give `max_events`
@@ -139,15 +179,6 @@ fn read_streams(contents: Contents) -> List<Stream> fails OpenError {
 }
 
 spec fn Archive.total(self) -> Int { @size(:attempt) + @size(:delay) + @size(:acceptance) }
-
-// An archive opens as the same one under any limit that has room for its events.
-proof fn limit_only_refuses(bytes: [u8], limit: Size, other: Size) {
-  claim if Archive.open(bytes, limit) returns archive and archive.total() <= other {
-    Archive.open(bytes, other) == archive
-  }
-
-  container.limit_only_refuses(bytes, limit, other)
-}
 
 // The bytes to save.
 pub fn Archive.bytes(self) -> [u8] { @bytes }

@@ -3,6 +3,8 @@
 //
 // It works in floats, and so only proposes. The fitter settles each line in whole numbers.
 
+must only panic explicitly
+
 // The steps from `least` to `most`, in ticks.
 pub data Steps { least: F64, most: F64 }
 
@@ -18,13 +20,16 @@ pub type Corridor { rising: Side, falling: Side }
 
 // The steepest line so far has the step `limit`, and rests on `hull[pivot]`. The hull is the upper
 // convex hull of the floors that it might yet rest on.
-type Side { hull: List<Point> = [], pivot: Size = 0, limit: F64 = 0.0 }
+type Side { hull: List<Point>, pivot: Size = 0, limit: F64 = F64.infinity() }
+  claim @pivot < @hull.size
+
 type Point { x: F64, y: F64 }
 
 pub fn Corridor.new(first: Gate) -> Corridor {
-  var corridor = Corridor { rising: Side {}, falling: Side {} }
-  corridor.restart(first)
-  corridor
+  Corridor {
+    rising: Side { hull: [Point { x: first.x, y: first.floor }] },
+    falling: Side { hull: [Point { x: first.x, y: -first.ceiling }] },
+  }
 }
 
 // Forgets every gate, but keeps the memory.
@@ -43,6 +48,8 @@ pub fn Corridor.steps_through(self, gate: Gate, steps: Steps) -> Steps {
 // Adds a gate beyond the others, and narrows `steps` to suit it. If no step would be left, it
 // changes nothing and returns false.
 pub inline fn Corridor.add(edit self, gate: Gate, edit steps: Steps) -> Bool {
+  claim result == not (old self).steps_through(gate, old steps).is_empty()
+
   (most, rising_pivot) = @rising.steepest_under(gate.x, gate.ceiling)
   (least, falling_pivot) = @falling.steepest_under(gate.x, -gate.floor)
   narrowed = steps.within(-least, most)
@@ -74,6 +81,8 @@ fn Side.restart(edit self, floor: Point) {
 
 // Returns the limit and the pivot of the steepest line that also stays under this ceiling.
 inline fn Side.steepest_under(self, x: F64, y: F64) -> (F64, Size) {
+  claim result.1 < @hull.size
+
   if @hull[@pivot].y + @limit * (x - @hull[@pivot].x) <= y { return (@limit, @pivot) }
 
   // This bisects, since a caller may try many gates that it never adds.

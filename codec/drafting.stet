@@ -1,8 +1,10 @@
 // Finds how far a run can reach from a given row, and which of its rows have to be exceptions.
 
+must only panic explicitly
+
 import ./corridor { Corridor, Gate, Steps, any_step }
-import ./pieces { Period, max_slots_per_row }
-import ./windows { Window }
+import ./pieces { Period, block_size, max_slots_per_row }
+import ./windows { Micros, Window }
 
 // A run ends before it's this many ticks from its start, which keeps its arithmetic in range. Even
 // in microseconds that's 6 days.
@@ -25,34 +27,116 @@ const max_skipped_rows = 8
 // row fit. `has_drifted` says that it ended at a near miss, and not at a jump.
 pub data Draft {
   period: Period,
-  rows: Int,
-  slots: Int,
+  rows: Size,
+  slots: Size,
   steps: Steps,
   skips: List<Skip>,
   has_drifted: Bool = false,
 }
 
-// At row `at`, some rows and some slots are passed over. With both, those events are moved. With
-// only rows they're extra, and with only slots they're missing.
-pub data Skip { at: Int, rows: Int, slots: Int }
+// At row `at` and slot `slot`, some rows and some slots are passed over. With both, those events
+// are moved. With only rows they're extra, and with only slots they're missing.
+pub data Skip { at: Size, slot: Size, rows: SkipSize, slots: SkipSize }
+pub type SkipSize = Int where 0 <= it <= max_skipped_rows
+
+// All that settling needs of a draft. None of it depends on how good the steps are.
+pub spec fn Draft.is_sound(self, windows: [Window]) -> Bool {
+  1 <= @rows <= windows.size
+    and min(@period, @rows) <= @slots <= @rows * max_slots_per_row
+    and @skips.size < @rows
+    and are_sound(@skips, windows, @rows, @slots)
+    and every row in 0..min(@period, @rows) { is_near(windows, row) }
+    and is_stretch(@skips, @skips.size, windows, @rows, @slots)
+}
+
+spec fn are_sound(skips: [Skip], windows: [Window], rows: Int, slots: Int) -> Bool {
+  every count, skip in skips {
+    is_stretch(skips, count, windows, skip.at, skip.slot)
+      and skip.at + skip.rows < rows
+      and skip.slot + skip.slots < slots
+      and skip.slots < skip.rows + max_slots_per_row
+  }
+}
+
+// Whether the rows that follow the first `count` skips, up to `end_row`, have a slot each. There's
+// at least one such row, which is what keeps a run from being mostly gaps.
+pub spec fn is_stretch(
+  skips: [Skip],
+  count: Int,
+  windows: [Window],
+  end_row: Int,
+  end_slot: Int,
+) -> Bool {
+  row_after(skips, count) < end_row
+    and end_row - row_after(skips, count) == end_slot - slot_after(skips, count)
+    and every row in row_after(skips, count)..end_row { is_near(windows, row) }
+}
+
+pub spec fn row_after(skips: [Skip], count: Int) -> Int {
+  last = skips.get(count - 1) else return 0
+  last.at + last.rows
+}
+
+pub spec fn slot_after(skips: [Skip], count: Int) -> Int {
+  last = skips.get(count - 1) else return 0
+  last.slot + last.slots
+}
+
+pub spec fn is_near(windows: [Window], row: Int) -> Bool {
+  0 <= row < windows.size and -max_span < windows[row].earliest - windows[0].earliest < max_span
+}
 
 // Keeps its memory from one draft to the next. The current one uses the first `period` lanes.
-pub type Drafter { lanes: List<Corridor>, period: Period, base: Int }
+pub type Drafter { lanes: List<Corridor>, period: Period, base: Micros }
 
 pub fn Drafter.new() -> Drafter { Drafter { lanes: [], period: 1, base: 0 } }
 
 // Drafts the run with this many lanes that starts at the first of the windows.
 pub fn Drafter.draft(edit self, windows: [Window], period: Period) -> Draft {
+  proved require 1 <= windows.size <= block_size
+  claim result.period == period and result.is_sound(windows)
+  claim never panics
+
   (@period, @base) = (period, windows[0].earliest)
   var draft = Draft { period, rows: 0, slots: 0, steps: any_step, skips: [] }
   for lane, window in windows.first_items(period) {
+    invariant @period == period and @base == windows[0].earliest and lane <= @lanes.size
+    invariant draft.period == period
+      and draft.rows == lane
+      and draft.slots == lane
+      and draft.skips.is_empty()
+    invariant every row in 0..lane { is_near(windows, row) }
+
     if not @is_in_span(window) { return draft }
     gate = @gate(window, 0)
     if lane < @lanes.size { @lanes[lane].restart(gate) } else { @lanes.push(Corridor.new(gate)) }
     (draft.rows, draft.slots) = (lane + 1, lane + 1)
   }
 
+  if draft.rows < period { return draft }
+
   loop {
+    spec done = draft.skips.size
+
+    invariant @period == period and @base == windows[0].earliest and period <= @lanes.size
+    invariant draft.period == period
+      and period <= draft.rows <= windows.size
+      and period <= draft.slots
+    invariant draft.skips.size < draft.rows + Int(done > 0)
+    invariant every row in 0..period { is_near(windows, row) }
+    invariant are_sound(draft.skips, windows, draft.rows + 1, draft.slots + 1)
+    invariant if done == 0 {
+      draft.rows == period and draft.slots == period
+    } else {
+      draft.rows == row_after(draft.skips, done)
+        and draft.slots == slot_after(draft.skips, done)
+        and draft.slots <= draft.rows * max_slots_per_row
+        and draft.rows < windows.size
+        and @fits(windows[draft.rows], draft.slots, draft.steps)
+    }
+
+    decreases windows.size - draft.rows + Int(done == 0)
+
     fitted = @add_while_fitting(windows[draft.rows..], draft.slots, edit draft.steps)
     draft.rows += fitted
     draft.slots += fitted
@@ -76,7 +160,12 @@ fn Drafter.add_while_fitting(
   windows: [Window],
   first_slot: Int,
   edit steps: Steps,
-) -> Int {
+) -> Size {
+  proved require @period <= @lanes.size and 0 <= first_slot <= block_size * max_slots_per_row
+  claim @period == old @period and @base == old @base and @lanes.size == old @lanes.size
+  claim result <= windows.size and every row in 0..result { @is_in_span(windows[row]) }
+  claim if windows.size > 0 and (old self).fits(windows[0], first_slot, old steps) { result > 0 }
+
   var lane = first_slot % @period, cycle = first_slot / @period
   for row, window in windows {
     gate = @gate(window, cycle)
@@ -90,7 +179,9 @@ fn Drafter.add_while_fitting(
 
 // Where events are closer together than their windows are wide, a near miss means that the rate has
 // drifted. A skip would buy only a few more rows, and a new run does better.
-fn Drafter.is_drift(self, window: Window, slot: Int, steps: Steps) -> Bool {
+fn Drafter.is_drift(self, window: Window, slot: Size, steps: Steps) -> Bool {
+  proved require @period <= @lanes.size
+
   width = F64(window.latest - window.earliest)
   if (steps.least + steps.most).abs() / 2.0 >= width * 2.0 { return false }
 
@@ -101,12 +192,21 @@ fn Drafter.is_drift(self, window: Window, slot: Int, steps: Steps) -> Bool {
 }
 
 // Returns the shortest skip after which the run goes on.
-fn Drafter.find_skip(self, windows: [Window], at: Int, slot: Int, steps: Steps) -> Skip? {
+fn Drafter.find_skip(self, windows: [Window], at: Size, slot: Size, steps: Steps) -> Skip? {
+  proved require @period <= @lanes.size
+  claim if result is some(skip) {
+    skip.at == at
+      and skip.slot == slot
+      and skip.slots < skip.rows + max_slots_per_row
+      and at + skip.rows < windows.size
+      and @fits(windows[at + skip.rows], slot + skip.slots, steps)
+  }
+
   for length in 1..=max_skipped_rows {
     for (rows, slots) in [(length, length), (length, 0), (0, length)] {
       if rows == 0 and slots >= max_slots_per_row { continue }
       next = windows.slice(at + rows, at + rows + confirming_rows) else continue
-      if @all_fit(next, slot + slots, steps) { return Skip { at, rows, slots } }
+      if @all_fit(next, slot + slots, steps) { return Skip { at, slot, rows, slots } }
     }
   }
 
@@ -114,6 +214,9 @@ fn Drafter.find_skip(self, windows: [Window], at: Int, slot: Int, steps: Steps) 
 }
 
 fn Drafter.all_fit(self, windows: [Window], first_slot: Int, steps: Steps) -> Bool {
+  proved require @period <= @lanes.size and 0 <= first_slot <= 1 << 57
+  claim if result and windows.size > 0 { @fits(windows[0], first_slot, steps) }
+
   var left = steps
   for i, window in windows {
     slot = first_slot + i
@@ -122,6 +225,13 @@ fn Drafter.all_fit(self, windows: [Window], first_slot: Int, steps: Steps) -> Bo
   }
 
   true
+}
+
+spec fn Drafter.fits(self, window: Window, slot: Int, steps: Steps) -> Bool {
+  0 <= slot <= 1 << 57
+    and @is_in_span(window)
+    and @lanes.get(slot % @period) is some(lane)
+    and not lane.steps_through(@gate(window, slot / @period), steps).is_empty()
 }
 
 inline fn Drafter.is_in_span(self, window: Window) -> Bool {

@@ -3,12 +3,14 @@
 // It's greedy. From each row it drafts the longest steady run that it can, and sometimes a
 // repeating pattern too. It keeps whichever looks cheapest, or else leaves an event loose.
 
+must only panic explicitly
+
 import ./drafting { Draft, Drafter }
-import ./line { Tick }
+import ./line { Step, Tick }
 import ./periods
-import ./pieces { Piece, max_period }
+import ./pieces { Piece, block_size, max_period, times_of }
 import ./settling
-import ./windows { Window }
+import ./windows { Window, are_inside, are_usable }
 
 // Rough costs in bits, found by trying the benchmark's traffic.
 const run_cost = 12
@@ -18,11 +20,22 @@ const exception_cost = 10
 // Searches for a pattern are spaced out, so that they average at most this many comparisons a row.
 const search_budget = 8
 
-// The windows are in ticks, and none is empty.
+// The windows are in ticks.
 pub fn fit(windows: [Window]) -> List<Piece> {
+  proved require windows.size <= block_size and are_usable(windows)
+  claim are_inside(times_of(result), windows)
+  claim every piece in result { piece.is_writable() }
+  claim never panics
+  claim terminates
+
   var pieces = List<Piece>(), loose = List<Tick>(), drafter = Drafter.new()
-  var row = 0, previous = 0, step = 0, next_search = 0
+  var row = 0, previous: Tick = 0, step: Step = 0, next_search = 0
   while row < windows.size {
+    invariant 0 <= row <= windows.size
+      and are_inside(times_of(pieces) + loose_times(loose), windows[..row])
+    invariant every piece in pieces { piece.is_writable() }
+    decreases windows.size - row
+
     rest = windows[row..]
     var draft = drafter.draft(rest, 1)
     if row >= next_search and draft.rows < max_period and not draft.has_drifted {
@@ -37,7 +50,11 @@ pub fn fit(windows: [Window]) -> List<Piece> {
 
     if not beats_loose(draft, rest) {
       // Moving on by part of the draft, and not by one row, keeps the total work linear.
-      for window in rest[..draft.rows.ceil_div(4)] {
+      spec first = row
+      for at, window in rest[..draft.rows.ceil_div(4)] {
+        invariant row == first + at
+          and are_inside(times_of(pieces) + loose_times(loose), windows[..row])
+
         previous = settling.cheapest(window, previous)
         loose.push(previous)
         row += 1
@@ -49,6 +66,7 @@ pub fn fit(windows: [Window]) -> List<Piece> {
     run = settling.settle(draft, rest, previous, step)
     (previous, step) = (run.time(run.slots - 1), run.step())
     if not loose.is_empty() { pieces.push(:loose(replace(edit loose, []))) }
+    prove are_inside(times_of(pieces), windows[..row])
     pieces.push(:run(run))
     row += draft.rows
   }
@@ -57,13 +75,21 @@ pub fn fit(windows: [Window]) -> List<Piece> {
   pieces
 }
 
+spec fn loose_times(times: [Tick]) -> [Int] { times.map(time => Int(time)) }
+
 // A run's first cycle and its step cost about what that many loose events do. This is the rest.
 fn overhead(draft: Draft) -> Int {
+  proved require draft.skips.size <= block_size
+  claim 0 <= result <= 1 << 24
+
   exceptions = draft.skips.sum(skip => max(skip.rows, skip.slots))
   run_cost + lane_cost * (draft.period - 1) + exception_cost * exceptions
 }
 
 fn beats_loose(draft: Draft, windows: [Window]) -> Bool {
+  proved require draft.skips.size < draft.rows <= windows.size <= block_size
+  claim if result { draft.period < draft.rows }
+
   var left = overhead(draft)
   for row in draft.period + 1..draft.rows {
     left -= loose_cost(windows[row], windows[row - 1].earliest)
@@ -75,10 +101,15 @@ fn beats_loose(draft: Draft, windows: [Window]) -> Bool {
 
 // Whether `a` takes fewer bits for each row than `b`.
 fn is_cheaper(a: Draft, b: Draft, windows: [Window]) -> Bool {
+  proved require a.is_sound(windows) and b.is_sound(windows) and windows.size <= block_size
+
   cost(a, windows) * b.rows < cost(b, windows) * a.rows
 }
 
 fn cost(draft: Draft, windows: [Window]) -> Int {
+  proved require draft.skips.size < draft.rows <= windows.size <= block_size
+  claim 0 <= result <= 1 << 25
+
   var bits = overhead(draft)
   for row in 1..min(draft.period + 1, draft.rows) {
     bits += loose_cost(windows[row], windows[row - 1].earliest)
@@ -87,7 +118,9 @@ fn cost(draft: Draft, windows: [Window]) -> Int {
   bits
 }
 
-fn loose_cost(window: Window, previous: Int) -> Int {
+fn loose_cost(window: Window, previous: Tick) -> Int {
+  claim 2 <= result <= 66
+
   width = window.latest - window.earliest
   2 + max((window.earliest - previous).abs().bit_width() - width.bit_width(), 0)
 }

@@ -1,5 +1,7 @@
 // Guesses how many events a repeating pattern has in its cycle.
 
+must only panic explicitly
+
 import ./pieces { Period, max_period }
 import ./windows { Window }
 
@@ -11,6 +13,8 @@ pub data Search { period: Period?, comparisons: Int }
 // Looks for a period above 1 that repeats at least twice and reaches past `rows_to_beat`, and picks
 // the one that covers the most rows for each lane.
 pub fn search(windows: [Window], rows_to_beat: Int) -> Search {
+  claim 0 <= result.comparisons <= max_period * (convincing_pairs + 1)
+
   var found = Search { period: none, comparisons: 0 }, best_score = 0
   for period in 2..=min(max_period, windows.size / 2) {
     most = min(convincing_pairs, windows.size - period)
@@ -30,6 +34,7 @@ pub fn search(windows: [Window], rows_to_beat: Int) -> Search {
 // Returns how many pairs, from the first on, could all be the same distance apart.
 fn agreeing_pairs(earlier: [Window], later: [Window]) -> Int {
   require earlier.size == later.size
+  claim 0 <= result <= earlier.size
 
   var least = Int.min_value(), most = Int.max_value()
   for row in 0..earlier.size {

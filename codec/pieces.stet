@@ -189,6 +189,21 @@ pub spec fn are_ordered(exceptions: [Exception], slots: Int) -> Bool {
     and every at in 1..exceptions.size { exceptions[at - 1].next_slot() <= exceptions[at].slot }
 }
 
+// Whether the format can hold the piece.
+pub spec fn Piece.is_writable(self) -> Bool {
+  match self {
+    :loose(times) => times.size >= 1
+    :run(run) => run.is_writable()
+  }
+}
+
+pub spec fn Run.is_writable(self) -> Bool {
+  are_ordered(@exceptions, @slots)
+    and max(@slots, @exceptions.size) <= @times().size * max_slots_per_row
+    and -(1 << 60) <= @slot_time(@slots - 1) <= 1 << 60
+    and every lane in @lanes { lane.step == @lanes[0].step }
+}
+
 pub spec fn number_before(times: [Int], limit: Int) -> Int { times.count(time => time < limit) }
 
 pub spec fn lanes_before(lanes: [Line], limit: Int) -> Int {

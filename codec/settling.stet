@@ -1,96 +1,218 @@
 // Turns a draft into a run, by choosing its roundest numbers. This works in whole numbers, and has
-// the last word on whether an event fits.
+// the last word on whether an event fits. So a poor draft can cost bits, but can't misplace a time.
+
+must only panic explicitly
+
+part proofs/settling
 
 import ./corridor { Steps }
-import ./drafting { Draft }
-import ./line { Line, fraction_bits, one_tick }
+import ./drafting { Draft, is_near }
+import ./line { Line, LineSize, Phase, Step, Tick, fraction_bits, max_travel, one_tick }
 import ./numbers { roundest }
-import ./pieces { Exception, Run, lane_size }
-import ./windows { Window }
+import ./pieces { Exception, Run, are_ordered, block_size, lane_size, max_slots_per_row }
+import ./windows { Micros, Window, are_inside, are_usable }
 
-// The starts that a lane may still have, in fractions of a tick after `base`.
-type Starts { base: Int, low: Int = 0, high: Int = Int.max_value() }
+// The starts that a lane may still have, in fractions of a tick after its first window opens.
+type Starts { first: Window, low: Int, high: Int }
+  claim 0 <= @low <= @high < (@first.latest + 1 - @first.earliest) * one_tick <= 1 << 46
 
-// An exception whose time hasn't been chosen. It has no window if its event is missing.
-type Misfit { slot: Size, window: Window?, vacates_slot: Bool }
+// An exception whose time hasn't been chosen. If its event is missing, `row` is the next event's.
+type Misfit { row: Size, slot: Size, has_event: Bool, vacates_slot: Bool }
 
 // `previous` and `last_step` are what the run's first time and step will be written against.
-pub fn settle(draft: Draft, windows: [Window], previous: Int, last_step: Int) -> Run {
-  step = choose_step(draft.steps, last_step)
-  period = draft.period
-  var starts = windows[..period].map(window => Starts { base: window.earliest })
-  var misfits = List<Misfit>(), row = 0, slot = 0
-  for stretch in 0..=draft.skips.size {
-    end = draft.skips.get(stretch)?.at else draft.rows
-    var lane = slot % period, travel = slot / period * step
-    for window in windows[row..end] {
-      // The draft's floats and its rounded step can, rarely, miss a window by a hair.
-      if not starts[lane].narrow(window, travel) {
-        misfits.push(Misfit { slot, window, vacates_slot: true })
-      }
+pub fn settle(draft: Draft, windows: [Window], previous: Tick, last_step: Step) -> Run {
+  proved require windows.size <= block_size and are_usable(windows)
+  proved require draft.is_sound(windows) and draft.period <= draft.rows
+  claim result.is_writable() and are_inside(result.times(), windows[..draft.rows])
+  claim never panics
 
-      slot += 1
-      lane += 1
-      if lane == period { (lane, travel) = (0, travel + step) }
-    }
-
-    skip = draft.skips.get(stretch) else break
-    for i in 0..max(skip.rows, skip.slots) {
-      window = if i < skip.rows { some(windows[end + i]) } else { none }
-      misfits.push(Misfit { slot, window, vacates_slot: i < skip.slots })
-      slot += Int(i < skip.slots)
-    }
-
-    row = end + skip.rows
-  }
+  step = choose_step(draft.steps, last_step, lane_size(draft.slots, draft.period, 0))
+  (starts, misfits) = lay_out(draft, windows, step)
 
   var lanes = List<Line>()
-  for lane in 0..period {
-    (first, phase) = starts[lane].choose(lanes.last()?.first else previous)
-    lanes.push(Line { first, phase, step, size: lane_size(draft.slots, period, lane) })
+  for at in 0..draft.period {
+    invariant lanes.size == at
+    invariant every done in 0..at {
+      lanes[done].size == (draft.slots - done).ceil_div(draft.period)
+    }
+
+    invariant every done in 0..at { starts[done].allows(lanes[done], step) }
+
+    (first, phase) = starts[at].choose(lanes.last()?.first else previous)
+    lanes.push(Line { first, phase, step, size: lane_size(draft.slots, draft.period, at) })
   }
 
   var run = Run { slots: draft.slots, lanes, exceptions: [] }
-  for misfit in misfits { run.exceptions.push(misfit.to_exception(run)) }
+  run.exceptions = choose_exceptions(run, misfits, windows)
+  proof run_is_inside(run, starts, step, misfits, windows, draft.rows)
   run
 }
 
+// Gives each row its slot, and returns the starts that each lane may have, and the exceptions.
+fn lay_out(draft: Draft, windows: [Window], step: Step) -> (List<Starts>, List<Misfit>) {
+  proved require windows.size <= block_size and are_usable(windows)
+  proved require draft.is_sound(windows) and draft.period <= draft.rows
+  proved require -max_travel <= step * ((draft.slots - 1) / draft.period) <= max_travel
+  claim result.0.size == draft.period and result.1.size <= draft.rows * max_slots_per_row
+  claim is_laid_out(result.0, step, result.1, windows, draft.rows, draft.slots)
+  claim every misfit in result.1 { misfit.slot < draft.slots }
+
+  var starts = windows[..draft.period].map(window => Starts.new(window))
+  var misfits = List<Misfit>(), row = 0, slot = 0
+  for stretch, skip in draft.skips {
+    invariant row == drafting.row_after(draft.skips, stretch)
+    invariant slot == drafting.slot_after(draft.skips, stretch)
+    invariant starts.size == draft.period and are_near(starts, windows)
+    invariant misfits.size <= row * max_slots_per_row
+    invariant is_laid_out(starts, step, misfits, windows, row, slot)
+
+    place(edit starts, step, edit misfits, windows, row, slot, skip.at)
+    (row, slot) = (skip.at, skip.slot)
+    spec before = misfits.size
+    for i in 0..max(skip.rows, skip.slots) {
+      invariant row == skip.at + min(i, skip.rows) and slot == skip.slot + min(i, skip.slots)
+      invariant misfits.size == before + i
+      invariant is_laid_out(starts, step, misfits, windows, row, slot)
+
+      misfit = Misfit { row, slot, has_event: i < skip.rows, vacates_slot: i < skip.slots }
+      proof one_more_misfit(starts, step, misfits, windows, misfit)
+      misfits.push(misfit)
+      row += Int(misfit.has_event)
+      slot += Int(misfit.vacates_slot)
+    }
+  }
+
+  place(edit starts, step, edit misfits, windows, row, slot, draft.rows)
+  (starts, misfits)
+}
+
+// Gives the rows from `first_row` up to `end` the slots from `first_slot` on.
+inline fn place(
+  edit starts: [Starts],
+  step: Step,
+  edit misfits: List<Misfit>,
+  windows: [Window],
+  first_row: Size,
+  first_slot: Size,
+  end: Size,
+) {
+  spec end_slot = first_slot + end - first_row
+  proved require first_row < end <= windows.size and are_usable(windows)
+  proved require starts.size >= 1 and are_near(starts, windows)
+  proved require every row in first_row..end { is_near(windows, row) }
+  proved require end_slot <= 1 << 20
+    and -max_travel <= step * ((end_slot - 1) / starts.size) <= max_travel
+  proved require is_laid_out(starts, step, misfits, windows, first_row, first_slot)
+  claim are_near(starts, windows) and misfits.size <= old misfits.size + end - first_row
+  claim is_laid_out(starts, step, misfits, windows, end, end_slot)
+  claim every misfit in misfits { misfit.slot < end_slot }
+  claim never panics
+
+  var slot = first_slot, lane = slot % starts.size, travel = slot / starts.size * step
+  for row in first_row..end {
+    invariant slot == first_slot + row - first_row
+    invariant lane == slot % starts.size and travel == slot / starts.size * step
+    invariant are_near(starts, windows) and misfits.size <= old misfits.size + row - first_row
+    invariant is_laid_out(starts, step, misfits, windows, row, slot)
+    invariant every misfit in misfits { misfit.slot < max(slot, first_slot + 1) }
+
+    prove -max_travel <= travel <= max_travel
+
+    // The draft's floats and its rounded step can, rarely, miss a window by a hair.
+    spec wider = starts
+    if starts[lane].narrow(windows[row], travel) {
+      proof one_more_slot(wider, starts, step, misfits, windows, row, slot)
+    } else {
+      misfit = Misfit { row, slot, has_event: true, vacates_slot: true }
+      proof one_more_misfit(starts, step, misfits, windows, misfit)
+      misfits.push(misfit)
+    }
+
+    slot += 1
+    lane += 1
+    if lane == starts.size { (lane, travel) = (0, travel + step) }
+  }
+}
+
+fn choose_exceptions(run: Run, misfits: [Misfit], windows: [Window]) -> List<Exception> {
+  proved require are_usable(windows)
+  proved require every misfit in misfits { misfit.slot < run.slots and misfit.is_in(windows) }
+  claim result.size == misfits.size
+  claim every at, exception in result { misfits[at].is_settled_by(exception, windows) }
+
+  var exceptions = List<Exception>()
+  for at, misfit in misfits {
+    invariant exceptions.size == at
+    invariant every done, exception in exceptions {
+      misfits[done].is_settled_by(exception, windows)
+    }
+
+    if not misfit.has_event {
+      exceptions.push(Exception { slot: misfit.slot, change: :missing })
+      continue
+    }
+
+    time = cheapest(windows[misfit.row], run.exception_base(exceptions, misfit.slot))
+    exceptions.push(Exception {
+      slot: misfit.slot,
+      change: if misfit.vacates_slot { :moved(time) } else { :extra(time) },
+    })
+  }
+
+  exceptions
+}
+
 // Returns the time in the window that takes the fewest bits to write as an offset from `base`.
-pub fn cheapest(window: Window, base: Int) -> Int {
+pub fn cheapest(window: Window, base: Int) -> Micros {
+  require window.earliest <= window.latest, -(1 << 61) <= base <= 1 << 61
+  claim window.earliest <= result <= window.latest
+
   base + roundest(window.earliest - base, window.latest - base)
 }
 
 // A step at either end of the range would leave no choice of where to start.
-fn choose_step(steps: Steps, last_step: Int) -> Int {
+//
+// Any step gives a correct run, as long as a lane of `size` slots can be written with it. A draft's
+// steps are well within that limit, but nothing is proved about its floats.
+fn choose_step(steps: Steps, last_step: Step, size: LineSize) -> Step {
+  claim -max_travel <= result * (size - 1) <= max_travel
+
+  limit = max_travel / max(size - 1, 1)
   margin = (steps.most - steps.least) / 8.0
-  least = to_fixed_point(steps.least + margin)
-  most = to_fixed_point(steps.most - margin)
+  least = to_fixed_point(steps.least + margin).to_int_clamped(-limit, limit)
+  most = to_fixed_point(steps.most - margin).to_int_clamped(least, limit)
   if least <= last_step <= most { last_step } else { roundest(least, most) }
 }
 
-fn to_fixed_point(ticks: F64) -> Int {
-  (ticks * F64(one_tick)).round().to_int() else panic("a draft's steps are finite")
+fn to_fixed_point(ticks: F64) -> F64 { (ticks * F64(one_tick)).round() }
+
+fn Starts.new(first: Window) -> Starts {
+  proved require 0 <= first.latest - first.earliest < 60_000_000
+
+  Starts { first, low: 0, high: (first.latest + 1 - first.earliest) * one_tick - 1 }
 }
 
 // Keeps the starts from which `travel` ends in the window, or returns false if there are none.
 inline fn Starts.narrow(edit self, window: Window, travel: Int) -> Bool {
-  low = max(@low, (window.earliest - @base) * one_tick - travel)
-  high = min(@high, (window.latest + 1 - @base) * one_tick - 1 - travel)
+  proved require -max_travel <= travel <= max_travel
+  proved require -(1 << 40) <= window.earliest - @first.earliest <= 1 << 40
+  proved require 0 <= window.latest - window.earliest < 60_000_000
+  claim @is_within(old self)
+  claim if result { @all_reach(window, travel) } else { self == old self }
+
+  low = max(@low, (window.earliest - @first.earliest) * one_tick - travel)
+  high = min(@high, (window.latest + 1 - @first.earliest) * one_tick - 1 - travel)
   if low > high { return false }
   (@low, @high) = (low, high)
   true
 }
 
 // Returns a first time and a phase, which is 0 if it can be.
-fn Starts.choose(self, previous: Int) -> (Int, Int) {
-  earliest = @base + @low.ceil_div(one_tick)
-  latest = @base + (@high >> fraction_bits)
+fn Starts.choose(self, previous: Tick) -> (Micros, Phase) {
+  claim @low <= (result.0 - @first.earliest) * one_tick + result.1 <= @high
+
+  earliest = @first.earliest + @low.ceil_div(one_tick)
+  latest = @first.earliest + (@high >> fraction_bits)
   if earliest > latest { return (latest, roundest(@low % one_tick, @high % one_tick)) }
   (cheapest(Window { earliest, latest }, previous), 0)
-}
-
-fn Misfit.to_exception(self, run: Run) -> Exception {
-  window = @window else return Exception { slot: @slot, change: :missing }
-  time = cheapest(window, run.exception_base(run.exceptions, @slot))
-  Exception { slot: @slot, change: if @vacates_slot { :moved(time) } else { :extra(time) } }
 }

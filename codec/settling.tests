@@ -14,3 +14,19 @@ test "a window that the draft was wrong about becomes an exception" {
     exceptions: [Exception { slot: 2, change: :moved(21) }],
   }
 }
+
+test "even a draft with absurd steps gives a run that has every time" {
+  windows = [0, 10, 20, 30].map(time => Window { earliest: time, latest: time })
+  step = each(1e300, -1e300, F64.infinity(), 0.0 / 0.0)
+  draft = Draft {
+    period: 1,
+    rows: 4,
+    slots: 4,
+    steps: Steps { least: step, most: step },
+    skips: [],
+  }
+
+  var times = List<Int>()
+  pieces.Piece.run(settle(draft, windows, 0, 0)).decode(edit times)
+  expect times == [0, 10, 20, 30]
+}

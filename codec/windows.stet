@@ -20,6 +20,16 @@ pub data Link { earlier: Size, later: Size }
 
 pub fn Window.has(self, time: Moment) -> Bool { @earliest <= time.micros() <= @latest }
 
+// What the fitter needs of each window, in any unit.
+pub spec fn are_usable(windows: [Window]) -> Bool {
+  every window in windows { 0 <= window.latest - window.earliest < 60_000_000 }
+}
+
+pub spec fn are_inside(times: [Int], windows: [Window]) -> Bool {
+  times.size == windows.size
+    and every row in 0..times.size { windows[row].earliest <= times[row] <= windows[row].latest }
+}
+
 // Whether an event may be moved from `original` to `moved`, if it has no links.
 pub spec fn is_close(original: Int, moved: Int, tolerance: Duration) -> Bool {
   -tolerance.micros() <= moved - original <= tolerance.micros()
@@ -102,6 +112,21 @@ fn around(time: Moment, tolerance: Duration) -> Window {
 // Returns the multiples of `tick` that are in the window, as counts of ticks.
 pub fn Window.in_ticks(self, tick: Int) -> Window {
   require tick >= 1
+  claim every time: Int {
+    (result.earliest <= time <= result.latest) == (@earliest <= time * tick <= @latest)
+  }
+
+  claim if @has_tick(tick) { 0 <= result.latest - result.earliest < 60_000_000 }
 
   Window { earliest: @earliest.ceil_div(tick), latest: @latest.floor_div(tick) }
+}
+
+// Whether the window is no longer than a minute, and has a whole number of ticks in it.
+pub spec fn Window.has_tick(self, tick: Int) -> Bool {
+  tick >= 1 and @latest - @earliest < 60_000_000 and @earliest <= @latest.floor_div(tick) * tick
+}
+
+pub proof fn safe_windows_have_ticks(window: Window, time: Moment, tolerance: Duration, tick: Int) {
+  require tick >= 1, is_safe(window, time, tolerance), time.micros() % tick == 0
+  claim window.has_tick(tick)
 }
