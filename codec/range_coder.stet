@@ -6,6 +6,8 @@
 
 must only panic explicitly
 
+part proofs/range_coder
+
 const full_range = 1 << 48
 const least_range = 1 << 32
 
@@ -29,11 +31,26 @@ inline fn Odds.learn(edit self, choice: Bool) {
 }
 
 pub type Encoder { out: List<u8>, low: Low, range: Range }
+  claim @out.size % 2 == 0
+  // A carry always has a byte to stop at.
+  claim @low + @range <= full_range or any byte in @out { byte != 255 }
+
 type Low = Int where 0 <= it < full_range
 
-pub fn Encoder.new() -> Encoder { Encoder { out: [], low: 0, range: full_range } }
+pub fn Encoder.new() -> Encoder {
+  claim every bytes: List<u8> { result.decoder(bytes) == Decoder.new(bytes) }
+
+  Encoder { out: [], low: 0, range: full_range }
+}
 
 pub inline fn Encoder.put(edit self, edit odds: Odds, choice: Bool) {
+  claim every bytes: List<u8> {
+    if @decoder(bytes) is some(after) {
+      (old self).decoder(bytes) is some(before)
+        and before.after_get(old odds) == (choice, odds, after)
+    }
+  }
+
   split = (@range >> 16) * odds.of_false
   @narrow(if choice { split } else { 0 }, if choice { @range - split } else { split })
   odds.learn(choice)
@@ -42,6 +59,11 @@ pub inline fn Encoder.put(edit self, edit odds: Odds, choice: Bool) {
 // Writes a number whose values are all equally likely.
 pub fn Encoder.put_bits(edit self, value: Int, count: BitCount) {
   require 0 <= value < 1 << count
+  claim every bytes: List<u8> {
+    if @decoder(bytes) is some(after) {
+      (old self).decoder(bytes) is some(before) and before.after_get_bits(count) == (value, after)
+    }
+  }
 
   part = @range >> count
   is_last = value == (1 << count) - 1
@@ -49,14 +71,29 @@ pub fn Encoder.put_bits(edit self, value: Int, count: BitCount) {
 }
 
 pub fn Encoder.finish(take self) -> List<u8> {
+  claim @decoder(result) is not none
+
   // The decoder reads zeros past the end, so one more word is enough to land in the interval.
-  var last = self
-  last.narrow(least_range - 1, 1 << 16)
-  last.out
+  var out = @out
+  low = @low + least_range - 1
+  if low >= full_range { carry(edit out) }
+  spec before = out
+  out.put_be16(u16((low % full_range) >> 32))
+  proof one_more_word(before, u16((low % full_range) >> 32))
+  proof whole_fraction(out, out.size)
+  out
 }
 
 inline fn Encoder.narrow(edit self, offset: Int, size: Int) {
   require 0 <= offset <= full_range, 1 << 16 <= size <= full_range
+  proved require offset + size <= @range
+  claim every bytes: List<u8> {
+    if @decoder(bytes) is some(after) {
+      (old self).decoder(bytes) is some(before)
+        and offset <= before.offset < offset + size
+        and before.narrowed(offset, size) == after
+    }
+  }
 
   var low = @low + offset
   if low >= full_range {
@@ -68,6 +105,7 @@ inline fn Encoder.narrow(edit self, offset: Int, size: Int) {
     @low = low
     @range = size
   } else {
+    proof one_more_word(@out, u16(low >> 32))
     @out.put_be16(u16(low >> 32))
     @low = (low % least_range) << 16
     @range = size << 16
@@ -75,9 +113,19 @@ inline fn Encoder.narrow(edit self, offset: Int, size: Int) {
 }
 
 fn carry(edit out: [u8]) {
+  proved require any byte in out { byte != 255 }
+  claim big_endian(out) == big_endian(old out) + 1
+
   for i in reverse 0..out.size {
+    invariant every at in 0..out.size {
+      if at < i { out[at] == (old out)[at] } else { out[at] == 0 and (old out)[at] == 255 }
+    }
+
     out[i] = out[i] +% 1
-    if out[i] != 0 { return }
+    if out[i] != 0 {
+      proof carried(old out, out, i)
+      return
+    }
   }
 }
 
@@ -128,4 +176,28 @@ fn word_at(bytes: [u8], at: Int) -> Int {
   claim 0 <= result < 1 << 16
 
   if bytes.be16(at) is some(word) { Int(word) } else { 0 }
+}
+
+// The decoder of these bytes, once it has read all that the encoder has written. There's none if
+// the encoder can no longer finish with them.
+pub spec fn Encoder.decoder(self, bytes: [u8]) -> Decoder? {
+  opaque
+
+  read = @out.size + 6
+  offset = fraction(bytes, read) - big_endian(@out) * full_range - @low
+  if not (0 <= offset < @range) { return none }
+  Decoder { rest: bytes[min(read, bytes.size)..], offset, range: @range }
+}
+
+// These two call the decoder's own code, and return all that it gives and changes.
+pub spec fn Decoder.after_get(self, odds: Odds) -> (Bool, Odds, Decoder) {
+  var decoder = self, learned = odds
+  choice = decoder.get(edit learned)
+  (choice, learned, decoder)
+}
+
+pub spec fn Decoder.after_get_bits(self, count: BitCount) -> (Int, Decoder) {
+  var decoder = self
+  value = decoder.get_bits(count)
+  (value, decoder)
 }
