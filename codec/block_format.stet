@@ -14,6 +14,8 @@
 
 must only panic explicitly
 
+part proofs/block_format
+
 import ./line { Line, LineSize, Phase, Step, Tick }
 import ./numbers { Model }
 import ./pieces {
@@ -47,14 +49,28 @@ type Writer { encoder: Encoder, models: Models = Models {}, previous: Tick = 0, 
 type Reader { decoder: Decoder, models: Models = Models {}, previous: Tick = 0, step: Step = 0 }
 
 pub fn write(pieces: [Piece]) -> List<u8> {
+  spec size = times_of(pieces).size
+  proved require size <= block_size and every piece in pieces { piece.is_writable() }
+  claim read(result, size) returns again and again == pieces
+  claim never panics
+
   var writer = Writer { encoder: Encoder.new() }, follows_run = false
-  for piece in pieces {
-    writer.encoder.put(edit writer.models.is_run[Int(follows_run)], piece is :run(_))
-    follows_run = piece is :run(_)
-    match piece {
-      :loose(times) => writer.put_loose(times)
-      :run(run) => writer.put_run(run)
+  spec var left = size
+  for at, piece in pieces {
+    invariant left == size - times_of(pieces[..at]).size and 0 <= at <= size - left
+    invariant every bytes: List<u8> {
+      if writer.reader(bytes) is some(now) {
+        read.given(bytes, size).after(at).reader == now
+          and read.given(bytes, size).after(at).pieces == pieces[..at]
+          and read.given(bytes, size).after(at).left == left
+          and read.given(bytes, size).after(at).follows_run == follows_run
+      }
     }
+
+    proof next_piece(pieces, at)
+    writer.put_piece(piece, follows_run, proof_only(left))
+    follows_run = piece is :run(_)
+    spec left -= piece.size()
   }
 
   writer.encoder.finish()
@@ -71,37 +87,84 @@ pub fn read(bytes: [u8], size: Size) -> List<Piece> fails Malformed {
   }
 
   var reader = Reader { decoder: Decoder.new(bytes) }, pieces = List<Piece>()
-  var left = Int(size), is_run = false
+  var left = Int(size), follows_run = false
   while left > 0 {
     invariant 0 <= left and pieces.size <= size - left and times_of(pieces).size == size - left
     invariant every piece in pieces { piece.is_ordered() }
 
-    is_run = reader.decoder.get(edit reader.models.is_run[Int(is_run)])
-    piece: Piece = if is_run { :run(reader.get_run(left)) } else { :loose(reader.get_loose(left)) }
-    rows = piece.size()
-    if not (1 <= rows <= left) { fail Malformed {} }
-    if piece is :run(run) and run.slots > rows * max_slots_per_row { fail Malformed {} }
-    left -= rows
+    piece = reader.get_piece(follows_run, left)
+    follows_run = piece is :run(_)
+    left -= piece.size()
     pieces.push(piece)
   }
 
   pieces
 }
 
-fn Writer.put_loose(edit self, times: [Tick]) {
+// `left` is the number of events that the block has from this piece on.
+fn Writer.put_piece(edit self, piece: Piece, follows_run: Bool, left: ProofOnly<Size>) {
+  proved require piece.is_writable() and piece.times().size <= left <= block_size
+  claim every bytes: List<u8> {
+    if @reader(bytes) is some(after) {
+      (old self).reader(bytes) is some(before)
+        and before.after_get_piece(follows_run, left) == (piece, after)
+    }
+  }
+
+  @encoder.put(edit @models.is_run[Int(follows_run)], piece is :run(_))
+  match piece {
+    :loose(times) => @put_loose(times, left)
+    :run(run) => @put_run(run, left)
+  }
+}
+
+fn Reader.get_piece(edit self, follows_run: Bool, left: Size) -> Piece {
+  proved require left <= block_size
+  claim if succeeds { result.is_ordered() and 1 <= result.times().size <= left }
+
+  is_run = @decoder.get(edit @models.is_run[Int(follows_run)])
+  piece: Piece = if is_run { :run(@get_run(left)) } else { :loose(@get_loose(left)) }
+  rows = piece.size()
+  if not (1 <= rows <= left) { fail Malformed {} }
+  if piece is :run(run) and run.slots > rows * max_slots_per_row { fail Malformed {} }
+  piece
+}
+
+fn Writer.put_loose(edit self, times: [Tick], left: ProofOnly<Size>) {
+  proved require 1 <= times.size <= left <= block_size
+  claim every bytes: List<u8> {
+    if @reader(bytes) is some(after) {
+      (old self).reader(bytes) is some(before) and before.after_get_loose(left) == (times, after)
+    }
+  }
+
   @models.loose_count.put(edit @encoder, times.size - 1)
-  for time in times {
+  spec counted = self
+  for at, time in times {
+    invariant every bytes: List<u8> {
+      if @reader(bytes) is some(now) {
+        (old self).reader(bytes) is some(before)
+          and Reader.get_loose.given(before, left).after(at).self == now
+          and Reader.get_loose.given(before, left).after(at).times == times[..at]
+          and counted.reader(bytes) is not none
+      }
+    }
+
     @models.loose_offset.put(edit @encoder, time - @previous)
     @previous = time
   }
 }
 
-fn Reader.get_loose(edit self, most: Int) -> List<Tick> {
+fn Reader.get_loose(edit self, most: Size) -> List<Tick> {
+  proved require most <= block_size
+
   count = 1 + @models.loose_count.get(edit @decoder)
   if not (1 <= count <= most) { fail Malformed {} }
 
   var times = List<Tick>()
-  for _ in 0..count {
+  for at in 0..count {
+    invariant times.size == at
+
     @previous = Tick.of(@previous + @models.loose_offset.get(edit @decoder)) else fail Malformed {}
     times.push(@previous)
   }
@@ -109,23 +172,26 @@ fn Reader.get_loose(edit self, most: Int) -> List<Tick> {
   times
 }
 
-fn Writer.put_run(edit self, run: Run) {
+fn Writer.put_run(edit self, run: Run, left: ProofOnly<Size>) {
+  proved require run.is_writable() and run.times().size <= left <= block_size
+  claim every bytes: List<u8> {
+    if @reader(bytes) is some(after) {
+      (old self).reader(bytes) is some(before) and before.after_get_run(left) == (run, after)
+    }
+  }
+
   @models.run_size.put(edit @encoder, run.slots - 1)
   @models.period.put(edit @encoder, run.lanes.size - 1)
   @encoder.put(edit @models.is_same_step, run.step() == @step)
   if run.step() != @step { @models.step.put(edit @encoder, run.step()) }
   @step = run.step()
-  for at, lane in run.lanes {
-    @models.first_offset[min(at, 1)].put(edit @encoder, lane.first - @previous)
-    @models.phase.put(edit @encoder, lane.phase)
-    @previous = lane.first
-  }
-
-  @previous = Tick.of(run.time(run.slots - 1)) else panic("a fitted run ends in a window")
-  @put_exceptions(run)
+  @put_lanes(run)
+  @previous = run.time(run.slots - 1)
+  @put_exceptions(run, left)
 }
 
 fn Reader.get_run(edit self, most_rows: Size) -> Run {
+  proved require most_rows <= block_size
   claim if succeeds { are_ordered(result.exceptions, result.slots) }
 
   slots = LineSize.of(1 + @models.run_size.get(edit @decoder)) else fail Malformed {}
@@ -135,6 +201,42 @@ fn Reader.get_run(edit self, most_rows: Size) -> Run {
     @step = Step.of(@models.step.get(edit @decoder)) else fail Malformed {}
   }
 
+  var run = @get_lanes(slots, period)
+  @previous = Tick.of(run.time(slots - 1)) else fail Malformed {}
+  run.exceptions = @get_exceptions(run, most_rows)
+  run
+}
+
+fn Writer.put_lanes(edit self, run: Run) {
+  proved require every lane in run.lanes { lane.step == @step }
+  claim every bytes: List<u8> {
+    if @reader(bytes) is some(after) {
+      (old self).reader(bytes) is some(before)
+        and before.after_get_lanes(run.slots, run.lanes.size) == (run.without_exceptions(), after)
+    }
+  }
+
+  for at, lane in run.lanes {
+    invariant @step == old @step
+    invariant every bytes: List<u8> {
+      if @reader(bytes) is some(now) {
+        (old self).reader(bytes) is some(before)
+          and Reader.get_lanes.given(before, run.slots, run.lanes.size).after(at).self == now
+          and Reader.get_lanes.given(before, run.slots, run.lanes.size).after(at).lanes
+            == run.lanes[..at]
+      }
+    }
+
+    @models.first_offset[min(at, 1)].put(edit @encoder, lane.first - @previous)
+    @models.phase.put(edit @encoder, lane.phase)
+    @previous = lane.first
+  }
+}
+
+// Returns a run that has no exceptions yet.
+fn Reader.get_lanes(edit self, slots: LineSize, period: Period) -> Run {
+  require period <= slots
+
   var lanes = List<Line>()
   for at in 0..period {
     invariant lanes.size == at
@@ -143,10 +245,7 @@ fn Reader.get_run(edit self, most_rows: Size) -> Run {
     lanes.push(@get_lane(at, lane_size(slots, period, at)))
   }
 
-  var run = Run { slots, lanes, exceptions: [] }
-  @previous = Tick.of(run.time(slots - 1)) else fail Malformed {}
-  run.exceptions = @get_exceptions(run, most_rows)
-  run
+  Run { slots, lanes, exceptions: [] }
 }
 
 fn Reader.get_lane(edit self, at: Size, size: LineSize) -> Line {
@@ -159,32 +258,51 @@ fn Reader.get_lane(edit self, at: Size, size: LineSize) -> Line {
   Line { first: @previous, phase, step: @step, size }
 }
 
-fn Writer.put_exceptions(edit self, run: Run) {
+fn Writer.put_exceptions(edit self, run: Run, left: ProofOnly<Size>) {
+  proved require are_ordered(run.exceptions, run.slots)
+  proved require run.exceptions.size <= left * max_slots_per_row and left <= block_size
+  claim every bytes: List<u8> {
+    if @reader(bytes) is some(after) {
+      (old self).reader(bytes) is some(before)
+        and before.after_get_exceptions(run.without_exceptions(), left) == (run.exceptions, after)
+    }
+  }
+
   @models.exception_count.put(edit @encoder, run.exceptions.size)
+  spec counted = self
   var next = 0
   for at, exception in run.exceptions {
-    @models.exception_gap.put(edit @encoder, exception.slot - next)
-    next = exception.next_slot()
-    @encoder.put(edit @models.vacates_slot, exception.change.vacates_slot())
-    if exception.change.vacates_slot() {
-      @encoder.put(edit @models.is_missing, exception.change is :missing)
+    invariant next == run.slot_after(at)
+    invariant every bytes: List<u8> {
+      if @reader(bytes) is some(now) {
+        (old self).reader(bytes) is some(before)
+          and Reader.get_exceptions.given(before, run.without_exceptions(), left).after(at).self
+            == now
+          and Reader.get_exceptions.given(before, run.without_exceptions(), left)
+              .after(at).exceptions
+            == run.exceptions[..at]
+          and Reader.get_exceptions.given(before, run.without_exceptions(), left).after(at).next
+            == next
+          and counted.reader(bytes) is not none
+      }
     }
 
-    if exception.change.time() is some(time) {
-      base = run.exception_base(run.exceptions[..at], exception.slot)
-      @models.exception_offset.put(edit @encoder, time - base)
-    }
+    @models.exception_gap.put(edit @encoder, exception.slot - next)
+    @put_change(run, run.exceptions[..at], exception)
+    next = exception.next_slot()
   }
 }
 
 fn Reader.get_exceptions(edit self, run: Run, most_rows: Size) -> List<Exception> {
+  proved require most_rows <= block_size
   claim if succeeds { are_ordered(result, run.slots) }
 
   count = @models.exception_count.get(edit @decoder)
   if not (0 <= count <= most_rows * max_slots_per_row) { fail Malformed {} }
 
   var exceptions = List<Exception>(), next = 0
-  for _ in 0..count {
+  for at in 0..count {
+    invariant exceptions.size == at
     invariant are_ordered(exceptions, run.slots)
     invariant next == (exceptions.last()?.next_slot() else 0)
 
@@ -197,6 +315,24 @@ fn Reader.get_exceptions(edit self, run: Run, most_rows: Size) -> List<Exception
   }
 
   exceptions
+}
+
+fn Writer.put_change(edit self, run: Run, earlier: [Exception], exception: Exception) {
+  proved require exception.slot < run.slots
+  claim every bytes: List<u8> {
+    if @reader(bytes) is some(after) {
+      (old self).reader(bytes) is some(before)
+        and before.after_get_change(run.exception_base(earlier, exception.slot))
+          == (exception.change, after)
+    }
+  }
+
+  change = exception.change
+  @encoder.put(edit @models.vacates_slot, change.vacates_slot())
+  if change.vacates_slot() { @encoder.put(edit @models.is_missing, change is :missing) }
+  if change.time() is some(time) {
+    @models.exception_offset.put(edit @encoder, time - run.exception_base(earlier, exception.slot))
+  }
 }
 
 fn Reader.get_change(edit self, base: Int) -> Change {

@@ -204,6 +204,8 @@ pub spec fn Run.is_writable(self) -> Bool {
     and every lane in @lanes { lane.step == @lanes[0].step }
 }
 
+pub spec fn Run.without_exceptions(self) -> Run { Run { ..self, exceptions: [] } }
+
 pub spec fn number_before(times: [Int], limit: Int) -> Int { times.count(time => time < limit) }
 
 pub spec fn lanes_before(lanes: [Line], limit: Int) -> Int {
