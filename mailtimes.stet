@@ -4,10 +4,8 @@ pub module
 
 import parallel
 import system
-import ./codec/block_format
-import ./codec/container { Contents, PackedBlock, TickSize }
-import ./codec/fitting
-import ./codec/pieces { Piece, block_size, number_before }
+import ./codec/container { Contents, TickSize }
+import ./codec/pieces { Piece, number_before }
 import ./codec/stream { Stream }
 import ./codec/windows { Window, is_close, is_same_order }
 
@@ -54,6 +52,8 @@ pub fn pack(events: [Event], links: [Link], tolerance: Duration) -> Archive fail
 
   // The saved bytes open as this very archive, under any limit that has room for the events.
   claim if succeeds { result.reopens(events.size) }
+  claim never panics
+  claim terminates
 
   if tolerance < 0s { fail :negative_tolerance }
   if links.find_where(link => max(link.earlier, link.later) >= events.size) is some(at) {
@@ -68,19 +68,22 @@ pub fn pack(events: [Event], links: [Link], tolerance: Duration) -> Archive fail
     windows.safe_windows_have_ticks(allowed[row], times[row], tolerance, tick)
   }
 
-  read_back(encode(kinds, allowed, tick), kinds, allowed)
+  write_checked(encode(kinds, allowed, tick), kinds, allowed)
 }
 
 // The caller is likely to throw the originals away, so the bytes are read back and checked first.
-fn read_back(bytes: [u8], kinds: [Kind], allowed: [Window]) -> Archive {
+fn write_checked(contents: Contents, kinds: [Kind], allowed: [Window]) -> Archive {
+  proved require is_packing(contents, kinds, allowed)
+  claim never panics
   claim are_allowed(result.unpack(kinds), allowed)
   claim result.reopens(kinds.size)
 
+  proof every_row_has_a_kind(kinds)
+  prove contents.events() == kinds.size
+  bytes = container.write(contents)
   archive = Archive.open(bytes, kinds.size) catch _ { panic("a new archive can't be opened") }
   prove every limit: Size {
     if limit >= kinds.size { archive.reopens_under(limit) }
-  } by {
-    container.limit_only_refuses(bytes, kinds.size, limit)
   }
 
   moved = archive.unpack(kinds) catch _ { panic("a new archive has the wrong number of events") }
@@ -123,38 +126,68 @@ spec fn is_faithful(events: [Event], links: [Link], tolerance: Duration, moved: 
 // A log in whole milliseconds has to come back in whole milliseconds. Otherwise two linked events
 // could be less than one apart, and would tie when the caller rounded them.
 fn coarsest_tick(times: [Moment]) -> TickSize {
-  claim every time in times { time.micros() % result == 0 }
+  claim container.tick_sizes.has(result) and every time in times { time.micros() % result == 0 }
   claim never panics
 
   container.tick_sizes.first_where(tick => times.all(time => time.micros() % tick == 0)) else never
 }
 
-fn encode(kinds: [Kind], allowed: [Window], tick: TickSize) -> List<u8> {
+fn encode(kinds: [Kind], allowed: [Window], tick: TickSize) -> Contents {
   proved require kinds.size == allowed.size and every window in allowed { window.has_tick(tick) }
+  proved require container.tick_sizes.has(tick)
+  claim result.tick == tick and is_packing(result, kinds, allowed)
+  claim never panics
 
-  streams = rows_by_kind(kinds).map(rows => encode_stream(rows, allowed, tick))
-  container.write(Contents { tick, streams })
+  Contents { tick, streams: rows_by_kind(kinds).map(rows => stream.write(rows, allowed, tick)) }
+}
+
+spec fn is_packing(contents: Contents, kinds: [Kind], allowed: [Window]) -> Bool {
+  container.is_writable(contents)
+    and kinds.size == allowed.size
+    and every blocks in contents.streams { stream.are_readable(blocks, contents.tick) }
+    and every kind: Kind {
+      container.events_in(contents.streams[Int(kind)]) == rows_of(kinds, kind)
+    }
+    and every row, kind in kinds {
+      allowed[row].earliest
+        <= stream.stored_micros(
+          contents.streams[Int(kind)],
+          contents.tick,
+          rows_of(kinds[..row], kind),
+        )
+        <= allowed[row].latest
+    }
+}
+
+proof fn every_row_has_a_kind(kinds: [Kind]) {
+  claim rows_of(kinds, :attempt) + rows_of(kinds, :delay) + rows_of(kinds, :acceptance)
+    == kinds.size
 }
 
 fn rows_by_kind(kinds: [Kind]) -> List<List<Size>> {
-  claim result.size == container.stream_count
-  claim every rows in result {
-    every row in rows { row < kinds.size }
-  }
+  claim are_rows_by_kind(result, kinds, kinds.size)
 
   var rows = List.filled(container.stream_count, List<Size>())
-  for row, kind in kinds { rows[Int(kind)].push(row) }
+  for row, kind in kinds {
+    invariant are_rows_by_kind(rows, kinds, row)
+
+    rows[Int(kind)].push(row)
+  }
+
   rows
 }
 
-fn encode_stream(rows: [Size], allowed: [Window], tick: TickSize) -> List<PackedBlock> {
-  proved require every row in rows { row < allowed.size and allowed[row].has_tick(tick) }
-
-  parallel.filled_by(rows.size.ceil_div(block_size), block => {
-    block_windows =
-      rows[block * block_size..].first_items(block_size).map(row => allowed[row].in_ticks(tick))
-    PackedBlock { size: block_windows.size, bytes: block_format.write(fitting.fit(block_windows)) }
-  })
+// Whether each of the first `count` rows is in its kind's list, in order.
+spec fn are_rows_by_kind(lists: [List<Size>], kinds: [Kind], count: Int) -> Bool {
+  lists.size == container.stream_count
+    and 0 <= count <= kinds.size
+    and every rows in lists {
+      every row in rows { row < count }
+    }
+    and every kind: Kind { lists[Int(kind)].size == rows_of(kinds[..count], kind) }
+    and every row in 0..count {
+      lists[Int(kinds[row])].get(rows_of(kinds[..row], kinds[row])) == row
+    }
 }
 
 // Reads what `bytes` returned. A few bytes can stand for thousands of events, so give `max_events`
@@ -173,6 +206,18 @@ fn read_streams(contents: Contents) -> List<Stream> fails OpenError {
   claim if succeeds {
     result.size == contents.streams.size
       and every at, read in result { read.size == container.events_in(contents.streams[at]) }
+  }
+
+  claim if every blocks in contents.streams { stream.are_readable(blocks, contents.tick) } {
+    succeeds
+  }
+
+  claim if succeeds {
+    every at, read in result {
+      every row in 0..read.size {
+        read.micros()[row] == stream.stored_micros(contents.streams[at], contents.tick, row)
+      }
+    }
   }
 
   contents.streams.map(blocks => Stream.read(blocks, contents.tick))

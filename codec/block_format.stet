@@ -51,7 +51,7 @@ type Reader { decoder: Decoder, models: Models = Models {}, previous: Tick = 0, 
 pub fn write(pieces: [Piece]) -> List<u8> {
   spec size = times_of(pieces).size
   proved require size <= block_size and every piece in pieces { piece.is_writable() }
-  claim read(result, size) returns again and again == pieces
+  claim reads_as(result, size, pieces)
   claim never panics
 
   var writer = Writer { encoder: Encoder.new() }, follows_run = false
@@ -74,6 +74,12 @@ pub fn write(pieces: [Piece]) -> List<u8> {
   }
 
   writer.encoder.finish()
+}
+
+pub spec fn reads_as(bytes: [u8], size: Int, pieces: [Piece]) -> Bool {
+  opaque
+
+  0 <= size <= block_size and read(bytes, size) returns again and again == pieces
 }
 
 // Reads the pieces of a block that has `size` events.

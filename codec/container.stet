@@ -53,17 +53,42 @@ pub spec fn events_in(blocks: [PackedBlock]) -> Int {
 pub spec fn Contents.events(self) -> Int { @streams.sum(blocks => events_in(blocks)) }
 
 pub fn write(contents: Contents) -> List<u8> {
+  proved require is_writable(contents)
+  claim every limit: Size {
+    if contents.events() <= limit { read(result, limit) returns again and again == contents }
+  }
+
+  claim never panics
+
   var out = copy magic.bytes
   out.push(version)
   leb128.put(edit out, u64(contents.tick))
-  for blocks in contents.streams {
-    size = u64.of(blocks.sum(block => i128(block.size))) else panic("the events fit in memory")
-    leb128.put(edit out, size)
-    for block in blocks { cursor.put_length_prefixed(edit out, block.bytes) }
+  spec header = out
+  for at, blocks in contents.streams {
+    invariant out == header + contents.streams[..at].flat_map(stream_bytes)
+
+    put_stream(edit out, blocks)
   }
 
+  spec checked = out
   out.put_le32(crc.crc32(0, out))
+  prove out[..out.size - 4] == checked
+  prove out[magic.size + 1..out.size - 4] == body_bytes(contents)
   out
+}
+
+fn put_stream(edit out: List<u8>, blocks: [PackedBlock]) {
+  proved require is_stream(blocks)
+  claim out == old out + stream_bytes(blocks)
+
+  size = if blocks.last() is some(last) { (blocks.size - 1) * block_size + last.size } else { 0 }
+  leb128.put(edit out, u64(size))
+  for at, block in blocks {
+    invariant out
+      == old out + leb128.encoding(events_in(blocks)) + blocks[..at].flat_map(block_bytes)
+
+    cursor.put_length_prefixed(edit out, block.bytes)
+  }
 }
 
 pub fn read(bytes: [u8], max_events: Size) -> Contents fails OpenError {
@@ -86,11 +111,45 @@ pub fn read(bytes: [u8], max_events: Size) -> Contents fails OpenError {
 }
 
 fn read_body(body: [u8], max_events: Size) -> Contents {
+  claim every contents: Contents {
+    if is_writable(contents) and body == body_bytes(contents) and contents.events() <= max_events {
+      succeeds and result == contents
+    }
+  }
+
   var input = cursor.new(body), streams = List<List<PackedBlock>>(), room = max_events
   tick = TickSize.of(input.varint_size()) else fail OpenError.damaged
   if not tick_sizes.has(tick) { fail OpenError.damaged }
-  for _ in 0..stream_count {
+  for at in 0..stream_count {
+    invariant streams.size == at and room == max_events - streams.sum(blocks => events_in(blocks))
+    invariant every contents: Contents {
+      if is_writable(contents) and body == body_bytes(contents) {
+        tick == contents.tick
+          and streams == contents.streams[..at]
+          and input.rest == contents.streams[at..].flat_map(stream_bytes)
+      }
+    }
+
+    prove every contents: Contents {
+      if is_writable(contents) and body == body_bytes(contents) {
+        input.rest
+            == stream_bytes(contents.streams[at])
+              + contents.streams[at + 1..].flat_map(stream_bytes)
+          and streams.sum(blocks => events_in(blocks)) + events_in(contents.streams[at])
+            <= contents.events()
+      }
+    }
+
     size = input.varint_size()
+    prove every contents: Contents {
+      if is_writable(contents) and body == body_bytes(contents) {
+        size == events_in(contents.streams[at])
+          and input.rest
+            == contents.streams[at].flat_map(block_bytes)
+              + contents.streams[at + 1..].flat_map(stream_bytes)
+      }
+    }
+
     room = Size.of(room - size) else fail OpenError.too_many_events(max_events)
     streams.push(read_blocks(edit input, size))
   }
@@ -101,18 +160,47 @@ fn read_body(body: [u8], max_events: Size) -> Contents {
 
 fn read_blocks(edit input: cursor.Cursor, size: Size) -> List<PackedBlock> {
   claim if succeeds { is_stream(result) and events_in(result) == size }
-
-  var blocks = List<PackedBlock>()
-  for start in 0..size by block_size {
-    blocks.push(PackedBlock { size: min(size - start, block_size), bytes: input.length_prefixed() })
+  claim every blocks: List<PackedBlock> {
+    if is_stream(blocks)
+        and events_in(blocks) == size
+        and (old input.rest).starts_with(blocks.flat_map(block_bytes)) {
+      succeeds and result == blocks and old input.rest == blocks.flat_map(block_bytes) + input.rest
+    }
   }
 
-  blocks
+  var found = List<PackedBlock>()
+  for at in 0..size.ceil_div(block_size) {
+    invariant every blocks: List<PackedBlock> {
+      if is_stream(blocks)
+          and events_in(blocks) == size
+          and (old input.rest).starts_with(blocks.flat_map(block_bytes)) {
+        found == blocks[..at] and old input.rest == blocks[..at].flat_map(block_bytes) + input.rest
+      }
+    }
+
+    found.push(PackedBlock {
+      size: min(size - at * block_size, block_size),
+      bytes: input.length_prefixed(),
+    })
+  }
+
+  found
 }
 
-// The limit decides whether an archive is read, and never what it's read as.
-pub proof fn limit_only_refuses(bytes: [u8], limit: Size, other: Size) {
-  claim if read(bytes, limit) returns contents and contents.events() <= other {
-    read(bytes, other) == contents
-  }
+pub spec fn is_writable(contents: Contents) -> Bool {
+  tick_sizes.has(contents.tick)
+    and contents.streams.size == stream_count
+    and every blocks in contents.streams { is_stream(blocks) }
+}
+
+spec fn body_bytes(contents: Contents) -> List<u8> {
+  leb128.encoding(contents.tick) + contents.streams.flat_map(stream_bytes)
+}
+
+spec fn stream_bytes(blocks: List<PackedBlock>) -> List<u8> {
+  leb128.encoding(events_in(blocks)) + blocks.flat_map(block_bytes)
+}
+
+spec fn block_bytes(block: PackedBlock) -> List<u8> {
+  leb128.encoding(block.bytes.size) + block.bytes
 }

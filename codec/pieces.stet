@@ -65,6 +65,9 @@ pub fn Run.time(self, slot: Size) -> Int {
 // The time that's nearest to hand for the next exception at `slot`, which is written as an offset
 // from it. Extra events in a row tend to be closer to each other than to the run.
 pub fn Run.exception_base(self, earlier: [Exception], slot: Size) -> Int {
+  require slot < @slots
+  claim never panics
+
   if earlier.last() is some(Exception { slot: last_slot, change: :extra(time) })
       and last_slot == slot {
     return time

@@ -5,9 +5,10 @@ must only panic explicitly
 import parallel
 import ./block_format
 import ./container { OpenError, PackedBlock, TickSize, events_in, is_stream }
+import ./fitting
 import ./pieces { Piece, block_size, number_before, times_of }
 import ./tally { Tally }
-import ./windows { max_micros }
+import ./windows { Window, are_inside, max_micros }
 
 pub type Stream { tick: TickSize, pub readonly size: Size, blocks: List<Block> }
   claim @size <= @blocks.size * block_size < @size + block_size
@@ -44,15 +45,93 @@ spec fn are_moments(ticks: [Int], tick: Int) -> Bool {
   every time in ticks { -max_micros <= time * tick <= max_micros }
 }
 
+// Packs the events whose windows are at `rows` of `allowed`.
+pub fn write(rows: [Size], allowed: [Window], tick: TickSize) -> List<PackedBlock> {
+  proved require every row in rows { row < allowed.size and allowed[row].has_tick(tick) }
+  claim is_stream(result) and events_in(result) == rows.size and are_readable(result, tick)
+  claim every at, row in rows {
+    allowed[row].earliest <= stored_micros(result, tick, at) <= allowed[row].latest
+  }
+
+  claim never panics
+
+  parallel.filled_by(rows.size.ceil_div(block_size), block => {
+    write_block(rows[block * block_size..].first_items(block_size), allowed, tick)
+  })
+}
+
+fn write_block(rows: [Size], allowed: [Window], tick: TickSize) -> PackedBlock {
+  proved require 1 <= rows.size <= block_size
+  proved require every row in rows { row < allowed.size and allowed[row].has_tick(tick) }
+  claim result.size == rows.size and is_readable(result, tick)
+  claim every at, row in rows {
+    allowed[row].earliest <= block_micros(result, tick, at) <= allowed[row].latest
+  }
+
+  claim never panics
+
+  pieces = fitting.fit(rows.map(row => allowed[row].in_ticks(tick)))
+  packed = PackedBlock { size: rows.size, bytes: block_format.write(pieces) }
+  prove times_of(pieces).size == packed.size
+  prove block_format.reads_as(packed.bytes, times_of(pieces).size, pieces)
+  prove every at, row in rows {
+    allowed[row].earliest <= times_of(pieces)[at] * tick <= allowed[row].latest
+  }
+
+  prove are_moments(times_of(pieces), tick)
+  proof stores(packed, pieces, tick)
+  packed
+}
+
+proof fn stores(packed: PackedBlock, pieces: [Piece], tick: Int) {
+  require block_format.reads_as(packed.bytes, packed.size, pieces)
+  claim is_readable(packed, tick) == are_moments(times_of(pieces), tick)
+  claim every at, time in times_of(pieces) { block_micros(packed, tick, at) == time * tick }
+}
+
+pub spec fn are_readable(packed: [PackedBlock], tick: Int) -> Bool {
+  every block in packed { is_readable(block, tick) }
+}
+
+spec fn is_readable(packed: PackedBlock, tick: Int) -> Bool {
+  opaque
+
+  block_format.read(packed.bytes, packed.size) returns pieces
+    and are_moments(times_of(pieces), tick)
+}
+
+// The time that a stream's blocks hold for one of its events.
+pub spec fn stored_micros(packed: [PackedBlock], tick: Int, at: Int) -> Int {
+  block = packed.get(at / block_size) else return 0
+  block_micros(block, tick, at % block_size)
+}
+
+spec fn block_micros(packed: PackedBlock, tick: Int, at: Int) -> Int {
+  opaque
+
+  if block_format.read(packed.bytes, packed.size) returns pieces {
+    in_micros(times_of(pieces), tick).get(at) else 0
+  } else {
+    0
+  }
+}
+
 pub fn Stream.read(packed: [PackedBlock], tick: TickSize) -> Stream fails OpenError {
   proved require is_stream(packed)
   claim if succeeds { result.size == events_in(packed) }
+  claim if are_readable(packed, tick) { succeeds }
+  claim if succeeds {
+    every at in 0..result.size { result.micros()[at] == stored_micros(packed, tick, at) }
+  }
+
   claim never panics
   claim terminates
 
   blocks = parallel.map(packed, block => Block.read(block, tick))
-  last = packed.last() else return Stream { tick, size: 0, blocks }
-  Stream { tick, size: (packed.size - 1) * block_size + last.size, blocks }
+  size = if packed.last() is some(last) { (packed.size - 1) * block_size + last.size } else { 0 }
+  stream = Stream { tick, size, blocks }
+  proof micros_layout(stream, packed.size)
+  stream
 }
 
 fn Block.read(packed: PackedBlock, tick: TickSize) -> Block fails OpenError {
@@ -66,8 +145,8 @@ fn Block.read(packed: PackedBlock, tick: TickSize) -> Block fails OpenError {
 
   // Every time has to be one that a Moment can hold.
   last = max_micros / tick
-  if tally.count_before(last + 1) - tally.count_before(-last) != packed.size { fail :damaged }
   proof all_within(times_of(pieces), last, tick)
+  if tally.count_before(last + 1) - tally.count_before(-last) != packed.size { fail :damaged }
   Block { size: packed.size, pieces, tally }
 }
 
@@ -91,6 +170,7 @@ pub fn Stream.count_before(self, micros: Int) -> Size {
 
 pub fn Stream.times(self) -> List<Moment> {
   claim never panics
+  claim terminates
   claim result.size == @size and every row in 0..@size { result[row].micros() == @micros()[row] }
 
   var times = List.filled(@size, Moment.epoch())
@@ -128,8 +208,8 @@ fn Block.expand(self, tick: TickSize, edit out: [Moment]) {
 
 proof fn all_within(ticks: [Int], last: Int, tick: Int) {
   require tick >= 1, last == max_micros / tick
-  require number_before(ticks, last + 1) - number_before(ticks, -last) == ticks.size
   claim are_moments(ticks, tick)
+    == (number_before(ticks, last + 1) - number_before(ticks, -last) == ticks.size)
 }
 
 proof fn count_in_micros(ticks: [Int], tick: Int, micros: Int) {
