@@ -9,6 +9,8 @@
 
 must only panic explicitly
 
+part proofs/container
+
 import crc
 import cursor
 import leb128
@@ -191,16 +193,4 @@ pub spec fn is_writable(contents: Contents) -> Bool {
   tick_sizes.has(contents.tick)
     and contents.streams.size == stream_count
     and every blocks in contents.streams { is_stream(blocks) }
-}
-
-spec fn body_bytes(contents: Contents) -> List<u8> {
-  leb128.encoding(contents.tick) + contents.streams.flat_map(stream_bytes)
-}
-
-spec fn stream_bytes(blocks: List<PackedBlock>) -> List<u8> {
-  leb128.encoding(events_in(blocks)) + blocks.flat_map(block_bytes)
-}
-
-spec fn block_bytes(block: PackedBlock) -> List<u8> {
-  leb128.encoding(block.bytes.size) + block.bytes
 }

@@ -1,6 +1,8 @@
-// One kind's events, as the blocks that were read from an archive.
+// One kind's events: packing them into blocks, and reading, counting and decoding those.
 
 must only panic explicitly
+
+part proofs/stream
 
 import parallel
 import ./block_format
@@ -8,7 +10,7 @@ import ./container { OpenError, PackedBlock, TickSize, events_in, is_stream }
 import ./fitting
 import ./pieces { Piece, block_size, number_before, times_of }
 import ./tally { Tally }
-import ./windows { Window, are_inside, max_micros }
+import ./windows { Window, max_micros }
 
 pub type Stream { tick: TickSize, pub readonly size: Size, blocks: List<Block> }
   claim @size <= @blocks.size * block_size < @size + block_size
@@ -81,12 +83,6 @@ fn write_block(rows: [Size], allowed: [Window], tick: TickSize) -> PackedBlock {
   prove are_moments(times_of(pieces), tick)
   proof stores(packed, pieces, tick)
   packed
-}
-
-proof fn stores(packed: PackedBlock, pieces: [Piece], tick: Int) {
-  require block_format.reads_as(packed.bytes, packed.size, pieces)
-  claim is_readable(packed, tick) == are_moments(times_of(pieces), tick)
-  claim every at, time in times_of(pieces) { block_micros(packed, tick, at) == time * tick }
 }
 
 pub spec fn are_readable(packed: [PackedBlock], tick: Int) -> Bool {
@@ -204,27 +200,4 @@ fn Block.expand(self, tick: TickSize, edit out: [Moment]) {
   for row, time in ticks {
     out[row] = Moment.checked_from_micros(time * tick) else never
   }
-}
-
-proof fn all_within(ticks: [Int], last: Int, tick: Int) {
-  require tick >= 1, last == max_micros / tick
-  claim are_moments(ticks, tick)
-    == (number_before(ticks, last + 1) - number_before(ticks, -last) == ticks.size)
-}
-
-proof fn count_in_micros(ticks: [Int], tick: Int, micros: Int) {
-  require tick >= 1
-  claim number_before(in_micros(ticks, tick), micros) == number_before(ticks, micros.ceil_div(tick))
-}
-
-proof fn micros_layout(stream: Stream, count: Int) {
-  require 0 <= count <= stream.blocks.size
-  decreases count
-  claim stream.micros_through(count).size == min(count * block_size, stream.size)
-  claim every row in 0..min(count * block_size, stream.size) {
-    stream.micros_through(count)[row]
-      == in_micros(stream.blocks[row / block_size].ticks(), stream.tick)[row % block_size]
-  }
-
-  if count > 0 { micros_layout(stream, count - 1) }
 }

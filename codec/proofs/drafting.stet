@@ -1,0 +1,57 @@
+// What a draft promises to the code that settles it.
+
+part of drafting
+
+// All that settling needs of a draft. None of it depends on how good the steps are.
+pub spec fn Draft.is_sound(self, windows: [Window]) -> Bool {
+  1 <= @rows <= windows.size
+    and min(@period, @rows) <= @slots <= @rows * max_slots_per_row
+    and @skips.size < @rows
+    and are_sound(@skips, windows, @rows, @slots)
+    and every row in 0..min(@period, @rows) { is_near(windows, row) }
+    and is_stretch(@skips, @skips.size, windows, @rows, @slots)
+}
+
+spec fn are_sound(skips: [Skip], windows: [Window], rows: Int, slots: Int) -> Bool {
+  every count, skip in skips {
+    is_stretch(skips, count, windows, skip.at, skip.slot)
+      and skip.at + skip.rows < rows
+      and skip.slot + skip.slots < slots
+      and skip.slots < skip.rows + max_slots_per_row
+  }
+}
+
+// Whether the rows that follow the first `count` skips, up to `end_row`, have a slot each. There's
+// at least one such row, which is what keeps a run from being mostly gaps.
+pub spec fn is_stretch(
+  skips: [Skip],
+  count: Int,
+  windows: [Window],
+  end_row: Int,
+  end_slot: Int,
+) -> Bool {
+  row_after(skips, count) < end_row
+    and end_row - row_after(skips, count) == end_slot - slot_after(skips, count)
+    and every row in row_after(skips, count)..end_row { is_near(windows, row) }
+}
+
+pub spec fn row_after(skips: [Skip], count: Int) -> Int {
+  last = skips.get(count - 1) else return 0
+  last.at + last.rows
+}
+
+pub spec fn slot_after(skips: [Skip], count: Int) -> Int {
+  last = skips.get(count - 1) else return 0
+  last.slot + last.slots
+}
+
+pub spec fn is_near(windows: [Window], row: Int) -> Bool {
+  0 <= row < windows.size and -max_span < windows[row].earliest - windows[0].earliest < max_span
+}
+
+spec fn Drafter.fits(self, window: Window, slot: Int, steps: Steps) -> Bool {
+  0 <= slot <= 1 << 57
+    and @is_in_span(window)
+    and @lanes.get(slot % @period) is some(lane)
+    and not lane.steps_through(@gate(window, slot / @period), steps).is_empty()
+}
