@@ -52,6 +52,13 @@ pub fn pack(events: [Event], links: [Link], tolerance: Duration) -> Archive fail
     is_faithful(events, links, tolerance, result.unpack(events.map(event => event.kind)))
   }
 
+  // Each event can be found in its kind's stream, in its own minute.
+  claim if succeeds {
+    every kind: Kind {
+      keeps_minutes(events, result.streams[Int(kind)].micros(), kind)
+    }
+  }
+
   // The saved bytes open as this very archive, under any limit that has room for the events.
   claim if succeeds { result.reopens(events.size) }
   claim never panics
@@ -70,7 +77,34 @@ pub fn pack(events: [Event], links: [Link], tolerance: Duration) -> Archive fail
     windows.safe_windows_have_ticks(allowed[row], times[row], tolerance, tick)
   }
 
-  write_checked(encode(kinds, allowed, tick), kinds, allowed)
+  archive = write_checked(encode(kinds, allowed, tick), kinds, allowed)
+  prove every kind: Kind {
+    keeps_minutes(events, archive.streams[Int(kind)].micros(), kind)
+  } by {
+    safe_windows_keep_minutes(archive, events, allowed, tolerance, kind)
+  }
+
+  archive
+}
+
+// A report by the minute, the hour or the day can't tell that the events were packed.
+pub proof fn whole_minutes_count_the_originals(
+  events: [Event],
+  links: [Link],
+  tolerance: Duration,
+  kind: Kind,
+  from: Moment,
+  until: Moment,
+) {
+  require from.micros() % 60_000_000 == 0, until.micros() % 60_000_000 == 0
+  claim if pack(events, links, tolerance) returns archive {
+    archive.count(kind, from, until)
+      == events.count(event => event.kind == kind and from <= event.time < until)
+  }
+
+  if pack(events, links, tolerance) returns archive {
+    same_minutes(events, archive.streams[Int(kind)].micros(), kind, from, until, events.size)
+  }
 }
 
 // The caller is likely to throw the originals away, so the bytes are read back and checked first.
@@ -78,6 +112,7 @@ fn write_checked(contents: Contents, kinds: [Kind], allowed: [Window]) -> Archiv
   proved require is_packing(contents, kinds, allowed)
   claim never panics
   claim are_allowed(result.unpack(kinds), allowed)
+  claim result.is_inside(kinds, allowed)
   claim result.reopens(kinds.size)
 
   proof every_row_has_a_kind(kinds)

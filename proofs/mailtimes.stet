@@ -47,3 +47,57 @@ proof fn bucket_between_edges(times: [Moment], from: Moment, width: Duration, bu
   claim number_in_bucket(times, from, width, bucket)
     == number_before(micros, end) - number_before(micros, start)
 }
+
+spec fn Archive.is_inside(self, kinds: [Kind], allowed: [Window]) -> Bool {
+  kinds.size == allowed.size
+    and every kind: Kind { @size(kind) == rows_of(kinds, kind) }
+    and every row, kind in kinds {
+      @streams[Int(kind)].micros().get(rows_of(kinds[..row], kind)) is some(time)
+        and allowed[row].earliest <= time <= allowed[row].latest
+    }
+}
+
+// Whether `micros` has a time for each event of the kind, in order, that's in the event's minute.
+spec fn keeps_minutes(events: [Event], micros: [Int], kind: Kind) -> Bool {
+  opaque
+
+  kinds = events.map(event => event.kind)
+  micros.size == rows_of(kinds, kind) and every row, event in events {
+    if event.kind == kind {
+      micros.get(rows_of(kinds[..row], kind)) is some(time)
+        and time.floor_div(60_000_000) == event.time.micros().floor_div(60_000_000)
+    }
+  }
+}
+
+proof fn safe_windows_keep_minutes(
+  archive: Archive,
+  events: [Event],
+  allowed: [Window],
+  tolerance: Duration,
+  kind: Kind,
+) {
+  require archive.is_inside(events.map(event => event.kind), allowed)
+  require every row, event in events { windows.is_safe(allowed[row], event.time, tolerance) }
+  claim keeps_minutes(events, archive.streams[Int(kind)].micros(), kind)
+}
+
+proof fn same_minutes(
+  events: [Event],
+  micros: [Int],
+  kind: Kind,
+  from: Moment,
+  until: Moment,
+  count: Int,
+) {
+  require from.micros() % 60_000_000 == 0, until.micros() % 60_000_000 == 0
+  require keeps_minutes(events, micros, kind), 0 <= count <= events.size
+  decreases count
+
+  spec taken = rows_of(events.map(event => event.kind)[..count], kind)
+  claim taken <= micros.size and (count < events.size or taken == micros.size)
+  claim micros[..taken].count(time => from.micros() <= time < until.micros())
+    == events[..count].count(event => event.kind == kind and from <= event.time < until)
+
+  if count > 0 { same_minutes(events, micros, kind, from, until, count - 1) }
+}
