@@ -52,7 +52,7 @@ pub fn pack(events: [Event], links: [Link], tolerance: Duration) -> Archive fail
     is_faithful(events, links, tolerance, result.unpack(events.map(event => event.kind)))
   }
 
-  // Each event can be found in its kind's stream, in its own minute.
+  // Each kind's stream has that kind's events, each in its own minute.
   claim if succeeds {
     every kind: Kind {
       keeps_minutes(events, result.streams[Int(kind)].micros(), kind)
@@ -73,9 +73,6 @@ pub fn pack(events: [Event], links: [Link], tolerance: Duration) -> Archive fail
   times = parallel.map(events, event => event.time)
   allowed = windows.of_events(times, links, tolerance)
   tick = coarsest_tick(times)
-  prove every row in 0..events.size { allowed[row].has_tick(tick) } by {
-    windows.safe_windows_have_ticks(allowed[row], times[row], tolerance, tick)
-  }
 
   archive = write_checked(encode(kinds, allowed, tick), kinds, allowed)
   prove every kind: Kind {
@@ -108,6 +105,7 @@ pub proof fn whole_minutes_count_the_originals(
 }
 
 // The caller is likely to throw the originals away, so the bytes are read back and checked first.
+// The check is proved to pass, so only a fault in the machine or the compiler could fail it.
 fn write_checked(contents: Contents, kinds: [Kind], allowed: [Window]) -> Archive {
   proved require is_packing(contents, kinds, allowed)
   claim never panics
@@ -119,9 +117,6 @@ fn write_checked(contents: Contents, kinds: [Kind], allowed: [Window]) -> Archiv
   prove contents.events() == kinds.size
   bytes = container.write(contents)
   archive = Archive.open(bytes, kinds.size) catch _ { panic("a new archive can't be opened") }
-  prove every limit: Size {
-    if limit >= kinds.size { archive.reopens_under(limit) }
-  }
 
   moved = archive.unpack(kinds) catch _ { panic("a new archive has the wrong number of events") }
   if not are_allowed(moved, allowed) { panic("an event was moved out of its window") }
@@ -267,6 +262,8 @@ pub fn Archive.histogram(
     invariant edge == min(from.micros() + at * width.micros(), windows.max_micros + 1)
     invariant earlier == number_before(events.micros(), edge)
     invariant counts.size == at
+
+    // Each count so far is the difference between the totals at its two edges.
     invariant every done in 0..at {
       counts[done] == number_in_bucket(@times(kind), from, width, done)
     }

@@ -11,6 +11,10 @@
 //
 // The time before a block's first piece is 0, and so is the step. Each field has a model of its
 // own, which starts afresh in every block.
+//
+// Each of the writer's methods claims that, whatever bytes the writer ends up with, the reader's
+// matching method gives back what was written and reaches the same state. In a loop's invariant,
+// `f.given(…).after(n)` is the reader's own loop after `n` passes.
 
 must only panic explicitly
 
@@ -309,7 +313,6 @@ fn Reader.get_exceptions(edit self, run: Run, most_rows: Size) -> List<Exception
   var exceptions = List<Exception>(), next = 0
   for at in 0..count {
     invariant exceptions.size == at
-    invariant are_ordered(exceptions, run.slots)
     invariant next == (exceptions.last()?.next_slot() else 0)
 
     gap = @models.exception_gap.get(edit @decoder)

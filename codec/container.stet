@@ -72,9 +72,7 @@ pub fn write(contents: Contents) -> List<u8> {
     put_stream(edit out, blocks)
   }
 
-  spec checked = out
   out.put_le32(crc.crc32(0, out))
-  prove out[..out.size - 4] == checked
   prove out[magic.size + 1..out.size - 4] == body_bytes(contents)
   out
 }

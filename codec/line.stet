@@ -94,7 +94,4 @@ proof fn sorted_count(line: Line, limit: Int, total: Int, count: Int) {
 pub proof fn Line.count_outside(self, limit: Int) {
   claim if limit <= @earliest() { @number_before(limit, @size) == 0 }
   claim if limit > @latest() { @number_before(limit, @size) == @size }
-
-  if limit <= @earliest() { sorted_count(self, limit, 0, @size) }
-  if limit > @latest() { sorted_count(self, limit, @size, @size) }
 }

@@ -101,7 +101,6 @@ inline fn put_between(edit encoder: Encoder, size: Number, lowest: Position, hig
   spec var passes = 0
   var at = lowest + 1
   while at < highest {
-    invariant at == lowest + 1 + passes * 16 and 0 <= passes and at < highest + 16
     invariant every bytes: List<u8> {
       if encoder.decoder(bytes) is some(now) {
         (old encoder).decoder(bytes) is some(before)

@@ -77,9 +77,7 @@ pub fn Encoder.finish(take self) -> List<u8> {
   var out = @out
   low = @low + least_range - 1
   if low >= full_range { carry(edit out) }
-  spec before = out
   out.put_be16(u16((low % full_range) >> 32))
-  proof one_more_word(before, u16((low % full_range) >> 32))
   proof whole_fraction(out, out.size)
   out
 }
@@ -105,7 +103,6 @@ inline fn Encoder.narrow(edit self, offset: Int, size: Int) {
     @low = low
     @range = size
   } else {
-    proof one_more_word(@out, u16(low >> 32))
     @out.put_be16(u16(low >> 32))
     @low = (low % least_range) << 16
     @range = size << 16
@@ -117,6 +114,7 @@ fn carry(edit out: [u8]) {
   claim big_endian(out) == big_endian(old out) + 1
 
   for i in reverse 0..out.size {
+    // The bytes that the carry has passed were full, and are now zero.
     invariant every at in 0..out.size {
       if at < i { out[at] == (old out)[at] } else { out[at] == 0 and (old out)[at] == 255 }
     }

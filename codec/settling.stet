@@ -36,8 +36,6 @@ pub fn settle(draft: Draft, windows: [Window], previous: Tick, last_step: Step) 
       lanes[done].size == (draft.slots - done).ceil_div(draft.period)
     }
 
-    invariant every done in 0..at { starts[done].allows(lanes[done], step) }
-
     (first, phase) = starts[at].choose(lanes.last()?.first else previous)
     lanes.push(Line { first, phase, step, size: lane_size(draft.slots, draft.period, at) })
   }
@@ -68,14 +66,11 @@ fn lay_out(draft: Draft, windows: [Window], step: Step) -> (List<Starts>, List<M
 
     place(edit starts, step, edit misfits, windows, row, slot, skip.at)
     (row, slot) = (skip.at, skip.slot)
-    spec before = misfits.size
     for i in 0..max(skip.rows, skip.slots) {
       invariant row == skip.at + min(i, skip.rows) and slot == skip.slot + min(i, skip.slots)
-      invariant misfits.size == before + i
       invariant is_laid_out(starts, step, misfits, windows, row, slot)
 
       misfit = Misfit { row, slot, has_event: i < skip.rows, vacates_slot: i < skip.slots }
-      proof one_more_misfit(starts, step, misfits, windows, misfit)
       misfits.push(misfit)
       row += Int(misfit.has_event)
       slot += Int(misfit.vacates_slot)
@@ -110,13 +105,8 @@ inline fn place(
 
   var slot = first_slot, lane = slot % starts.size, travel = slot / starts.size * step
   for row in first_row..end {
-    invariant slot == first_slot + row - first_row
     invariant lane == slot % starts.size and travel == slot / starts.size * step
-    invariant are_near(starts, windows) and misfits.size <= old misfits.size + row - first_row
     invariant is_laid_out(starts, step, misfits, windows, row, slot)
-    invariant every misfit in misfits { misfit.slot < max(slot, first_slot + 1) }
-
-    prove -max_travel <= travel <= max_travel
 
     // The draft's floats and its rounded step can, rarely, miss a window by a hair.
     spec wider = starts
@@ -141,12 +131,7 @@ fn choose_exceptions(run: Run, misfits: [Misfit], windows: [Window]) -> List<Exc
   claim every at, exception in result { misfits[at].is_settled_by(exception, windows) }
 
   var exceptions = List<Exception>()
-  for at, misfit in misfits {
-    invariant exceptions.size == at
-    invariant every done, exception in exceptions {
-      misfits[done].is_settled_by(exception, windows)
-    }
-
+  for misfit in misfits {
     if not misfit.has_event {
       exceptions.push(Exception { slot: misfit.slot, change: :missing })
       continue

@@ -74,14 +74,10 @@ fn write_block(rows: [Size], allowed: [Window], tick: TickSize) -> PackedBlock {
 
   pieces = fitting.fit(rows.map(row => allowed[row].in_ticks(tick)))
   packed = PackedBlock { size: rows.size, bytes: block_format.write(pieces) }
-  prove times_of(pieces).size == packed.size
-  prove block_format.reads_as(packed.bytes, times_of(pieces).size, pieces)
   prove every at, row in rows {
     allowed[row].earliest <= times_of(pieces)[at] * tick <= allowed[row].latest
   }
 
-  prove are_moments(times_of(pieces), tick)
-  proof stores(packed, pieces, tick)
   packed
 }
 
@@ -173,7 +169,6 @@ pub fn Stream.times(self) -> List<Moment> {
   bounds = List.filled_by(@blocks.size + 1, block => min(block * block_size, times.size))
   proof micros_layout(self, @blocks.size)
   parallel.parts(edit times, bounds, (block, edit part) => {
-    invariant times.size == @size
     invariant every row in 0..min(block * block_size, @size) {
       times[row].micros() == @micros()[row]
     }

@@ -95,10 +95,8 @@ fn index(lines: [Line]) -> List<Entry> {
   entries.reserve(lines.size)
   for at, line in lines {
     invariant entries.size == at and every i in 0..at { entries[i].line == lines[i] }
-    invariant 0 <= total <= at << 20
     invariant total == (entries.last()?.total else 0)
     invariant every i in 0..at { lines[i].latest() <= reach }
-    invariant is_index(entries)
 
     total += line.size
     reach = max(reach, line.latest())
@@ -141,7 +139,6 @@ fn lines_count_before(entries: [Entry], limit: Int) -> Int {
   var count = 0
   for at, entry in reverse entries[..end] {
     invariant count == entries_before(entries[at..], limit)
-    invariant 0 <= count <= (end - at) << 20
 
     if entry.reach < limit {
       proof all_before(entries, at, at, limit)

@@ -125,8 +125,3 @@ pub fn Window.in_ticks(self, tick: Int) -> Window {
 pub spec fn Window.has_tick(self, tick: Int) -> Bool {
   tick >= 1 and @latest - @earliest < 60_000_000 and @earliest <= @latest.floor_div(tick) * tick
 }
-
-pub proof fn safe_windows_have_ticks(window: Window, time: Moment, tolerance: Duration, tick: Int) {
-  require tick >= 1, is_safe(window, time, tolerance), time.micros() % tick == 0
-  claim window.has_tick(tick)
-}

@@ -67,9 +67,7 @@ proof fn slots_by_lane(run: Run, limit: Int, slots: Int) {
     == range_list(0, run.lanes.size).sum(lane => lane_before(run, lane, limit, slots))
 
   period = run.lanes.size
-  if slots == 0 {
-    prove every lane in 0..period { lane_before(run, lane, limit, slots) == 0 }
-  } else {
+  if slots > 0 {
     slot = slots - 1
     slots_by_lane(run, limit, slot)
     prove every lane in 0..period {

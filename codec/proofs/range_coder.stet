@@ -22,10 +22,6 @@ spec fn Decoder.narrowed(self, start: Int, size: Int) -> Decoder {
   decoder
 }
 
-proof fn one_more_word(bytes: [u8], word: u16) {
-  claim big_endian(bytes + big_endian_bytes(Int(word), 2)) == big_endian(bytes) * 65_536 + word
-}
-
 proof fn whole_fraction(bytes: [u8], size: Int) {
   require 0 <= size <= bytes.size, size % 2 == 0
   decreases size

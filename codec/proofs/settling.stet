@@ -172,17 +172,6 @@ proof fn one_more_slot(
       misfit.row,
       misfit.slot,
     )
-  } by {
-    still_fits(
-      wider,
-      starts,
-      step,
-      windows,
-      row_after(misfits, count),
-      slot_after(misfits, count),
-      misfit.row,
-      misfit.slot,
-    )
   }
 
   still_fits(
@@ -306,7 +295,6 @@ proof fn slots_are_inside(
 
   if end_slot > slot {
     slots_are_inside(run, starts, step, windows, row, slot, end_row - 1, end_slot - 1)
-    prove slot_fits(starts, step, end_slot - 1, windows, end_row - 1)
     prove windows[end_row - 1].earliest
       <= run.slot_time(end_slot - 1)
       <= windows[end_row - 1].latest

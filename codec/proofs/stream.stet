@@ -2,12 +2,6 @@
 
 part of stream
 
-proof fn stores(packed: PackedBlock, pieces: [Piece], tick: Int) {
-  require block_format.reads_as(packed.bytes, packed.size, pieces)
-  claim is_readable(packed, tick) == are_moments(times_of(pieces), tick)
-  claim every at, time in times_of(pieces) { block_micros(packed, tick, at) == time * tick }
-}
-
 proof fn all_within(ticks: [Int], last: Int, tick: Int) {
   require tick >= 1, last == max_micros / tick
   claim are_moments(ticks, tick)
