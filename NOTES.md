@@ -16,6 +16,9 @@
 4. An event that followed a linked event still follows it.
 5. A count from the archive is exactly what I'd get by decoding the events and counting them.
 6. A damaged archive is refused. It doesn't crash my program.
+7. Every valid log can be packed, and the bytes that I save open with the same times.
+8. A count doesn't expand the events of a run.
+9. Archives of version 1 stay readable, though the bytes that `pack` writes may change.
 
 ## Other rules
 - A minute is a minute of Unix time. It includes its first instant and not the next minute's.
@@ -25,4 +28,3 @@
 - A period that ends before it starts has no events.
 - A histogram's width has to be above zero. Any other is the caller's bug, and panics.
 - `unpack` refuses kinds whose totals don't match the archive's. It can't tell if they're reordered.
-- Archives of version 1 have to stay readable. The bytes that `pack` writes may change.

@@ -76,14 +76,31 @@ Each kind is a stream, in blocks of 65,536 events. The modules are in codec/.
 3. **settling** picks the roundest numbers that fit, which **numbers** and **range_coder** write in the fewest bits.
 4. **tally** counts a run with a division for each event in its cycle, and corrects that for the exceptions.
 
-The format is described at the top of container.stet and block_format.stet.
+The format is described at the top of container.stet and block_format.stet. Lemmas are in proofs/ and codec/proofs/, and `stet doc FILE --code` prints a module without its proofs.
 
 ## What's proved
-- Every window has its event's own time, and lies within the tolerance and the minute. Any times from the windows of two linked events are in their original order.
-- `pack` fails only for a negative tolerance or a link to a row that doesn't exist, and always fails for those.
-- The count for one evenly spaced line of times is exact.
-- No bytes can make the readers of the container or of a block panic. The rest of `open`, and counting and decoding what it accepted, are only tested with damaged bytes.
+**Packing**
+- `pack` fails for a negative tolerance or a link to a row that doesn't exist, and packs every other log. It never panics, and always ends.
+- `unpack` then gives every row a time that's within the tolerance and in its original minute, and linked events are in their original order.
+- The saved bytes open as the very archive that `pack` returned, under any `max_events` that has room for the events.
 
-**Checked on every call.** `pack` opens its own bytes, unpacks them, and panics unless every row has a time in its window. It's proved that an archive that passes this check keeps the first two promises at the top of this page. That the fitter and the format always pass it is only tested.
+**Counting**
+- For any archive that opens, `count` and each bucket of `histogram` are exactly the number of decoded times in that period, and `size` is the number of them all.
+- A `count` from the start of one minute to the start of another is that of the original events.
+- `unpack` gives the rows of each kind that kind's decoded times, in order. It fails just when the kinds' totals don't match the archive's.
 
-**Only tested.** That `count` and `histogram` match the decoded times, since adding up the lines and exceptions isn't proved. Also that damage is refused, that times keep their unit, and the sizes above. The tests use generated events, and five million of each sort of traffic.
+**Damage**
+- No bytes can make `open` panic or run forever, and it never accepts more than `max_events` events.
+- Counting and decoding what it accepted never panic, except for a histogram whose width isn't above zero.
+
+**Where the proofs stop.** They assume that memory and time don't run out, so give `max_events` for bytes that you don't trust. They're about one version of the writer and the reader together, and say nothing about the size of an archive. Nothing is proved about the fitter's floats, and nothing needs to be, since a poor step can only cost bits.
+
+**Checked by the compiler.** `count` allocates nothing, and neither it nor `histogram` can reach the decoder.
+
+**Checked on every call.** `pack` still opens its own bytes, unpacks them and tests each time against its window. That check is proved to pass, and is there in case the machine or the compiler is at fault.
+
+**Only tested**
+- That archives of version 1 stay readable. tests/version_1/ has saved ones in each unit, across several blocks and at the ends of time, and codec/block_format.tests has blocks at the format's limits.
+- That damage is refused, which rests on a CRC-32. Damage that keeps the checksum right may open as some other archive.
+- That opening and counting don't visit every event of a run. test/counting_cost.stet times them against decoding.
+- That times keep their unit, and the sizes above. The tests use generated events, and five million of each sort of traffic.
