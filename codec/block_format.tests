@@ -27,9 +27,9 @@ test "every sort of piece reads back" {
 }
 
 test "a run's times, worked by hand" {
-  var times = List<Int>()
-  every_sort_of_piece()[1].decode(edit times)
-  expect times == [100, 5, 6, 200, 90, 111, 101, 121, 124]
+  var times = List.filled(every_sort_of_piece()[1].size(), Moment.epoch())
+  every_sort_of_piece()[1].decode(1, edit times)
+  expect times.map(time => time.micros()) == [100, 5, 6, 200, 90, 111, 101, 121, 124]
 }
 
 test "pieces that overflow their block are refused" {

@@ -3,6 +3,7 @@
 part proofs/pieces
 
 import ./line { Line, LineSize, Step, Tick }
+import ./windows { max_micros }
 
 // Blocks are fitted and read independently, so they can use every core.
 pub const block_size = 1 << 16
@@ -89,45 +90,71 @@ pub fn Piece.size(self) -> Int {
   }
 }
 
-// Adds the time of each event to `out`, in the order of their rows.
-pub fn Piece.decode(self, edit out: List<Int>) {
-  proved require @is_ordered()
+// Fills `out` with the time of each event, in the order of their rows. A tick is `tick`
+// microseconds.
+pub fn Piece.decode(self, tick: Int, edit out: [Moment]) {
+  proved require @is_ordered() and out.size == @times().size and are_moments(@times(), tick)
   claim never panics
-  claim out == old out + @times()
+  claim are_decoded(out, @times(), tick)
 
   match self {
-    :loose(times) => for time in times { out.push(time) }
+    :loose(times) => for row, time in times { out[row] = to_moment(time, tick) }
     :run(run) => {
-      var next = 0
+      var next = 0, row = 0
       for at, exception in run.exceptions {
-        invariant next == run.slot_after(at)
-        invariant out == old out + run.times_through(at)
+        invariant next == run.slot_after(at) and row == run.times_through(at).size
+        invariant row <= out.size and are_decoded(out[..row], run.times()[..row], tick)
 
-        run.decode_slots(next, exception.slot, edit out)
-        if exception.change.time() is some(time) { out.push(time) }
+        proof times_start_with(run, at + 1, run.exceptions.size)
+        end = row + exception.slot - next
+        prove run.times()[row..end] == run.slot_times(next, exception.slot)
+        run.decode_slots(next, tick, edit out[row..end])
+        row = end
+        if exception.change.time() is some(time) {
+          prove run.times()[row] == time
+          out[row] = to_moment(time, tick)
+          row += 1
+        }
+
         next = exception.next_slot()
       }
 
-      run.decode_slots(next, run.slots, edit out)
+      prove run.times()[row..] == run.slot_times(next, run.slots)
+      run.decode_slots(next, tick, edit out[row..])
     }
   }
 }
 
 // Gives the same times as `time`, with no division for each one.
-inline fn Run.decode_slots(self, from: Int, until: Int, edit out: List<Int>) {
-  proved require 0 <= from <= until <= @slots
+inline fn Run.decode_slots(self, from: Int, tick: Int, edit out: [Moment]) {
+  spec times = @slot_times(from, from + old out.size)
+  proved require 0 <= from <= @slots - out.size and are_moments(times, tick)
   claim never panics
-  claim out == old out + @slot_times(from, until)
+  claim are_decoded(out, times, tick)
 
   var lane = from % @lanes.size, cycle = from / @lanes.size
-  for slot in from..until {
-    invariant lane == slot % @lanes.size and cycle == slot / @lanes.size
-    invariant out == old out + @slot_times(from, slot)
+  for row in 0..out.size {
+    invariant lane == (from + row) % @lanes.size and cycle == (from + row) / @lanes.size
+    invariant every done in 0..row { out[done].micros() == times[done] * tick }
 
-    out.push(@lanes[lane].time(cycle))
+    prove @lanes[lane].time(cycle) == times[row]
+    out[row] = to_moment(@lanes[lane].time(cycle), tick)
     lane += 1
     if lane == @lanes.size { (lane, cycle) = (0, cycle + 1) }
   }
+}
+
+inline fn to_moment(time: Int, tick: Int) -> Moment {
+  Moment.checked_from_micros(time * tick) else panic("open checked every time")
+}
+
+pub spec fn are_moments(ticks: [Int], tick: Int) -> Bool {
+  every time in ticks { -max_micros <= time * tick <= max_micros }
+}
+
+pub spec fn are_decoded(moments: [Moment], ticks: [Int], tick: Int) -> Bool {
+  moments.size == ticks.size
+    and every row in 0..ticks.size { moments[row].micros() == ticks[row] * tick }
 }
 
 // The rest of this file says which times a piece stands for. The decoder and the tally are each
@@ -172,6 +199,7 @@ pub spec fn Change.times(self) -> [Int] {
 pub spec fn Run.slot_times(self, from: Int, until: Int) -> [Int] {
   decreases until - from
   claim result.size == max(until - from, 0)
+  claim every at in 0..result.size { result[at] == @slot_time(from + at) }
 
   if until <= from { [] } else { @slot_times(from, until - 1) + [@slot_time(until - 1)] }
 }

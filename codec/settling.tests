@@ -26,7 +26,8 @@ test "even a draft with absurd steps gives a run that has every time" {
     skips: [],
   }
 
-  var times = List<Int>()
-  pieces.Piece.run(settle(draft, windows, 0, 0)).decode(edit times)
-  expect times == [0, 10, 20, 30]
+  piece = pieces.Piece.run(settle(draft, windows, 0, 0))
+  var times = List.filled(piece.size(), Moment.epoch())
+  piece.decode(1, edit times)
+  expect times.map(time => time.micros()) == [0, 10, 20, 30]
 }

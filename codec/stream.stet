@@ -8,7 +8,7 @@ import parallel
 import ./block_format
 import ./container { OpenError, PackedBlock, TickSize, events_in, is_stream }
 import ./fitting
-import ./pieces { Piece, block_size, number_before, times_of }
+import ./pieces { Piece, are_decoded, are_moments, block_size, number_before, times_of }
 import ./tally { Tally }
 import ./windows { Window, max_micros }
 
@@ -42,10 +42,6 @@ spec fn Stream.micros_through(self, count: Int) -> [Int] {
 
 spec fn Block.ticks(self) -> [Int] { times_of(@pieces) }
 spec fn in_micros(ticks: [Int], tick: Int) -> [Int] { ticks.map(time => time * tick) }
-
-spec fn are_moments(ticks: [Int], tick: Int) -> Bool {
-  every time in ticks { -max_micros <= time * tick <= max_micros }
-}
 
 // Packs the events whose windows are at `rows` of `allowed`.
 pub fn write(rows: [Size], allowed: [Window], tick: TickSize) -> List<PackedBlock> {
@@ -184,15 +180,15 @@ fn Block.expand(self, tick: TickSize, edit out: [Moment]) {
   claim never panics
   claim every row in 0..@size { out[row].micros() == in_micros(@ticks(), tick)[row] }
 
-  var ticks = List<Int>()
-  ticks.reserve(@size)
+  var row = 0
   for at, piece in @pieces {
-    invariant ticks == times_of(@pieces[..at])
+    invariant row == times_of(@pieces[..at]).size and row <= out.size
+    invariant are_decoded(out[..row], @ticks()[..row], tick)
 
-    piece.decode(edit ticks)
-  }
-
-  for row, time in ticks {
-    out[row] = Moment.checked_from_micros(time * tick) else never
+    prove @ticks() == times_of(@pieces[..at]) + piece.times() + times_of(@pieces[at + 1..])
+    end = row + piece.size()
+    prove @ticks()[row..end] == piece.times()
+    piece.decode(tick, edit out[row..end])
+    row = end
   }
 }

@@ -95,3 +95,11 @@ proof fn one_more_slot(slot: Int, period: Int, lane: Int) {
     (slot - lane).ceil_div(period) == slot.floor_div(period)
   }
 }
+
+proof fn times_start_with(run: Run, count: Int, more: Int) {
+  require 0 <= count <= more <= run.exceptions.size
+  decreases more
+  claim run.times_through(count).is_prefix_of(run.times_through(more))
+
+  if count < more { times_start_with(run, count, more - 1) }
+}
