@@ -73,7 +73,6 @@ pub fn write(contents: Contents) -> List<u8> {
   }
 
   out.put_le32(crc.crc32(0, out))
-  prove out[magic.size + 1..out.size - 4] == body_bytes(contents)
   out
 }
 

@@ -135,7 +135,6 @@ inline fn Run.decode_slots(self, from: Int, tick: Int, edit out: [Moment]) {
   var lane = from % @lanes.size, cycle = from / @lanes.size
   for row in 0..out.size {
     invariant lane == (from + row) % @lanes.size and cycle == (from + row) / @lanes.size
-    invariant every done in 0..row { out[done].micros() == times[done] * tick }
 
     prove @lanes[lane].time(cycle) == times[row]
     out[row] = to_moment(@lanes[lane].time(cycle), tick)

@@ -68,6 +68,8 @@ fn lay_out(draft: Draft, windows: [Window], step: Step) -> (List<Starts>, List<M
     (row, slot) = (skip.at, skip.slot)
     for i in 0..max(skip.rows, skip.slots) {
       invariant row == skip.at + min(i, skip.rows) and slot == skip.slot + min(i, skip.slots)
+
+      // Each row and slot that's passed over becomes an exception.
       invariant is_laid_out(starts, step, misfits, windows, row, slot)
 
       misfit = Misfit { row, slot, has_event: i < skip.rows, vacates_slot: i < skip.slots }

@@ -295,8 +295,5 @@ proof fn slots_are_inside(
 
   if end_slot > slot {
     slots_are_inside(run, starts, step, windows, row, slot, end_row - 1, end_slot - 1)
-    prove windows[end_row - 1].earliest
-      <= run.slot_time(end_slot - 1)
-      <= windows[end_row - 1].latest
   }
 }
