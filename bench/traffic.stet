@@ -13,6 +13,7 @@ pub table Traffic | about: Str {
   throttled       | "one every 5 s, with strays and gaps"
   stuck           | "12 messages retried every 15 minutes"
   greylisted      | "3 tries each, in rows by message"
+  deferred        | "4 to 96 tries each, in rows by message"
 }
 
 pub const start = Moment.from_seconds(1_799_366_400)
@@ -29,6 +30,7 @@ pub fn generate(traffic: Traffic, size: Size, seed: Int) -> Log {
       :throttled => sent * 5000 + 2000 + rng.below(if rng.chance(0.01) { 4000 } else { 100 })
       :stuck => sent / 12 * 900_000 + (sent % 12).pow(2) * 2100 + 500 + rng.below(100)
       :greylisted => sent * 3000 + 500 + rng.below(100)
+      :deferred => now + exponential(edit rng, 1000.0)
     }
 
     sent += 1
@@ -40,10 +42,11 @@ pub fn generate(traffic: Traffic, size: Size, seed: Int) -> Log {
       }
       :stuck => _ = log.attempt(edit rng, now, is_accepted: false)
       :greylisted => log.deliver(edit rng, now, 2)
+      :deferred => log.retry(edit rng, now, 4 + rng.below(93))
     }
   }
 
-  if traffic is :greylisted { log } else { in_time_order(log) }
+  if traffic is :greylisted | :deferred { log } else { in_time_order(log) }
 }
 
 fn exponential(edit rng: Rng, mean: F64) -> Int {
@@ -62,6 +65,14 @@ fn Log.deliver(edit self, edit rng: Rng, first_ms: Int, delays: Size) {
     row = @attempt(edit rng, ms, is_accepted: tries == delays)
     if tries > 0 { @links.push(Link { earlier: row - 1, later: row }) }
     if tries < delays { ms += backoff_ms[tries] + rng.below(50) }
+  }
+}
+
+// Tries a message every 15 minutes, and has it accepted the last time.
+fn Log.retry(edit self, edit rng: Rng, first_ms: Int, tries: Size) {
+  for at in 0..tries {
+    row = @attempt(edit rng, first_ms + at * 900_000 + rng.below(50), is_accepted: at == tries - 1)
+    if at > 0 { @links.push(Link { earlier: row - 1, later: row }) }
   }
 }
 

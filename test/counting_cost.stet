@@ -11,8 +11,15 @@ const queries = 100
 // A count that expanded even half of one block would take longer than decoding this many events.
 const events_per_count = 10_000
 
+// A histogram that has a bucket for nearly every event can't beat decoding, but should stay near
+// it.
+const decodings_per_histogram = 100
+
 fn main() {
   for shape in [Traffic.greylisted, :stuck] { check(shape) }
+
+  log = traffic.generate(:deferred, 200_000, 3)
+  check_histogram("deferred", mailtimes.pack(log.events, log.links, 1s), 1s, 86_400)
 }
 
 fn check(shape: Traffic) {
@@ -44,6 +51,24 @@ fn check(shape: Traffic) {
   if bucketing > limit {
     panic("{shape.name}: a histogram took {bucketing}, and may take {limit}")
   }
+}
+
+// Compares a histogram with decoding the events and sorting them into its buckets.
+fn check_histogram(name: Str, archive: Archive, width: Duration, buckets: Size) {
+  decoding = fastest(() => decoded_histogram(archive, width, buckets).sum())
+  bucketing = fastest(() => archive.histogram(:attempt, traffic.start, width, buckets).sum())
+  if bucketing > decoding * decodings_per_histogram {
+    panic("{name}: {buckets} buckets took {bucketing}, and decoding {decoding}")
+  }
+}
+
+fn decoded_histogram(archive: Archive, width: Duration, buckets: Size) -> List<Int> {
+  var counts = List.filled(buckets, 0)
+  for time in archive.times(:attempt) {
+    if edit counts.get((time - traffic.start) / width) is some(count) { count += 1 }
+  }
+
+  counts
 }
 
 // The best of several tries leaves out any time for which the machine was busy. The work returns a

@@ -15,6 +15,7 @@ table most_bits_per_event(shape: Traffic) -> F64 {
   :throttled  => 0.4
   :stuck      => 0.005
   :greylisted => 0.005
+  :deferred   => 0.8
 }
 
 fn main() {
