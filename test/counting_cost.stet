@@ -2,7 +2,8 @@
 // times with that of decoding, so the machine's speed doesn't matter, and each limit is more than
 // ten times what's been measured.
 
-import mailtimes { Archive }
+import mailtimes { Archive, Event }
+import random
 import ../bench/traffic { Traffic }
 
 const size = 2_000_000
@@ -15,11 +16,13 @@ const events_per_count = 10_000
 // it.
 const decodings_per_histogram = 100
 
+type Order = as_made | reversed | by_time | shuffled | in_shuffled_batches
+
 fn main() {
   for shape in [Traffic.greylisted, :stuck] { check(shape) }
-
-  log = traffic.generate(:deferred, 200_000, 3)
-  check_histogram("deferred", mailtimes.pack(log.events, log.links, 1s), 1s, 86_400)
+  for shape in Traffic.all {
+    for order in Order.all { check_histograms(shape, order) }
+  }
 }
 
 fn check(shape: Traffic) {
@@ -53,20 +56,42 @@ fn check(shape: Traffic) {
   }
 }
 
-// Compares a histogram with decoding the events and sorting them into its buckets.
-fn check_histogram(name: Str, archive: Archive, width: Duration, buckets: Size) {
-  decoding = fastest(() => decoded_histogram(archive, width, buckets).sum())
-  bucketing = fastest(() => archive.histogram(:attempt, traffic.start, width, buckets).sum())
-  if bucketing > decoding * decodings_per_histogram {
-    panic("{name}: {buckets} buckets took {bucketing}, and decoding {decoding}")
+// However the rows are listed and however narrow the buckets are, a histogram stays near the cost
+// of decoding the events and sorting them into its buckets.
+fn check_histograms(shape: Traffic, order: Order) {
+  events = in_order(traffic.generate(shape, 200_000, 3).events, order)
+  archive = mailtimes.pack(events, [], 1s)
+  span = (archive.times(:attempt).max() else panic("every log has attempts")) - traffic.start
+  for buckets in [10, 1000, 100_000] {
+    width = span / buckets + 1us
+    decoding = fastest(() => decoded_histogram(archive, width, buckets).sum())
+    bucketing = fastest(() => archive.histogram(:attempt, traffic.start, width, buckets).sum())
+    if bucketing > decoding * decodings_per_histogram {
+      panic("{shape.name}, {order.name}: {buckets} buckets took {bucketing}, not near {decoding}")
+    }
   }
+}
+
+fn in_order(take events: List<Event>, order: Order) -> List<Event> {
+  var rng = random.new(1)
+  match order {
+    :as_made => {}
+    :reversed => events.reverse()
+    :by_time => events.sort_by_int(event => event.time.micros())
+    :shuffled => rng.shuffle(edit events)
+    :in_shuffled_batches => {
+      var batches = events.chunks(100).map(batch => copy batch)
+      rng.shuffle(edit batches)
+      return batches.flat_map(batch => batch)
+    }
+  }
+
+  events
 }
 
 fn decoded_histogram(archive: Archive, width: Duration, buckets: Size) -> List<Int> {
   var counts = List.filled(buckets, 0)
-  for time in archive.times(:attempt) {
-    if edit counts.get((time - traffic.start) / width) is some(count) { count += 1 }
-  }
+  for time in archive.times(:attempt) { counts[(time - traffic.start) / width] += 1 }
 
   counts
 }
