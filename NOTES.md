@@ -17,7 +17,7 @@
 5. A count from the archive is exactly what I'd get by decoding the events and counting them.
 6. A damaged archive is refused. It doesn't crash my program.
 7. Every valid log can be packed, and the bytes that I save open with the same times.
-8. A count doesn't expand the events of a run.
+8. A count doesn't expand the events of a run, and no histogram is far slower than decoding them.
 9. Archives of version 1 stay readable, though the bytes that `pack` writes may change.
 
 ## Other rules

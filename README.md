@@ -64,7 +64,9 @@ These are for ten million made-up events in whole milliseconds, each answer link
 | 12 messages retried every 15 minutes | 0.004 | 4.3 | 16.6 | 0.3 s | 1 ms |
 | 3 tries each, in rows by message | 0.002 | 3.1 | 16.7 | 0.4 s | 1 ms |
 
-A count takes about a microsecond, and `unpack` about 40 ms. `pack` holds all of its events in memory, so pack a large log a day or a week at a time. Cut it between two minutes, and links that cross the cut keep their order without being listed. To measure it on your machine:
+`unpack` takes about 40 ms. A count takes about a microsecond when the rows are in order of time. It looks at every run that spans either end of its period, so when each message is a run of its own, it can take half a millisecond. For many periods, call `histogram`, which looks at each run once for each bucket that has any of its events. That takes up to 0.2 s, so with buckets that hold only an event or so of each run, decoding is a few times faster.
+
+`pack` holds all of its events in memory, so pack a large log a day or a week at a time. Cut it between two minutes, and links that cross the cut keep their order without being listed. To measure it on your machine:
 
     stet build bench/main.stet -o tmp/bench && tmp/bench 10000000 1000
 
@@ -74,7 +76,7 @@ Each kind is a stream, in blocks of 65,536 events. The modules are in codec/.
 1. **windows** gives each event the times that it may move to. Linked events whose windows overlap each keep their own side of the point halfway between them.
 2. **fitting** covers a block with runs. **drafting** and **corridor** find how far evenly spaced times can pass through the windows, and **periods** looks for patterns of up to 256 events. A late, stray or missing event is an exception to its run, and events with no rhythm are left loose.
 3. **settling** picks the roundest numbers that fit, which **numbers** and **range_coder** write in the fewest bits.
-4. **tally** counts a run with a division for each event in its cycle, and corrects that for the exceptions.
+4. **tally** counts a run with a division for each event in its cycle, and corrects that for the exceptions. **buckets** shares a run among the periods of a histogram.
 
 The format is described at the top of container.stet and block_format.stet. Lemmas are in proofs/ and codec/proofs/, and `stet doc FILE --code` prints a module without its proofs.
 
@@ -102,5 +104,5 @@ The format is described at the top of container.stet and block_format.stet. Lemm
 **Only tested**
 - That archives of version 1 stay readable. tests/version_1/ has saved ones in each unit, across several blocks and at the ends of time, and codec/block_format.tests has blocks at the format's limits.
 - That damage is refused, which rests on a CRC-32. Damage that keeps the checksum right may open as some other archive.
-- That opening and counting don't visit every event of a run. test/counting_cost.stet times them against decoding.
+- That opening and counting don't visit every event of a run, and that no histogram is far slower than decoding. test/counting_cost.stet times them against it.
 - That times keep their unit, and the sizes above. The tests use generated events, and five million of each sort of traffic.

@@ -256,28 +256,7 @@ pub fn Archive.histogram(
   claim never panics
   claim never uses Piece.decode
 
-  events = @streams[Int(kind)]
-  var counts = List<Int>(), edge = from.micros(), earlier = events.count_before(edge)
-  for at in 0..buckets {
-    invariant edge == min(from.micros() + at * width.micros(), windows.max_micros + 1)
-    invariant earlier == number_before(events.micros(), edge)
-    invariant counts.size == at
-
-    // Each count so far is the difference between the totals at its two edges.
-    invariant every done in 0..at {
-      counts[done] == number_in_bucket(@times(kind), from, width, done)
-    }
-
-    proof bucket_between_edges(@times(kind), from, width, at)
-
-    // There are no events past the last Moment, so the edge needn't go further.
-    edge = min(edge + width.micros(), windows.max_micros + 1)
-    total = events.count_before(edge)
-    counts.push(total - earlier)
-    earlier = total
-  }
-
-  counts
+  @streams[Int(kind)].histogram(from.micros(), width.micros(), buckets)
 }
 
 spec fn number_in_bucket(times: [Moment], from: Moment, width: Duration, bucket: Int) -> Int {

@@ -238,6 +238,12 @@ pub spec fn Run.without_exceptions(self) -> Run { Run { ..self, exceptions: [] }
 
 pub spec fn number_before(times: [Int], limit: Int) -> Int { times.count(time => time < limit) }
 
+pub spec fn is_rising(times: [Int]) -> Bool {
+  every j in 0..times.size {
+    every i in 0..j { times[i] <= times[j] }
+  }
+}
+
 pub spec fn lanes_before(lanes: [Line], limit: Int) -> Int {
   lanes.sum(line => line.number_before(limit, line.size))
 }

@@ -6,11 +6,12 @@ part proofs/stream
 
 import parallel
 import ./block_format
+import ./buckets { Buckets, are_within }
 import ./container { OpenError, PackedBlock, TickSize, events_in, is_stream }
 import ./fitting
 import ./pieces { Piece, are_decoded, are_moments, block_size, number_before, times_of }
 import ./tally { Tally }
-import ./windows { Window, max_micros }
+import ./windows { Micros, Window, max_micros }
 
 pub type Stream { tick: TickSize, pub readonly size: Size, blocks: List<Block> }
   claim @size <= @blocks.size * block_size < @size + block_size
@@ -154,6 +155,40 @@ pub fn Stream.count_before(self, micros: Int) -> Size {
   }
 
   count
+}
+
+// Returns the number of events in each of `size` periods. `from` and `width` are in microseconds.
+pub fn Stream.histogram(self, from: Micros, width: Int, size: Size) -> List<Int> {
+  proved require width >= 1
+  claim result.size == size
+  claim every at in 0..size { result[at] == number_between(@micros(), from, width, at) }
+  claim never panics
+
+  buckets = Buckets { from, width, size, tick: @tick }
+  var counts = List.filled(size, 0)
+  for done, block in @blocks {
+    invariant counts.size == size and are_within(counts, min(done * block_size, @size))
+    invariant every at in 0..size {
+      counts[at] == number_between(@micros_through(done), from, width, at)
+    }
+
+    prove every at in 0..=size {
+      number_before(@micros_through(done + 1), buckets.edge_micros(at))
+        == number_before(@micros_through(done), buckets.edge_micros(at))
+          + block.tally.number_before(buckets.exact_edge(at))
+    } by {
+      count_in_micros(block.ticks(), @tick, buckets.edge_micros(at))
+    }
+
+    block.tally.add_to(buckets, edit counts)
+  }
+
+  counts
+}
+
+pub spec fn number_between(micros: [Int], from: Int, width: Int, bucket: Int) -> Int {
+  number_before(micros, min(from + (bucket + 1) * width, max_micros + 1))
+    - number_before(micros, min(from + bucket * width, max_micros + 1))
 }
 
 pub fn Stream.times(self) -> List<Moment> {

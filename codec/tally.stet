@@ -4,8 +4,9 @@ must only panic explicitly
 
 part proofs/tally
 
+import ./buckets { Buckets, Series, are_within }
 import ./line { Line }
-import ./pieces { Piece, block_size, lanes_before, max_period, number_before, times_of }
+import ./pieces { Piece, block_size, is_rising, lanes_before, max_period, number_before, times_of }
 
 pub type Tally {
   // The times that are stored one by one, sorted.
@@ -112,8 +113,8 @@ pub fn Tally.count_before(self, limit: Int) -> Int {
   claim result == @number_before(limit)
 
   lines_count_before(@entries, limit)
-    - sorted_count_before(@vacated, limit)
-    + sorted_count_before(@singles, limit)
+    - Series.sorted(@vacated).count_before(limit)
+    + Series.sorted(@singles).count_before(limit)
 }
 
 // Only the lines that might span the limit are looked at. The totals cover the rest.
@@ -151,15 +152,63 @@ fn lines_count_before(entries: [Entry], limit: Int) -> Int {
   count
 }
 
-fn sorted_count_before(times: [Int], limit: Int) -> Int {
-  proved require is_rising(times)
-  claim never panics
-  claim result == number_before(times, limit)
+// Adds the events in each bucket to its count. Calling `count_before` for each edge would look at a
+// line again for every edge that it spans.
+pub fn Tally.add_to(self, buckets: Buckets, edit counts: [Int]) {
+  proved require counts.size == buckets.size and are_within(counts, 1 << 56)
+  claim every at in 0..buckets.size {
+    counts[at]
+      == old counts[at]
+        + @number_before(buckets.exact_edge(at + 1))
+        - @number_before(buckets.exact_edge(at))
+  }
 
-  // Most blocks are wholly on one side of any limit.
-  if times.is_empty() or limit <= times[0] { return 0 }
-  if limit > times[times.size - 1] { return times.size }
-  times.partition_point(time => time < limit)
+  claim never panics
+
+  add_lines(@entries, buckets, edit counts)
+  buckets.add(:sorted(@vacated), -1, edit counts)
+  buckets.add(:sorted(@singles), 1, edit counts)
+}
+
+// Only the lines that might span an edge are looked at. The totals cover the rest.
+fn add_lines(entries: [Entry], buckets: Buckets, edit counts: [Int]) {
+  proved require is_index(entries) and counts.size == buckets.size and are_within(counts, 1 << 56)
+  claim are_within(counts, 1 << 57)
+  claim every at in 0..buckets.size {
+    counts[at] == old counts[at] + entries_in(entries, buckets, at)
+  }
+
+  claim never panics
+
+  (from, until) = (buckets.edge(0), buckets.edge(buckets.size))
+  var done = entries.partition_point(entry => entry.reach < from)
+  proof before_buckets(entries, done, buckets)
+  while done < entries.size and entries[done].earliest < until {
+    invariant 0 <= done <= entries.size and are_within(counts, (1 << 56) + (done << 20))
+    invariant every at in 0..buckets.size {
+      counts[at] == old counts[at] + entries_in(entries[..done], buckets, at)
+    }
+
+    decreases entries.size - done
+
+    first = entries[done]
+    if first.earliest >= from {
+      bucket = buckets.find(first.earliest)
+      edge = buckets.edge(bucket + 1)
+      if first.reach < edge {
+        end = done + entries[done..].partition_point(entry => entry.reach < edge)
+        proof stretch_in_bucket(entries, done, end, buckets, bucket)
+        counts[bucket] += entries[end - 1].total - first.total + first.line.size
+        done = end
+        continue
+      }
+    }
+
+    buckets.add(:line(first.line), 1, edit counts)
+    done += 1
+  }
+
+  proof after_buckets(entries, done, buckets)
 }
 
 pub spec fn Tally.number_before(self, limit: Int) -> Int {

@@ -38,16 +38,6 @@ spec fn are_rows_by_kind(lists: [List<Size>], kinds: [Kind], count: Int) -> Bool
     }
 }
 
-proof fn bucket_between_edges(times: [Moment], from: Moment, width: Duration, bucket: Int) {
-  require width > 0s
-
-  spec micros = times.map(time => time.micros())
-  spec start = min(from.micros() + bucket * width.micros(), windows.max_micros + 1)
-  spec end = min(start + width.micros(), windows.max_micros + 1)
-  claim number_in_bucket(times, from, width, bucket)
-    == number_before(micros, end) - number_before(micros, start)
-}
-
 spec fn Archive.is_inside(self, kinds: [Kind], allowed: [Window]) -> Bool {
   kinds.size == allowed.size
     and every kind: Kind { @size(kind) == rows_of(kinds, kind) }

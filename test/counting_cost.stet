@@ -1,6 +1,6 @@
 // Checks that opening an archive and counting from it don't expand its runs. It compares their
-// times with that of decoding, so the machine's speed doesn't matter, and each limit is more than
-// ten times what's been measured.
+// times with that of decoding, so the machine's speed doesn't matter, and each limit is at least
+// five times what's been measured.
 
 import mailtimes { Archive, Event }
 import random

@@ -1,4 +1,5 @@
 import mailtimes { Event, Kind }
+import ../bench/traffic { Traffic }
 import ./helpers { at_ms, attempts, dawn, noon, packed }
 
 type Width = Duration where it > 0s
@@ -39,6 +40,25 @@ test "a histogram sorts the decoded times into buckets" (
   }
 
   expect archive.histogram(kind, from, width, buckets) == expected
+}
+
+test "a histogram of any part of a log sorts its runs' times into buckets" (
+  seed: u32,
+  shape: Traffic,
+  is_newest_first: Bool,
+  row: u16,
+  scale: u8,
+  buckets: u8,
+) {
+  var events = copy traffic.generate(shape, 600, seed).events
+  if is_newest_first { events.reverse() }
+  archive = packed(events, [], 1s)
+  (from, width) = (events[row % 600].time, 3us * (1 << (scale % 36)))
+  times = archive.times(:attempt)
+  expect archive.histogram(:attempt, from, width, buckets) == List.filled_by(
+    buckets,
+    at => times.count(time => from + width * at <= time < from + width * (at + 1)),
+  )
 }
 
 test "the counts for whole minutes are those of the original events" (offsets: List<u16>) {
