@@ -93,6 +93,18 @@ test "a repeating pattern costs no more than its first cycle" {
   expect packed(attempts(offsets), [], 100ms).bytes().size <= one_run + 3 * period
 }
 
+// A queue of messages that are all retried at the same interval, in order of time.
+fn retried_queue(messages: Size, interval_ms: Int, size: Size, seed: Int) -> List<Event> {
+  var rng = random.new(seed)
+  cycle = List.filled_by(messages, _ => rng.below(interval_ms)).sorted()
+  attempts(List.filled_by(size, i => i / messages * interval_ms + cycle[i % messages]))
+}
+
+test "a pattern is found when its events are closer together than the tolerance" {
+  events = retried_queue(60, 60_000, 20_000, 1)
+  expect packed(events, [], each(100ms, 1s, 2s)).bytes().size <= one_run + 3 * 60
+}
+
 // A run could cover all of these events, but with so many gaps that it isn't worth having. Drafting
 // it again from every row would take minutes.
 test "a long run that's rejected isn't drafted over and over" {
