@@ -105,6 +105,19 @@ test "a pattern is found when its events are closer together than the tolerance"
   expect packed(events, [], each(100ms, 1s, 2s)).bytes().size <= one_run + 3 * 60
 }
 
+// The fitter is content with steady runs of 256 events or more, which take under a bit for every 8.
+test "a pattern costs little more than its first cycle, at any tolerance" (
+  messages: u8,
+  interval: u16,
+  tolerance: u8,
+  seed: u32,
+) {
+  (period, size) = (Int(messages) + 1, 20_000)
+  events = retried_queue(period, 1000 + Int(interval) * 20, size, seed)
+  archive = mailtimes.pack(events, [], Int(tolerance).pow(2) * 1ms)
+  expect archive.bytes().size <= one_run + 3 * period + size / 64
+}
+
 // A run could cover all of these events, but with so many gaps that it isn't worth having. Drafting
 // it again from every row would take minutes.
 test "a long run that's rejected isn't drafted over and over" {
