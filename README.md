@@ -57,12 +57,13 @@ These are for ten million made-up events in whole milliseconds, each answer link
 | Traffic | Bits an event, within 1 s | within 100 ms | exact | `pack` | `open` |
 |-|-:|-:|-:|-:|-:|
 | Paced at 200 messages a second | 0.011 | 0.069 | 3.7 | 0.4 s | 1 ms |
-| 100 random messages a second | 0.025 | 0.22 | 5.0 | 0.4 s | 2 ms |
+| 100 random messages a second | 0.026 | 0.22 | 5.0 | 0.4 s | 2 ms |
 | 2 random messages a second | 1.6 | 3.8 | 10.6 | 0.7 s | 110 ms |
 | A random message a minute | 7.6 | 10.5 | 17.5 | 0.9 s | 250 ms |
-| One every 5 s, with strays and gaps | 0.38 | 1.8 | 12.3 | 0.4 s | 15 ms |
+| One every 5 s, with strays and gaps | 0.38 | 1.9 | 12.3 | 0.4 s | 15 ms |
 | 12 messages retried every 15 minutes | 0.004 | 4.3 | 16.6 | 0.3 s | 1 ms |
 | 3 tries each, in rows by message | 0.002 | 3.1 | 16.7 | 0.4 s | 1 ms |
+| 4 to 96 tries each, in rows by message | 0.75 | 2.6 | 19.5 | 0.4 s | 20 ms |
 
 `unpack` takes about 40 ms. A count takes about a microsecond when the rows are in order of time. It looks at every run that spans either end of its period, so when each message is a run of its own, it can take half a millisecond. For many periods, call `histogram`, which looks at each run once for each bucket that has any of its events. That takes up to 0.2 s, so with buckets that hold only an event or so of each run, decoding is a few times faster.
 

@@ -26,15 +26,8 @@ const confirming_rows = 2
 const max_skipped_rows = 8
 
 // A run that can be fitted, though its numbers haven't been chosen. Its first cycle and its last
-// row fit. `has_drifted` says that it ended at a near miss, and not at a jump.
-pub data Draft {
-  period: Period,
-  rows: Size,
-  slots: Size,
-  steps: Steps,
-  skips: List<Skip>,
-  has_drifted: Bool = false,
-}
+// row fit.
+pub data Draft { period: Period, rows: Size, slots: Size, steps: Steps, skips: List<Skip> }
 
 // At row `at` and slot `slot`, some rows and some slots are passed over. With both, those events
 // are moved. With only rows they're extra, and with only slots they're missing.
@@ -97,8 +90,7 @@ pub fn Drafter.draft(edit self, windows: [Window], period: Period) -> Draft {
     draft.slots += fitted
     misfit = windows.get(draft.rows) else break
     if draft.rows < 2 * period + min_rows_before_skip { break }
-    draft.has_drifted = @is_drift(misfit, draft.slots, draft.steps)
-    if draft.has_drifted { break }
+    if @is_drift(misfit, draft.slots, draft.steps) { break }
 
     skip = @find_skip(windows, draft.rows, draft.slots, draft.steps) else break
     draft.rows += skip.rows

@@ -7,7 +7,7 @@ must only panic explicitly
 
 import ./drafting { Draft, Drafter }
 import ./line { Step, Tick }
-import ./periods
+import ./periods { Finder }
 import ./pieces { Piece, block_size, max_period, times_of }
 import ./settling
 import ./windows { Window, are_inside, are_usable }
@@ -17,9 +17,6 @@ const run_cost = 12
 const lane_cost = 2
 const exception_cost = 10
 
-// Searches for a pattern are spaced out, so that they average at most this many comparisons a row.
-const search_budget = 8
-
 // The windows are in ticks.
 pub fn fit(windows: [Window]) -> List<Piece> {
   proved require windows.size <= block_size and are_usable(windows)
@@ -28,8 +25,8 @@ pub fn fit(windows: [Window]) -> List<Piece> {
   claim never panics
   claim terminates
 
-  var pieces = List<Piece>(), loose = List<Tick>(), drafter = Drafter.new()
-  var row = 0, previous: Tick = 0, step: Step = 0, next_search = 0
+  var pieces = List<Piece>(), loose = List<Tick>(), drafter = Drafter.new(), finder = Finder.new()
+  var row = 0, previous: Tick = 0, step: Step = 0
   while row < windows.size {
     invariant 0 <= row <= windows.size
       and are_inside(times_of(pieces) + loose_times(loose), windows[..row])
@@ -38,14 +35,10 @@ pub fn fit(windows: [Window]) -> List<Piece> {
 
     rest = windows[row..]
     var draft = drafter.draft(rest, 1)
-    if row >= next_search and draft.rows < max_period and not draft.has_drifted {
-      search = periods.search(rest, draft.rows)
-      next_search = row + search.comparisons / search_budget
-      if search.period is some(period) {
-        pattern = drafter.draft(rest, period)
-        next_search += pattern.rows / 4
-        if beats_loose(pattern, rest) and is_cheaper(pattern, draft, rest) { draft = pattern }
-      }
+    steady_rows = draft.rows / (draft.skips.size + 1)
+    if steady_rows < max_period
+        and finder.draft(edit drafter, rest, row, steady_rows) is some(pattern) {
+      if beats_loose(pattern, rest) and is_cheaper(pattern, draft, rest) { draft = pattern }
     }
 
     if not beats_loose(draft, rest) {

@@ -1,34 +1,113 @@
-// Guesses how many events a repeating pattern has in its cycle.
+// Looks for repeating patterns, by guessing how many events their cycles have.
 
 must only panic explicitly
 
-import ./pieces { Period, max_period }
+import ./drafting { Draft, Drafter }
+import ./pieces { Period, block_size, max_period }
 import ./windows { Window }
 
-// A period that holds for this many pairs of rows is taken at once.
+// Searches are spaced out, so that they average at most this many comparisons a row. Drafting a row
+// counts as two.
+const search_budget = 8
+
+// A period that holds for this many pairs of rows, and this many cycles, is unlikely to be chance.
 const convincing_pairs = 1024
+const convincing_cycles = 64
 
-pub data Search { period: Period?, comparisons: Int }
+// `period` is the last search's answer, unless that looked like chance. It's tried until the next
+// search is due, so that a pattern is picked up again after it drifts or is interrupted.
+pub type Finder { period: Period? = none, next_search: Int = 0, next_draft: Int = 0 }
 
-// Looks for a period above 1 that repeats at least twice and reaches past `rows_to_beat`, and picks
-// the one that covers the most rows for each lane.
-pub fn search(windows: [Window], rows_to_beat: Int) -> Search {
-  claim 0 <= result.comparisons <= max_period * (convincing_pairs + 1)
+pub fn Finder.new() -> Finder { Finder {} }
 
-  var found = Search { period: none, comparisons: 0 }, best_score = 0
-  for period in 2..=min(max_period, windows.size / 2) {
-    most = min(convincing_pairs, windows.size - period)
-    pairs = agreeing_pairs(windows[..most], windows[period..period + most])
-    found.comparisons += pairs + 1
-    if pairs <= period or period + pairs <= rows_to_beat { continue }
+// Drafts a pattern that starts at the first of the windows, which is at `row` in its block.
+pub fn Finder.draft(
+  edit self,
+  edit drafter: Drafter,
+  windows: [Window],
+  row: Size,
+  rows_to_beat: Int,
+) -> Draft? {
+  proved require 1 <= windows.size <= block_size
+  claim if result is some(pattern) { pattern.is_sound(windows) }
+  claim never panics
 
-    // A run costs about as much as two more lanes.
-    score = (period + pairs) * max_period / (period + 2)
-    if score > best_score { (found.period, best_score) = (period, score) }
-    if pairs == most { break }
+  if row < @next_search {
+    if row < @next_draft { return none }
+    pattern = drafter.draft(windows, try @period)
+    @next_draft = row + pattern.rows / 2
+    return pattern
   }
 
-  found
+  found = search(edit drafter, windows, rows_to_beat)
+  (@period, @next_search) = (none, row + found.comparisons / search_budget)
+  pattern = try found.pattern
+  @next_draft = row + pattern.rows / 2
+  if found.is_promising or pattern.rows >= convincing_cycles * pattern.period {
+    @period = pattern.period
+  }
+
+  pattern
+}
+
+// `is_promising` says that every pair that was compared agreed with the pattern's period.
+data Search { pattern: Draft?, is_promising: Bool, comparisons: Int }
+
+// Looks for a period above 1 that repeats at least twice and reaches past `rows_to_beat`, and picks
+// the one that covers the most rows for its cost.
+//
+// Comparing pairs of rows quickly rules most periods out. But where the windows are about as wide
+// as the gaps between them, false periods pass too, so each that's left is drafted over a sample.
+fn search(edit drafter: Drafter, windows: [Window], rows_to_beat: Int) -> Search {
+  proved require 1 <= windows.size <= block_size
+  claim if result.pattern is some(pattern) { pattern.is_sound(windows) }
+  claim 0 <= result.comparisons <= max_period * 4 * block_size
+  claim never panics
+
+  var best: Period? = none, best_score = 0, is_best_promising = false, comparisons = 0
+  for period in 2..min(max_period, windows.size / 2) + 1 {
+    invariant 0 <= comparisons <= (period - 2) * 4 * block_size
+
+    most = min(convincing_pairs, windows.size - period)
+    pairs = agreeing_pairs(windows[..most], windows[period..period + most])
+    comparisons += pairs + 1
+    if pairs <= period or period + pairs <= rows_to_beat { continue }
+
+    is_promising = pairs == most
+    sample = windows.first_items(pairs + period * if is_promising { convincing_cycles } else { 1 })
+    if not is_promising and score(sample.size, period, 0) <= best_score { continue }
+
+    // A false period can fit the sample, and then need an exception in every cycle.
+    var trial = drafter.draft(sample, period)
+    lasts = is_promising and trial.rows == sample.size
+    fits_sample = lasts and trial.skips.is_empty()
+    if fits_sample { trial = drafter.draft(windows, period) }
+    comparisons += 2 * trial.rows
+    if fits_sample and trial.skips.size * max_period < trial.rows {
+      return Search { pattern: trial, is_promising, comparisons }
+    }
+
+    // If a pattern drifts, so do its multiples, and it's only luck when one of them gets further.
+    is_multiple = best is some(shorter) and period % shorter == 0
+    if is_multiple and is_best_promising and not lasts { continue }
+
+    trial_score = score(trial.rows, period, trial.skips.size)
+    if trial.rows > max(2 * period, rows_to_beat) and trial_score > best_score {
+      (best, best_score, is_best_promising) = (period, trial_score, is_promising)
+    }
+  }
+
+  period = best else return Search { pattern: none, is_promising: false, comparisons }
+  pattern = drafter.draft(windows, period)
+  comparisons = max(comparisons, 2 * pattern.rows)
+  Search { pattern, is_promising: is_best_promising, comparisons }
+}
+
+// A run costs about as much as two more lanes, and an exception as five.
+fn score(rows: Size, period: Period, skips: Size) -> Int {
+  proved require rows <= block_size
+
+  rows * max_period / (period + 2 + 5 * skips)
 }
 
 // Returns how many pairs, from the first on, could all be the same distance apart.

@@ -105,6 +105,11 @@ test "a pattern is found when its events are closer together than the tolerance"
   expect packed(events, [], each(100ms, 1s, 2s)).bytes().size <= one_run + 3 * 60
 }
 
+test "a false period that fits for a long time doesn't hide the true one" {
+  // Half of this cycle fits more than a thousand events.
+  expect packed(retried_queue(10, 1240, 20_000, 8), [], 121ms).bytes().size <= one_run + 3 * 10
+}
+
 // The fitter is content with steady runs of 256 events or more, which take under a bit for every 8.
 test "a pattern costs little more than its first cycle, at any tolerance" (
   messages: u8,
@@ -116,6 +121,19 @@ test "a pattern costs little more than its first cycle, at any tolerance" (
   events = retried_queue(period, 1000 + Int(interval) * 20, size, seed)
   archive = mailtimes.pack(events, [], Int(tolerance).pow(2) * 1ms)
   expect archive.bytes().size <= one_run + 3 * period + size / 64
+}
+
+// The starts wander, so each run ends soon, and the next has to find the same pattern again.
+test "messages that start at random and share a retry schedule take under a bit an event" (
+  seed: u32,
+) {
+  var rng = random.new(seed), start = 0
+  offsets = List.filled_by(12_000, i => {
+    if i % 6 == 0 { start += rng.below(4000) }
+    start + (i % 6).pow(3) * 60_000
+  })
+
+  expect mailtimes.pack(attempts(offsets), [], 5s).bytes().size <= offsets.size / 8
 }
 
 // A run could cover all of these events, but with so many gaps that it isn't worth having. Drafting
