@@ -8,6 +8,18 @@
   tied or move apart, but the link's `later` event never comes back before its `earlier` one.
 - **What if a link's `later` event has the earlier time,** as when two servers' clocks disagree? The
   link is accepted, and the order that was recorded is the one that's kept.
+- **Should the archive notice reordered rows?** It doesn't, and `unpack` then gives rows the wrong
+  times with no error. A checksum of the kinds would catch most reordering, but needs a new version,
+  and would stop a caller from regrouping the rows by kind.
+- **Should the delay between linked events be kept, at least on average?** The spec only asks for
+  their order, so it isn't. Short delays grow to about the tolerance, and most ties come apart.
+- **Should logs in tenths or hundredths of a second keep their unit?** They come back in
+  milliseconds. Keeping it needs a new version, since version 1 has only three units.
+- **Should `open` have a limit by default?** It has none, like Stet's own decoders, so a crafted file
+  of a few kilobytes can use up the memory. Any default would refuse some large, honest archive.
+- **Should a retry schedule be cheap when messages start at random?** It's only a run while the
+  starts are steady to within about the tolerance. Six tries, starting every 2 s on average, take 10
+  bits an event within 1 s, and 0.4 within 5 s. Storing the schedule once needs a new version.
 
 ## Rules that must always hold
 1. No event is lost or made up, and each row gets its own time back.
@@ -27,4 +39,4 @@
   itself, a repeated link and a cycle of links are all accepted.
 - A period that ends before it starts has no events.
 - A histogram's width has to be above zero. Any other is the caller's bug, and panics.
-- `unpack` refuses kinds whose totals don't match the archive's. It can't tell if they're reordered.
+- `unpack` refuses kinds whose totals don't match the archive's.

@@ -35,7 +35,7 @@ fn main() {
 |-|-|
 | `pack(events, links, tolerance)` | Returns an Archive. With a tolerance of `0s`, nothing moves. |
 | `archive.bytes()` | Returns the bytes to save. |
-| `Archive.open(bytes, max_events)` | Reads them, or fails if they're damaged. A few bytes can stand for thousands of events, so give `max_events` for bytes that you don't trust. |
+| `Archive.open(bytes, max_events)` | Reads them, or fails if they're damaged. One byte can stand for 65,536 events, and crafted ones can take over 500 bytes of memory each, so give `max_events` for bytes that you don't trust. |
 | `archive.count(kind, from, until)` | Counts one kind's events in a period, which includes `from` and not `until`. |
 | `archive.histogram(kind, from, width, buckets)` | Counts them in each of several periods. |
 | `archive.size(kind)` | Counts all of them. |
@@ -44,11 +44,12 @@ fn main() {
 
 demo/main.stet is a longer example.
 
-- **The archive replaces your table's column of times, and nothing else.** Keep each row's kind and links yourself, and keep the rows in order.
+- **The archive replaces your table's column of times, and nothing else.** Keep each row's kind and links yourself, and keep the rows in order. If they're reordered, `unpack` gives them each other's times, and can't tell.
 - **Any order of rows works,** but runs are found among neighboring rows of one kind. So list them by time or by message.
 - **Counts for whole minutes are those of the original events.** Counts for other periods are those of the moved ones.
-- **Don't measure short delays from the decoded times.** Two linked events that are close together have more room to move apart than together, so on average the gap between them grows.
-- **Times come back in the unit that they went in.** If all are whole seconds or whole milliseconds, so are the decoded ones.
+- **Don't measure short delays from the decoded times.** Two linked events that are close together have more room to move apart than together, so on average the gap between them grows. With a tolerance of 1 s, a mean of 160 ms came back as about a second.
+- **If all the times are whole seconds or whole milliseconds, so are the decoded ones.** No other unit is kept. A log in hundredths of a second comes back in milliseconds, and rounding those can tie two linked events.
+- **A larger tolerance usually gives a smaller archive, but not always,** since the fitter is greedy.
 - **Pack from the originals.** Packing decoded times again can move them by the tolerance again.
 
 ## Size and speed
@@ -65,7 +66,7 @@ These are for ten million made-up events in whole milliseconds, each answer link
 | 3 tries each, in rows by message | 0.002 | 3.1 | 16.7 | 0.4 s | 1 ms |
 | 4 to 96 tries each, in rows by message | 0.75 | 2.6 | 19.5 | 0.4 s | 20 ms |
 
-`unpack` takes about 40 ms. A count takes about a microsecond when the rows are in order of time. It looks at every run that spans either end of its period, so when each message is a run of its own, it can take half a millisecond. For many periods, call `histogram`, which looks at each run once for each bucket that has any of its events. That takes up to 0.2 s, so with buckets that hold only an event or so of each run, decoding is a few times faster.
+`unpack` takes about 40 ms. A count takes about a microsecond when the rows are in order of time. It looks at every run that spans either end of its period, so when each message is a run of its own, it can take about a millisecond. For many periods, call `histogram`, which looks at each run once for each bucket that has any of its events. If that's only an event or so for each bucket, it takes 0.1 to 0.2 s, and decoding is faster.
 
 `pack` holds all of its events in memory, so pack a large log a day or a week at a time. Cut it between two minutes, and links that cross the cut keep their order without being listed. To measure it on your machine:
 
@@ -84,7 +85,7 @@ The format is described at the top of container.stet and block_format.stet. Lemm
 ## What's proved
 **Packing**
 - `pack` fails for a negative tolerance or a link to a row that doesn't exist, and packs every other log. It never panics, and always ends.
-- `unpack` then gives every row a time that's within the tolerance and in its original minute, and linked events are in their original order.
+- `unpack` then gives every row a time that's within the tolerance and in its original minute, and linked events are in their original order. Two that were tied may move apart, but only in their link's direction.
 - The saved bytes open as the very archive that `pack` returned, under any `max_events` that has room for the events.
 
 **Counting**
@@ -106,4 +107,4 @@ The format is described at the top of container.stet and block_format.stet. Lemm
 - That archives of version 1 stay readable. tests/version_1/ has saved ones in each unit, across several blocks and at the ends of time, and codec/block_format.tests has blocks at the format's limits.
 - That damage is refused, which rests on a CRC-32. Damage that keeps the checksum right may open as some other archive.
 - That opening and counting don't visit every event of a run, and that no histogram is far slower than decoding. test/counting_cost.stet times them against it.
-- That times keep their unit, and the sizes above. The tests use generated events, and five million of each sort of traffic.
+- That whole seconds and milliseconds stay whole, that patterns are found, and the sizes above. The tests use generated events, and five million of each sort of traffic.
