@@ -73,7 +73,7 @@ proof fn stretch_in_bucket(entries: [Entry], from: Int, until: Int, buckets: Buc
   require entries[until - 1].reach < buckets.exact_edge(bucket + 1)
 
   spec size = entries[until - 1].total - entries[from].total + entries[from].line.size
-  claim 0 <= size <= (until - from) << 20 by { stretch_outside(entries, from, until, 0) }
+  claim 0 <= size <= (until - from) << 20
   claim every at in 0..buckets.size {
     entries_in(entries[..until], buckets, at)
       == entries_in(entries[..from], buckets, at) + if at == bucket { size } else { 0 }
@@ -88,7 +88,6 @@ proof fn before_buckets(entries: [Entry], count: Int, buckets: Buckets) {
   require is_index(entries), 0 <= count <= entries.size
   require count == 0 or entries[count - 1].reach < buckets.exact_edge(0)
   claim every at in 0..buckets.size { entries_in(entries[..count], buckets, at) == 0 } by {
-    buckets.edges_rise()
     if count > 0 {
       all_before(entries, count - 1, count - 1, buckets.exact_edge(at))
       all_before(entries, count - 1, count - 1, buckets.exact_edge(at + 1))
