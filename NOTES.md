@@ -18,8 +18,8 @@
 - **Should `open` have a limit by default?** It has none, like Stet's own decoders, so a crafted file
   of a few kilobytes can use up the memory. Any default would refuse some large, honest archive.
 - **Should a retry schedule be cheap when messages start at random?** It's only a run while the
-  starts are steady to within about the tolerance. Six tries, starting every 2 s on average, take 10
-  bits an event within 1 s, and 0.4 within 5 s. Storing the schedule once needs a new version.
+  starts are steady to within about the tolerance. Six tries, starting every 2 s on average, take 8
+  bits an event within 1 s, and 0.3 within 5 s. Storing the schedule once needs a new version.
 
 ## Rules that must always hold
 1. No event is lost or made up, and each row gets its own time back.
