@@ -1,42 +1,54 @@
 # Notes
 
 ## Open questions
-- **Does the archive hold anything but times?** The spec only speaks of timestamps, so it doesn't.
-  The caller's table keeps each row's kind, message and links, and the archive replaces its column
-  of times. The rows of a kind have to stay in the order in which they were packed.
-- **What if two linked events have the same time?** Neither followed the other, so they may stay
-  tied or move apart, but the link's `later` event never comes back before its `earlier` one.
-- **What if a link's `later` event has the earlier time,** as when two servers' clocks disagree? The
-  link is accepted, and the order that was recorded is the one that's kept.
-- **Should the archive notice reordered rows?** It doesn't, and `unpack` then gives rows the wrong
-  times with no error. A checksum of the kinds would catch most reordering, but needs a new version,
-  and would stop a caller from regrouping the rows by kind.
-- **Should the delay between linked events be kept, at least on average?** The spec only asks for
-  their order, so it isn't. Short delays grow to about the tolerance, and most ties come apart.
-- **Should logs in tenths or hundredths of a second keep their unit?** They come back in
-  milliseconds. Keeping it needs a new version, since version 1 has only three units.
-- **Should `open` have a limit by default?** It has none, like Stet's own decoders, so a crafted file
-  of a few kilobytes can use up the memory. Any default would refuse some large, honest archive.
-- **Should a retry schedule be cheap when messages start at random?** It's only a run while the
-  starts are steady to within about the tolerance. Six tries, starting every 2 s on average, take 8
-  bits an event within 1 s, and 0.3 within 5 s. Storing the schedule once needs a new version.
+None.
 
 ## Rules that must always hold
 1. No event is lost or made up, and each row gets its own time back.
-2. No event moves by more than the tolerance.
+2. No event moves by more than the tolerance that it was packed or added with.
 3. No event leaves the minute that it happened in.
-4. An event that followed a linked event still follows it.
-5. A count from the archive is exactly what I'd get by decoding the events and counting them.
+4. An event that followed a linked event still follows it. If one of the two was already stored, the
+   link is taken at its word: its `later` event comes back strictly after its `earlier` one.
+5. A count from the archive is exactly what I'd get by decoding the events and counting them. For
+   whole minutes, it's that of the originals that remain.
 6. A damaged archive is refused. It doesn't crash my program.
-7. Every valid log can be packed, and the bytes that I save open with the same times.
+7. Every valid log can be packed, and the bytes that I save open with the same times, however the
+   archive was made.
 8. A count doesn't expand the events of a run, and no histogram is far slower than decoding them.
-9. Archives of version 1 stay readable, though the bytes that `pack` writes may change.
+9. Archives of version 1 stay readable and can be changed, though the bytes that `pack` writes may
+   change.
+10. Once an event is stored, its time never changes again, whatever is added, joined or removed, and
+    no other row gets it.
+11. A batch is only refused for its links if no choice of times keeps every link, tolerance and
+    minute in the archive's unit. The refusal names a link to a stored row that's part of the clash.
+12. Runs survive. For ordinary traffic in one unit, adding or joining takes at most a tenth more
+    than the parts packed separately, and removing the oldest half frees at least a third.
+13. Adding a small batch to a large open archive is far quicker than packing it all.
 
 ## Other rules
 - A minute is a minute of Unix time. It includes its first instant and not the next minute's.
 - Events that aren't linked may swap places in time.
+- Two linked events with the same time may stay tied or move apart, but the link's `later` event
+  never comes back before its `earlier` one.
+- A link whose `later` event has the earlier time is accepted, and the recorded order is kept.
 - A negative tolerance, or a link to a row that doesn't exist, is refused. A link from an event to
-  itself, a repeated link and a cycle of links are all accepted.
+  itself, a repeated link and a cycle of links are all accepted, unless they make a clash (rule 11).
+- A link between two stored rows is ignored.
+- An archive's unit is the finest of all the logs that went into it, and removing rows doesn't
+  change it. An empty log counts as whole seconds.
+- A batch comes back in its own unit if that can keep its links, and otherwise in the archive's.
+- A row that's listed twice for removal goes once, and one that doesn't exist is refused.
+- A cutoff goes by stored times, and keeps an event that's exactly at it.
 - A period that ends before it starts has no events.
 - A histogram's width has to be above zero. Any other is the caller's bug, and panics.
-- `unpack` refuses kinds whose totals don't match the archive's.
+- Every call that takes the stored rows' kinds refuses totals that don't match the archive's.
+
+These are limits that the owner has accepted:
+- The archive holds only times. The caller's table keeps each row's kind, message and links.
+- It doesn't notice reordered rows, and then gives them the wrong times with no error.
+- It keeps the order of linked events, and not the delay between them. Short delays grow to about
+  the tolerance, and most ties come apart.
+- Logs in tenths or hundredths of a second come back in milliseconds.
+- `open` has no limit by default, so a crafted file of a few kilobytes can use up the memory.
+- A retry schedule is only a run while its messages start steadily, to within about the tolerance.
+  Six tries, starting every 2 s on average, take 8 bits an event within 1 s, and 0.3 within 5 s.
