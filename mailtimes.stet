@@ -167,10 +167,13 @@ fn coarsest_tick(times: [Moment]) -> TickSize {
 fn encode(kinds: [Kind], allowed: [Window], tick: TickSize) -> Contents {
   proved require kinds.size == allowed.size and every window in allowed { window.has_tick(tick) }
   proved require container.tick_sizes.has(tick)
-  claim result.tick == tick and is_packing(result, kinds, allowed)
+  claim result.unit == tick and is_packing(result, kinds, allowed)
   claim never panics
 
-  Contents { tick, streams: rows_by_kind(kinds).map(rows => stream.write(rows, allowed, tick)) }
+  Contents {
+    unit: tick,
+    streams: rows_by_kind(kinds).map(rows => stream.write(rows, allowed, tick)),
+  }
 }
 
 fn rows_by_kind(kinds: [Kind]) -> List<List<Size>> {
@@ -198,25 +201,14 @@ pub fn Archive.open(bytes: [u8], max_events: Size = system.default_decode_limit)
 }
 
 fn read_streams(contents: Contents) -> List<Stream> fails OpenError {
-  proved require every blocks in contents.streams { container.is_stream(blocks) }
+  proved require every blocks in contents.streams { container.events_in(blocks) <= Size.largest() }
+  claim if every blocks in contents.streams { stream.are_readable(blocks) } { succeeds }
   claim if succeeds {
     result.size == contents.streams.size
-      and every at, read in result { read.size == container.events_in(contents.streams[at]) }
+      and every at, read in result { read.micros() == stream.stored_micros(contents.streams[at]) }
   }
 
-  claim if every blocks in contents.streams { stream.are_readable(blocks, contents.tick) } {
-    succeeds
-  }
-
-  claim if succeeds {
-    every at, read in result {
-      every row in 0..read.size {
-        read.micros()[row] == stream.stored_micros(contents.streams[at], contents.tick, row)
-      }
-    }
-  }
-
-  contents.streams.map(blocks => Stream.read(blocks, contents.tick))
+  contents.streams.map(blocks => Stream.read(blocks))
 }
 
 spec fn Archive.total(self) -> Int { @size(:attempt) + @size(:delay) + @size(:acceptance) }

@@ -13,14 +13,13 @@ import ./pieces { Piece, are_decoded, are_moments, block_size, number_before, ti
 import ./tally { Tally }
 import ./windows { Micros, Window, max_micros }
 
-pub type Stream { tick: TickSize, pub readonly size: Size, blocks: List<Block> }
-  claim @size <= @blocks.size * block_size < @size + block_size
-  claim every at, block in @blocks { block.size == min(@size - at * block_size, block_size) }
-  claim every block in @blocks { are_moments(block.ticks(), @tick) }
+pub type Stream { pub readonly size: Size, blocks: List<Block> }
+  claim @size == size_of(@blocks)
 
-type Block { size: Size, pieces: List<Piece>, tally: Tally }
+type Block { packed: PackedBlock, pieces: List<Piece>, tally: Tally }
   claim every piece in @pieces { piece.is_ordered() }
-  claim times_of(@pieces).size == @size
+  claim times_of(@pieces).size == @packed.size and are_moments(times_of(@pieces), @packed.tick)
+  claim is_readable(@packed) and block_micros(@packed) == in_micros(times_of(@pieces), @packed.tick)
   claim every limit: Int {
     @tally.number_before(limit) == number_before(times_of(@pieces), limit)
   }
@@ -29,48 +28,53 @@ type Block { size: Size, pieces: List<Piece>, tally: Tally }
 pub spec fn Stream.micros(self) -> [Int] {
   opaque
 
-  claim result.size == @size by { micros_layout(self, @blocks.size) }
+  claim result.size == @size
 
-  @micros_through(@blocks.size)
+  micros_of(@blocks)
 }
 
-spec fn Stream.micros_through(self, count: Int) -> [Int] {
-  decreases count
+spec fn micros_of(blocks: [Block]) -> [Int] {
+  claim result.size == size_of(blocks)
 
-  if not (1 <= count <= @blocks.size) { return [] }
-  @micros_through(count - 1) + in_micros(@blocks[count - 1].ticks(), @tick)
+  blocks.flat_map(block => block.micros())
 }
 
+spec fn size_of(blocks: [Block]) -> Int { blocks.sum(block => block.packed.size) }
+spec fn Block.micros(self) -> [Int] { in_micros(@ticks(), @packed.tick) }
 spec fn Block.ticks(self) -> [Int] { times_of(@pieces) }
 spec fn in_micros(ticks: [Int], tick: Int) -> [Int] { ticks.map(time => time * tick) }
 
 // Packs the events whose windows are at `rows` of `allowed`.
 pub fn write(rows: [Size], allowed: [Window], tick: TickSize) -> List<PackedBlock> {
   proved require every row in rows { row < allowed.size and allowed[row].has_tick(tick) }
-  claim is_stream(result) and events_in(result) == rows.size and are_readable(result, tick)
+  claim every block in result { block.tick == tick }
+  claim events_in(result) == rows.size and are_readable(result)
   claim every at, row in rows {
-    allowed[row].earliest <= stored_micros(result, tick, at) <= allowed[row].latest
+    allowed[row].earliest <= stored_micros(result)[at] <= allowed[row].latest
   }
 
   claim never panics
 
-  parallel.filled_by(rows.size.ceil_div(block_size), block => {
+  blocks = parallel.filled_by(rows.size.ceil_div(block_size), block => {
     write_block(rows[block * block_size..].first_items(block_size), allowed, tick)
   })
+
+  proof full_blocks(blocks, rows.size, blocks.size)
+  blocks
 }
 
 fn write_block(rows: [Size], allowed: [Window], tick: TickSize) -> PackedBlock {
   proved require 1 <= rows.size <= block_size
   proved require every row in rows { row < allowed.size and allowed[row].has_tick(tick) }
-  claim result.size == rows.size and is_readable(result, tick)
+  claim result.tick == tick and result.size == rows.size and is_readable(result)
   claim every at, row in rows {
-    allowed[row].earliest <= block_micros(result, tick, at) <= allowed[row].latest
+    allowed[row].earliest <= block_micros(result)[at] <= allowed[row].latest
   }
 
   claim never panics
 
   pieces = fitting.fit(rows.map(row => allowed[row].in_ticks(tick)))
-  packed = PackedBlock { size: rows.size, bytes: block_format.write(pieces) }
+  packed = PackedBlock { tick, size: rows.size, bytes: block_format.write(pieces) }
   prove every at, row in rows {
     allowed[row].earliest <= times_of(pieces)[at] * tick <= allowed[row].latest
   }
@@ -78,65 +82,60 @@ fn write_block(rows: [Size], allowed: [Window], tick: TickSize) -> PackedBlock {
   packed
 }
 
-pub spec fn are_readable(packed: [PackedBlock], tick: Int) -> Bool {
-  every block in packed { is_readable(block, tick) }
+pub spec fn are_readable(packed: [PackedBlock]) -> Bool {
+  every block in packed { is_readable(block) }
 }
 
-spec fn is_readable(packed: PackedBlock, tick: Int) -> Bool {
+spec fn is_readable(packed: PackedBlock) -> Bool {
   opaque
 
   block_format.read(packed.bytes, packed.size) returns pieces
-    and are_moments(times_of(pieces), tick)
+    and are_moments(times_of(pieces), packed.tick)
 }
 
-// The time that a stream's blocks hold for one of its events.
-pub spec fn stored_micros(packed: [PackedBlock], tick: Int, at: Int) -> Int {
-  block = packed.get(at / block_size) else return 0
-  block_micros(block, tick, at % block_size)
+// The times that a stream's blocks hold.
+pub spec fn stored_micros(packed: [PackedBlock]) -> [Int] {
+  claim result.size == events_in(packed)
+
+  packed.flat_map(block => block_micros(block))
 }
 
-spec fn block_micros(packed: PackedBlock, tick: Int, at: Int) -> Int {
+spec fn block_micros(packed: PackedBlock) -> [Int] {
   opaque
 
+  claim result.size == packed.size
+
   if block_format.read(packed.bytes, packed.size) returns pieces {
-    in_micros(times_of(pieces), tick).get(at) else 0
+    in_micros(times_of(pieces), packed.tick)
   } else {
-    0
+    range_list(0, packed.size)
   }
 }
 
-pub fn Stream.read(packed: [PackedBlock], tick: TickSize) -> Stream fails OpenError {
-  proved require is_stream(packed)
-  claim if succeeds { result.size == events_in(packed) }
-  claim if are_readable(packed, tick) { succeeds }
-  claim if succeeds {
-    every at in 0..result.size { result.micros()[at] == stored_micros(packed, tick, at) }
-  }
-
+pub fn Stream.read(packed: [PackedBlock]) -> Stream fails OpenError {
+  proved require events_in(packed) <= Size.largest()
+  claim if are_readable(packed) { succeeds }
+  claim if succeeds { result.micros() == stored_micros(packed) }
   claim never panics
   claim terminates
 
-  blocks = parallel.map(packed, block => Block.read(block, tick))
-  size = if packed.last() is some(last) { (packed.size - 1) * block_size + last.size } else { 0 }
-  stream = Stream { tick, size, blocks }
-  proof micros_layout(stream, packed.size)
-  stream
+  blocks = parallel.map(packed, block => Block.read(block))
+  Stream { size: packed.sum(block => block.size), blocks }
 }
 
-fn Block.read(packed: PackedBlock, tick: TickSize) -> Block fails OpenError {
+fn Block.read(packed: PackedBlock) -> Block fails OpenError {
   claim never panics
-  claim if succeeds {
-    result.size == packed.size and are_moments(result.ticks(), tick)
-  }
+  claim if is_readable(packed) { succeeds }
+  claim if succeeds { result.packed == packed }
 
   pieces = block_format.read(packed.bytes, packed.size) catch _ { fail :damaged }
   tally = Tally.of(pieces)
 
   // Every time has to be one that a Moment can hold.
-  last = max_micros / tick
-  proof all_within(times_of(pieces), last, tick)
+  last = max_micros / packed.tick
+  proof all_within(times_of(pieces), last, packed.tick)
   if tally.count_before(last + 1) - tally.count_before(-last) != packed.size { fail :damaged }
-  Block { size: packed.size, pieces, tally }
+  Block { packed, pieces, tally }
 }
 
 // Returns the number of events that are before a time in microseconds.
@@ -144,13 +143,18 @@ pub fn Stream.count_before(self, micros: Int) -> Size {
   claim never panics
   claim result == number_before(@micros(), micros)
 
-  limit = micros.ceil_div(@tick)
-  var count = 0
+  // Neighbors nearly always share a tick, and a division costs about as much as counting a block.
+  var count = 0, tick: TickSize = 1, limit = micros
   for at, block in @blocks {
-    invariant count == number_before(@micros_through(at), micros)
-    invariant 0 <= count <= min(at * block_size, @size)
+    invariant count == number_before(micros_of(@blocks[..at]), micros)
+    invariant limit == micros.ceil_div(tick) and 0 <= count <= size_of(@blocks[..at])
 
-    proof count_in_micros(block.ticks(), @tick, micros)
+    if block.packed.tick != tick {
+      (tick, limit) = (block.packed.tick, micros.ceil_div(block.packed.tick))
+    }
+
+    proof next_block(@blocks, at)
+    proof count_in_micros(block.ticks(), tick, micros)
     count += block.tally.count_before(limit)
   }
 
@@ -164,20 +168,21 @@ pub fn Stream.histogram(self, from: Micros, width: Int, size: Size) -> List<Int>
   claim every at in 0..size { result[at] == number_between(@micros(), from, width, at) }
   claim never panics
 
-  buckets = Buckets { from, width, size, tick: @tick }
   var counts = List.filled(size, 0)
   for done, block in @blocks {
-    invariant counts.size == size and are_within(counts, min(done * block_size, @size))
+    invariant counts.size == size and are_within(counts, size_of(@blocks[..done]))
     invariant every at in 0..size {
-      counts[at] == number_between(@micros_through(done), from, width, at)
+      counts[at] == number_between(micros_of(@blocks[..done]), from, width, at)
     }
 
+    buckets = Buckets { from, width, size, tick: block.packed.tick }
+    proof next_block(@blocks, done)
     prove every at in 0..=size {
-      number_before(@micros_through(done + 1), buckets.edge_micros(at))
-        == number_before(@micros_through(done), buckets.edge_micros(at))
+      number_before(micros_of(@blocks[..done + 1]), buckets.edge_micros(at))
+        == number_before(micros_of(@blocks[..done]), buckets.edge_micros(at))
           + block.tally.number_before(buckets.exact_edge(at))
     } by {
-      count_in_micros(block.ticks(), @tick, buckets.edge_micros(at))
+      count_in_micros(block.ticks(), block.packed.tick, buckets.edge_micros(at))
     }
 
     block.tally.add_to(buckets, edit counts)
@@ -197,24 +202,43 @@ pub fn Stream.times(self) -> List<Moment> {
   claim result.size == @size and every row in 0..@size { result[row].micros() == @micros()[row] }
 
   var times = List.filled(@size, Moment.epoch())
-  bounds = List.filled_by(@blocks.size + 1, block => min(block * block_size, times.size))
-  proof micros_layout(self, @blocks.size)
+  bounds = @bounds()
   parallel.parts(edit times, bounds, (block, edit part) => {
-    invariant every row in 0..min(block * block_size, @size) {
-      times[row].micros() == @micros()[row]
-    }
+    invariant every row in 0..bounds[block] { times[row].micros() == @micros()[row] }
 
-    @blocks[block].expand(@tick, edit part)
+    proof next_block(@blocks, block)
+    @blocks[block].expand(edit part)
   })
 
   times
 }
 
-fn Block.expand(self, tick: TickSize, edit out: [Moment]) {
-  proved require out.size == @size and are_moments(@ticks(), tick)
+// Returns the number of events before each block, and then the number in them all.
+fn Stream.bounds(self) -> List<Int> {
+  claim result.size == @blocks.size + 1
+  claim every at in 0..=@blocks.size { result[at] == size_of(@blocks[..at]) }
+  claim every at in 0..@blocks.size { 0 <= result[at] < result[at + 1] <= @size }
   claim never panics
-  claim every row in 0..@size { out[row].micros() == in_micros(@ticks(), tick)[row] }
 
+  var bounds: List<Int> = [0]
+  for at, block in @blocks {
+    invariant bounds.size == at + 1
+    invariant every done in 0..=at { bounds[done] == size_of(@blocks[..done]) }
+    invariant every done in 0..at { 0 <= bounds[done] < bounds[done + 1] <= @size }
+
+    proof next_block(@blocks, at)
+    bounds.push(bounds[at] + block.packed.size)
+  }
+
+  bounds
+}
+
+fn Block.expand(self, edit out: [Moment]) {
+  proved require out.size == @packed.size
+  claim never panics
+  claim every row in 0..out.size { out[row].micros() == @micros()[row] }
+
+  tick = @packed.tick
   var row = 0
   for at, piece in @pieces {
     invariant row == times_of(@pieces[..at]).size and row <= out.size

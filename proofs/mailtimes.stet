@@ -5,17 +5,13 @@ part of mailtimes
 spec fn is_packing(contents: Contents, kinds: [Kind], allowed: [Window]) -> Bool {
   container.is_writable(contents)
     and kinds.size == allowed.size
-    and every blocks in contents.streams { stream.are_readable(blocks, contents.tick) }
+    and every blocks in contents.streams { stream.are_readable(blocks) }
     and every kind: Kind {
       container.events_in(contents.streams[Int(kind)]) == rows_of(kinds, kind)
     }
     and every row, kind in kinds {
       allowed[row].earliest
-        <= stream.stored_micros(
-          contents.streams[Int(kind)],
-          contents.tick,
-          rows_of(kinds[..row], kind),
-        )
+        <= stream.stored_micros(contents.streams[Int(kind)])[rows_of(kinds[..row], kind)]
         <= allowed[row].latest
     }
 }

@@ -32,15 +32,26 @@ test "a flipped bit is refused" {
 test "other files and other versions are told apart from damage" {
   expect Archive.open("") fails :not_an_archive
   expect Archive.open("time,kind") fails :not_an_archive
-  expect Archive.open(sealed(['M', 'T', 'C', 2, 1, 0, 0, 0])) fails :unknown_version(2)
+  expect Archive.open(sealed(['M', 'T', 'C', 3, 1, 0, 0, 0])) fails :unknown_version(3)
+  expect Archive.open(sealed(['M', 'T', 'C', 0, 1, 0, 0, 0])) fails :unknown_version(0)
 }
 
 test "a good checksum doesn't excuse a bad layout" {
-  expect Archive.open(sealed(['M', 'T', 'C', 1, 1, 0, 0, 0])) succeeds
-  expect Archive.open(sealed(['M', 'T', 'C', 1, each(0, 7), 0, 0, 0])) fails :damaged
-  expect Archive.open(sealed(['M', 'T', 'C', 1, 1, 0, 0])) fails :damaged
-  expect Archive.open(sealed(['M', 'T', 'C', 1, 1, 0, 0, 0, 0])) fails :damaged
-  expect Archive.open(sealed(['M', 'T', 'C', 1, 1, 0, 0, 255, 255, 255, 255, 127])) fails :damaged
+  start: [u8] = ['M', 'T', 'C', each(1, 2)]
+  expect Archive.open(sealed(concat([start, [1, 0, 0, 0]]))) succeeds
+  expect Archive.open(sealed(concat([start, [each(0, 7), 0, 0, 0]]))) fails :damaged
+  expect Archive.open(sealed(concat([start, [1, 0, 0]]))) fails :damaged
+  expect Archive.open(sealed(concat([start, [1, 0, 0, 0, 0]]))) fails :damaged
+  expect Archive.open(sealed(concat([start, [1, 0, 0, 255, 255, 255, 255, 127]]))) fails :damaged
+}
+
+test "a block that's empty, overfull or finer than its archive's unit is refused" {
+  // A block with no bytes happens to read as two events.
+  expect Archive.open(sealed(['M', 'T', 'C', 2, 1, 0, 0, 1, 0, 2])) succeeds
+  expect Archive.open(sealed(['M', 'T', 'C', 2, 1, 0, 0, 1, 0, 0])) fails :damaged
+  expect Archive.open(sealed(['M', 'T', 'C', 2, 1, 0, 0, 1, 0, 0x81, 0x80, 4])) fails :damaged
+  expect Archive.open(sealed(['M', 'T', 'C', 2, 0xe8, 7, 0, 0, 1, 2, 2])) succeeds
+  expect Archive.open(sealed(['M', 'T', 'C', 2, 0xe8, 7, 0, 0, 1, 4, 2])) fails :damaged
 }
 
 test "max_events covers all the kinds together" {
@@ -52,15 +63,14 @@ test "max_events covers all the kinds together" {
 }
 
 test "a time that no Moment can hold is refused" {
-  // Calling the unit a second, where it was a microsecond, makes this time a million times too
-  // large.
+  // Calling its block's tick a second, where it was a microsecond, makes this time a million times
+  // too large.
   far = Moment.checked_from_micros(each(-1, 1) * ((1 << 58) + 1)) else never
   bytes = copy packed([Event { kind: :attempt, time: far }], [], 0s).bytes()
-  expect Archive.open(sealed(concat([
-    bytes[..4],
-    [0xc0, 0x84, 0x3d],
-    bytes[5..bytes.size - 4],
-  ]))) fails :damaged
+  var body = copy bytes[..bytes.size - 4]
+  expect body[6] % 6 == 4
+  body[6] -= 4
+  expect Archive.open(sealed(body)) fails :damaged
 }
 
 test "damage behind a good checksum never causes a panic" (seed: u32) {
@@ -76,5 +86,11 @@ test "damage behind a good checksum never causes a panic" (seed: u32) {
 test "any bytes as a block never cause a panic" (block: List<u8>, size: u8) {
   bytes = block.first_items(127)
   header: [u8] = ['M', 'T', 'C', 1, 1, size % 127 + 1, u8(bytes.size)]
+  expect_refused_or_usable(sealed(concat([header, bytes, [0, 0]])))
+}
+
+test "any bytes as a block of any tick never cause a panic" (block: List<u8>, size: u8, tick: u8) {
+  bytes = block.first_items(20)
+  header: [u8] = ['M', 'T', 'C', 2, 1, 1, u8(bytes.size * 6) + tick % 3 * 2, size % 127 + 1]
   expect_refused_or_usable(sealed(concat([header, bytes, [0, 0]])))
 }

@@ -102,3 +102,8 @@ test "times that version 1 moved are still read as it moved them" {
   for row, event in events { expect (moved[row] - event.time).abs() <= 40us }
   expect crc.crc32(0, moved.map(time => "{time.micros()}").join(" ")) == 2_069_913_210
 }
+
+test "max_events covers all the kinds of version 1 together" {
+  expect Archive.open(in_several_blocks, 262_144) succeeds
+  expect Archive.open(in_several_blocks, 262_143) fails :too_many_events(262_143)
+}

@@ -3,13 +3,25 @@
 part of container
 
 spec fn body_bytes(contents: Contents) -> List<u8> {
-  leb128.encoding(contents.tick) + contents.streams.flat_map(stream_bytes)
+  leb128.encoding(contents.unit) + contents.streams.flat_map(stream_bytes)
 }
 
 spec fn stream_bytes(blocks: List<PackedBlock>) -> List<u8> {
-  leb128.encoding(events_in(blocks)) + blocks.flat_map(block_bytes)
+  leb128.encoding(blocks.size) + blocks.flat_map(block_bytes)
 }
 
 spec fn block_bytes(block: PackedBlock) -> List<u8> {
-  leb128.encoding(block.bytes.size) + block.bytes
+  opaque
+
+  tick = if block.tick == 1_000_000 { 0 } else if block.tick == 1000 { 1 } else { 2 }
+  head = leb128.encoding(block.bytes.size * 6 + tick * 2 + Int(block.size == block_size))
+  head + (if block.size == block_size { [] } else { leb128.encoding(block.size) }) + block.bytes
+}
+
+spec fn is_body(body: [u8], contents: Contents, max_events: Int) -> Bool {
+  is_writable(contents) and body == body_bytes(contents) and contents.events() <= max_events
+}
+
+spec fn starts_with_stream(bytes: [u8], blocks: List<PackedBlock>, unit: Int, room: Int) -> Bool {
+  is_stream(blocks, unit) and events_in(blocks) <= room and bytes.starts_with(stream_bytes(blocks))
 }
