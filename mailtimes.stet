@@ -2,7 +2,7 @@
 
 pub module
 
-part proofs/mailtimes
+part changes, proofs/mailtimes
 
 import parallel
 import system
@@ -41,8 +41,9 @@ KindMismatch is Shown {
 }
 
 // The packed times of a list of events, as one stream for each kind.
-pub type Archive { bytes: List<u8>, streams: List<Stream> }
+pub type Archive { bytes: List<u8>, unit: TickSize, streams: List<Stream> }
   where streams.size == container.stream_count
+  claim container.tick_sizes.has(@unit) and every events in @streams { events.is_in_unit(@unit) }
 
 // Packs the events' times. Each may move by up to `tolerance`, but stays in its minute, and stays
 // on the same side of every event that it's linked to.
@@ -197,11 +198,16 @@ pub fn Archive.open(bytes: [u8], max_events: Size = system.default_decode_limit)
   claim never panics
   claim terminates
 
-  Archive { bytes, streams: read_streams(container.read(bytes, max_events)) }
+  contents = container.read(bytes, max_events)
+  Archive { bytes, unit: contents.unit, streams: read_streams(contents) }
 }
 
 fn read_streams(contents: Contents) -> List<Stream> fails OpenError {
-  proved require every blocks in contents.streams { container.events_in(blocks) <= Size.largest() }
+  proved require container.is_writable(contents) and contents.events() <= Size.largest()
+  claim if succeeds {
+    every read in result { read.is_in_unit(contents.unit) }
+  }
+
   claim if every blocks in contents.streams { stream.are_readable(blocks) } { succeeds }
   claim if succeeds {
     result.size == contents.streams.size

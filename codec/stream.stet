@@ -7,13 +7,14 @@ part proofs/stream
 import parallel
 import ./block_format
 import ./buckets { Buckets, are_within }
-import ./container { OpenError, PackedBlock, TickSize, events_in, is_stream }
+import ./container { OpenError, PackedBlock, TickSize, events_in, is_stream, tick_sizes }
 import ./fitting
 import ./pieces { Piece, are_decoded, are_moments, block_size, number_before, times_of }
 import ./tally { Tally }
 import ./windows { Micros, Window, max_micros }
 
-pub type Stream { pub readonly size: Size, blocks: List<Block> }
+// A changed archive shares the blocks that it didn't change with the one that it came from.
+pub type Stream { pub readonly size: Size, blocks: List<Frozen<Block>> }
   claim @size == size_of(@blocks)
 
 type Block { packed: PackedBlock, pieces: List<Piece>, tally: Tally }
@@ -33,13 +34,13 @@ pub spec fn Stream.micros(self) -> [Int] {
   micros_of(@blocks)
 }
 
-spec fn micros_of(blocks: [Block]) -> [Int] {
+spec fn micros_of(blocks: [Frozen<Block>]) -> [Int] {
   claim result.size == size_of(blocks)
 
   blocks.flat_map(block => block.micros())
 }
 
-spec fn size_of(blocks: [Block]) -> Int { blocks.sum(block => block.packed.size) }
+spec fn size_of(blocks: [Frozen<Block>]) -> Int { blocks.sum(block => block.packed.size) }
 spec fn Block.micros(self) -> [Int] { in_micros(@ticks(), @packed.tick) }
 spec fn Block.ticks(self) -> [Int] { times_of(@pieces) }
 spec fn in_micros(ticks: [Int], tick: Int) -> [Int] { ticks.map(time => time * tick) }
@@ -116,10 +117,14 @@ pub fn Stream.read(packed: [PackedBlock]) -> Stream fails OpenError {
   proved require events_in(packed) <= Size.largest()
   claim if are_readable(packed) { succeeds }
   claim if succeeds { result.micros() == stored_micros(packed) }
+  claim if succeeds {
+    every unit: TickSize { result.is_in_unit(unit) == is_stream(packed, unit) }
+  }
+
   claim never panics
   claim terminates
 
-  blocks = parallel.map(packed, block => Block.read(block))
+  blocks = parallel.map(packed, block => Frozen.of(Block.read(block)))
   Stream { size: packed.sum(block => block.size), blocks }
 }
 
@@ -136,6 +141,30 @@ fn Block.read(packed: PackedBlock) -> Block fails OpenError {
   proof all_within(times_of(pieces), last, packed.tick)
   if tally.count_before(last + 1) - tally.count_before(-last) != packed.size { fail :damaged }
   Block { packed, pieces, tally }
+}
+
+// The blocks to save.
+pub fn Stream.packed(self) -> List<PackedBlock> {
+  claim are_readable(result) and stored_micros(result) == @micros()
+  claim every unit: TickSize { is_stream(result, unit) == @is_in_unit(unit) }
+
+  @blocks.map(block => block.packed)
+}
+
+pub spec fn Stream.is_in_unit(self, unit: Int) -> Bool {
+  every block in @blocks {
+    tick_sizes.has(block.packed.tick) and block.packed.tick >= unit
+  }
+}
+
+pub fn Stream.join(self, other: Stream) -> Stream {
+  claim result.micros() == @micros() + other.micros()
+  claim every unit: TickSize {
+    if @is_in_unit(unit) and other.is_in_unit(unit) { result.is_in_unit(unit) }
+  }
+
+  size = Size.of(@size + other.size) else panic("no machine can hold that many blocks")
+  Stream { size, blocks: @blocks + other.blocks }
 }
 
 // Returns the number of events that are before a time in microseconds.

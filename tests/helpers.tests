@@ -1,5 +1,6 @@
 // The promises, written from the spec's words with none of the package's own code.
 import mailtimes { Archive, Event, Kind, Link }
+import time as timestamps
 
 pub const noon = Moment.from_seconds(1_799_409_600)
 
@@ -62,3 +63,47 @@ pub fn expect_exact_counts(archive: Archive) {
     }
   }
 }
+
+// What a user keeps: an archive, and each row's kind. `times` is what the rows should decode as.
+pub data Table { archive: Archive, kinds: List<Kind>, times: List<Moment> }
+
+pub fn Table.of(events: [Event], tolerance: Duration = 0s) -> Table {
+  archive = packed(events, [], tolerance)
+  kinds = events.map(event => event.kind)
+  Table { archive, kinds, times: archive.unpack(kinds) }
+}
+
+// Checks that an archive has these rows, both as it is and once it's been saved and opened.
+pub fn Table.checked(archive: Archive, kinds: [Kind], times: [Moment]) -> Table {
+  for each_way in [archive, Archive.open(archive.bytes())] {
+    expect each_way.unpack(kinds) == times
+    expect_exact_counts(each_way)
+    expect_exact_histograms(each_way)
+  }
+
+  Table { archive, kinds, times }
+}
+
+pub fn Table.reopened(self) -> Table { Table { ..self, archive: Archive.open(@archive.bytes()) } }
+
+pub fn Table.join(self, other: Table) -> Table {
+  Table.checked(@archive.join(other.archive), @kinds + other.kinds, @times + other.times)
+}
+
+fn expect_exact_histograms(archive: Archive) {
+  for kind in Kind.all {
+    times = archive.times(kind)
+    from = times.min() else continue
+    width = ((times.max() else from) - from) / 37 + 1us
+    var expected = List.filled(37, 0)
+    for time in times { expected[(time - from) / width] += 1 }
+    expect archive.histogram(kind, from, width, 37) == expected
+  }
+}
+
+// Reads a time of day, such as "09:00:10.5".
+pub fn at(clock: Str) -> Moment {
+  timestamps.parse("2027-01-08T{clock}Z") else panic("it's a time")
+}
+
+pub fn logged(kind: Kind, clock: Str) -> Event { Event { kind, time: at(clock) } }

@@ -13,7 +13,7 @@ proof fn count_in_micros(ticks: [Int], tick: Int, micros: Int) {
   claim number_before(in_micros(ticks, tick), micros) == number_before(ticks, micros.ceil_div(tick))
 }
 
-proof fn next_block(blocks: [Block], at: Int) {
+proof fn next_block(blocks: [Frozen<Block>], at: Int) {
   require 0 <= at < blocks.size
   claim micros_of(blocks[..at + 1]) == micros_of(blocks[..at]) + blocks[at].micros()
   claim micros_of(blocks[..at + 1]).is_prefix_of(micros_of(blocks))
