@@ -90,6 +90,36 @@ pub fn Piece.size(self) -> Int {
   }
 }
 
+pub fn Piece.can_be_written(self) -> Bool {
+  claim result == @is_writable()
+  claim never panics
+
+  match self {
+    :loose(times) => not times.is_empty()
+    :run(run) => {
+      exceptions = run.exceptions
+      exceptions.all(exception => exception.slot < run.slots)
+        and exceptions.size.all_below(at => {
+          at == 0 or exceptions[at - 1].next_slot() <= exceptions[at].slot
+        })
+        and max(run.slots, exceptions.size).ceil_div(max_slots_per_row) <= @size()
+        and Tick.of(run.time(run.slots - 1)) is not none
+        and run.lanes.all(lane => lane.step == run.step())
+    }
+  }
+}
+
+// Adds a piece to the end of a list. Loose events that follow others share their piece.
+pub fn push_piece(edit pieces: List<Piece>, take piece: Piece) {
+  claim times_of(pieces) == times_of(old pieces) + (old piece).times()
+
+  if piece is :loose(more) and edit pieces.last() is some(:loose(times)) {
+    times.extend(more)
+  } else {
+    pieces.push(piece)
+  }
+}
+
 // Fills `out` with the time of each event, in the order of their rows. A tick is `tick`
 // microseconds.
 pub fn Piece.decode(self, tick: Int, edit out: [Moment]) {

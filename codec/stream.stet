@@ -9,9 +9,13 @@ import ./block_format
 import ./buckets { Buckets, are_within }
 import ./container { OpenError, PackedBlock, TickSize, events_in, is_stream, tick_sizes }
 import ./fitting
-import ./pieces { Piece, are_decoded, are_moments, block_size, number_before, times_of }
+import ./pieces { Piece, are_decoded, are_moments, block_size, number_before, push_piece, times_of }
 import ./tally { Tally }
 import ./windows { Micros, Window, max_micros }
+
+// Small blocks are merged where streams meet, or a year of small batches would make every count
+// slow. Each merge rewrites both, so a higher limit would slow each batch instead.
+const max_merged_bytes = 1024
 
 // A changed archive shares the blocks that it didn't change with the one that it came from.
 pub type Stream { pub readonly size: Size, blocks: List<Frozen<Block>> }
@@ -164,7 +168,47 @@ pub fn Stream.join(self, other: Stream) -> Stream {
   }
 
   size = Size.of(@size + other.size) else panic("no machine can hold that many blocks")
+  if @blocks.last() is some(last)
+      and other.blocks.first() is some(first)
+      and last.merged(first) is some(both) {
+    return Stream { size, blocks: @blocks[..@blocks.size - 1] + [both] + other.blocks[1..] }
+  }
+
   Stream { size, blocks: @blocks + other.blocks }
+}
+
+// Returns one block with the pieces of both, if they're small and that takes no more bytes.
+fn Block.merged(self, next: Block) -> Frozen<Block>? {
+  claim if result is some(both) {
+    both.packed.tick == @packed.tick and both.micros() == @micros() + next.micros()
+  }
+
+  apart = @packed.bytes.size + next.packed.bytes.size
+  if @packed.tick != next.packed.tick or apart > max_merged_bytes { return none }
+  if @packed.size + next.packed.size > block_size { return none }
+
+  var together = @pieces
+  for at, piece in next.pieces {
+    invariant times_of(together) == @ticks() + times_of(next.pieces[..at])
+
+    push_piece(edit together, piece)
+  }
+
+  // The reader accepts a few runs that the writer would never make.
+  if not together.all(piece => piece.can_be_written()) { return none }
+  both = Block.of(together, @packed.tick)
+  if both.packed.bytes.size <= apart { Frozen.of(both) } else { none }
+}
+
+fn Block.of(pieces: [Piece], tick: TickSize) -> Block {
+  proved require every piece in pieces { piece.is_writable() }
+  proved require 1 <= times_of(pieces).size <= block_size and are_moments(times_of(pieces), tick)
+  claim result.packed.tick == tick and result.ticks() == times_of(pieces)
+  claim never panics
+
+  size = pieces.sum(piece => piece.size())
+  packed = PackedBlock { tick, size, bytes: block_format.write(pieces) }
+  Block.read(packed) catch _ { panic("a new block can't be read") }
 }
 
 // Returns the number of events that are before a time in microseconds.
