@@ -22,7 +22,7 @@ pub type Link = windows.Link
 pub type PackError = negative_tolerance | no_such_row(Size)
 pub type OpenError = container.OpenError
 
-// The kinds that were given to `unpack` don't have as many of `kind` as the archive does.
+// The kinds that were given for the stored rows don't have as many of `kind` as the archive does.
 pub data KindMismatch { kind: Kind, given: Size, stored: Size }
 
 PackError is Shown {
@@ -287,11 +287,7 @@ pub fn Archive.unpack(self, kinds: [Kind]) -> List<Moment> fails KindMismatch {
   claim never panics
   claim terminates
 
-  for kind in Kind.all {
-    given = kinds.count(other => other == kind)
-    if given != @size(kind) { fail KindMismatch { kind, given, stored: @size(kind) } }
-  }
-
+  @check_totals(kinds)
   streams = Kind.all.map(kind => @times(kind))
   var taken = [0; container.stream_count]
   List.filled_by(kinds.size, row => {
@@ -306,6 +302,16 @@ pub fn Archive.unpack(self, kinds: [Kind]) -> List<Moment> fails KindMismatch {
     taken[at] += 1
     streams[at][taken[at] - 1]
   })
+}
+
+fn Archive.check_totals(self, kinds: [Kind]) fails KindMismatch {
+  claim fails == any kind in Kind.all { rows_of(kinds, kind) != @size(kind) }
+  claim never panics
+
+  for kind in Kind.all {
+    given = kinds.count(other => other == kind)
+    if given != @size(kind) { fail KindMismatch { kind, given, stored: @size(kind) } }
+  }
 }
 
 spec fn rows_of(kinds: [Kind], kind: Kind) -> Int { kinds.count(other => other == kind) }

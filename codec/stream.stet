@@ -211,6 +211,55 @@ fn Block.of(pieces: [Piece], tick: TickSize) -> Block {
   Block.read(packed) catch _ { panic("a new block can't be read") }
 }
 
+// Drops the events that `is_gone` marks. Only the blocks that lose some of theirs are rewritten.
+pub fn Stream.without(self, is_gone: [Bool]) -> Stream {
+  proved require is_gone.size == @size
+  claim result.micros() == kept(@micros(), is_gone)
+  claim every unit: TickSize {
+    if @is_in_unit(unit) { result.is_in_unit(unit) }
+  }
+
+  bounds = @bounds()
+  left = parallel.filled_by(@blocks.size, at => {
+    what_is_left(@blocks[at], is_gone[bounds[at]..bounds[at + 1]])
+  })
+
+  blocks = left.filter_map(block => block)
+  Stream { size: blocks.sum(block => block.packed.size), blocks }
+}
+
+fn what_is_left(block: Frozen<Block>, is_gone: [Bool]) -> Frozen<Block>? {
+  proved require is_gone.size == block.packed.size
+
+  if not is_gone.has(true) { return block }
+  if not is_gone.has(false) { return none }
+  Frozen.of(block.without(is_gone))
+}
+
+fn Block.without(self, is_gone: [Bool]) -> Block {
+  proved require is_gone.size == @packed.size and is_gone.has(false)
+  claim result.packed.tick == @packed.tick and result.micros() == kept(@micros(), is_gone)
+
+  var exact = List<Window>()
+  for row, time in @times() {
+    if not is_gone[row] {
+      ticks = time.micros() / @packed.tick
+      exact.push(Window { earliest: ticks, latest: ticks })
+    }
+  }
+
+  Block.of(fitting.fit(exact), @packed.tick)
+}
+
+// The items that `is_gone` doesn't mark, in order.
+pub spec fn kept<T: Exact>(items: [T], is_gone: [Bool]) -> [T] {
+  decreases items.size
+
+  last = items.last() else return []
+  before = kept(items[..items.size - 1], is_gone)
+  if is_gone.get(items.size - 1) == true { before } else { before + [last] }
+}
+
 // Returns the number of events that are before a time in microseconds.
 pub fn Stream.count_before(self, micros: Int) -> Size {
   claim never panics
@@ -304,6 +353,16 @@ fn Stream.bounds(self) -> List<Int> {
   }
 
   bounds
+}
+
+fn Block.times(self) -> List<Moment> {
+  claim result.size == @packed.size
+  claim every row in 0..result.size { result[row].micros() == @micros()[row] }
+  claim never panics
+
+  var times = List.filled(@packed.size, Moment.epoch())
+  @expand(edit times)
+  times
 }
 
 fn Block.expand(self, edit out: [Moment]) {

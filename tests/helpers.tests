@@ -90,6 +90,24 @@ pub fn Table.join(self, other: Table) -> Table {
   Table.checked(@archive.join(other.archive), @kinds + other.kinds, @times + other.times)
 }
 
+pub fn Table.remove(self, rows: [Int]) -> Table {
+  @checked_without(rows, @archive.remove(@kinds, rows))
+}
+
+pub fn Table.remove_before(self, cutoff: Moment) -> Table {
+  removal = @archive.remove_before(@kinds, cutoff)
+  expect removal.rows == @rows().filter(row => @times[row] < cutoff)
+  @checked_without(removal.rows, removal.archive)
+}
+
+pub fn Table.rows(self) -> List<Int> { List.filled_by(@kinds.size, row => row) }
+
+fn Table.checked_without(self, rows: [Int], archive: Archive) -> Table {
+  gone = Set.of(rows)
+  left = @rows().filter(row => not gone.has(row))
+  Table.checked(archive, left.map(row => @kinds[row]), left.map(row => @times[row]))
+}
+
 fn expect_exact_histograms(archive: Archive) {
   for kind in Kind.all {
     times = archive.times(kind)
