@@ -11,6 +11,7 @@ import ./container { OpenError, PackedBlock, TickSize, events_in, is_stream, tic
 import ./fitting
 import ./pieces { Piece, are_decoded, are_moments, block_size, number_before, push_piece, times_of }
 import ./tally { Tally }
+import ./trimming { kept }
 import ./windows { Micros, Window, max_micros }
 
 // Small blocks are merged where streams meet, or a year of small batches would make every count
@@ -194,21 +195,34 @@ fn Block.merged(self, next: Block) -> Frozen<Block>? {
     push_piece(edit together, piece)
   }
 
-  // The reader accepts a few runs that the writer would never make.
-  if not together.all(piece => piece.can_be_written()) { return none }
-  both = Block.of(together, @packed.tick)
+  both = try Block.of(together, @packed.tick)
   if both.packed.bytes.size <= apart { Frozen.of(both) } else { none }
 }
 
-fn Block.of(pieces: [Piece], tick: TickSize) -> Block {
-  proved require every piece in pieces { piece.is_writable() }
-  proved require 1 <= times_of(pieces).size <= block_size and are_moments(times_of(pieces), tick)
-  claim result.packed.tick == tick and result.ticks() == times_of(pieces)
+// Writes the pieces and reads them back. There's none if the format can't hold them, which is so
+// even for a few runs that the reader accepts.
+fn Block.of(pieces: [Piece], tick: TickSize) -> Block? {
+  spec ticks = times_of(pieces)
+  claim if result is some(block) { block.packed.tick == tick and block.ticks() == ticks }
+  claim if 1 <= ticks.size <= block_size
+      and are_moments(ticks, tick)
+      and every piece in pieces { piece.is_writable() } {
+    result is not none
+  }
+
   claim never panics
 
-  size = pieces.sum(piece => piece.size())
-  packed = PackedBlock { tick, size, bytes: block_format.write(pieces) }
-  Block.read(packed) catch _ { panic("a new block can't be read") }
+  var size = 0
+  for at, piece in pieces {
+    invariant size == times_of(pieces[..at]).size and size <= block_size
+    invariant every done in pieces[..at] { done.is_writable() }
+
+    if not piece.can_be_written() or piece.size() > block_size - size { return none }
+    size += piece.size()
+  }
+
+  if size == 0 { return none }
+  Block.read(PackedBlock { tick, size, bytes: block_format.write(pieces) }) catch _ { return none }
 }
 
 // Drops the events that `is_gone` marks. Only the blocks that lose some of theirs are rewritten.
@@ -236,28 +250,23 @@ fn what_is_left(block: Frozen<Block>, is_gone: [Bool]) -> Frozen<Block>? {
   Frozen.of(block.without(is_gone))
 }
 
+// Trimming the old runs usually takes the fewest bytes, but fitting the times afresh can find new
+// ones, as when every other row goes. Trimming is only trusted once its block has been read back.
 fn Block.without(self, is_gone: [Bool]) -> Block {
   proved require is_gone.size == @packed.size and is_gone.has(false)
   claim result.packed.tick == @packed.tick and result.micros() == kept(@micros(), is_gone)
 
-  var exact = List<Window>()
-  for row, time in @times() {
-    if not is_gone[row] {
-      ticks = time.micros() / @packed.tick
-      exact.push(Window { earliest: ticks, latest: ticks })
-    }
+  tick = @packed.tick
+  times = trimming.keep(@times(), is_gone)
+  exact = times.map(time => Window { earliest: time.micros() / tick, latest: time.micros() / tick })
+  refitted = Block.of(fitting.fit(exact), tick) else panic("the fitter's pieces can be written")
+  if Block.of(trimming.without(@pieces, is_gone), tick) is some(trimmed)
+      and trimmed.packed.bytes.size <= refitted.packed.bytes.size
+      and trimmed.times() == times {
+    return trimmed
   }
 
-  Block.of(fitting.fit(exact), @packed.tick)
-}
-
-// The items that `is_gone` doesn't mark, in order.
-pub spec fn kept<T: Exact>(items: [T], is_gone: [Bool]) -> [T] {
-  decreases items.size
-
-  last = items.last() else return []
-  before = kept(items[..items.size - 1], is_gone)
-  if is_gone.get(items.size - 1) == true { before } else { before + [last] }
+  refitted
 }
 
 // Returns the number of events that are before a time in microseconds.

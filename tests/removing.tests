@@ -75,3 +75,34 @@ test "rows can be removed on both sides of a block's end, and so can a whole blo
   _ = table.remove([65_535, 65_536]).remove([65_534, 65_535, 139_997])
   _ = table.remove(table.rows()[65_536..131_072])
 }
+
+test "removing the oldest half frees at least a third" {
+  // A made-up log ends with a long tail of stray retries, which a log that's still going hasn't. A
+  // busy one has to be longer, since 100,000 events take 171 bytes, and headers are much of that.
+  (shape, size) = each((Traffic.busy, 600_000), (:light, 20_000), (:sparse, 2000))
+  events = traffic.generate(shape, size * 6 / 5, 1).events[..size]
+  (archive, kinds) = (mailtimes.pack(events, [], 1s), events.map(event => event.kind))
+  most = archive.bytes().size * 2 / 3
+  expect archive.remove(kinds, List.filled_by(size / 2, row => row)).bytes().size <= most
+  expect archive.remove_before(kinds, events[size / 2].time).archive.bytes().size <= most
+}
+
+test "the newest half takes little more than it would if it were packed from its originals" {
+  events = traffic.generate(each(Traffic.all), 100_000, 1).events[..100_000]
+  table = Table.of(events, 1s)
+  afresh = mailtimes.pack(events[50_000..], [], 1s).bytes().size
+  left = table.archive.remove(table.kinds, table.rows()[..50_000])
+  expect left.bytes().size <= afresh + afresh / 10 + 32
+}
+
+test "erasing a row costs a few bytes, and doesn't break up the runs" {
+  table = Table.of(traffic.generate(each(Traffic.all), 20_000, 1).events, 1s)
+  left = table.remove(List.filled_by(10, i => i * 1999))
+  expect left.archive.bytes().size <= table.archive.bytes().size + 10 * 6
+}
+
+test "removing every other row of a steady run leaves a steady run" {
+  table = Table.of(attempts(List.filled_by(5000, i => i * 10)))
+  left = table.remove(table.rows().filter(row => row % 2 == 1))
+  expect left.archive.bytes().size <= table.archive.bytes().size + 1
+}
