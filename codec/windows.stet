@@ -68,9 +68,21 @@ pub fn of_events(times: [Moment], links: [Link], tolerance: Duration) -> List<Wi
   }
 
   var windows = parallel.map(times, time => around(time, tolerance))
+  separate(edit windows, times, links)
+  windows
+}
+
+// Narrows the windows around the times, until linked events can't leave the order of those times.
+pub fn separate(edit windows: [Window], times: [Moment], links: [Link]) {
+  proved require every link in links { link.earlier < times.size and link.later < times.size }
+  proved require are_narrowed(windows, windows, times)
+  claim are_narrowed(windows, old windows, times)
+  claim every link in links {
+    are_apart(times[link.earlier], times[link.later], windows[link.earlier], windows[link.later])
+  }
+
   for at, link in links {
-    invariant windows.size == times.size
-    invariant every i in 0..times.size { is_safe(windows[i], times[i], tolerance) }
+    invariant are_narrowed(windows, old windows, times)
     invariant every done in links[..at] {
       are_apart(times[done.earlier], times[done.later], windows[done.earlier], windows[done.later])
     }
@@ -90,12 +102,18 @@ pub fn of_events(times: [Moment], links: [Link], tolerance: Duration) -> List<Wi
     windows[first].latest = min(windows[first].latest, halfway)
     windows[second].earliest = max(windows[second].earliest, halfway + min(gap, 1))
   }
+}
 
-  windows
+// Whether each window still has its time, and is inside the one that it was.
+pub spec fn are_narrowed(windows: [Window], wider: [Window], times: [Moment]) -> Bool {
+  windows.size == times.size and wider.size == times.size and every i in 0..times.size {
+    wider[i].earliest <= windows[i].earliest <= times[i].micros()
+      and times[i].micros() <= windows[i].latest <= wider[i].latest
+  }
 }
 
 // Returns the widest window that the tolerance and the minute allow.
-fn around(time: Moment, tolerance: Duration) -> Window {
+pub fn around(time: Moment, tolerance: Duration) -> Window {
   require tolerance >= 0s
   claim is_safe(result, time, tolerance)
   claim result.earliest == -max_micros
