@@ -2,6 +2,10 @@
 
 part of mailtimes
 
+// `Clash { link }` says that no choice of times can keep all of a batch's links. It has the
+// position of a link to a stored row that's part of the clash.
+pub type Clash = pushing.Clash
+
 // A row that was to be removed isn't in the archive.
 pub data NoSuchRow { row: Int }
 
@@ -11,6 +15,79 @@ NoSuchRow is Shown {
 
 // What's left of an archive, and the rows that went, in rising order and by their old numbers.
 pub data Removal { archive: Archive, rows: List<Int> }
+
+// Returns the archive with a batch of events after its rows. `kinds` has the kind of every stored
+// row, and links number the new rows on from those. The batch gets every promise of `pack`. If a
+// link has one stored row, its later event comes back strictly after its earlier one, and if it has
+// two, it's ignored.
+pub fn Archive.add(
+  self,
+  kinds: [Kind],
+  events: [Event],
+  links: [Link],
+  tolerance: Duration,
+) -> Archive fails KindMismatch | PackError | Clash {
+  @check_totals(kinds)
+  check_log(kinds.size + events.size, links, tolerance)
+
+  new_kinds = events.map(event => event.kind)
+  times = events.map(event => event.time)
+  (allowed, tick) = place(times, @rules_of(kinds, links), tolerance, @unit)
+  @join(write_checked(encode(new_kinds, allowed, tick), new_kinds, allowed))
+}
+
+// Returns a batch's windows and its tick. That's the batch's own, as it would be for `pack`, unless
+// its links can only be kept in the archive's finer unit.
+fn place(
+  times: [Moment],
+  rules: [Rule],
+  tolerance: Duration,
+  unit: TickSize,
+) -> (List<Window>, TickSize) fails Clash {
+  tick = coarsest_tick(times)
+  allowed = pushing.of_batch(times, rules, tolerance, tick) catch clash {
+    if tick <= unit { fail clash }
+    return (pushing.of_batch(times, rules, tolerance, unit), unit)
+  }
+
+  (allowed, tick)
+}
+
+fn Archive.rules_of(self, kinds: [Kind], links: [Link]) -> List<Rule> {
+  size = kinds.size
+  crossing = links.filter(link => (link.earlier < size) != (link.later < size))
+  stored = @look_up(kinds, crossing.map(link => min(link.earlier, link.later)))
+  links.map(link => match (link.earlier < size, link.later < size) {
+    (false, false) => Rule.between(Link { earlier: link.earlier - size, later: link.later - size })
+    (true, false) => Rule.after(link.later - size, stored[link.earlier])
+    (false, true) => Rule.before(link.earlier - size, stored[link.later])
+    (true, true) => Rule.ignored
+  })
+}
+
+// Returns the times of a few stored rows, without unpacking them all.
+fn Archive.look_up(self, kinds: [Kind], rows: [Size]) -> Map<Size, Moment> {
+  var found = Map<Size, Moment>()
+  for kind in Kind.all {
+    wanted = rows.filter(row => kinds[row] == kind).sorted()
+    times = @streams[Int(kind)].times_at(positions_in_stream(kinds, kind, wanted))
+    for at, row in wanted { found[row] = times[at] }
+  }
+
+  found
+}
+
+// Returns how many rows of the kind come before each of these, which are in rising order.
+fn positions_in_stream(kinds: [Kind], kind: Kind, rows: [Size]) -> List<Size> {
+  var positions = List<Size>(), from = 0, position = 0
+  for row in rows {
+    position += kinds[from..row].count(other => other == kind)
+    positions.push(position)
+    from = row
+  }
+
+  positions
+}
 
 // Returns an archive of this one's rows and then the other's, in the finer of their units.
 pub fn Archive.join(self, other: Archive) -> Archive {

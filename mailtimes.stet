@@ -8,6 +8,7 @@ import parallel
 import system
 import ./codec/container { Contents, TickSize }
 import ./codec/pieces { Piece, number_before }
+import ./codec/pushing { Rule }
 import ./codec/stream { Stream }
 import ./codec/windows { Window, is_close, is_same_order }
 
@@ -15,7 +16,7 @@ pub type Kind = attempt | delay | acceptance
 pub data Event { kind: Kind, time: Moment }
 
 // `Link { earlier, later }` relates two events by their rows, which are their positions in the list
-// that's given to `pack`.
+// that's given to `pack`. For `add`, the batch's rows are numbered on from the stored ones.
 pub type Link = windows.Link
 
 // `no_such_row` has the position of the link that names a row past the last event.
@@ -65,10 +66,7 @@ pub fn pack(events: [Event], links: [Link], tolerance: Duration) -> Archive fail
   claim never panics
   claim terminates
 
-  if tolerance < 0s { fail :negative_tolerance }
-  if links.find_where(link => max(link.earlier, link.later) >= events.size) is some(at) {
-    fail :no_such_row(at)
-  }
+  check_log(events.size, links, tolerance)
 
   kinds = events.map(event => event.kind)
   times = parallel.map(events, event => event.time)
@@ -83,6 +81,16 @@ pub fn pack(events: [Event], links: [Link], tolerance: Duration) -> Archive fail
   }
 
   archive
+}
+
+fn check_log(rows: Int, links: [Link], tolerance: Duration) fails PackError {
+  claim fails == (tolerance < 0s or links.any(link => max(link.earlier, link.later) >= rows))
+  claim never panics
+
+  if tolerance < 0s { fail :negative_tolerance }
+  if links.find_where(link => max(link.earlier, link.later) >= rows) is some(at) {
+    fail :no_such_row(at)
+  }
 }
 
 // A report by the minute, the hour or the day can't tell that the events were packed.

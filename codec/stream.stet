@@ -344,6 +344,23 @@ pub fn Stream.times(self) -> List<Moment> {
   times
 }
 
+// Returns the times of the events at these positions, and decodes only the blocks that they're in.
+pub fn Stream.times_at(self, positions: [Size]) -> List<Moment> {
+  proved require every position in positions { position < @size }
+  claim result.size == positions.size
+  claim every at, position in positions { result[at].micros() == @micros()[position] }
+  claim never panics
+
+  bounds = @bounds()
+  homes = positions.map(position => bounds.partition_point(bound => bound <= position) - 1)
+  var is_needed = List.filled(@blocks.size, false)
+  for home in homes { is_needed[home] = true }
+
+  decoded =
+    parallel.filled_by(@blocks.size, at => if is_needed[at] { @blocks[at].times() } else { [] })
+  List.filled_by(positions.size, at => decoded[homes[at]][positions[at] - bounds[homes[at]]])
+}
+
 // Returns the number of events before each block, and then the number in them all.
 fn Stream.bounds(self) -> List<Int> {
   claim result.size == @blocks.size + 1

@@ -86,6 +86,33 @@ pub fn Table.checked(archive: Archive, kinds: [Kind], times: [Moment]) -> Table 
 
 pub fn Table.reopened(self) -> Table { Table { ..self, archive: Archive.open(@archive.bytes()) } }
 
+// Adds a batch, and checks every promise about it.
+pub fn Table.add(self, events: [Event], links: [Link], tolerance: Duration) -> Table {
+  archive = @archive.add(@kinds, events, links, tolerance)
+  kinds = @kinds + events.map(event => event.kind)
+  moved = archive.unpack(kinds)
+  stored = @kinds.size
+  expect moved[..stored] == @times
+  for row, event in events {
+    expect (moved[stored + row] - event.time).abs() <= tolerance
+    expect moved[stored + row].seconds().floor_div(60) == event.time.seconds().floor_div(60)
+  }
+
+  for link in links {
+    (a, b) = (link.earlier, link.later)
+    if a < stored and b < stored { continue }
+    if a < stored or b < stored or events[a - stored].time < events[b - stored].time {
+      expect moved[a] < moved[b]
+    } else if events[a - stored].time > events[b - stored].time {
+      expect moved[a] > moved[b]
+    } else {
+      expect moved[a] <= moved[b]
+    }
+  }
+
+  Table.checked(archive, kinds, moved)
+}
+
 pub fn Table.join(self, other: Table) -> Table {
   Table.checked(@archive.join(other.archive), @kinds + other.kinds, @times + other.times)
 }

@@ -37,7 +37,9 @@ test "a cutoff takes the rows before it, wherever they are, and reports them" {
   expect table.archive.remove_before(table.kinds, at("09:00:11")).rows == [0, 4]
   expect table.remove_before(at("09:00:11")).times == ["09:00:11", "09:05:10", "09:05:12"].map(at)
   expect table.archive.remove_before(table.kinds, at("10:00:00")).rows == [0, 1, 2, 3, 4]
-  expect table.remove_before(at("10:00:00")).times == []
+  emptied = table.remove_before(at("10:00:00")).reopened()
+  expect emptied.times == []
+  expect emptied.add([logged(:delay, "09:00:00")], [], 0s).times == [at("09:00:00")]
 }
 
 test "removing nothing changes nothing" {

@@ -1,0 +1,121 @@
+import mailtimes { Archive, Clash, Event, Kind, KindMismatch, Link, PackError }
+import random
+import ./helpers { Table, at, at_ms, attempts, dawn, logged }
+
+fn link(earlier: Size, later: Size) -> Link { Link { earlier, later } }
+
+test "fifty batches leave every earlier row as it was" {
+  var rng = random.new(1), kinds = List<Kind>(), before = List<Moment>(), saved = List<u8>()
+  for batch in 0..=50 {
+    events = List.filled_by(1000, _ => {
+      Event { kind: Kind.all[rng.below(3)], time: at_ms(rng.below(600_000)) }
+    })
+
+    archive = if batch == 0 {
+      mailtimes.pack(events, [], 1s)
+    } else {
+      Archive.open(saved).add(kinds, events, [], 1s)
+    }
+
+    saved = copy archive.bytes()
+    kinds += events.map(event => event.kind)
+    after = Archive.open(saved).unpack(kinds)
+    expect after[..before.size] == before
+    for row, event in events {
+      expect (after[before.size + row] - event.time).abs() <= 1s
+      expect after[before.size + row].round_down(1m) == event.time.round_down(1m)
+    }
+
+    before = after
+  }
+}
+
+test "a stored event pushes a chain of new ones along, as far as their tolerance" {
+  table = Table.of([logged(:attempt, "09:00:10.500")])
+  events = [logged(:delay, "09:00:10.300"), logged(:attempt, "09:00:10.301")]
+  expect table.add(events, [link(0, 1), link(1, 2)], 201ms).times
+    == ["09:00:10.500", "09:00:10.501", "09:00:10.502"].map(at)
+  expect table.add(events, [link(0, 1), link(1, 2)], 200ms) fails Clash { link: 0 }
+  expect table.add(events, [link(1, 2), link(0, 1)], 200ms) fails Clash { link: 1 }
+}
+
+test "an event can only follow the last millisecond of its minute in a finer unit" {
+  table = Table.of([logged(:attempt, "09:00:59.999")])
+  expect table.add([logged(:acceptance, "09:00:59.400")], [link(0, 1)], 10s) fails Clash { link: 0 }
+
+  finer = table.add([logged(:acceptance, "09:00:59.400001")], [link(0, 1)], 10s)
+  expect at("09:00:59.999001") <= finer.times[1] <= at("09:00:59.999999")
+
+  next = table.add([logged(:acceptance, "09:01:00.000")], [link(0, 1)], 10s)
+  expect next.times[1].round_down(1m) == at("09:01:00")
+  expect finer.times[0] == at("09:00:59.999") and next.times[0] == at("09:00:59.999")
+}
+
+test "a late event is moved to before the stored one that follows it" {
+  table = Table.of([logged(:acceptance, "09:00:01")])
+  late = [logged(:attempt, "09:00:01")]
+  expect table.add(late, [link(1, 0)], 1s).times[1] == at("09:00:00")
+  expect table.add(late, [link(1, 0)], 0s) fails Clash { link: 0 }
+}
+
+test "a link between two stored rows is ignored" {
+  table = Table.of(attempts([10, 20]))
+  _ = table.add(attempts([5]), [link(0, 1), link(1, 0), link(0, 0)], 0s)
+  expect table.add([], [link(1, 0)], 1s).archive.bytes() == table.archive.bytes()
+}
+
+test "a batch comes back in its own unit if that can keep its links" {
+  table = Table.of([logged(:attempt, "09:00:10.500")])
+  answer = [logged(:acceptance, "09:00:10")]
+  expect table.add(answer, [link(0, 1)], 1900ms).times[1] == at("09:00:11")
+  expect table.add(answer, [link(0, 1)], 501ms).times[1] == at("09:00:10.501")
+  expect table.add(answer, [link(0, 1)], 500_999us) fails Clash { link: 0 }
+}
+
+test "the unit is the finest that ever went in, even once those rows are gone" {
+  coarse = Table.of([logged(:attempt, "09:00:10")])
+  fine = [logged(:delay, "08:00:00.001")]
+  answer = [logged(:acceptance, "09:00:10")]
+  expect coarse.add(answer, [link(0, 1)], 1ms) fails Clash { link: 0 }
+
+  for table in [
+    coarse.add(fine, [], 0s).remove([1]),
+    coarse.join(Table.of(fine)).remove_before(at("09:00:00")),
+    Table.of(fine).remove([0]).reopened().join(coarse),
+  ] {
+    expect table.reopened().add(answer, [link(0, 1)], 1ms).times[1] == at("09:00:10.001")
+  }
+}
+
+test "a batch gets every refusal of packing, and the kinds have to match" {
+  table = Table.of(attempts([0, 1]))
+  bad = each(link(3, 0), link(2, 3))
+  expect table.add(attempts([2]), [link(0, 2), bad], 1s) fails PackError.no_such_row(1)
+  expect table.add([], [], -1us) fails PackError.negative_tolerance
+  expect table.archive.add([:attempt], [], [], 1s) fails KindMismatch { given: 1, stored: 2, .. }
+  expect "{Clash { link: 4 }}" == "link 4 can't be kept, since its stored event can't move"
+}
+
+test "links can reach from one end of time to the other" {
+  dusk = dawn + (1 << 60) * 1us
+  ends = [dawn, dusk].map(time => Event { kind: :delay, time })
+  table = Table.of(ends)
+  _ = table.add(ends, [link(0, 2), link(2, 3), link(3, 1)], each(1us, 1000h))
+  expect table.add(
+    ends,
+    [link(2, 3), each(link(1, 2), link(1, 3), link(2, 0))],
+    1000h,
+  ) fails Clash { link: 1 }
+}
+
+test "a link finds its stored row among other kinds, in any block" {
+  events = List.filled_by(200_000, row => {
+    Event { kind: if row % 4 == 3 { :delay } else { :attempt }, time: at_ms(row * 10 + 5) }
+  })
+
+  table = Table.of(events).remove([0])
+  rows: [Size] = [199_997, 0, 87_379, 87_380, 87_381, 2, 174_761, 0]
+  batch = rows.map(row => Event { kind: :acceptance, time: table.times[row] })
+  after = List.filled_by(rows.size, i => link(rows[i], table.kinds.size + i))
+  expect table.add(batch, after, 1ms).times.last_items(8) == rows.map(row => table.times[row] + 1ms)
+}
