@@ -4,9 +4,9 @@
 
 import codec
 import crc
-import mailtimes { Archive, Event, Kind }
+import mailtimes { Archive, Event, Kind, Link }
 import random
-import ./helpers { at_ms, dawn, expect_exact_counts, noon, varied_events }
+import ./helpers { Table, at_ms, attempts, dawn, expect_exact_counts, noon, varied_events }
 
 const version_1 = "4d544301e8072812828180c2cd281295c345ec3cba97f62d589928168281cb4b4280775245ea5501"
   + "0194980f3a2ffebe3ff4281c014a04a570d17a0046d72f9698e677f48d212c9585046f6791776f4828169612"
@@ -20,6 +20,10 @@ const across_all_time: [u8] = embed "version_1/far.mtc"
 
 // This is `irregular_events(1us)` again, with a tolerance of 40 us.
 const with_round_numbers: [u8] = embed "version_1/moved.mtc"
+
+// This has 280,000 busy events, with a tolerance of 1 s. Every fourth is an acceptance, and the
+// rest are attempts.
+const busy: [u8] = embed "version_1/busy.mtc"
 
 // Each kind has enough loose events, runs, lanes and exceptions that the odds of every field stop
 // being new.
@@ -106,4 +110,29 @@ test "times that version 1 moved are still read as it moved them" {
 test "max_events covers all the kinds of version 1 together" {
   expect Archive.open(in_several_blocks, 262_144) succeeds
   expect Archive.open(in_several_blocks, 262_143) fails :too_many_events(262_143)
+}
+
+test "a large archive of version 1 can be changed, and keeps its times" {
+  archive = Archive.open(busy)
+  kinds: List<Kind> =
+    List.filled_by(280_000, row => if row % 4 == 3 { Kind.acceptance } else { :attempt })
+  saved = Table { archive, kinds, times: archive.unpack(kinds) }
+  expect crc.crc32(0, saved.times.map(time => "{time.micros()}").join(" ")) == 2_686_828_991
+
+  links = [Link { earlier: 65_535, later: 279_999 }, Link { earlier: 279_998, later: 279_997 }]
+  changed = saved.remove([0, 65_536]).add(attempts([5, 7_000_000]), links, 1s).join(saved)
+  expect changed.reopened().archive.unpack(changed.kinds).size == 560_000
+}
+
+// Version 2 wrote this by joining the logs below. Never write it again.
+const version_2 = "4d54430201033d8783fff8523c340cfd6c24014786839fac006e28828180c2cd281295c345ec3c"
+  + "ba97f62d5899028601288281cb4b4280775245ea55010194980f3a2ffebe3ff440014c805c006c8099"
+  + "23400001aa0128014a04a570d17a0046d72f9698e677f48d212c9585046f6791776f48817c263d"
+
+test "an archive of version 2 can still be read, with full and short blocks in each unit" {
+  fine = Event { kind: :delay, time: noon + 1us }
+  coarse = List.filled_by(65_537, i => Event { kind: :attempt, time: noon + 1s * i })
+
+  //X
+  expect_holds(codec.from_hex(version_2) else panic("it's hex"), coarse + varied_events() + [fine])
 }
