@@ -27,13 +27,86 @@ pub fn Archive.add(
   links: [Link],
   tolerance: Duration,
 ) -> Archive fails KindMismatch | PackError | Clash {
+  spec stored = @row_micros(kinds)
+  spec all_kinds = kinds + events.map(event => event.kind)
+  spec unit = min(@unit, unit_of(events.map(event => event.time)))
+  spec is_valid = @has_totals(kinds)
+    and tolerance >= 0s
+    and every link in links { max(link.earlier, link.later) < all_kinds.size }
+
+  // The stored rows keep their times, and the new ones keep every promise.
+  claim if succeeds { is_valid and result.has_totals(all_kinds) }
+  claim if succeeds { result.row_micros(all_kinds)[..kinds.size] == stored }
+  claim if succeeds {
+    is_added(stored, events, links, tolerance, result.row_micros(all_kinds)[kinds.size..])
+  }
+
+  claim if succeeds { result.unit == unit and result.is_saved() }
+
+  // A valid batch is accepted if any choice of times in the unit would do.
+  claim every moved: List<Int> {
+    if is_valid
+        and is_added(stored, events, links, tolerance, moved)
+        and pushing.are_ticks(moved, unit) {
+      succeeds
+    }
+  }
+
+  claim if is_valid and fails {
+    fails Clash { link } and link < links.size and is_crossing(links[link], kinds.size)
+  }
+
   @check_totals(kinds)
   check_log(kinds.size + events.size, links, tolerance)
 
   new_kinds = events.map(event => event.kind)
   times = events.map(event => event.time)
-  (allowed, tick) = place(times, @rules_of(kinds, links), tolerance, @unit)
-  @join(write_checked(encode(new_kinds, allowed, tick), new_kinds, allowed))
+  rules = @rules_of(kinds, links)
+  proof rules_are_the_links(stored, events, links, tolerance, rules)
+  (allowed, tick) = place(times, rules, tolerance, @unit)
+  batch = write_checked(encode(new_kinds, allowed, tick), new_kinds, allowed)
+  proof rows_in_streams(batch, new_kinds)
+  proof pushing.safe_windows_are_faithful(
+    batch.row_micros(new_kinds),
+    allowed,
+    times,
+    rules,
+    tolerance,
+    tick,
+  )
+  proof added_if_faithful(stored, events, links, tolerance, rules, batch.row_micros(new_kinds))
+  joined = @join(batch)
+  proof joined_rows(self, kinds, batch, new_kinds, joined)
+  joined
+}
+
+// Whether giving a batch the times `moved` keeps every promise of `add`.
+spec fn is_added(
+  stored: [Int],
+  events: [Event],
+  links: [Link],
+  tolerance: Duration,
+  moved: [Int],
+) -> Bool {
+  opaque
+
+  moved.size == events.size
+    and every row, event in events { is_close(event.time.micros(), moved[row], tolerance) }
+    and every link in links { is_link_kept(link, stored, events, moved) }
+}
+
+spec fn is_link_kept(link: Link, stored: [Int], events: [Event], moved: [Int]) -> Bool {
+  all = stored + moved
+  if moved.size != events.size or max(link.earlier, link.later) >= all.size { return false }
+
+  (a, b) = (link.earlier - stored.size, link.later - stored.size)
+  if a < 0 and b < 0 { return true }
+  if a < 0 or b < 0 { return all[link.earlier] < all[link.later] }
+  is_same_order(events[a].time.micros(), events[b].time.micros(), moved[a], moved[b])
+}
+
+fn is_crossing(link: Link, stored_rows: Size) -> Bool {
+  (link.earlier < stored_rows) != (link.later < stored_rows)
 }
 
 // Returns a batch's windows and its tick. That's the batch's own, as it would be for `pack`, unless
@@ -44,6 +117,22 @@ fn place(
   tolerance: Duration,
   unit: TickSize,
 ) -> (List<Window>, TickSize) fails Clash {
+  spec finest = min(unit, unit_of(times))
+  proved require tolerance >= 0s and container.tick_sizes.has(unit)
+  proved require every rule in rules { rule.is_in(times.size) }
+  claim if succeeds {
+    container.tick_sizes.has(result.1) and min(unit, result.1) == finest
+  }
+
+  claim if succeeds {
+    pushing.are_safe(result.0, times, rules, tolerance, result.1)
+  }
+
+  claim if fails Clash { link } { pushing.names_stored_row(rules, link) }
+  claim every moved: List<Int> {
+    if pushing.is_choice(moved, times, rules, tolerance, finest) { succeeds }
+  }
+
   tick = coarsest_tick(times)
   allowed = pushing.of_batch(times, rules, tolerance, tick) catch clash {
     if tick <= unit { fail clash }
@@ -54,8 +143,11 @@ fn place(
 }
 
 fn Archive.rules_of(self, kinds: [Kind], links: [Link]) -> List<Rule> {
+  proved require @has_totals(kinds)
+  claim are_rules(result, links, @row_micros(kinds))
+
   size = kinds.size
-  crossing = links.filter(link => (link.earlier < size) != (link.later < size))
+  crossing = links.filter(link => is_crossing(link, size))
   stored = @look_up(kinds, crossing.map(link => min(link.earlier, link.later)))
   links.map(link => match (link.earlier < size, link.later < size) {
     (false, false) => Rule.between(Link { earlier: link.earlier - size, later: link.later - size })
@@ -67,11 +159,26 @@ fn Archive.rules_of(self, kinds: [Kind], links: [Link]) -> List<Rule> {
 
 // Returns the times of a few stored rows, without unpacking them all.
 fn Archive.look_up(self, kinds: [Kind], rows: [Size]) -> Map<Size, Moment> {
+  spec stored = @row_micros(kinds)
+  proved require @has_totals(kinds) and every row in rows { row < kinds.size }
+  claim every row in rows { result.has(row) }
+  claim every row, time in result { stored.get(row) == time.micros() }
+
+  proof rows_in_streams(self, kinds)
   var found = Map<Size, Moment>()
-  for kind in Kind.all {
+  for done, kind in Kind.all {
+    invariant every row in rows { Int(kinds[row]) >= done or found.has(row) }
+    invariant every row, time in found { stored.get(row) == time.micros() }
+
     wanted = rows.filter(row => kinds[row] == kind).sorted()
     times = @streams[Int(kind)].times_at(positions_in_stream(kinds, kind, wanted))
-    for at, row in wanted { found[row] = times[at] }
+    for at, row in wanted {
+      invariant every other in rows { Int(kinds[other]) >= done or found.has(other) }
+      invariant every other in wanted[..at] { found.has(other) }
+      invariant every other, time in found { stored.get(other) == time.micros() }
+
+      found[row] = times[at]
+    }
   }
 
   found
@@ -79,8 +186,18 @@ fn Archive.look_up(self, kinds: [Kind], rows: [Size]) -> Map<Size, Moment> {
 
 // Returns how many rows of the kind come before each of these, which are in rising order.
 fn positions_in_stream(kinds: [Kind], kind: Kind, rows: [Size]) -> List<Size> {
+  proved require rows.is_sorted() and every row in rows { row < kinds.size }
+  claim result.size == rows.size
+    and every at, row in rows { result[at] == rows_of(kinds[..row], kind) }
+
   var positions = List<Size>(), from = 0, position = 0
-  for row in rows {
+  for at, row in rows {
+    invariant from == (if at == 0 { 0 } else { rows[at - 1] })
+      and position == rows_of(kinds[..from], kind)
+    invariant positions.size == at
+      and every done in 0..at { positions[done] == rows_of(kinds[..rows[done]], kind) }
+
+    prove kinds[..row] == kinds[..from] + kinds[from..row]
     position += kinds[from..row].count(other => other == kind)
     positions.push(position)
     from = row
@@ -92,33 +209,98 @@ fn positions_in_stream(kinds: [Kind], kind: Kind, rows: [Size]) -> List<Size> {
 // Returns an archive of this one's rows and then the other's, in the finer of their units.
 pub fn Archive.join(self, other: Archive) -> Archive {
   claim every kind: Kind { result.micros(kind) == @micros(kind) + other.micros(kind) }
-  claim result.unit == min(@unit, other.unit)
-  claim result.is_saved()
+  claim result.unit == min(@unit, other.unit) and result.is_saved()
 
   streams = List.filled_by(container.stream_count, at => @streams[at].join(other.streams[at]))
   Archive.of(min(@unit, other.unit), streams)
 }
 
+// Each row of a joined archive has the time that it had.
+pub proof fn join_keeps_rows(first: Archive, kinds: [Kind], second: Archive, more: [Kind]) {
+  require first.has_totals(kinds), second.has_totals(more)
+  claim if first.join(second) returns both {
+    both.has_totals(kinds + more)
+      and both.row_micros(kinds + more) == first.row_micros(kinds) + second.row_micros(more)
+  }
+
+  if first.join(second) returns both { joined_rows(first, kinds, second, more, both) }
+}
+
 // Returns the archive without these rows, which may be in any order and may be repeated. The rest
 // keep their order, and are numbered afresh. `kinds` has the kind of every stored row.
 pub fn Archive.remove(self, kinds: [Kind], rows: [Int]) -> Archive fails KindMismatch | NoSuchRow {
+  claim succeeds == (@has_totals(kinds) and every row in rows { 0 <= row < kinds.size })
+  claim if succeeds { result.is_rest_of(self, kinds, rows) }
+
   @check_totals(kinds)
   if rows.first_where(row => not (0 <= row < kinds.size)) is some(row) { fail NoSuchRow { row } }
 
-  var is_gone = List.filled(kinds.size, false)
-  for row in rows { is_gone[row] = true }
-
-  var by_kind = List.filled(container.stream_count, List<Bool>())
-  for row, kind in kinds { by_kind[Int(kind)].push(is_gone[row]) }
-
+  is_gone = mark(rows, kinds.size)
+  by_kind = split_by_kind(is_gone, kinds)
   streams = List.filled_by(container.stream_count, at => @streams[at].without(by_kind[at]))
-  Archive.of(@unit, streams)
+  left = Archive.of(@unit, streams)
+  proof remaining_rows(self, kinds, is_gone, left)
+  left
+}
+
+// Whether this has the other rows of `whole`, in order and with their times, and in the same unit.
+spec fn Archive.is_rest_of(self, whole: Archive, kinds: [Kind], rows: [Int]) -> Bool {
+  is_gone = range_list(0, kinds.size).map(row => rows.has(row))
+  @has_totals(kept(kinds, is_gone))
+    and @row_micros(kept(kinds, is_gone)) == kept(whole.row_micros(kinds), is_gone)
+    and @unit == whole.unit
+    and @is_saved()
+}
+
+fn mark(rows: [Int], size: Size) -> List<Bool> {
+  proved require every row in rows { 0 <= row < size }
+  claim result == range_list(0, size).map(row => rows.has(row))
+
+  var is_listed = List.filled(size, false)
+  for at, row in rows {
+    invariant is_listed.size == size
+      and every other in 0..size { is_listed[other] == rows[..at].has(other) }
+
+    is_listed[row] = true
+  }
+
+  is_listed
+}
+
+fn split_by_kind(marks: [Bool], kinds: [Kind]) -> List<List<Bool>> {
+  proved require marks.size == kinds.size
+  claim result.size == container.stream_count
+  claim every kind: Kind { result[Int(kind)] == of_kind(marks, kinds, kind) }
+
+  var lists = List.filled(container.stream_count, List<Bool>())
+  for row, kind in kinds {
+    invariant lists.size == container.stream_count
+    invariant every other: Kind {
+      lists[Int(other)] == of_kind(marks[..row], kinds[..row], other)
+    }
+
+    lists[Int(kind)].push(marks[row])
+  }
+
+  lists
 }
 
 // Removes every row whose stored time is before the cutoff.
 pub fn Archive.remove_before(self, kinds: [Kind], cutoff: Moment) -> Removal fails KindMismatch {
+  claim succeeds == @has_totals(kinds)
+  claim if succeeds {
+    result.rows
+      == range_list(0, kinds.size).filter(row => @row_micros(kinds)[row] < cutoff.micros())
+  }
+
+  claim if succeeds { result.archive.is_rest_of(self, kinds, result.rows) }
+
+  times = @unpack(kinds)
+  proof unpack_gives_row_micros(self, kinds)
   var rows = List<Int>()
-  for row, time in @unpack(kinds) {
+  for row, time in times {
+    invariant rows == range_list(0, row).filter(done => @row_micros(kinds)[done] < cutoff.micros())
+
     if time < cutoff { rows.push(row) }
   }
 
@@ -131,22 +313,29 @@ fn Archive.of(unit: TickSize, take streams: List<Stream>) -> Archive {
   proved require every events in streams { events.is_in_unit(unit) }
   claim result.unit == unit and result.streams == streams and result.is_saved()
 
-  bytes = container.write(Contents { unit, streams: streams.map(events => events.packed()) })
-  Archive { bytes, unit, streams }
+  contents = Contents { unit, streams: streams.map(events => events.packed()) }
+  archive = Archive { bytes: container.write(contents), unit, streams }
+  prove archive.has_contents(contents) and are_readable(contents)
+  prove contents.events() == archive.total()
+  archive
 }
 
 spec fn Archive.micros(self, kind: Kind) -> [Int] { @streams[Int(kind)].micros() }
 
-// Whether the saved bytes open with the same unit and times, under any limit that has room for
-// them.
+// Whether the bytes hold the archive's unit and times, under any limit that has room for them.
 spec fn Archive.is_saved(self) -> Bool {
   every limit: Size {
-    if limit >= @total() { @is_saved_under(limit) }
+    if limit >= @total() {
+      container.read(@bytes, limit) returns contents
+        and are_readable(contents)
+        and @has_contents(contents)
+    }
   }
 }
 
-spec fn Archive.is_saved_under(self, limit: Size) -> Bool {
-  Archive.open(@bytes(), limit) returns again
-    and again.unit == @unit
-    and every kind: Kind { again.micros(kind) == @micros(kind) }
+// A changed archive's bytes open with the same unit and the same times.
+pub proof fn saved_bytes_open(archive: Archive, limit: Size, kind: Kind) {
+  require archive.is_saved(), limit >= archive.total()
+  claim Archive.open(archive.bytes(), limit).unit == archive.unit
+  claim Archive.open(archive.bytes(), limit).micros(kind) == archive.micros(kind)
 }

@@ -2,7 +2,7 @@
 
 pub module
 
-part changes, proofs/mailtimes
+part changes, proofs/changes, proofs/mailtimes
 
 import parallel
 import system
@@ -10,6 +10,7 @@ import ./codec/container { Contents, TickSize }
 import ./codec/pieces { Piece, number_before }
 import ./codec/pushing { Rule }
 import ./codec/stream { Stream }
+import ./codec/trimming { kept }
 import ./codec/windows { Window, is_close, is_same_order }
 
 pub type Kind = attempt | delay | acceptance
@@ -63,6 +64,7 @@ pub fn pack(events: [Event], links: [Link], tolerance: Duration) -> Archive fail
 
   // The saved bytes open as this very archive, under any limit that has room for the events.
   claim if succeeds { result.reopens(events.size) }
+  claim if succeeds { result.unit == unit_of(events.map(event => event.time)) }
   claim never panics
   claim terminates
 
@@ -120,12 +122,13 @@ fn write_checked(contents: Contents, kinds: [Kind], allowed: [Window]) -> Archiv
   claim never panics
   claim are_allowed(result.unpack(kinds), allowed)
   claim result.is_inside(kinds, allowed)
-  claim result.reopens(kinds.size)
+  claim result.reopens(kinds.size) and result.unit == contents.unit
 
   proof every_row_has_a_kind(kinds)
   prove contents.events() == kinds.size
   bytes = container.write(contents)
   archive = Archive.open(bytes, kinds.size) catch _ { panic("a new archive can't be opened") }
+  prove archive.has_contents(contents) and archive.has_totals(kinds)
 
   moved = archive.unpack(kinds) catch _ { panic("a new archive has the wrong number of events") }
   if not are_allowed(moved, allowed) { panic("an event was moved out of its window") }
@@ -168,9 +171,15 @@ spec fn is_faithful(events: [Event], links: [Link], tolerance: Duration, moved: 
 // could be less than one apart, and would tie when the caller rounded them.
 fn coarsest_tick(times: [Moment]) -> TickSize {
   claim container.tick_sizes.has(result) and every time in times { time.micros() % result == 0 }
+  claim result == unit_of(times)
   claim never panics
 
   container.tick_sizes.first_where(tick => times.all(time => time.micros() % tick == 0)) else never
+}
+
+spec fn unit_of(times: [Moment]) -> TickSize {
+  if every time in times { time.micros() % 1_000_000 == 0 } { return 1_000_000 }
+  if every time in times { time.micros() % 1000 == 0 } { 1000 } else { 1 }
 }
 
 fn encode(kinds: [Kind], allowed: [Window], tick: TickSize) -> Contents {
@@ -203,6 +212,12 @@ fn rows_by_kind(kinds: [Kind]) -> List<List<Size>> {
 pub fn Archive.open(bytes: [u8], max_events: Size = system.default_decode_limit) -> Archive
     fails OpenError {
   claim if succeeds { result.bytes() == bytes and result.total() <= max_events }
+
+  // Only the limit and the blocks decide whether it opens, and the blocks decide its times.
+  claim if container.read(bytes, max_events) returns contents and are_readable(contents) {
+    succeeds and result.has_contents(contents)
+  }
+
   claim never panics
   claim terminates
 
@@ -216,7 +231,7 @@ fn read_streams(contents: Contents) -> List<Stream> fails OpenError {
     every read in result { read.is_in_unit(contents.unit) }
   }
 
-  claim if every blocks in contents.streams { stream.are_readable(blocks) } { succeeds }
+  claim if are_readable(contents) { succeeds }
   claim if succeeds {
     result.size == contents.streams.size
       and every at, read in result { read.micros() == stream.stored_micros(contents.streams[at]) }
@@ -313,7 +328,7 @@ pub fn Archive.unpack(self, kinds: [Kind]) -> List<Moment> fails KindMismatch {
 }
 
 fn Archive.check_totals(self, kinds: [Kind]) fails KindMismatch {
-  claim fails == any kind in Kind.all { rows_of(kinds, kind) != @size(kind) }
+  claim succeeds == @has_totals(kinds)
   claim never panics
 
   for kind in Kind.all {
@@ -323,3 +338,52 @@ fn Archive.check_totals(self, kinds: [Kind]) fails KindMismatch {
 }
 
 spec fn rows_of(kinds: [Kind], kind: Kind) -> Int { kinds.count(other => other == kind) }
+
+spec fn Archive.has_totals(self, kinds: [Kind]) -> Bool {
+  every kind: Kind { rows_of(kinds, kind) == @size(kind) }
+}
+
+// The time of each row in microseconds. The claims about changes are in these terms, and the lemma
+// below says that it's what `unpack` gives.
+spec fn Archive.row_micros(self, kinds: [Kind]) -> [Int] {
+  opaque
+
+  claim result.size == kinds.size
+
+  range_list(0, kinds.size)
+    .map(row => @micros(kinds[row]).get(rows_of(kinds[..row], kinds[row])) else 0)
+}
+
+pub proof fn unpack_gives_row_micros(archive: Archive, kinds: [Kind]) {
+  claim (archive.unpack(kinds) succeeds) == archive.has_totals(kinds)
+  claim if archive.unpack(kinds) returns times {
+    times.size == kinds.size
+      and every row, time in times { time.micros() == archive.row_micros(kinds)[row] }
+  }
+}
+
+// However an archive has been changed, its rows are in their original minutes, and that's all that
+// a report by the minute needs. `events` has the originals of the rows that remain.
+pub proof fn whole_minutes_count_what_remains(
+  archive: Archive,
+  events: [Event],
+  kind: Kind,
+  from: Moment,
+  until: Moment,
+) {
+  spec kinds = events.map(event => event.kind)
+
+  require from.micros() % 60_000_000 == 0, until.micros() % 60_000_000 == 0
+  require archive.has_totals(kinds)
+  require every row, event in events {
+    archive.row_micros(kinds)[row].floor_div(60_000_000)
+      == event.time.micros().floor_div(60_000_000)
+  }
+
+  claim archive.count(kind, from, until)
+    == events.count(event => event.kind == kind and from <= event.time < until)
+
+  rows_in_streams(archive, kinds)
+  prove keeps_minutes(events, archive.micros(kind), kind)
+  same_minutes(events, archive.micros(kind), kind, from, until, events.size)
+}

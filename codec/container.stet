@@ -55,6 +55,22 @@ pub spec fn is_stream(blocks: [PackedBlock], unit: Int) -> Bool {
 
 pub spec fn events_in(blocks: [PackedBlock]) -> Int { blocks.sum(block => block.size) }
 
+pub fn count_events(blocks: [PackedBlock]) -> Size {
+  proved require events_in(blocks) <= Size.largest()
+  claim result == events_in(blocks)
+  claim never panics
+
+  var count = 0
+  for at, block in blocks {
+    invariant count == events_in(blocks[..at]) and count >= 0
+
+    proof next_block(blocks, at)
+    count += block.size
+  }
+
+  count
+}
+
 pub spec fn Contents.events(self) -> Int { @streams.sum(blocks => events_in(blocks)) }
 
 pub fn write(contents: Contents) -> List<u8> {
@@ -118,6 +134,7 @@ pub fn read(bytes: [u8], max_events: Size) -> Contents fails OpenError {
 }
 
 fn read_body(body: [u8], found_version: u8, max_events: Size) -> Contents {
+  claim never panics
   claim if succeeds { is_writable(result) and result.events() <= max_events }
   claim every contents: Contents {
     if found_version == version and is_body(body, contents, max_events) {
@@ -154,7 +171,7 @@ fn read_body(body: [u8], found_version: u8, max_events: Size) -> Contents {
       read_blocks(edit input, unit, room, max_events)
     }
 
-    room -= blocks.sum(block => block.size)
+    room -= count_events(blocks)
     streams.push(blocks)
   }
 
@@ -169,6 +186,7 @@ fn read_blocks(
   room: Size,
   max_events: Size,
 ) -> List<PackedBlock> {
+  claim never panics
   claim if succeeds { is_stream(result, unit) and events_in(result) <= room }
   claim every blocks: List<PackedBlock> {
     if starts_with_stream(old input.rest, blocks, unit, room) {
@@ -180,6 +198,7 @@ fn read_blocks(
   count = input.varint_size()
   for at in 0..count {
     invariant is_stream(found, unit) and left == room - events_in(found)
+    invariant found.size + input.rest.size <= old input.rest.size
     invariant every blocks: List<PackedBlock> {
       if starts_with_stream(old input.rest, blocks, unit, room) {
         count == blocks.size
@@ -187,6 +206,14 @@ fn read_blocks(
           and input.rest
             == blocks[at..].flat_map(block_bytes) + (old input.rest)[stream_bytes(blocks).size..]
       }
+    }
+
+    prove every blocks: List<PackedBlock> {
+      if starts_with_stream(old input.rest, blocks, unit, room) {
+        input.rest.starts_with(block_bytes(blocks[at])) and blocks[at].size <= left
+      }
+    } by {
+      next_block(blocks, at)
     }
 
     block = read_block(edit input)
@@ -199,7 +226,10 @@ fn read_blocks(
 }
 
 fn read_block(edit input: cursor.Cursor) -> PackedBlock {
-  claim if succeeds { tick_sizes.has(result.tick) }
+  claim if succeeds {
+    tick_sizes.has(result.tick) and input.rest.size < old input.rest.size
+  }
+
   claim every block: PackedBlock {
     if tick_sizes.has(block.tick) and (old input.rest).starts_with(block_bytes(block)) {
       succeeds and result == block and old input.rest == block_bytes(block) + input.rest
@@ -219,6 +249,7 @@ fn read_version_1(
   max_events: Size,
 ) -> List<PackedBlock> {
   proved require tick_sizes.has(tick)
+  claim never panics
   claim if succeeds { is_stream(result, tick) and events_in(result) <= room }
 
   size = input.varint_size()

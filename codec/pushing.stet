@@ -6,8 +6,10 @@
 
 must only panic explicitly
 
+part proofs/pushing
+
 import ./container { TickSize }
-import ./windows { Link, Window, around }
+import ./windows { Link, Micros, Window, are_apart, around, is_close, is_same_order, max_micros }
 
 // What one link asks of the batch, whose rows count from 0. `after` and `before` have a new event's
 // row and a stored event's time.
@@ -23,56 +25,271 @@ pub Clash is Shown {
   }
 }
 
-// An event has to move at least `shift` ticks in some direction, which asks nothing of its own time
-// unless that's above 0. `link` is the link to a stored event that's the cause, if any is.
-type Need { shift: Int, link: Size? }
+// A new event's time, and the window that its tolerance and minute allow, in ticks.
+type Start { time: Micros, window: Window }
+
+type Way = later | earlier
+type Shift = Int where -(1 << 61) <= it <= 1 << 61
+
+// An event has to move at least `shift` ticks one way, which it can do by staying put unless that's
+// above 0. `link` is the link to a stored event that's the cause, if any is.
+type Need { shift: Shift, link: Size? }
 
 // The event at `from` can move `slack` ticks toward the one at `to` before it pushes it.
-type Push { from: Size, to: Size, slack: Int }
+type Push { from: Size, to: Size, slack: Shift } where slack >= 0
 
-// Any choice of one tick from each window keeps the tolerance, the minutes and the rules.
+// Any choice of one time from each window keeps the tolerance, the minutes and the rules.
 pub fn of_batch(times: [Moment], rules: [Rule], tolerance: Duration, tick: TickSize) -> List<Window>
     fails Clash {
   require tolerance >= 0s
   proved require every time in times { time.micros() % tick == 0 }
   proved require every rule in rules { rule.is_in(times.size) }
-
-  ticks = times.map(time => time.micros() / tick)
-  own = times.map(time => around(time, tolerance).in_ticks(tick))
-  var later =
-    List.filled_by(ticks.size, row => Need { shift: own[row].earliest - ticks[row], link: none })
-  var earlier =
-    List.filled_by(ticks.size, row => Need { shift: ticks[row] - own[row].latest, link: none })
-  var links = List<Link>()
-  for at, rule in rules {
-    match rule {
-      :between(link) => links.push(link)
-      :after(row, stored) => later[row].raise(stored.micros().floor_div(tick) + 1 - ticks[row], at)
-      :before(row, stored) =>
-        earlier[row].raise(ticks[row] + 1 - stored.micros().ceil_div(tick), at)
-      :ignored => {}
-    }
+  claim if succeeds { are_safe(result, times, rules, tolerance, tick) }
+  claim if fails Clash { link } { names_stored_row(rules, link) }
+  claim every moved: List<Int> {
+    if is_choice(moved, times, rules, tolerance, tick) { succeeds }
   }
 
-  pushes = links.map(link => Push.of(link, ticks))
-  spread(edit later, pushes)
-  spread(edit earlier, pushes.map(push => Push { ..push, from: push.to, to: push.from }))
-  if find_clash(later, earlier, ticks, own) is some(need) {
+  claim never panics
+  claim terminates
+
+  starts = times.map(time => Start.of(time, tolerance, tick))
+  later = least_moves(starts, rules, tick, :later)
+  earlier = least_moves(starts, rules, tick, :earlier)
+  if find_clash(starts, later, earlier) is some(need) {
+    prove every moved: List<Int> { not is_choice(moved, times, rules, tolerance, tick) } by {
+      no_choice(moved, times, rules, tolerance, tick, starts, later, earlier)
+    }
+
     fail Clash { link: need.link else panic("only a stored event can push one off its own time") }
   }
 
-  var allowed = List.filled_by(ticks.size, row => Window {
-    earliest: (ticks[row] + later[row].shift) * tick,
-    latest: (ticks[row] - earlier[row].shift) * tick,
-  })
+  var allowed = List<Window>(), nearest = List<Moment>()
+  for row, start in starts {
+    invariant allowed.size == row and nearest.size == row
+    invariant every done in 0..row {
+      is_range(allowed[done], nearest[done], starts[done], later[done], earlier[done], tick)
+    }
 
-  nearest = List.filled_by(ticks.size, row => {
-    micros = times[row].micros().clamp(allowed[row].earliest, allowed[row].latest)
-    Moment.checked_from_micros(micros) else never
-  })
+    (earliest, latest) = (start.time + later[row].shift, start.time - earlier[row].shift)
+    proof in_micros(start, times[row], tolerance, tick, earliest)
+    proof in_micros(start, times[row], tolerance, tick, latest)
+    proof in_micros(start, times[row], tolerance, tick, start.time.clamp(earliest, latest))
+    allowed.push(Window { earliest: earliest * tick, latest: latest * tick })
+    nearest.push(Moment.checked_from_micros(start.time.clamp(earliest, latest) * tick) else never)
+  }
 
-  windows.separate(edit allowed, nearest, links)
+  spec ranges = allowed
+  prove every row in 0..times.size { allowed[row].has(nearest[row]) } by {
+    range_has(allowed[row], nearest[row], starts[row], later[row], earlier[row], tick)
+  }
+
+  windows.separate(edit allowed, nearest, links_in(rules))
+  proof narrowed_ranges_are_safe(
+    allowed, ranges, nearest, times, rules, tolerance, tick, starts, later, earlier,
+  )
   allowed
+}
+
+fn Start.of(time: Moment, tolerance: Duration, tick: TickSize) -> Start {
+  require tolerance >= 0s
+  proved require time.micros() % tick == 0
+  claim is_start(result, time, tolerance, tick)
+  claim never panics
+
+  Start { time: time.micros() / tick, window: around(time, tolerance).in_ticks(tick) }
+}
+
+fn links_in(rules: [Rule]) -> List<Link> {
+  claim every link in result { rules.has(:between(link)) }
+  claim every rule in rules {
+    if rule is :between(link) { result.has(link) }
+  }
+
+  rules.filter_map(rule => if rule is :between(link) { link } else { none })
+}
+
+// Returns how far each event has to move one way, if nothing stopped it from the other side.
+fn least_moves(starts: [Start], rules: [Rule], tick: TickSize, way: Way) -> List<Need> {
+  proved require every start in starts {
+    start.window.earliest <= start.time <= start.window.latest
+  }
+
+  proved require every rule in rules { rule.is_in(starts.size) }
+  claim are_least_moves(result, starts, rules, tick, way)
+  claim every need in result { need.has_cause(rules) }
+  claim never panics
+  claim terminates
+
+  var needs = starts.map(start => Need { shift: start.least_shift(way), link: none })
+  var pushes = List<Push>()
+  for at, rule in rules {
+    invariant needs.size == starts.size and every push in pushes { push.is_in(starts.size) }
+    invariant every need in needs { need.has_cause(rules) }
+    invariant every shifts: Shifts {
+      if shifts.by_row.size == starts.size {
+        are_enough(shifts, starts, rules[..at], tick, way)
+          == (shifts.cover(needs) and shifts.respect(pushes))
+      }
+    }
+
+    match rule {
+      :between(link) => pushes.push(Push.of(link, starts, way))
+      :after(row, stored) if way == :later =>
+        needs[row].raise(stored.micros().floor_div(tick) + 1 - starts[row].time, at)
+      :before(row, stored) if way == :earlier =>
+        needs[row].raise(starts[row].time + 1 - stored.micros().ceil_div(tick), at)
+      else => {}
+    }
+  }
+
+  spread(edit needs, pushes)
+  needs
+}
+
+fn Start.least_shift(self, way: Way) -> Shift {
+  if way == :later { @window.earliest - @time } else { @time - @window.latest }
+}
+
+// Events that were apart have to stay a tick apart, and tied ones may stay tied.
+fn Push.of(link: Link, starts: [Start], way: Way) -> Push {
+  proved require link.earlier < starts.size and link.later < starts.size
+  claim result.is_in(starts.size)
+  claim every shifts: Shifts {
+    if shifts.by_row.size == starts.size {
+      result.is_met(shifts) == keeps_order(link, starts, shifts, way)
+    }
+  }
+
+  gap = starts[link.later].time - starts[link.earlier].time
+  (from, to) = if (gap >= 0) == (way == :later) {
+    (link.earlier, link.later)
+  } else {
+    (link.later, link.earlier)
+  }
+
+  Push { from, to, slack: gap.abs() - Int(gap != 0) }
+}
+
+fn Need.raise(edit self, shift: Shift, link: Size) {
+  if shift > @shift { self = Need { shift, link } }
+}
+
+// Passes each need on to the events that it pushes. The largest go first, as in Dijkstra's
+// algorithm, so each row is visited once however long its chain of links is.
+fn spread(edit needs: [Need], take pushes: List<Push>) {
+  proved require every push in pushes { push.is_in(needs.size) }
+  claim are_raised(needs, old needs, old pushes)
+  claim every push in old pushes { not push.moves(needs) }
+  claim never panics
+  claim terminates
+
+  pushes.sort_by_int(push => push.from)
+  var queue = Heap<(Int, Size)>(), is_waiting = List.filled(needs.size, false)
+  for at, push in pushes {
+    invariant is_queued(is_waiting, queue.items(), needs.size)
+    invariant every done in pushes[..at] { is_waiting[done.from] or not done.moves(needs) }
+
+    if push.moves(needs) {
+      enqueue(edit queue, edit is_waiting, push.from, needs[push.from].shift)
+    }
+  }
+
+  while dequeue(edit queue, edit is_waiting) is some(row) {
+    invariant is_queued(is_waiting, queue.items(), needs.size)
+    invariant every push in pushes { is_waiting[push.from] or not push.moves(needs) }
+    invariant are_raised(needs, old needs, pushes)
+    decreases (headroom(needs), queue.size)
+
+    first = pushes.partition_point(push => push.from < row)
+    end = pushes.partition_point(push => push.from <= row)
+    spec (before, queued) = (needs, queue.size)
+    for at in first..end {
+      invariant is_queued(is_waiting, queue.items(), needs.size)
+      invariant every i, push in pushes {
+        at <= i < end or is_waiting[push.from] or not push.moves(needs)
+      }
+
+      invariant are_raised(needs, old needs, pushes)
+      invariant headroom(needs) < headroom(before) or (needs == before and queue.size == queued)
+
+      push = pushes[at]
+      if push.moves(needs) {
+        need = Need { ..needs[row], shift: needs[row].shift - push.slack }
+        proof one_more_push(needs, old needs, pushes, push, need)
+        needs[push.to] = need
+        enqueue(edit queue, edit is_waiting, push.to, need.shift)
+      }
+    }
+  }
+}
+
+fn Push.moves(self, needs: [Need]) -> Bool {
+  require @from < needs.size and @to < needs.size
+
+  needs[@from].shift - @slack > needs[@to].shift
+}
+
+fn enqueue(edit queue: Heap<(Int, Size)>, edit is_waiting: [Bool], row: Size, shift: Int) {
+  proved require row < is_waiting.size and is_queued(is_waiting, queue.items(), is_waiting.size)
+  claim is_queued(is_waiting, queue.items(), is_waiting.size)
+  claim is_waiting == (old is_waiting).with_item_at(row, true)
+  claim never panics
+
+  queue.push((shift, row), is_larger)
+  is_waiting[row] = true
+}
+
+// A row that's been queued twice is only returned the first time, which is with its larger shift.
+fn dequeue(edit queue: Heap<(Int, Size)>, edit is_waiting: [Bool]) -> Size? {
+  proved require is_queued(is_waiting, queue.items(), is_waiting.size)
+  claim is_queued(is_waiting, queue.items(), is_waiting.size)
+  claim if result is some(row) {
+    row < is_waiting.size
+      and is_waiting == (old is_waiting).with_item_at(row, false)
+      and queue.size < old queue.size
+  } else {
+    not (old is_waiting).has(true)
+  }
+
+  claim never panics
+  claim terminates
+
+  loop {
+    invariant is_queued(is_waiting, queue.items(), is_waiting.size)
+    invariant is_waiting == old is_waiting and queue.size <= old queue.size
+    decreases queue.size
+
+    (_, row) = try queue.pop(is_larger)
+    if replace(edit is_waiting[row], false) { return row }
+  }
+}
+
+fn is_larger(a: (Int, Size), b: (Int, Size)) -> Bool { a.0 > b.0 }
+
+// Returns a need that can't be met. One that's too much by itself comes first, since the link that
+// pushes from the other side may then be blameless.
+fn find_clash(starts: [Start], later: [Need], earlier: [Need]) -> Need? {
+  proved require later.size == starts.size and earlier.size == starts.size
+  proved require every start in starts {
+    start.window.earliest <= start.time <= start.window.latest
+  }
+
+  claim (result is none) == have_room(starts, later, earlier)
+  claim if result is some(need) { need.shift > 0 and (later.has(need) or earlier.has(need)) }
+
+  for row, start in starts {
+    if start.time + later[row].shift > start.window.latest { return later[row] }
+    if start.time - earlier[row].shift < start.window.earliest { return earlier[row] }
+  }
+
+  for row in 0..starts.size {
+    if later[row].shift + earlier[row].shift > 0 {
+      return if later[row].shift > 0 { later[row] } else { earlier[row] }
+    }
+  }
+
+  none
 }
 
 pub spec fn Rule.is_in(self, rows: Int) -> Bool {
@@ -83,63 +300,69 @@ pub spec fn Rule.is_in(self, rows: Int) -> Bool {
   }
 }
 
-// Events that were apart have to stay a tick apart, and tied ones may stay tied.
-fn Push.of(link: Link, ticks: [Int]) -> Push {
-  gap = ticks[link.later] - ticks[link.earlier]
-  if gap < 0 {
-    return Push { from: link.later, to: link.earlier, slack: -gap - 1 }
-  }
-
-  Push { from: link.earlier, to: link.later, slack: gap - min(gap, 1) }
+pub spec fn names_stored_row(rules: [Rule], at: Int) -> Bool {
+  0 <= at < rules.size and rules[at] is :after(_, _) | :before(_, _)
 }
 
-fn Need.raise(edit self, shift: Int, link: Size) {
-  if shift > @shift { self = Need { shift, link } }
-}
-
-// Passes each need on to the events that it pushes. The largest go first, as in Dijkstra's
-// algorithm, so each row is visited once however long its chain of links is.
-fn spread(edit needs: [Need], take pushes: List<Push>) {
-  pushes.sort_by_int(push => push.from)
-  var queue = Heap<(Int, Size)>(), is_waiting = List.filled(needs.size, false)
-  for push in pushes {
-    if needs[push.from].shift - push.slack > needs[push.to].shift {
-      queue.push((needs[push.from].shift, push.from), is_larger)
-      is_waiting[push.from] = true
-    }
-  }
-
-  while queue.pop(is_larger) is some((_, row)) {
-    if not is_waiting[row] { continue }
-    is_waiting[row] = false
-    need = needs[row]
-    first = pushes.partition_point(push => push.from < row)
-    end = pushes.partition_point(push => push.from <= row)
-    for push in pushes[first..end] {
-      if need.shift - push.slack > needs[push.to].shift {
-        needs[push.to] = Need { ..need, shift: need.shift - push.slack }
-        queue.push((needs[push.to].shift, push.to), is_larger)
-        is_waiting[push.to] = true
-      }
-    }
+// Whether the rule is kept when events that were at `times` come back at `moved`, in microseconds.
+pub spec fn Rule.holds(self, times: [Moment], moved: [Int]) -> Bool {
+  @is_in(times.size) and moved.size == times.size and match self {
+    :between(Link { earlier: a, later: b }) =>
+      is_same_order(times[a].micros(), times[b].micros(), moved[a], moved[b])
+    :after(row, stored) => moved[row] > stored.micros()
+    :before(row, stored) => moved[row] < stored.micros()
+    :ignored => true
   }
 }
 
-fn is_larger(a: (Int, Size), b: (Int, Size)) -> Bool { a.0 > b.0 }
+// Whether `moved` keeps the tolerance, the minutes and the rules.
+pub spec fn is_faithful(moved: [Int], times: [Moment], rules: [Rule], tolerance: Duration) -> Bool {
+  moved.size == times.size
+    and every row, time in times { is_close(time.micros(), moved[row], tolerance) }
+    and every rule in rules { rule.holds(times, moved) }
+}
 
-// Returns a need that can't be met. One that's too much by itself comes first, since the link that
-// pushes from the other side may then be blameless.
-fn find_clash(later: [Need], earlier: [Need], ticks: [Int], own: [Window]) -> Need? {
-  for row, time in ticks {
-    if time + later[row].shift > own[row].latest { return later[row] }
-    if time - earlier[row].shift < own[row].earliest { return earlier[row] }
-  }
+pub spec fn is_choice(
+  moved: [Int],
+  times: [Moment],
+  rules: [Rule],
+  tolerance: Duration,
+  tick: TickSize,
+) -> Bool {
+  is_faithful(moved, times, rules, tolerance) and are_ticks(moved, tick)
+}
 
-  for row in 0..ticks.size {
-    if later[row].shift + earlier[row].shift > 0 {
-      return if later[row].shift > 0 { later[row] } else { earlier[row] }
+// Whether each of these is a whole number of ticks, and is a time that a Moment can hold.
+pub spec fn are_ticks(micros: [Int], tick: TickSize) -> Bool {
+  every time in micros { time % tick == 0 and -max_micros <= time <= max_micros }
+}
+
+// Whether each window has a tick, and any choice of times from them is faithful.
+pub spec fn are_safe(
+  allowed: [Window],
+  times: [Moment],
+  rules: [Rule],
+  tolerance: Duration,
+  tick: TickSize,
+) -> Bool {
+  allowed.size == times.size
+    and every row, window in allowed {
+      window.has_tick(tick)
+        and is_close(times[row].micros(), window.earliest, tolerance)
+        and is_close(times[row].micros(), window.latest, tolerance)
     }
-  }
+    and every rule in rules { rule.is_ensured(times, allowed) }
+}
 
-  none
+pub proof fn safe_windows_are_faithful(
+  moved: [Int],
+  allowed: [Window],
+  times: [Moment],
+  rules: [Rule],
+  tolerance: Duration,
+  tick: TickSize,
+) {
+  require are_safe(allowed, times, rules, tolerance, tick)
+  require windows.are_inside(moved, allowed)
+  claim is_faithful(moved, times, rules, tolerance)
 }

@@ -7,7 +7,9 @@ part proofs/stream
 import parallel
 import ./block_format
 import ./buckets { Buckets, are_within }
-import ./container { OpenError, PackedBlock, TickSize, events_in, is_stream, tick_sizes }
+import ./container {
+  OpenError, PackedBlock, TickSize, count_events, events_in, is_stream, tick_sizes,
+}
 import ./fitting
 import ./pieces { Piece, are_decoded, are_moments, block_size, number_before, push_piece, times_of }
 import ./tally { Tally }
@@ -34,17 +36,12 @@ type Block { packed: PackedBlock, pieces: List<Piece>, tally: Tally }
 pub spec fn Stream.micros(self) -> [Int] {
   opaque
 
-  claim result.size == @size
+  claim result.size == @size by { micros_size(@blocks, @blocks.size) }
 
   micros_of(@blocks)
 }
 
-spec fn micros_of(blocks: [Frozen<Block>]) -> [Int] {
-  claim result.size == size_of(blocks)
-
-  blocks.flat_map(block => block.micros())
-}
-
+spec fn micros_of(blocks: [Frozen<Block>]) -> [Int] { blocks.flat_map(block => block.micros()) }
 spec fn size_of(blocks: [Frozen<Block>]) -> Int { blocks.sum(block => block.packed.size) }
 spec fn Block.micros(self) -> [Int] { in_micros(@ticks(), @packed.tick) }
 spec fn Block.ticks(self) -> [Int] { times_of(@pieces) }
@@ -101,7 +98,7 @@ spec fn is_readable(packed: PackedBlock) -> Bool {
 
 // The times that a stream's blocks hold.
 pub spec fn stored_micros(packed: [PackedBlock]) -> [Int] {
-  claim result.size == events_in(packed)
+  claim result.size == events_in(packed) by { stored_size(packed, packed.size) }
 
   packed.flat_map(block => block_micros(block))
 }
@@ -111,7 +108,8 @@ spec fn block_micros(packed: PackedBlock) -> [Int] {
 
   claim result.size == packed.size
 
-  if block_format.read(packed.bytes, packed.size) returns pieces {
+  if block_format.read(packed.bytes, packed.size) returns pieces
+      and times_of(pieces).size == packed.size {
     in_micros(times_of(pieces), packed.tick)
   } else {
     range_list(0, packed.size)
@@ -130,7 +128,8 @@ pub fn Stream.read(packed: [PackedBlock]) -> Stream fails OpenError {
   claim terminates
 
   blocks = parallel.map(packed, block => Frozen.of(Block.read(block)))
-  Stream { size: packed.sum(block => block.size), blocks }
+  proof same_blocks(blocks, packed, packed.size)
+  Stream { size: count_events(packed), blocks }
 }
 
 fn Block.read(packed: PackedBlock) -> Block fails OpenError {
@@ -153,11 +152,15 @@ pub fn Stream.packed(self) -> List<PackedBlock> {
   claim are_readable(result) and stored_micros(result) == @micros()
   claim every unit: TickSize { is_stream(result, unit) == @is_in_unit(unit) }
 
-  @blocks.map(block => block.packed)
+  packed = @blocks.map(block => block.packed)
+  proof same_blocks(@blocks, packed, packed.size)
+  packed
 }
 
-pub spec fn Stream.is_in_unit(self, unit: Int) -> Bool {
-  every block in @blocks {
+pub spec fn Stream.is_in_unit(self, unit: Int) -> Bool { are_in_unit(@blocks, unit) }
+
+spec fn are_in_unit(blocks: [Frozen<Block>], unit: Int) -> Bool {
+  every block in blocks {
     tick_sizes.has(block.packed.tick) and block.packed.tick >= unit
   }
 }
@@ -238,13 +241,38 @@ pub fn Stream.without(self, is_gone: [Bool]) -> Stream {
     what_is_left(@blocks[at], is_gone[bounds[at]..bounds[at + 1]])
   })
 
-  blocks = left.filter_map(block => block)
-  Stream { size: blocks.sum(block => block.packed.size), blocks }
+  var blocks = List<Frozen<Block>>(), size = 0
+  for at, rest in left {
+    invariant micros_of(blocks) == kept(micros_of(@blocks[..at]), is_gone[..bounds[at]])
+    invariant size == size_of(blocks) and 0 <= size <= bounds[at]
+    invariant every unit: TickSize {
+      if @is_in_unit(unit) { are_in_unit(blocks, unit) }
+    }
+
+    proof next_block(@blocks, at)
+    spec marks = is_gone[bounds[at]..bounds[at + 1]]
+    prove is_gone[..bounds[at + 1]] == is_gone[..bounds[at]] + marks
+    proof trimming.kept_join(
+      micros_of(@blocks[..at]),
+      is_gone[..bounds[at]],
+      @blocks[at].micros(),
+      marks,
+    )
+    prove is_rest(@blocks[at], marks, rest)
+    if rest is some(block) {
+      blocks.push(block)
+      size += block.packed.size
+    }
+  }
+
+  Stream { size, blocks }
 }
 
 fn what_is_left(block: Frozen<Block>, is_gone: [Bool]) -> Frozen<Block>? {
   proved require is_gone.size == block.packed.size
+  claim is_rest(block, is_gone, result)
 
+  proof trimming.kept_all_or_none(block.micros(), is_gone)
   if not is_gone.has(true) { return block }
   if not is_gone.has(false) { return none }
   Frozen.of(block.without(is_gone))
@@ -257,9 +285,11 @@ fn Block.without(self, is_gone: [Bool]) -> Block {
   claim result.packed.tick == @packed.tick and result.micros() == kept(@micros(), is_gone)
 
   tick = @packed.tick
-  times = trimming.keep(@times(), is_gone)
-  exact = times.map(time => Window { earliest: time.micros() / tick, latest: time.micros() / tick })
-  refitted = Block.of(fitting.fit(exact), tick) else panic("the fitter's pieces can be written")
+  all = @times()
+  times = trimming.keep(all, is_gone)
+  proof kept_times(all, @ticks(), tick, is_gone)
+  proof trimming.kept_all_or_none(all, is_gone)
+  refitted = Block.exactly(times, tick)
   if Block.of(trimming.without(@pieces, is_gone), tick) is some(trimmed)
       and trimmed.packed.bytes.size <= refitted.packed.bytes.size
       and trimmed.times() == times {
@@ -267,6 +297,17 @@ fn Block.without(self, is_gone: [Bool]) -> Block {
   }
 
   refitted
+}
+
+fn Block.exactly(times: [Moment], tick: TickSize) -> Block {
+  proved require 1 <= times.size <= block_size and every time in times { time.micros() % tick == 0 }
+  claim result.packed.tick == tick and result.micros() == times.map(time => time.micros())
+  claim never panics
+
+  exact = times.map(time => Window { earliest: time.micros() / tick, latest: time.micros() / tick })
+  pieces = fitting.fit(exact)
+  prove every row, time in times { times_of(pieces)[row] * tick == time.micros() }
+  Block.of(pieces, tick) else panic("the fitter's pieces can be written")
 }
 
 // Returns the number of events that are before a time in microseconds.
@@ -352,27 +393,55 @@ pub fn Stream.times_at(self, positions: [Size]) -> List<Moment> {
   claim never panics
 
   bounds = @bounds()
-  homes = positions.map(position => bounds.partition_point(bound => bound <= position) - 1)
+  homes = positions.map(position => block_of(bounds, position))
   var is_needed = List.filled(@blocks.size, false)
-  for home in homes { is_needed[home] = true }
+  for at, home in homes {
+    invariant is_needed.size == @blocks.size and every done in homes[..at] { is_needed[done] }
+
+    is_needed[home] = true
+  }
 
   decoded =
     parallel.filled_by(@blocks.size, at => if is_needed[at] { @blocks[at].times() } else { [] })
-  List.filled_by(positions.size, at => decoded[homes[at]][positions[at] - bounds[homes[at]]])
+
+  var times = List<Moment>()
+  for at, home in homes {
+    invariant times.size == at
+    invariant every done in 0..at { times[done].micros() == @micros()[positions[done]] }
+
+    proof next_block(@blocks, home)
+    times.push(decoded[home][positions[at] - bounds[home]])
+  }
+
+  times
+}
+
+fn block_of(bounds: [Int], position: Size) -> Size {
+  proved require bounds.size >= 1 and bounds[0] <= position < bounds[bounds.size - 1]
+  claim result + 1 < bounds.size and bounds[result] <= position < bounds[result + 1]
+
+  bounds.partition_point(bound => bound <= position) - 1
 }
 
 // Returns the number of events before each block, and then the number in them all.
 fn Stream.bounds(self) -> List<Int> {
-  claim result.size == @blocks.size + 1
+  claim result.size == @blocks.size + 1 and result[0] == 0 and result[@blocks.size] == @size
   claim every at in 0..=@blocks.size { result[at] == size_of(@blocks[..at]) }
-  claim every at in 0..@blocks.size { 0 <= result[at] < result[at + 1] <= @size }
+  claim every at, block in @blocks {
+    0 <= result[at] and result[at] + block.packed.size == result[at + 1] and result[at + 1] <= @size
+  }
+
   claim never panics
 
   var bounds: List<Int> = [0]
   for at, block in @blocks {
     invariant bounds.size == at + 1
     invariant every done in 0..=at { bounds[done] == size_of(@blocks[..done]) }
-    invariant every done in 0..at { 0 <= bounds[done] < bounds[done + 1] <= @size }
+    invariant every done, earlier in @blocks[..at] {
+      0 <= bounds[done]
+        and bounds[done] + earlier.packed.size == bounds[done + 1]
+        and bounds[done + 1] <= @size
+    }
 
     proof next_block(@blocks, at)
     bounds.push(bounds[at] + block.packed.size)

@@ -3,6 +3,8 @@
 
 must only panic explicitly
 
+part proofs/trimming
+
 import ./line { Line, Tick, one_tick }
 import ./pieces { Change, Exception, Piece, Run, are_ordered, lane_size, push_piece, times_of }
 
@@ -36,10 +38,12 @@ pub fn without(pieces: [Piece], is_gone: [Bool]) -> List<Piece> {
 // The items that `is_gone` doesn't mark, in order.
 pub spec fn kept<T: Exact>(items: [T], is_gone: [Bool]) -> [T] {
   decreases items.size
+  claim result.size <= items.size
 
-  last = items.last() else return []
-  before = kept(items[..items.size - 1], is_gone)
-  if is_gone.get(items.size - 1) == true { before } else { before + [last] }
+  last = items.size - 1
+  if last < 0 or is_gone.size != items.size { return [] }
+  before = kept(items[..last], is_gone[..last])
+  if is_gone[last] { before } else { before + [items[last]] }
 }
 
 pub fn keep<T: Copy + Owned>(items: [T], is_gone: [Bool]) -> List<T> {
@@ -48,7 +52,7 @@ pub fn keep<T: Copy + Owned>(items: [T], is_gone: [Bool]) -> List<T> {
 
   var left = List<T>()
   for row, item in items {
-    invariant identical(left, kept(items[..row], is_gone))
+    invariant identical(left, kept(items[..row], is_gone[..row]))
 
     if not is_gone[row] { left.push(item) }
   }
@@ -98,6 +102,9 @@ fn as_run(run: Run, seats: [Seat]) -> Piece? {
 
   var lanes = List<Line>()
   for at in 0..period {
+    invariant lanes.size == at
+    invariant every done in 0..at { lanes[done].size == (end - first - done).ceil_div(period) }
+
     lanes.push(try lane_from(run, first + at, lane_size(end - first, period, at)))
   }
 
@@ -119,6 +126,7 @@ fn as_run(run: Run, seats: [Seat]) -> Piece? {
 // Returns the line that starts at one of the run's slots, and goes on as that slot's lane does.
 fn lane_from(run: Run, slot: Size, size: line.LineSize) -> Line? {
   proved require slot < run.slots
+  claim if result is some(lane) { lane.size == size }
 
   lane = run.lanes[slot % run.lanes.size]
   if not line.is_within_reach(lane.step, size) { return none }
@@ -136,10 +144,4 @@ fn as_loose(run: Run, seats: [Seat]) -> Piece {
   :loose(seats.map(seat => {
     seat.change?.time() else (Tick.of(run.time(seat.slot)) else panic("open checked every time"))
   }))
-}
-
-spec fn are_seats(seats: [Seat], slots: Int) -> Bool {
-  every j, seat in seats {
-    seat.slot < slots and every i in 0..j { seats[i].slot <= seat.slot }
-  }
 }

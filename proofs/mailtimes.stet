@@ -5,7 +5,7 @@ part of mailtimes
 spec fn is_packing(contents: Contents, kinds: [Kind], allowed: [Window]) -> Bool {
   container.is_writable(contents)
     and kinds.size == allowed.size
-    and every blocks in contents.streams { stream.are_readable(blocks) }
+    and are_readable(contents)
     and every kind: Kind {
       container.events_in(contents.streams[Int(kind)]) == rows_of(kinds, kind)
     }
@@ -14,6 +14,16 @@ spec fn is_packing(contents: Contents, kinds: [Kind], allowed: [Window]) -> Bool
         <= stream.stored_micros(contents.streams[Int(kind)])[rows_of(kinds[..row], kind)]
         <= allowed[row].latest
     }
+}
+
+spec fn are_readable(contents: Contents) -> Bool {
+  every blocks in contents.streams { stream.are_readable(blocks) }
+}
+
+spec fn Archive.has_contents(self, contents: Contents) -> Bool {
+  @unit == contents.unit and contents.streams.size == container.stream_count and every kind: Kind {
+    @micros(kind) == stream.stored_micros(contents.streams[Int(kind)])
+  }
 }
 
 proof fn every_row_has_a_kind(kinds: [Kind]) {

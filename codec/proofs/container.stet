@@ -25,3 +25,10 @@ spec fn is_body(body: [u8], contents: Contents, max_events: Int) -> Bool {
 spec fn starts_with_stream(bytes: [u8], blocks: List<PackedBlock>, unit: Int, room: Int) -> Bool {
   is_stream(blocks, unit) and events_in(blocks) <= room and bytes.starts_with(stream_bytes(blocks))
 }
+
+proof fn next_block(blocks: [PackedBlock], at: Int) {
+  require 0 <= at < blocks.size
+  claim events_in(blocks[..at]) + blocks[at].size <= events_in(blocks)
+  claim blocks[at..].flat_map(block_bytes)
+    == block_bytes(blocks[at]) + blocks[at + 1..].flat_map(block_bytes)
+}

@@ -13,12 +13,41 @@ proof fn count_in_micros(ticks: [Int], tick: Int, micros: Int) {
   claim number_before(in_micros(ticks, tick), micros) == number_before(ticks, micros.ceil_div(tick))
 }
 
+proof fn micros_size(blocks: [Frozen<Block>], count: Int) {
+  require 0 <= count <= blocks.size
+  decreases count
+  claim blocks[..count].flat_map(block => block.micros()).size == size_of(blocks[..count])
+
+  if count > 0 { micros_size(blocks, count - 1) }
+}
+
+proof fn stored_size(packed: [PackedBlock], count: Int) {
+  require 0 <= count <= packed.size
+  decreases count
+  claim packed[..count].flat_map(block => block_micros(block)).size == events_in(packed[..count])
+
+  if count > 0 { stored_size(packed, count - 1) }
+}
+
+proof fn same_blocks(blocks: [Frozen<Block>], packed: [PackedBlock], count: Int) {
+  require blocks.size == packed.size, 0 <= count <= blocks.size
+  require every at, block in blocks { block.packed == packed[at] }
+  decreases count
+  claim micros_of(blocks[..count]) == stored_micros(packed[..count])
+  claim size_of(blocks[..count]) == events_in(packed[..count])
+
+  if count > 0 { same_blocks(blocks, packed, count - 1) }
+}
+
 proof fn next_block(blocks: [Frozen<Block>], at: Int) {
   require 0 <= at < blocks.size
   claim micros_of(blocks[..at + 1]) == micros_of(blocks[..at]) + blocks[at].micros()
   claim micros_of(blocks[..at + 1]).is_prefix_of(micros_of(blocks))
   claim size_of(blocks[..at + 1]) == size_of(blocks[..at]) + blocks[at].packed.size
   claim 0 <= size_of(blocks[..at]) and size_of(blocks[..at + 1]) <= size_of(blocks)
+  claim micros_of(blocks[..at]).size == size_of(blocks[..at])
+
+  micros_size(blocks, at)
 }
 
 // Where each of `size` events is, if every block but the last is full.
@@ -32,4 +61,27 @@ proof fn full_blocks(blocks: [PackedBlock], size: Int, count: Int) {
   }
 
   if count > 0 { full_blocks(blocks, size, count - 1) }
+}
+
+spec fn is_rest(block: Block, is_gone: [Bool], rest: Frozen<Block>?) -> Bool {
+  opaque
+
+  if rest is some(left) {
+    left.packed.tick == block.packed.tick and left.micros() == kept(block.micros(), is_gone)
+  } else {
+    kept(block.micros(), is_gone).size == 0
+  }
+}
+
+proof fn kept_times(times: [Moment], ticks: [Int], tick: Int, is_gone: [Bool]) {
+  require tick >= 1, are_decoded(times, ticks, tick), is_gone.size == times.size
+  decreases times.size
+  claim kept(times, is_gone).map(time => time.micros()) == kept(in_micros(ticks, tick), is_gone)
+  claim every time in kept(times, is_gone) { time.micros() % tick == 0 }
+
+  last = times.size - 1
+  if last >= 0 {
+    kept_times(times[..last], ticks[..last], tick, is_gone[..last])
+    prove in_micros(ticks, tick)[..last] == in_micros(ticks[..last], tick)
+  }
 }

@@ -1,0 +1,31 @@
+// Terms and lemmas about what's left when rows are removed.
+
+part of trimming
+
+spec fn are_seats(seats: [Seat], slots: Int) -> Bool {
+  every j, seat in seats {
+    seat.slot < slots and every i in 0..j { seats[i].slot <= seat.slot }
+  }
+}
+
+pub proof fn kept_join<T: Exact>(a: [T], gone_from_a: [Bool], b: [T], gone_from_b: [Bool]) {
+  require a.size == gone_from_a.size, b.size == gone_from_b.size
+  decreases b.size
+  claim identical(
+    kept(a + b, gone_from_a + gone_from_b),
+    kept(a, gone_from_a) + kept(b, gone_from_b),
+  )
+
+  last = b.size - 1
+  if last >= 0 { kept_join(a, gone_from_a, b[..last], gone_from_b[..last]) }
+}
+
+pub proof fn kept_all_or_none<T: Exact>(items: [T], is_gone: [Bool]) {
+  require items.size == is_gone.size
+  decreases items.size
+  claim is_gone.has(true) or identical(kept(items, is_gone), items)
+  claim is_gone.has(false) == (kept(items, is_gone).size > 0)
+
+  last = items.size - 1
+  if last >= 0 { kept_all_or_none(items[..last], is_gone[..last]) }
+}
