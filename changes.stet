@@ -56,6 +56,9 @@ pub fn Archive.add(
     fails Clash { link } and link < links.size and is_crossing(links[link], kinds.size)
   }
 
+  claim never panics except [stream.too_many_blocks]
+  claim terminates
+
   @check_totals(kinds)
   check_log(kinds.size + events.size, links, tolerance)
 
@@ -210,6 +213,8 @@ fn positions_in_stream(kinds: [Kind], kind: Kind, rows: [Size]) -> List<Size> {
 pub fn Archive.join(self, other: Archive) -> Archive {
   claim every kind: Kind { result.micros(kind) == @micros(kind) + other.micros(kind) }
   claim result.unit == min(@unit, other.unit) and result.is_saved()
+  claim never panics except [stream.too_many_blocks]
+  claim terminates
 
   streams = List.filled_by(container.stream_count, at => @streams[at].join(other.streams[at]))
   Archive.of(min(@unit, other.unit), streams)
@@ -231,6 +236,8 @@ pub proof fn join_keeps_rows(first: Archive, kinds: [Kind], second: Archive, mor
 pub fn Archive.remove(self, kinds: [Kind], rows: [Int]) -> Archive fails KindMismatch | NoSuchRow {
   claim succeeds == (@has_totals(kinds) and every row in rows { 0 <= row < kinds.size })
   claim if succeeds { result.is_rest_of(self, kinds, rows) }
+  claim never panics
+  claim terminates
 
   @check_totals(kinds)
   if rows.first_where(row => not (0 <= row < kinds.size)) is some(row) { fail NoSuchRow { row } }
@@ -294,6 +301,8 @@ pub fn Archive.remove_before(self, kinds: [Kind], cutoff: Moment) -> Removal fai
   }
 
   claim if succeeds { result.archive.is_rest_of(self, kinds, result.rows) }
+  claim never panics
+  claim terminates
 
   times = @unpack(kinds)
   proof unpack_gives_row_micros(self, kinds)

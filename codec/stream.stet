@@ -171,7 +171,7 @@ pub fn Stream.join(self, other: Stream) -> Stream {
     if @is_in_unit(unit) and other.is_in_unit(unit) { result.is_in_unit(unit) }
   }
 
-  size = Size.of(@size + other.size) else panic("no machine can hold that many blocks")
+  size = Size.of(@size + other.size) else too_many_blocks()
   if @blocks.last() is some(last)
       and other.blocks.first() is some(first)
       and last.merged(first) is some(both) {
@@ -180,6 +180,8 @@ pub fn Stream.join(self, other: Stream) -> Stream {
 
   Stream { size, blocks: @blocks + other.blocks }
 }
+
+pub fn too_many_blocks() -> never { panic("no machine can hold that many blocks") }
 
 // Returns one block with the pieces of both, if they're small and that takes no more bytes.
 fn Block.merged(self, next: Block) -> Frozen<Block>? {
@@ -290,6 +292,10 @@ fn Block.without(self, is_gone: [Bool]) -> Block {
   proof kept_times(all, @ticks(), tick, is_gone)
   proof trimming.kept_all_or_none(all, is_gone)
   refitted = Block.exactly(times, tick)
+  prove every at, piece in @pieces { trimming.are_ticks(piece.times()) } by {
+    prove @ticks() == times_of(@pieces[..at]) + piece.times() + times_of(@pieces[at + 1..])
+  }
+
   if Block.of(trimming.without(@pieces, is_gone), tick) is some(trimmed)
       and trimmed.packed.bytes.size <= refitted.packed.bytes.size
       and trimmed.times() == times {

@@ -16,7 +16,8 @@ data Seat { slot: Size, change: Change? }
 
 pub fn without(pieces: [Piece], is_gone: [Bool]) -> List<Piece> {
   proved require is_gone.size == times_of(pieces).size
-  proved require every piece in pieces { piece.is_ordered() }
+  proved require every piece in pieces { piece.is_ordered() and are_ticks(piece.times()) }
+  claim never panics
 
   var left = List<Piece>(), row = 0
   for at, piece in pieces {
@@ -33,6 +34,10 @@ pub fn without(pieces: [Piece], is_gone: [Bool]) -> List<Piece> {
   }
 
   left
+}
+
+pub spec fn are_ticks(times: [Int]) -> Bool {
+  every time in times { -(1 << 60) <= time <= 1 << 60 }
 }
 
 // The items that `is_gone` doesn't mark, in order.
@@ -62,24 +67,27 @@ pub fn keep<T: Copy + Owned>(items: [T], is_gone: [Bool]) -> List<T> {
 
 // Returns a seat for each of the run's rows.
 fn seats_of(run: Run) -> List<Seat> {
-  proved require are_ordered(run.exceptions, run.slots)
-  claim result.size == run.times().size and are_seats(result, run.slots)
+  proved require are_ordered(run.exceptions, run.slots) and are_ticks(run.times())
+  claim result.size == run.times().size and are_seats(result, run)
 
   var seats = List<Seat>(), next = 0
   for at, Exception { slot, change } in run.exceptions {
     invariant next == run.slot_after(at) and seats.size == run.times_through(at).size
+    invariant are_seats(seats, run) and every seat in seats { seat.slot <= next }
 
+    proof slots_are_ticks(run, at)
     for ordinary in next..slot { seats.push(Seat { slot: ordinary, change: none }) }
     if change is not :missing { seats.push(Seat { slot, change }) }
     next = run.exceptions[at].next_slot()
   }
 
+  proof slots_are_ticks(run, run.exceptions.size)
   for slot in next..run.slots { seats.push(Seat { slot, change: none }) }
   seats
 }
 
 fn add_stretches(edit left: List<Piece>, run: Run, seats: [Seat]) {
-  proved require are_seats(seats, run.slots)
+  proved require are_seats(seats, run)
 
   max_gap = max_gap_cycles * run.lanes.size
   var from = 0
@@ -93,7 +101,7 @@ fn add_stretches(edit left: List<Piece>, run: Run, seats: [Seat]) {
 
 // Returns the part of the run that these seats are in, unless they're too few or too far apart.
 fn as_run(run: Run, seats: [Seat]) -> Piece? {
-  proved require are_seats(seats, run.slots)
+  proved require are_seats(seats, run)
 
   period = run.lanes.size
   if seats.size <= period + 1 { return none }
@@ -139,7 +147,7 @@ fn add_missing(edit exceptions: List<Exception>, from: Size, until: Size) {
 }
 
 fn as_loose(run: Run, seats: [Seat]) -> Piece {
-  proved require are_seats(seats, run.slots)
+  proved require are_seats(seats, run)
 
   :loose(seats.map(seat => {
     seat.change?.time() else (Tick.of(run.time(seat.slot)) else panic("open checked every time"))

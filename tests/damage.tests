@@ -1,7 +1,7 @@
 import crc
 import mailtimes { Archive, Event, Kind }
 import random
-import ./helpers { expect_exact_counts, packed, varied_events }
+import ./helpers { Table, expect_exact_counts, packed, varied_events }
 
 fn sample() -> List<u8> { packed(varied_events(), [], 0s).bytes() }
 
@@ -12,6 +12,10 @@ fn sealed(body: [u8]) -> List<u8> { concat([body, crc.crc32(0, body).le_bytes()]
 fn expect_refused_or_usable(bytes: [u8]) {
   archive = Archive.open(bytes) catch _ { return }
   expect_exact_counts(archive)
+
+  kinds = Kind.all.flat_map(kind => List.filled(archive.size(kind), kind))
+  table = Table { archive, kinds, times: archive.unpack(kinds) }
+  _ = table.join(table).remove(table.rows().filter(row => row % 5 < 2))
 }
 
 test "an archive that's cut short or has grown is refused" {

@@ -96,7 +96,7 @@ proof fn one_more_slot(slot: Int, period: Int, lane: Int) {
   }
 }
 
-proof fn times_start_with(run: Run, count: Int, more: Int) {
+pub proof fn times_start_with(run: Run, count: Int, more: Int) {
   require 0 <= count <= more <= run.exceptions.size
   decreases more
   claim run.times_through(count).is_prefix_of(run.times_through(more))

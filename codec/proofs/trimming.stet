@@ -2,9 +2,28 @@
 
 part of trimming
 
-spec fn are_seats(seats: [Seat], slots: Int) -> Bool {
+spec fn are_seats(seats: [Seat], run: Run) -> Bool {
   every j, seat in seats {
-    seat.slot < slots and every i in 0..j { seats[i].slot <= seat.slot }
+    seat.slot < run.slots
+      and (seat.change is some(:extra(_) | :moved(_))
+        or -(1 << 60) <= run.slot_time(seat.slot) <= 1 << 60)
+      and every i in 0..j { seats[i].slot <= seat.slot }
+  }
+}
+
+// The slots that come after the first `count` exceptions, and before the next, hold events.
+proof fn slots_are_ticks(run: Run, count: Int) {
+  require are_ordered(run.exceptions, run.slots),
+    are_ticks(run.times()),
+    0 <= count <= run.exceptions.size
+
+  spec end = run.exceptions.get(count)?.slot else run.slots
+  claim every slot in run.slot_after(count)..end { -(1 << 60) <= run.slot_time(slot) <= 1 << 60 }
+
+  if count < run.exceptions.size { pieces.times_start_with(run, count + 1, run.exceptions.size) }
+  prove every slot in run.slot_after(count)..end {
+    run.times().get(run.times_through(count).size + slot - run.slot_after(count))
+      == run.slot_time(slot)
   }
 }
 
