@@ -65,7 +65,6 @@ pub fn Archive.add(
   new_kinds = events.map(event => event.kind)
   times = events.map(event => event.time)
   rules = @rules_of(kinds, links)
-  proof rules_are_the_links(stored, events, links, tolerance, rules)
   (allowed, tick) = place(times, rules, tolerance, @unit)
   batch = write_checked(encode(new_kinds, allowed, tick), new_kinds, allowed)
   proof rows_in_streams(batch, new_kinds)
@@ -77,7 +76,6 @@ pub fn Archive.add(
     tolerance,
     tick,
   )
-  proof added_if_faithful(stored, events, links, tolerance, rules, batch.row_micros(new_kinds))
   joined = @join(batch)
   proof joined_rows(self, kinds, batch, new_kinds, joined)
   joined
@@ -170,15 +168,11 @@ fn Archive.look_up(self, kinds: [Kind], rows: [Size]) -> Map<Size, Moment> {
   proof rows_in_streams(self, kinds)
   var found = Map<Size, Moment>()
   for done, kind in Kind.all {
-    invariant every row in rows { Int(kinds[row]) >= done or found.has(row) }
-    invariant every row, time in found { stored.get(row) == time.micros() }
-
     wanted = rows.filter(row => kinds[row] == kind).sorted()
     times = @streams[Int(kind)].times_at(positions_in_stream(kinds, kind, wanted))
     for at, row in wanted {
       invariant every other in rows { Int(kinds[other]) >= done or found.has(other) }
       invariant every other in wanted[..at] { found.has(other) }
-      invariant every other, time in found { stored.get(other) == time.micros() }
 
       found[row] = times[at]
     }
@@ -200,7 +194,6 @@ fn positions_in_stream(kinds: [Kind], kind: Kind, rows: [Size]) -> List<Size> {
     invariant positions.size == at
       and every done in 0..at { positions[done] == rows_of(kinds[..rows[done]], kind) }
 
-    prove kinds[..row] == kinds[..from] + kinds[from..row]
     position += kinds[from..row].count(other => other == kind)
     positions.push(position)
     from = row
@@ -264,12 +257,7 @@ fn mark(rows: [Int], size: Size) -> List<Bool> {
   claim result == range_list(0, size).map(row => rows.has(row))
 
   var is_listed = List.filled(size, false)
-  for at, row in rows {
-    invariant is_listed.size == size
-      and every other in 0..size { is_listed[other] == rows[..at].has(other) }
-
-    is_listed[row] = true
-  }
+  for row in rows { is_listed[row] = true }
 
   is_listed
 }
@@ -281,7 +269,6 @@ fn split_by_kind(marks: [Bool], kinds: [Kind]) -> List<List<Bool>> {
 
   var lists = List.filled(container.stream_count, List<Bool>())
   for row, kind in kinds {
-    invariant lists.size == container.stream_count
     invariant every other: Kind {
       lists[Int(other)] == of_kind(marks[..row], kinds[..row], other)
     }

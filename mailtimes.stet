@@ -128,7 +128,6 @@ fn write_checked(contents: Contents, kinds: [Kind], allowed: [Window]) -> Archiv
   prove contents.events() == kinds.size
   bytes = container.write(contents)
   archive = Archive.open(bytes, kinds.size) catch _ { panic("a new archive can't be opened") }
-  prove archive.has_contents(contents) and archive.has_totals(kinds)
 
   moved = archive.unpack(kinds) catch _ { panic("a new archive has the wrong number of events") }
   if not are_allowed(moved, allowed) { panic("an event was moved out of its window") }
@@ -316,12 +315,7 @@ pub fn Archive.unpack(self, kinds: [Kind]) -> List<Moment> fails KindMismatch {
   List.filled_by(kinds.size, row => {
     invariant every kind: Kind { taken[Int(kind)] == rows_of(kinds[..row], kind) }
 
-    prove rows_of(kinds[..row], kinds[row]) < rows_of(kinds, kinds[row]) by {
-      prove kinds == kinds[..row] + [kinds[row]] + kinds[row + 1..]
-    }
-
     at = Int(kinds[row])
-    prove streams[at].size == @size(kinds[row])
     taken[at] += 1
     streams[at][taken[at] - 1]
   })
@@ -383,7 +377,5 @@ pub proof fn whole_minutes_count_what_remains(
   claim archive.count(kind, from, until)
     == events.count(event => event.kind == kind and from <= event.time < until)
 
-  rows_in_streams(archive, kinds)
-  prove keeps_minutes(events, archive.micros(kind), kind)
   same_minutes(events, archive.micros(kind), kind, from, until, events.size)
 }

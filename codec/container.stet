@@ -198,7 +198,6 @@ fn read_blocks(
   count = input.varint_size()
   for at in 0..count {
     invariant is_stream(found, unit) and left == room - events_in(found)
-    invariant found.size + input.rest.size <= old input.rest.size
     invariant every blocks: List<PackedBlock> {
       if starts_with_stream(old input.rest, blocks, unit, room) {
         count == blocks.size

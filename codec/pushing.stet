@@ -67,6 +67,8 @@ pub fn of_batch(times: [Moment], rules: [Rule], tolerance: Duration, tick: TickS
   var allowed = List<Window>(), nearest = List<Moment>()
   for row, start in starts {
     invariant allowed.size == row and nearest.size == row
+
+    // The nearest times keep every link, so they can stand in for the originals in `separate`.
     invariant every done in 0..row {
       is_range(allowed[done], nearest[done], starts[done], later[done], earlier[done], tick)
     }
@@ -80,10 +82,6 @@ pub fn of_batch(times: [Moment], rules: [Rule], tolerance: Duration, tick: TickS
   }
 
   spec ranges = allowed
-  prove every row in 0..times.size { allowed[row].has(nearest[row]) } by {
-    range_has(allowed[row], nearest[row], starts[row], later[row], earlier[row], tick)
-  }
-
   windows.separate(edit allowed, nearest, links_in(rules))
   proof narrowed_ranges_are_safe(
     allowed, ranges, nearest, times, rules, tolerance, tick, starts, later, earlier,
@@ -256,7 +254,6 @@ fn dequeue(edit queue: Heap<(Int, Size)>, edit is_waiting: [Bool]) -> Size? {
   claim terminates
 
   loop {
-    invariant is_queued(is_waiting, queue.items(), is_waiting.size)
     invariant is_waiting == old is_waiting and queue.size <= old queue.size
     decreases queue.size
 

@@ -247,9 +247,6 @@ pub fn Stream.without(self, is_gone: [Bool]) -> Stream {
   for at, rest in left {
     invariant micros_of(blocks) == kept(micros_of(@blocks[..at]), is_gone[..bounds[at]])
     invariant size == size_of(blocks) and 0 <= size <= bounds[at]
-    invariant every unit: TickSize {
-      if @is_in_unit(unit) { are_in_unit(blocks, unit) }
-    }
 
     proof next_block(@blocks, at)
     spec marks = is_gone[bounds[at]..bounds[at + 1]]
@@ -312,7 +309,6 @@ fn Block.exactly(times: [Moment], tick: TickSize) -> Block {
 
   exact = times.map(time => Window { earliest: time.micros() / tick, latest: time.micros() / tick })
   pieces = fitting.fit(exact)
-  prove every row, time in times { times_of(pieces)[row] * tick == time.micros() }
   Block.of(pieces, tick) else panic("the fitter's pieces can be written")
 }
 
@@ -382,8 +378,6 @@ pub fn Stream.times(self) -> List<Moment> {
   var times = List.filled(@size, Moment.epoch())
   bounds = @bounds()
   parallel.parts(edit times, bounds, (block, edit part) => {
-    invariant every row in 0..bounds[block] { times[row].micros() == @micros()[row] }
-
     proof next_block(@blocks, block)
     @blocks[block].expand(edit part)
   })
@@ -441,15 +435,8 @@ fn Stream.bounds(self) -> List<Int> {
 
   var bounds: List<Int> = [0]
   for at, block in @blocks {
-    invariant bounds.size == at + 1
     invariant every done in 0..=at { bounds[done] == size_of(@blocks[..done]) }
-    invariant every done, earlier in @blocks[..at] {
-      0 <= bounds[done]
-        and bounds[done] + earlier.packed.size == bounds[done + 1]
-        and bounds[done + 1] <= @size
-    }
 
-    proof next_block(@blocks, at)
     bounds.push(bounds[at] + block.packed.size)
   }
 

@@ -82,7 +82,10 @@ pub fn separate(edit windows: [Window], times: [Moment], links: [Link]) {
   }
 
   for at, link in links {
+    // No window loses its own time, so none is ever left empty.
     invariant are_narrowed(windows, old windows, times)
+
+    // Windows only shrink, so a later link can't undo an earlier one.
     invariant every done in links[..at] {
       are_apart(times[done.earlier], times[done.later], windows[done.earlier], windows[done.later])
     }

@@ -13,19 +13,10 @@ spec fn of_kind<T: Exact>(items: [T], kinds: [Kind], kind: Kind) -> [T] {
   if kinds[last] == kind { before + [items[last]] } else { before }
 }
 
-proof fn row_is_counted(kinds: [Kind], row: Int) {
-  require 0 <= row < kinds.size
-  claim 0 <= rows_of(kinds[..row], kinds[row]) < rows_of(kinds, kinds[row])
-
-  prove kinds == kinds[..row] + [kinds[row]] + kinds[row + 1..]
-}
-
 proof fn rows_in_streams(archive: Archive, kinds: [Kind]) {
   require archive.has_totals(kinds)
   claim every row, kind in kinds {
     archive.micros(kind).get(rows_of(kinds[..row], kind)) == archive.row_micros(kinds)[row]
-  } by {
-    row_is_counted(kinds, row)
   }
 }
 
@@ -36,10 +27,7 @@ proof fn streams_of_rows(archive: Archive, kinds: [Kind], kind: Kind, count: Int
   claim of_kind(archive.row_micros(kinds)[..count], kinds[..count], kind)
     .is_prefix_of(archive.micros(kind))
 
-  if count > 0 {
-    streams_of_rows(archive, kinds, kind, count - 1)
-    rows_in_streams(archive, kinds)
-  }
+  if count > 0 { streams_of_rows(archive, kinds, kind, count - 1) }
 }
 
 // And no other times would give those streams.
@@ -48,10 +36,6 @@ proof fn rows_of_streams(archive: Archive, kinds: [Kind], micros: [Int]) {
   require every kind: Kind { archive.micros(kind) == of_kind(micros, kinds, kind) }
   claim archive.has_totals(kinds) and archive.row_micros(kinds) == micros
 
-  prove every kind: Kind { archive.micros(kind).size == rows_of(kinds, kind) }
-  prove archive.has_totals(kinds)
-
-  rows_in_streams(archive, kinds)
   prove every row in 0..kinds.size { archive.row_micros(kinds)[row] == micros[row] } by {
     item_of_kind(micros, kinds, row)
   }
@@ -63,10 +47,7 @@ proof fn item_of_kind(items: [Int], kinds: [Kind], row: Int) {
   claim of_kind(items, kinds, kinds[row]).get(rows_of(kinds[..row], kinds[row])) == items[row]
 
   last = items.size - 1
-  if row < last {
-    item_of_kind(items[..last], kinds[..last], row)
-    prove kinds[..last][..row] == kinds[..row]
-  }
+  if row < last { item_of_kind(items[..last], kinds[..last], row) }
 }
 
 proof fn joined_rows(first: Archive, kinds: [Kind], second: Archive, more: [Kind], both: Archive) {
@@ -81,7 +62,6 @@ proof fn joined_rows(first: Archive, kinds: [Kind], second: Archive, more: [Kind
 
   prove every kind: Kind { both.micros(kind) == of_kind(micros, kinds + more, kind) } by {
     whole_stream(first, kinds, kind)
-    whole_stream(second, more, kind)
     of_kind_join(first.row_micros(kinds), kinds, second.row_micros(more), more, kind)
   }
 
@@ -150,46 +130,5 @@ spec fn is_rule(rule: Rule, link: Link, stored: [Int]) -> Bool {
     :after(row, time) => link.later == row + size and stored.get(link.earlier) == time.micros()
     :before(row, time) => link.earlier == row + size and stored.get(link.later) == time.micros()
     :ignored => link.earlier < size and link.later < size
-  }
-}
-
-proof fn rules_are_the_links(
-  stored: [Int],
-  events: [Event],
-  links: [Link],
-  tolerance: Duration,
-  rules: [Rule],
-) {
-  require are_rules(rules, links, stored)
-  require every link in links { max(link.earlier, link.later) < stored.size + events.size }
-  claim every rule in rules { rule.is_in(events.size) }
-  claim every moved: List<Int> {
-    if is_added(stored, events, links, tolerance, moved) {
-      pushing.is_faithful(moved, events.map(event => event.time), rules, tolerance)
-    }
-  } by {
-    added_if_faithful(stored, events, links, tolerance, rules, moved)
-  }
-}
-
-proof fn added_if_faithful(
-  stored: [Int],
-  events: [Event],
-  links: [Link],
-  tolerance: Duration,
-  rules: [Rule],
-  moved: [Int],
-) {
-  spec times = events.map(event => event.time)
-
-  require are_rules(rules, links, stored)
-
-  claim is_added(stored, events, links, tolerance, moved)
-    == pushing.is_faithful(moved, times, rules, tolerance)
-
-  if moved.size == events.size {
-    prove every at, link in links {
-      is_link_kept(link, stored, events, moved) == rules[at].holds(times, moved)
-    }
   }
 }

@@ -164,8 +164,6 @@ proof fn no_choice(
     ticks = moved.map(time => time / tick)
     prove every row, start in starts {
       ticks[row] * tick == moved[row] and start.window.earliest <= ticks[row] <= start.window.latest
-    } by {
-      in_ticks(start, times[row], tolerance, tick, moved[row])
     }
 
     forward = Shifts {
@@ -177,21 +175,8 @@ proof fn no_choice(
       met_in_ticks(rule, starts, forward, tick, :later, times, moved)
     }
 
-    prove every rule in rules { rule.is_met(starts, back, tick, :earlier) } by {
-      met_in_ticks(rule, starts, back, tick, :earlier, times, moved)
-    }
-
-    prove are_enough(forward, starts, rules, tick, :later)
     prove are_enough(back, starts, rules, tick, :earlier)
-    prove forward.cover(later) and back.cover(earlier)
   }
-}
-
-proof fn in_ticks(start: Start, time: Moment, tolerance: Duration, tick: TickSize, moved: Int) {
-  require is_start(start, time, tolerance, tick), moved % tick == 0
-  require is_close(time.micros(), moved, tolerance), -max_micros <= moved <= max_micros
-  claim moved / tick * tick == moved
-  claim start.window.earliest <= moved / tick <= start.window.latest
 }
 
 proof fn met_in_ticks(
@@ -210,11 +195,6 @@ proof fn met_in_ticks(
   }
 
   claim rule.is_met(starts, shifts, tick, way)
-
-  if rule is :between(Link { earlier: a, later: b }) {
-    scaled(starts[a].time, starts[b].time, tick)
-    scaled(starts[a].moved(shifts.by_row[a], way), starts[b].moved(shifts.by_row[b], way), tick)
-  }
 }
 
 proof fn scaled(a: Int, b: Int, tick: TickSize) {
@@ -238,21 +218,6 @@ spec fn is_range(
     and range.latest == (start.time - earlier.shift) * tick
     and nearest.micros() == nearest_tick(start, later, earlier) * tick
     and later.shift + earlier.shift <= 0
-}
-
-proof fn range_has(
-  range: Window,
-  nearest: Moment,
-  start: Start,
-  later: Need,
-  earlier: Need,
-  tick: TickSize,
-) {
-  require is_range(range, nearest, start, later, earlier, tick)
-  claim range.earliest <= nearest.micros() <= range.latest and nearest.micros() % tick == 0
-
-  scaled(start.time + later.shift, nearest_tick(start, later, earlier), tick)
-  scaled(start.time - earlier.shift, nearest_tick(start, later, earlier), tick)
 }
 
 spec fn Rule.is_ensured(self, times: [Moment], allowed: [Window]) -> Bool {
@@ -298,22 +263,18 @@ proof fn narrowed_ranges_are_safe(
       and is_close(times[row].micros(), window.latest, tolerance)
   } by {
     start = starts[row]
-    range_has(ranges[row], nearest[row], start, later[row], earlier[row], tick)
     in_micros(start, times[row], tolerance, tick, start.time + later[row].shift)
     in_micros(start, times[row], tolerance, tick, start.time - earlier[row].shift)
     inside_close(window, ranges[row], nearest[row], times[row], tolerance, tick)
   }
 
   prove every rule in rules { rule.is_ensured(times, allowed) } by {
-    prove rule.is_met(starts, shifts_of(later), tick, :later)
-    prove rule.is_met(starts, shifts_of(earlier), tick, :earlier)
     match rule {
       :between(Link { earlier: a, later: b }) => {
         (near_a, near_b) = (
           nearest_tick(starts[a], later[a], earlier[a]),
           nearest_tick(starts[b], later[b], earlier[b]),
         )
-        prove is_same_order(starts[a].time, starts[b].time, near_a, near_b)
         scaled(starts[a].time, starts[b].time, tick)
         scaled(near_a, near_b, tick)
       }

@@ -82,6 +82,5 @@ proof fn kept_times(times: [Moment], ticks: [Int], tick: Int, is_gone: [Bool]) {
   last = times.size - 1
   if last >= 0 {
     kept_times(times[..last], ticks[..last], tick, is_gone[..last])
-    prove in_micros(ticks, tick)[..last] == in_micros(ticks[..last], tick)
   }
 }

@@ -21,10 +21,6 @@ proof fn slots_are_ticks(run: Run, count: Int) {
   claim every slot in run.slot_after(count)..end { -(1 << 60) <= run.slot_time(slot) <= 1 << 60 }
 
   if count < run.exceptions.size { pieces.times_start_with(run, count + 1, run.exceptions.size) }
-  prove every slot in run.slot_after(count)..end {
-    run.times().get(run.times_through(count).size + slot - run.slot_after(count))
-      == run.slot_time(slot)
-  }
 }
 
 pub proof fn kept_join<T: Exact>(a: [T], gone_from_a: [Bool], b: [T], gone_from_b: [Bool]) {
