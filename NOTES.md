@@ -1,7 +1,13 @@
 # Notes
 
 ## Open questions
-None.
+- **Should a batch in whole seconds stay in them, when its archive is in milliseconds?** The ticket
+  gives a batch every promise of packing, but judges its links in the archive's unit. So it stays in
+  its own unit if that can keep its links, and otherwise the whole batch uses the archive's.
+- **What is ordinary traffic, for the sizes in rule 12?** I took it to be a steady log in order of
+  time, whose archive is more than a few hundred bytes. A cutoff through most messages' own runs of
+  retries can free only a quarter. A batch whose every event closely follows a stored one can take
+  twice what it would with no links.
 
 ## Rules that must always hold
 1. No event is lost or made up, and each row gets its own time back.
@@ -36,7 +42,6 @@ None.
 - A link between two stored rows is ignored.
 - An archive's unit is the finest of all the logs that went into it, and removing rows doesn't
   change it. An empty log counts as whole seconds.
-- A batch comes back in its own unit if that can keep its links, and otherwise in the archive's.
 - A row that's listed twice for removal goes once, and one that doesn't exist is refused.
 - A cutoff goes by stored times, and keeps an event that's exactly at it.
 - A period that ends before it starts has no events.

@@ -4,6 +4,7 @@ Stores the times of mail attempts, delays and acceptances as steady runs, bursts
 - No event is lost. Each stays within your tolerance, and inside its original minute.
 - An event that followed a linked event still follows it.
 - Counts from the archive are exactly the counts of the decoded events.
+- You can add, join and remove events, and a stored time never changes.
 
 ## Using it
 Add the package with `stet add PATH/TO/THIS/FOLDER mail/mailtimes`.
@@ -41,6 +42,10 @@ fn main() {
 | `archive.size(kind)` | Counts all of them. |
 | `archive.times(kind)` | Decodes one kind's times, in the order of their rows. |
 | `archive.unpack(kinds)` | Decodes every row's time, given every row's kind. |
+| `archive.add(kinds, events, links, tolerance)` | Returns the archive with a batch after its rows. |
+| `archive.join(other)` | Returns an archive of its rows and then the other's. |
+| `archive.remove(kinds, rows)` | Returns it without those rows. |
+| `archive.remove_before(kinds, cutoff)` | Returns the `archive` without the rows whose stored times are before the cutoff, and those `rows` in rising order. |
 
 demo/main.stet is a longer example.
 
@@ -50,14 +55,44 @@ demo/main.stet is a longer example.
 - **Don't measure short delays from the decoded times.** Two linked events that are close together have more room to move apart than together, so on average the gap between them grows. With a tolerance of 1 s, a mean of 160 ms came back as about a second.
 - **If all the times are whole seconds or whole milliseconds, so are the decoded ones.** No other unit is kept. A log in hundredths of a second comes back in milliseconds, and rounding those can tie two linked events.
 - **A larger tolerance usually gives a smaller archive, but not always,** since the fitter is greedy.
-- **Pack from the originals.** Packing decoded times again can move them by the tolerance again.
+- **Pack from the originals.** Packing decoded times again can move them by the tolerance again. Use `add`, `join` and `remove` instead.
+
+## Keeping an archive up to date
+Each of these gives a new archive and leaves the old one as it was. `kinds` has the kind of every stored row, as for `unpack`. Change your table in the same way: new rows go at the end, and after a removal the rest keep their order and are numbered afresh. Carrying on from above:
+
+```stet
+  var kinds = events.map(event => event.kind)
+
+  // The batch's rows are numbered on from the stored ones, so this is row 4. It follows row 1.
+  retry = [Event { kind: :attempt, time: nine + 6m }]
+  grown = archive.add(kinds, retry, [Link { earlier: 1, later: 4 }], tolerance: 1s)
+  kinds.push(:attempt)
+
+  removal = grown.remove_before(kinds, nine + 1m)
+  Console.print("{removal.rows}")  // [0, 1]
+  Console.print("{removal.archive.join(archive).size(:attempt)}")  // 4
+```
+
+- **A batch gets every promise and refusal of `pack`,** with its own tolerance.
+- **A link between a new row and a stored one is taken at its word.** Its `later` event comes back strictly after its `earlier` one, which may push other new events along. A link between two stored rows is ignored.
+- **An archive's unit is the finest of all the logs that went into it,** even after their rows are removed. A coarser batch still comes back in its own unit, unless its links can only be kept in the archive's.
+- **Older programs can't read what this one writes,** which is version 2 of the format. Archives of version 1 open and can be changed.
+
+### When a batch is refused
+A stored event may have been moved by its own tolerance, and can't move back. So it can be in the way of a new event that's linked to it. `add` fails with `Clash { link }` if no choice of times in the archive's unit keeps every link, tolerance and minute, and adds nothing. `link` is the position of a link to a stored row that's part of the clash. That happens when:
+
+- the new event, or one that it pushes along, would have to move further than the batch's tolerance
+- one of them would have to leave its minute, as when it has to follow an event that's stored at 09:00:59.999, in milliseconds. No tolerance helps with that.
+- there's no room between two stored events for the new ones that are linked between them, or the links contradict each other.
+
+**To avoid it, cut your batches between two minutes,** and hold a minute back until all of its events have arrived. A batch is never refused for its links if, in each one to a stored row, the `later` event really was later, and either in a later minute or by more than the stored event's tolerance. If one is refused, try a larger tolerance, or drop the link that's named and add the batch again. That pair may then come back out of order, and another link may be named next.
 
 ## Size and speed
 These are for ten million made-up events in whole milliseconds, each answer linked to its attempt, on four cores. The times are with a tolerance of 1 s.
 
 | Traffic | Bits an event, within 1 s | within 100 ms | exact | `pack` | `open` |
 |-|-:|-:|-:|-:|-:|
-| Paced at 200 messages a second | 0.011 | 0.069 | 3.7 | 0.4 s | 1 ms |
+| Paced at 200 messages a second | 0.012 | 0.069 | 3.7 | 0.4 s | 1 ms |
 | 100 random messages a second | 0.026 | 0.22 | 5.0 | 0.4 s | 2 ms |
 | 2 random messages a second | 1.6 | 3.8 | 10.6 | 0.7 s | 110 ms |
 | A random message a minute | 7.6 | 10.5 | 17.5 | 0.9 s | 250 ms |
@@ -68,17 +103,25 @@ These are for ten million made-up events in whole milliseconds, each answer link
 
 `unpack` takes about 40 ms. A count takes about a microsecond when the rows are in order of time. It looks at every run that spans either end of its period, so when each message is a run of its own, it can take about a millisecond. For many periods, call `histogram`, which looks at each run once for each bucket that has any of its events. If that's only an event or so for each bucket, it takes 0.1 to 0.2 s, and decoding is faster.
 
-`pack` holds all of its events in memory, so pack a large log a day or a week at a time. Cut it between two minutes, and links that cross the cut keep their order without being listed. To measure it on your machine:
+With ten million events stored, adding 1,000 takes 2 to 5 ms, or up to 15 ms if they're linked to rows all over the archive. A join takes a few milliseconds at most, a cutoff about 0.1 s, and removing rows from every block about as long as `pack`. Adding a batch of ten million takes about 2 s.
+
+- **A joined archive is about as large as its parts,** and smaller if they're small. So is one that's built by adding, unless links to stored rows hem most of a batch in. Adding all of a busy log's answers after their attempts took twice the bytes of the two unlinked, though less than packing them together.
+- **Removing the oldest half frees about half.** It frees less if the archive is only a few hundred bytes, or if the newer half is the costlier one. A cutoff also frees less when it falls inside most messages' own runs: with 4 to 96 tries each, it freed a quarter to a third.
+- **Removing a row from the middle of a run adds about two bytes,** since the gap has to be stored. So this isn't a way to hide that an event happened.
+
+`pack` holds all of its events in memory, so pack a large log a day or a week at a time, and join the parts. Cut it between two minutes, and links that cross the cut keep their order without being listed. To measure it on your machine:
 
     stet build bench/main.stet -o tmp/bench && tmp/bench 10000000 1000
 
 ## How it works
-Each kind is a stream, in blocks of 65,536 events. The modules are in codec/.
+Each kind is a stream, in blocks of up to 65,536 events. The modules are in codec/.
 
 1. **windows** gives each event the times that it may move to. Linked events whose windows overlap each keep their own side of the point halfway between them.
 2. **fitting** covers a block with runs. **drafting** and **corridor** find how far evenly spaced times can pass through the windows, and **periods** looks for patterns of up to 256 events. A late, stray or missing event is an exception to its run, and events with no rhythm are left loose.
 3. **settling** picks the roundest numbers that fit, which **numbers** and **range_coder** write in the fewest bits.
 4. **tally** counts a run with a division for each event in its cycle, and corrects that for the exceptions. **buckets** shares a run among the periods of a histogram.
+
+A change keeps the blocks that it doesn't touch, and each block has its own unit. **stream** merges small blocks where two archives meet. **pushing** works out the windows of a batch that's linked to stored events, and **trimming** cuts rows out of runs.
 
 The format is described at the top of container.stet and block_format.stet. Lemmas are in proofs/ and codec/proofs/, and `stet doc FILE --code` prints a module without its proofs.
 
@@ -89,9 +132,18 @@ The format is described at the top of container.stet and block_format.stet. Lemm
 - The saved bytes open as the very archive that `pack` returned, under any `max_events` that has room for the events.
 
 **Counting**
-- For any archive that opens, `count` and each bucket of `histogram` are exactly the number of decoded times in that period, and `size` is the number of them all.
+- For any archive, `count` and each bucket of `histogram` are exactly the number of decoded times in that period, and `size` is the number of them all.
 - A `count` from the start of one minute to the start of another is that of the original events.
 - `unpack` gives the rows of each kind that kind's decoded times, in order. It fails just when the kinds' totals don't match the archive's.
+
+**Changing**
+- After `add`, `join` or either removal, every stored row that remains has the time that it had, and the rows are in the order described above.
+- Each added event is within its batch's tolerance and in its original minute, and is in order with every event that it's linked to, stored or new.
+- `add` accepts a batch whenever its kinds, tolerance and row numbers are valid and any choice of times in the unit would do. If it refuses a valid batch, it names a link between a stored row and a new one. That this link is part of the clash is only tested.
+- `remove` fails just for the wrong totals or a row that doesn't exist. `remove_before` fails just for the wrong totals, and reports exactly the rows whose stored times are before the cutoff.
+- The unit after adding or joining is the finer of the two, and a removal leaves it alone.
+- A changed archive's bytes open with the same unit and times. Its counts are those of its decoded times, and for whole minutes those of the originals that remain.
+- These calls always end, and never panic unless a kind would pass 2^56 events.
 
 **Damage**
 - No bytes can make `open` panic or run forever, and it never accepts more than `max_events` events.
@@ -101,10 +153,12 @@ The format is described at the top of container.stet and block_format.stet. Lemm
 
 **Checked by the compiler.** `count` allocates nothing, and neither it nor `histogram` can reach the decoder.
 
-**Checked on every call.** `pack` still opens its own bytes, unpacks them and tests each time against its window. That check is proved to pass, and is there in case the machine or the compiler is at fault.
+**Checked on every call.** `pack` still opens its own bytes, unpacks them and tests each time against its window, and `add` does so for its batch. That check is proved to pass, and is there in case the machine or the compiler is at fault. A removal decodes each block whose runs it has trimmed, and only uses it if it has the right times. Otherwise it fits those times afresh, which is proved to keep them.
 
 **Only tested**
-- That archives of version 1 stay readable. tests/version_1/ has saved ones in each unit, across several blocks and at the ends of time, and codec/block_format.tests has blocks at the format's limits.
+- That saved archives stay readable. tests/format.tests has one of version 2. For version 1, tests/version_1/ has saved ones in each unit, across several blocks and at the ends of time, and codec/block_format.tests has blocks at the format's limits.
 - That damage is refused, which rests on a CRC-32. Damage that keeps the checksum right may open as some other archive.
 - That opening and counting don't visit every event of a run, and that no histogram is far slower than decoding. test/counting_cost.stet times them against it.
+- That the link in a `Clash` is part of the clash. codec/pushing.tests compares it with every choice of times for small batches.
+- That runs survive a change, and that a small batch is quick. test/changing.stet builds an archive of ten million events an hour at a time.
 - That whole seconds and milliseconds stay whole, that patterns are found, and the sizes above. The tests use generated events, and five million of each sort of traffic.

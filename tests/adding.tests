@@ -1,5 +1,6 @@
 import mailtimes { Archive, Clash, Event, Kind, KindMismatch, Link, PackError }
 import random
+import ../bench/traffic { Traffic }
 import ./helpers { Table, at, at_ms, attempts, dawn, logged }
 
 fn link(earlier: Size, later: Size) -> Link { Link { earlier, later } }
@@ -94,6 +95,22 @@ test "a batch gets every refusal of packing, and the kinds have to match" {
   expect table.add([], [], -1us) fails PackError.negative_tolerance
   expect table.archive.add([:attempt], [], [], 1s) fails KindMismatch { given: 1, stored: 2, .. }
   expect "{Clash { link: 4 }}" == "link 4 can't be kept, since its stored event can't move"
+}
+
+test "a batch that's cut between minutes is never refused" (
+  seed: u32,
+  shape: Traffic,
+  tolerance: u16,
+) {
+  log = traffic.generate(shape, 300, seed)
+  var order = List.filled_by(log.events.size, row => row)
+  order.sort_by(row => log.events[row].time)
+  events = order.map(row => log.events[row])
+  new_rows = Map.of_pairs(List.filled_by(order.size, row => (order[row], row)))
+  links = log.links.map(was => link(new_rows[was.earlier], new_rows[was.later]))
+
+  cut = events.partition_point(event => event.time < events[200].time.round_down(1m))
+  _ = Table.of(events[..cut], 1m).add(events[cut..], links, Int(tolerance) * 1ms)
 }
 
 test "links can reach from one end of time to the other" {
