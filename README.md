@@ -103,7 +103,7 @@ These are for ten million made-up events in whole milliseconds, each answer link
 
 `unpack` takes about 40 ms. A count takes about a microsecond when the rows are in order of time. It looks at every run that spans either end of its period, so when each message is a run of its own, it can take about a millisecond. For many periods, call `histogram`, which looks at each run once for each bucket that has any of its events. If that's only an event or so for each bucket, it takes 0.1 to 0.2 s, and decoding is faster.
 
-With ten million events stored, adding 1,000 takes 2 to 5 ms, or up to 15 ms if they're linked to rows all over the archive. A join takes a few milliseconds at most, a cutoff about 0.1 s, and removing rows from every block about as long as `pack`. Adding a batch of ten million takes about 2 s.
+With ten million events stored, adding 1,000 takes 1 to 5 ms, or up to 15 ms if they're linked to rows all over the archive. A join takes a few milliseconds at most, a cutoff about 0.1 s, and removing rows from every block about as long as `pack`. Adding a batch of ten million takes about 2 s.
 
 - **A joined archive is about as large as its parts,** and smaller if they're small. So is one that's built by adding, unless links to stored rows hem most of a batch in. Adding all of a busy log's answers after their attempts took twice the bytes of the two unlinked, though less than packing them together.
 - **Removing the oldest half frees about half.** It frees less if the archive is only a few hundred bytes, or if the newer half is the costlier one. A cutoff also frees less when it falls inside most messages' own runs: with 4 to 96 tries each, it freed a quarter to a third.

@@ -166,10 +166,12 @@ fn Archive.look_up(self, kinds: [Kind], rows: [Size]) -> Map<Size, Moment> {
   claim every row, time in result { stored.get(row) == time.micros() }
 
   proof rows_in_streams(self, kinds)
+  by_kind = Kind.all.map(kind => rows.filter(row => kinds[row] == kind).sorted())
+  positions = parallel.map(Kind.all, kind => positions_in_stream(kinds, kind, by_kind[Int(kind)]))
+
   var found = Map<Size, Moment>()
-  for done, kind in Kind.all {
-    wanted = rows.filter(row => kinds[row] == kind).sorted()
-    times = @streams[Int(kind)].times_at(positions_in_stream(kinds, kind, wanted))
+  for done, wanted in by_kind {
+    times = @streams[done].times_at(positions[done])
     for at, row in wanted {
       invariant every other in rows { Int(kinds[other]) >= done or found.has(other) }
       invariant every other in wanted[..at] { found.has(other) }
@@ -194,7 +196,7 @@ fn positions_in_stream(kinds: [Kind], kind: Kind, rows: [Size]) -> List<Size> {
     invariant positions.size == at
       and every done in 0..at { positions[done] == rows_of(kinds[..rows[done]], kind) }
 
-    position += kinds[from..row].count(other => other == kind)
+    position += count_rows(kinds[from..row], kind)
     positions.push(position)
     from = row
   }

@@ -325,10 +325,21 @@ fn Archive.check_totals(self, kinds: [Kind]) fails KindMismatch {
   claim succeeds == @has_totals(kinds)
   claim never panics
 
+  totals = parallel.map(Kind.all, kind => count_rows(kinds, kind))
   for kind in Kind.all {
-    given = kinds.count(other => other == kind)
+    given = totals[Int(kind)]
     if given != @size(kind) { fail KindMismatch { kind, given, stored: @size(kind) } }
   }
+}
+
+// This is most of the work of adding a small batch. `count` branches on each row in a development
+// build, and kinds are too mixed for that to be predicted.
+fn count_rows(kinds: [Kind], kind: Kind) -> Size {
+  claim result == rows_of(kinds, kind)
+
+  var rows = 0
+  for other in kinds { rows += Int(other == kind) }
+  rows
 }
 
 spec fn rows_of(kinds: [Kind], kind: Kind) -> Int { kinds.count(other => other == kind) }
