@@ -166,7 +166,13 @@ fn Archive.look_up(self, kinds: [Kind], rows: [Size]) -> Map<Size, Moment> {
   claim every row, time in result { stored.get(row) == time.micros() }
 
   proof rows_in_streams(self, kinds)
-  by_kind = Kind.all.map(kind => rows.filter(row => kinds[row] == kind).sorted())
+  by_kind = Kind.all.map(kind => sorted_rows_of_kind(rows, kinds, kind))
+
+  // The parallel loop below only knows what's stated here.
+  prove every wanted in by_kind {
+    wanted.is_sorted() and every row in wanted { row < kinds.size }
+  }
+
   positions = parallel.map(Kind.all, kind => positions_in_stream(kinds, kind, by_kind[Int(kind)]))
 
   var found = Map<Size, Moment>()
@@ -181,6 +187,14 @@ fn Archive.look_up(self, kinds: [Kind], rows: [Size]) -> Map<Size, Moment> {
   }
 
   found
+}
+
+fn sorted_rows_of_kind(rows: [Size], kinds: [Kind], kind: Kind) -> List<Size> {
+  proved require every row in rows { row < kinds.size }
+  claim result.is_sorted() and every row in result { row < kinds.size and kinds[row] == kind }
+  claim every row in rows { kinds[row] != kind or result.has(row) }
+
+  rows.filter(row => kinds[row] == kind).sorted()
 }
 
 // Returns how many rows of the kind come before each of these, which are in rising order.
