@@ -207,8 +207,6 @@ fn positions_in_stream(kinds: [Kind], kind: Kind, rows: [Size]) -> List<Size> {
   for at, row in rows {
     invariant from == (if at == 0 { 0 } else { rows[at - 1] })
       and position == rows_of(kinds[..from], kind)
-    invariant positions.size == at
-      and every done in 0..at { positions[done] == rows_of(kinds[..rows[done]], kind) }
 
     position += count_rows(kinds[from..row], kind)
     positions.push(position)

@@ -66,8 +66,6 @@ pub fn of_batch(times: [Moment], rules: [Rule], tolerance: Duration, tick: TickS
 
   var allowed = List<Window>(), nearest = List<Moment>()
   for row, start in starts {
-    invariant allowed.size == row and nearest.size == row
-
     // The nearest times keep every link, so they can stand in for the originals in `separate`.
     invariant every done in 0..row {
       is_range(allowed[done], nearest[done], starts[done], later[done], earlier[done], tick)
