@@ -1,13 +1,7 @@
 # Notes
 
 ## Open questions
-- **Should a batch in whole seconds stay in them, when its archive is in milliseconds?** The ticket
-  gives a batch every promise of packing, but judges its links in the archive's unit. So it stays in
-  its own unit if that can keep its links, and otherwise the whole batch uses the archive's.
-- **What is ordinary traffic, for the sizes in rule 12?** I took it to be a steady log in order of
-  time, whose archive is more than a few hundred bytes. A cutoff through most messages' own runs of
-  retries can free only a quarter. A batch whose every event closely follows a stored one can take
-  twice what it would with no links.
+None.
 
 ## Rules that must always hold
 1. No event is lost or made up, and each row gets its own time back.
@@ -25,14 +19,24 @@
    change.
 10. Once an event is stored, its time never changes again, whatever is added, joined or removed, and
     no other row gets it.
-11. A batch is only refused for its links if no choice of times keeps every link, tolerance and
-    minute in the archive's unit. The refusal names a link to a stored row that's part of the clash.
+11. A batch is only refused for its links if no choice of times keeps every link, tolerance, minute
+    and reporting interval in the archive's unit. The refusal names a link to a stored row that's
+    part of the clash.
 12. Runs survive. For ordinary traffic in one unit, adding or joining takes at most a tenth more
     than the parts packed separately, and removing the oldest half frees at least a third.
 13. Adding a small batch to a large open archive is far quicker than packing it all.
+14. No event leaves the reporting interval that it happened in, if it was packed or added with one.
+    So if they all had the same one, a count over whole intervals is that of the originals that
+    remain, after any join or removal too.
+15. An interval above zero never makes packing refuse a log.
 
 ## Other rules
 - A minute is a minute of Unix time. It includes its first instant and not the next minute's.
+- Reporting intervals lie end to end from the start of Unix time, forwards and backwards, and each
+  includes its first instant and not the next one's. Rule 3 holds too, whatever their length.
+- An interval belongs to one call, and isn't stored. Giving none is the same as giving a minute.
+- An interval of zero or less is refused, even with no events. A negative tolerance is reported
+  before it, and a link to a row that doesn't exist after it.
 - Events that aren't linked may swap places in time.
 - Two linked events with the same time may stay tied or move apart, but the link's `later` event
   never comes back before its `earlier` one.
@@ -42,6 +46,8 @@
 - A link between two stored rows is ignored.
 - An archive's unit is the finest of all the logs that went into it, and removing rows doesn't
   change it. An empty log counts as whole seconds.
+- A batch that's coarser than its archive keeps its own unit where its links allow. Otherwise the
+  whole batch uses the archive's.
 - A row that's listed twice for removal goes once, and one that doesn't exist is refused.
 - A cutoff goes by stored times, and keeps an event that's exactly at it.
 - A period that ends before it starts has no events.
@@ -54,6 +60,9 @@ These are limits that the owner has accepted:
 - It keeps the order of linked events, and not the delay between them. Short delays grow to about
   the tolerance, and most ties come apart.
 - Logs in tenths or hundredths of a second come back in milliseconds.
+- Ordinary traffic, in rule 12, is a steady log in order of time, whose archive is more than a few
+  hundred bytes. A cutoff through most messages' own runs of retries can free only a quarter. A
+  batch whose every event closely follows a stored one can take twice what it would with no links.
 - `open` has no limit by default, so a crafted file of a few kilobytes can use up the memory.
 - A retry schedule is only a run while its messages start steadily, to within about the tolerance.
   Six tries, starting every 2 s on average, take 8 bits an event within 1 s, and 0.3 within 5 s.
