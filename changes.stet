@@ -38,7 +38,8 @@ pub fn Archive.add(
   claim if succeeds { is_valid and result.has_totals(all_kinds) }
   claim if succeeds { result.row_micros(all_kinds)[..kinds.size] == stored }
   claim if succeeds {
-    is_added(stored, events, links, tolerance, result.row_micros(all_kinds)[kinds.size..])
+    moved = result.row_micros(all_kinds)[kinds.size..]
+    is_added(stored, events, links, Leeway { tolerance }, moved)
   }
 
   claim if succeeds { result.unit == unit and result.is_saved() }
@@ -46,7 +47,7 @@ pub fn Archive.add(
   // A valid batch is accepted if any choice of times in the unit would do.
   claim every moved: List<Int> {
     if is_valid
-        and is_added(stored, events, links, tolerance, moved)
+        and is_added(stored, events, links, Leeway { tolerance }, moved)
         and pushing.are_ticks(moved, unit) {
       succeeds
     }
@@ -62,10 +63,11 @@ pub fn Archive.add(
   @check_totals(kinds)
   check_log(kinds.size + events.size, links, tolerance)
 
+  leeway = Leeway { tolerance }
   new_kinds = events.map(event => event.kind)
   times = events.map(event => event.time)
   rules = @rules_of(kinds, links)
-  (allowed, tick) = place(times, rules, tolerance, @unit)
+  (allowed, tick) = place(times, rules, leeway, @unit)
   batch = write_checked(encode(new_kinds, allowed, tick), new_kinds, allowed)
   proof rows_in_streams(batch, new_kinds)
   proof pushing.safe_windows_are_faithful(
@@ -73,7 +75,7 @@ pub fn Archive.add(
     allowed,
     times,
     rules,
-    tolerance,
+    leeway,
     tick,
   )
   joined = @join(batch)
@@ -86,13 +88,13 @@ spec fn is_added(
   stored: [Int],
   events: [Event],
   links: [Link],
-  tolerance: Duration,
+  leeway: Leeway,
   moved: [Int],
 ) -> Bool {
   opaque
 
   moved.size == events.size
-    and every row, event in events { is_close(event.time.micros(), moved[row], tolerance) }
+    and every row, event in events { is_close(event.time.micros(), moved[row], leeway) }
     and every link in links { is_link_kept(link, stored, events, moved) }
 }
 
@@ -112,32 +114,26 @@ fn is_crossing(link: Link, stored_rows: Size) -> Bool {
 
 // Returns a batch's windows and its tick. That's the batch's own, as it would be for `pack`, unless
 // its links can only be kept in the archive's finer unit.
-fn place(
-  times: [Moment],
-  rules: [Rule],
-  tolerance: Duration,
-  unit: TickSize,
-) -> (List<Window>, TickSize) fails Clash {
+fn place(times: [Moment], rules: [Rule], leeway: Leeway, unit: TickSize) -> (List<Window>, TickSize)
+    fails Clash {
   spec finest = min(unit, unit_of(times))
-  proved require tolerance >= 0s and container.tick_sizes.has(unit)
+  proved require container.tick_sizes.has(unit)
   proved require every rule in rules { rule.is_in(times.size) }
   claim if succeeds {
     container.tick_sizes.has(result.1) and min(unit, result.1) == finest
   }
 
-  claim if succeeds {
-    pushing.are_safe(result.0, times, rules, tolerance, result.1)
-  }
+  claim if succeeds { pushing.are_safe(result.0, times, rules, leeway, result.1) }
 
   claim if fails Clash { link } { pushing.names_stored_row(rules, link) }
   claim every moved: List<Int> {
-    if pushing.is_choice(moved, times, rules, tolerance, finest) { succeeds }
+    if pushing.is_choice(moved, times, rules, leeway, finest) { succeeds }
   }
 
   tick = coarsest_tick(times)
-  allowed = pushing.of_batch(times, rules, tolerance, tick) catch clash {
+  allowed = pushing.of_batch(times, rules, leeway, tick) catch clash {
     if tick <= unit { fail clash }
-    return (pushing.of_batch(times, rules, tolerance, unit), unit)
+    return (pushing.of_batch(times, rules, leeway, unit), unit)
   }
 
   (allowed, tick)

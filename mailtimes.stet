@@ -11,7 +11,7 @@ import ./codec/pieces { Piece, number_before }
 import ./codec/pushing { Rule }
 import ./codec/stream { Stream }
 import ./codec/trimming { kept }
-import ./codec/windows { Window, is_close, is_same_order }
+import ./codec/windows { Leeway, Window, is_close, is_same_order }
 
 pub type Kind = attempt | delay | acceptance
 pub data Event { kind: Kind, time: Moment }
@@ -52,7 +52,8 @@ pub type Archive { bytes: List<u8>, unit: TickSize, streams: List<Stream> }
 pub fn pack(events: [Event], links: [Link], tolerance: Duration) -> Archive fails PackError {
   claim fails == (tolerance < 0s or links.any(link => max(link.earlier, link.later) >= events.size))
   claim if succeeds {
-    is_faithful(events, links, tolerance, result.unpack(events.map(event => event.kind)))
+    moved = result.unpack(events.map(event => event.kind))
+    is_faithful(events, links, Leeway { tolerance }, moved)
   }
 
   // Each kind's stream has that kind's events, each in its own minute.
@@ -70,16 +71,17 @@ pub fn pack(events: [Event], links: [Link], tolerance: Duration) -> Archive fail
 
   check_log(events.size, links, tolerance)
 
+  leeway = Leeway { tolerance }
   kinds = events.map(event => event.kind)
   times = parallel.map(events, event => event.time)
-  allowed = windows.of_events(times, links, tolerance)
+  allowed = windows.of_events(times, links, leeway)
   tick = coarsest_tick(times)
 
   archive = write_checked(encode(kinds, allowed, tick), kinds, allowed)
   prove every kind: Kind {
     keeps_minutes(events, archive.streams[Int(kind)].micros(), kind)
   } by {
-    safe_windows_keep_minutes(archive, events, allowed, tolerance, kind)
+    safe_windows_keep_minutes(archive, events, allowed, leeway, kind)
   }
 
   archive
@@ -149,10 +151,10 @@ spec fn Archive.reopens_under(self, limit: Size) -> Bool {
 }
 
 // Whether `moved` has a time for each event that keeps every promise of `pack`.
-spec fn is_faithful(events: [Event], links: [Link], tolerance: Duration, moved: [Moment]) -> Bool {
+spec fn is_faithful(events: [Event], links: [Link], leeway: Leeway, moved: [Moment]) -> Bool {
   moved.size == events.size
     and every row in 0..events.size {
-      is_close(events[row].time.micros(), moved[row].micros(), tolerance)
+      is_close(events[row].time.micros(), moved[row].micros(), leeway)
     }
     and every link in links {
       link.earlier < events.size

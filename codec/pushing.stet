@@ -9,7 +9,9 @@ must only panic explicitly
 part proofs/pushing
 
 import ./container { TickSize }
-import ./windows { Link, Micros, Window, are_apart, around, is_close, is_same_order, max_micros }
+import ./windows {
+  Leeway, Link, Micros, Window, are_apart, around, is_close, is_same_order, max_micros,
+}
 
 // What one link asks of the batch, whose rows count from 0. `after` and `before` have a new event's
 // row and a stored event's time.
@@ -39,26 +41,25 @@ type Need { shift: Shift, link: Size? }
 type Push { from: Size, to: Size, slack: Shift } where slack >= 0
 
 // Any choice of one time from each window keeps the tolerance, the minutes and the rules.
-pub fn of_batch(times: [Moment], rules: [Rule], tolerance: Duration, tick: TickSize) -> List<Window>
+pub fn of_batch(times: [Moment], rules: [Rule], leeway: Leeway, tick: TickSize) -> List<Window>
     fails Clash {
-  require tolerance >= 0s
   proved require every time in times { time.micros() % tick == 0 }
   proved require every rule in rules { rule.is_in(times.size) }
-  claim if succeeds { are_safe(result, times, rules, tolerance, tick) }
+  claim if succeeds { are_safe(result, times, rules, leeway, tick) }
   claim if fails Clash { link } { names_stored_row(rules, link) }
   claim every moved: List<Int> {
-    if is_choice(moved, times, rules, tolerance, tick) { succeeds }
+    if is_choice(moved, times, rules, leeway, tick) { succeeds }
   }
 
   claim never panics
   claim terminates
 
-  starts = times.map(time => Start.of(time, tolerance, tick))
+  starts = times.map(time => Start.of(time, leeway, tick))
   later = least_moves(starts, rules, tick, :later)
   earlier = least_moves(starts, rules, tick, :earlier)
   if find_clash(starts, later, earlier) is some(need) {
-    prove every moved: List<Int> { not is_choice(moved, times, rules, tolerance, tick) } by {
-      no_choice(moved, times, rules, tolerance, tick, starts, later, earlier)
+    prove every moved: List<Int> { not is_choice(moved, times, rules, leeway, tick) } by {
+      no_choice(moved, times, rules, leeway, tick, starts, later, earlier)
     }
 
     fail Clash { link: need.link else panic("only a stored event can push one off its own time") }
@@ -72,9 +73,9 @@ pub fn of_batch(times: [Moment], rules: [Rule], tolerance: Duration, tick: TickS
     }
 
     (earliest, latest) = (start.time + later[row].shift, start.time - earlier[row].shift)
-    proof in_micros(start, times[row], tolerance, tick, earliest)
-    proof in_micros(start, times[row], tolerance, tick, latest)
-    proof in_micros(start, times[row], tolerance, tick, start.time.clamp(earliest, latest))
+    proof in_micros(start, times[row], leeway, tick, earliest)
+    proof in_micros(start, times[row], leeway, tick, latest)
+    proof in_micros(start, times[row], leeway, tick, start.time.clamp(earliest, latest))
     allowed.push(Window { earliest: earliest * tick, latest: latest * tick })
     nearest.push(Moment.checked_from_micros(start.time.clamp(earliest, latest) * tick) else never)
   }
@@ -82,18 +83,17 @@ pub fn of_batch(times: [Moment], rules: [Rule], tolerance: Duration, tick: TickS
   spec ranges = allowed
   windows.separate(edit allowed, nearest, links_in(rules))
   proof narrowed_ranges_are_safe(
-    allowed, ranges, nearest, times, rules, tolerance, tick, starts, later, earlier,
+    allowed, ranges, nearest, times, rules, leeway, tick, starts, later, earlier,
   )
   allowed
 }
 
-fn Start.of(time: Moment, tolerance: Duration, tick: TickSize) -> Start {
-  require tolerance >= 0s
+fn Start.of(time: Moment, leeway: Leeway, tick: TickSize) -> Start {
   proved require time.micros() % tick == 0
-  claim is_start(result, time, tolerance, tick)
+  claim is_start(result, time, leeway, tick)
   claim never panics
 
-  Start { time: time.micros() / tick, window: around(time, tolerance).in_ticks(tick) }
+  Start { time: time.micros() / tick, window: around(time, leeway).in_ticks(tick) }
 }
 
 fn links_in(rules: [Rule]) -> List<Link> {
@@ -311,9 +311,9 @@ pub spec fn Rule.holds(self, times: [Moment], moved: [Int]) -> Bool {
 }
 
 // Whether `moved` keeps the tolerance, the minutes and the rules.
-pub spec fn is_faithful(moved: [Int], times: [Moment], rules: [Rule], tolerance: Duration) -> Bool {
+pub spec fn is_faithful(moved: [Int], times: [Moment], rules: [Rule], leeway: Leeway) -> Bool {
   moved.size == times.size
-    and every row, time in times { is_close(time.micros(), moved[row], tolerance) }
+    and every row, time in times { is_close(time.micros(), moved[row], leeway) }
     and every rule in rules { rule.holds(times, moved) }
 }
 
@@ -321,10 +321,10 @@ pub spec fn is_choice(
   moved: [Int],
   times: [Moment],
   rules: [Rule],
-  tolerance: Duration,
+  leeway: Leeway,
   tick: TickSize,
 ) -> Bool {
-  is_faithful(moved, times, rules, tolerance) and are_ticks(moved, tick)
+  is_faithful(moved, times, rules, leeway) and are_ticks(moved, tick)
 }
 
 // Whether each of these is a whole number of ticks, and is a time that a Moment can hold.
@@ -337,14 +337,14 @@ pub spec fn are_safe(
   allowed: [Window],
   times: [Moment],
   rules: [Rule],
-  tolerance: Duration,
+  leeway: Leeway,
   tick: TickSize,
 ) -> Bool {
   allowed.size == times.size
     and every row, window in allowed {
       window.has_tick(tick)
-        and is_close(times[row].micros(), window.earliest, tolerance)
-        and is_close(times[row].micros(), window.latest, tolerance)
+        and is_close(times[row].micros(), window.earliest, leeway)
+        and is_close(times[row].micros(), window.latest, leeway)
     }
     and every rule in rules { rule.is_ensured(times, allowed) }
 }
@@ -354,10 +354,10 @@ pub proof fn safe_windows_are_faithful(
   allowed: [Window],
   times: [Moment],
   rules: [Rule],
-  tolerance: Duration,
+  leeway: Leeway,
   tick: TickSize,
 ) {
-  require are_safe(allowed, times, rules, tolerance, tick)
+  require are_safe(allowed, times, rules, leeway, tick)
   require windows.are_inside(moved, allowed)
-  claim is_faithful(moved, times, rules, tolerance)
+  claim is_faithful(moved, times, rules, leeway)
 }

@@ -52,7 +52,7 @@ test "a batch is refused just when no choice of times works, and the link named 
     List.filled_by(rules.size, at => Int(not keeps(rules[at], times, moved)) << at).sum()
   })
 
-  allowed = of_batch(times, rules, tolerance, 1_000_000) catch Clash { link } {
+  allowed = of_batch(times, rules, Leeway { tolerance }, 1_000_000) catch Clash { link } {
     expect rules[link] is :after(_, _) | :before(_, _)
     expect not broken.has(0)
 
@@ -79,10 +79,11 @@ test "a batch is refused just when no choice of times works, and the link named 
 }
 
 test "a link that's too much by itself is named, and not one that only stands in its way" {
+  leeway = Leeway { tolerance: 1s }
   rules: [Rule] = [:before(0, second(30)), :after(0, second(31))]
-  expect of_batch([second(30)], rules, 1s, 1_000_000) fails Clash { link: 1 }
+  expect of_batch([second(30)], rules, leeway, 1_000_000) fails Clash { link: 1 }
   mirrored: [Rule] = [:after(0, second(30)), :before(0, second(29))]
-  expect of_batch([second(30)], mirrored, 1s, 1_000_000) fails Clash { link: 1 }
+  expect of_batch([second(30)], mirrored, leeway, 1_000_000) fails Clash { link: 1 }
 }
 
 test "a push goes down a long chain or across a wide fan, however the links are listed" {
@@ -95,6 +96,6 @@ test "a push goes down a long chain or across a wide fan, however the links are 
 
   for row in 0..size { rules.push(:after(row, second(11) - 1us * row)) }
   if each(false, true) { rules.reverse() }
-  allowed = of_batch(times, rules, 2s, 1)
+  allowed = of_batch(times, rules, Leeway { tolerance: 2s }, 1)
   expect allowed.all(window => window.earliest > second(11).micros())
 }

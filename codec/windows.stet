@@ -18,6 +18,9 @@ pub data Window { earliest: Micros, latest: Micros }
 // Two related events, by their positions in the list of events.
 pub data Link { earlier: Size, later: Size }
 
+// How far one call lets its events move. They stay in their minutes too.
+pub data Leeway { tolerance: Duration } where tolerance >= 0s
+
 pub fn Window.has(self, time: Moment) -> Bool { @earliest <= time.micros() <= @latest }
 
 // What the fitter needs of each window, in any unit.
@@ -31,8 +34,8 @@ pub spec fn are_inside(times: [Int], windows: [Window]) -> Bool {
 }
 
 // Whether an event may be moved from `original` to `moved`, if it has no links.
-pub spec fn is_close(original: Int, moved: Int, tolerance: Duration) -> Bool {
-  -tolerance.micros() <= moved - original <= tolerance.micros()
+pub spec fn is_close(original: Int, moved: Int, leeway: Leeway) -> Bool {
+  -leeway.tolerance.micros() <= moved - original <= leeway.tolerance.micros()
     and moved.floor_div(60_000_000) == original.floor_div(60_000_000)
 }
 
@@ -42,10 +45,10 @@ pub spec fn is_same_order(a: Int, b: Int, new_a: Int, new_b: Int) -> Bool {
 }
 
 // A window always has the event's own time, so there's always a way to pack.
-pub spec fn is_safe(window: Window, time: Moment, tolerance: Duration) -> Bool {
+pub spec fn is_safe(window: Window, time: Moment, leeway: Leeway) -> Bool {
   window.earliest <= time.micros() <= window.latest
-    and is_close(time.micros(), window.earliest, tolerance)
-    and is_close(time.micros(), window.latest, tolerance)
+    and is_close(time.micros(), window.earliest, leeway)
+    and is_close(time.micros(), window.latest, leeway)
 }
 
 pub spec fn are_apart(a: Moment, b: Moment, of_a: Window, of_b: Window) -> Bool {
@@ -58,16 +61,15 @@ pub spec fn are_apart(a: Moment, b: Moment, of_a: Window, of_b: Window) -> Bool 
   }
 }
 
-pub fn of_events(times: [Moment], links: [Link], tolerance: Duration) -> List<Window> {
-  require tolerance >= 0s
+pub fn of_events(times: [Moment], links: [Link], leeway: Leeway) -> List<Window> {
   proved require every link in links { link.earlier < times.size and link.later < times.size }
   claim result.size == times.size
-  claim every i in 0..times.size { is_safe(result[i], times[i], tolerance) }
+  claim every i in 0..times.size { is_safe(result[i], times[i], leeway) }
   claim every link in links {
     are_apart(times[link.earlier], times[link.later], result[link.earlier], result[link.later])
   }
 
-  var windows = parallel.map(times, time => around(time, tolerance))
+  var windows = parallel.map(times, time => around(time, leeway))
   separate(edit windows, times, links)
   windows
 }
@@ -116,17 +118,16 @@ pub spec fn are_narrowed(windows: [Window], wider: [Window], times: [Moment]) ->
 }
 
 // Returns the widest window that the tolerance and the minute allow.
-pub fn around(time: Moment, tolerance: Duration) -> Window {
-  require tolerance >= 0s
-  claim is_safe(result, time, tolerance)
-  claim result.earliest == -max_micros
-    or not is_close(time.micros(), result.earliest - 1, tolerance)
-  claim result.latest == max_micros or not is_close(time.micros(), result.latest + 1, tolerance)
+pub fn around(time: Moment, leeway: Leeway) -> Window {
+  claim is_safe(result, time, leeway)
+  claim result.earliest == -max_micros or not is_close(time.micros(), result.earliest - 1, leeway)
+  claim result.latest == max_micros or not is_close(time.micros(), result.latest + 1, leeway)
 
-  minute_start = time.micros().floor_div(minute) * minute
+  (own, reach) = (time.micros(), leeway.tolerance.micros())
+  minute_start = own.floor_div(minute) * minute
   Window {
-    earliest: max(time.micros() - tolerance.micros(), max(minute_start, -max_micros)),
-    latest: min(time.micros() + tolerance.micros(), min(minute_start + minute - 1, max_micros)),
+    earliest: max(own - reach, max(minute_start, -max_micros)),
+    latest: min(own + reach, min(minute_start + minute - 1, max_micros)),
   }
 }
 

@@ -1,7 +1,8 @@
 // Takes times in milliseconds, and returns each window's ends in microseconds.
 fn ends(times: [Int], links: [(Size, Size)], tolerance: Duration) -> List<(Int, Int)> {
   moments = times.map(ms => Moment.from_ms(ms))
-  windows = of_events(moments, links.map(((earlier, later)) => Link { earlier, later }), tolerance)
+  linked = links.map(((earlier, later)) => Link { earlier, later })
+  windows = of_events(moments, linked, Leeway { tolerance })
   windows.map(window => (Int(window.earliest), Int(window.latest)))
 }
 

@@ -70,11 +70,11 @@ proof fn safe_windows_keep_minutes(
   archive: Archive,
   events: [Event],
   allowed: [Window],
-  tolerance: Duration,
+  leeway: Leeway,
   kind: Kind,
 ) {
   require archive.is_inside(events.map(event => event.kind), allowed)
-  require every row, event in events { windows.is_safe(allowed[row], event.time, tolerance) }
+  require every row, event in events { windows.is_safe(allowed[row], event.time, leeway) }
   claim keeps_minutes(events, archive.streams[Int(kind)].micros(), kind)
 }
 

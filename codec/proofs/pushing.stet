@@ -59,26 +59,24 @@ spec fn is_queued(is_waiting: [Bool], queue: [(Int, Size)], rows: Int) -> Bool {
 }
 
 // A window in ticks has just the times that are close to the event's own.
-spec fn is_start(start: Start, time: Moment, tolerance: Duration, tick: Int) -> Bool {
+spec fn is_start(start: Start, time: Moment, leeway: Leeway, tick: Int) -> Bool {
   start.time * tick == time.micros()
     and start.window.earliest <= start.time <= start.window.latest
     and every moved: Micros {
       (start.window.earliest <= moved <= start.window.latest)
         == (-max_micros <= moved * tick <= max_micros
-          and is_close(time.micros(), moved * tick, tolerance))
+          and is_close(time.micros(), moved * tick, leeway))
     }
 }
 
-spec fn are_starts(starts: [Start], times: [Moment], tolerance: Duration, tick: Int) -> Bool {
+spec fn are_starts(starts: [Start], times: [Moment], leeway: Leeway, tick: Int) -> Bool {
   starts.size == times.size
-    and every row, start in starts { is_start(start, times[row], tolerance, tick) }
+    and every row, start in starts { is_start(start, times[row], leeway, tick) }
 }
 
-proof fn in_micros(start: Start, time: Moment, tolerance: Duration, tick: TickSize, moved: Int) {
-  require is_start(start, time, tolerance, tick),
-    start.window.earliest <= moved <= start.window.latest
-  claim -max_micros <= moved * tick <= max_micros
-    and is_close(time.micros(), moved * tick, tolerance)
+proof fn in_micros(start: Start, time: Moment, leeway: Leeway, tick: TickSize, moved: Int) {
+  require is_start(start, time, leeway, tick), start.window.earliest <= moved <= start.window.latest
+  claim -max_micros <= moved * tick <= max_micros and is_close(time.micros(), moved * tick, leeway)
 }
 
 spec fn Start.moved(self, shift: Int, way: Way) -> Int {
@@ -149,18 +147,18 @@ proof fn no_choice(
   moved: [Int],
   times: [Moment],
   rules: [Rule],
-  tolerance: Duration,
+  leeway: Leeway,
   tick: TickSize,
   starts: [Start],
   later: [Need],
   earlier: [Need],
 ) {
-  require are_starts(starts, times, tolerance, tick)
+  require are_starts(starts, times, leeway, tick)
   require are_least_moves(later, starts, rules, tick, :later)
   require are_least_moves(earlier, starts, rules, tick, :earlier)
-  claim if is_choice(moved, times, rules, tolerance, tick) { have_room(starts, later, earlier) }
+  claim if is_choice(moved, times, rules, leeway, tick) { have_room(starts, later, earlier) }
 
-  if is_choice(moved, times, rules, tolerance, tick) {
+  if is_choice(moved, times, rules, leeway, tick) {
     ticks = moved.map(time => time / tick)
     prove every row, start in starts {
       ticks[row] * tick == moved[row] and start.window.earliest <= ticks[row] <= start.window.latest
@@ -235,13 +233,13 @@ proof fn narrowed_ranges_are_safe(
   nearest: [Moment],
   times: [Moment],
   rules: [Rule],
-  tolerance: Duration,
+  leeway: Leeway,
   tick: TickSize,
   starts: [Start],
   later: [Need],
   earlier: [Need],
 ) {
-  require are_starts(starts, times, tolerance, tick), have_room(starts, later, earlier)
+  require are_starts(starts, times, leeway, tick), have_room(starts, later, earlier)
   require are_enough(shifts_of(later), starts, rules, tick, :later)
   require are_enough(shifts_of(earlier), starts, rules, tick, :earlier)
   require windows.are_narrowed(allowed, ranges, nearest), nearest.size == times.size
@@ -255,17 +253,17 @@ proof fn narrowed_ranges_are_safe(
     }
   }
 
-  claim are_safe(allowed, times, rules, tolerance, tick)
+  claim are_safe(allowed, times, rules, leeway, tick)
 
   prove every row, window in allowed {
     window.has_tick(tick)
-      and is_close(times[row].micros(), window.earliest, tolerance)
-      and is_close(times[row].micros(), window.latest, tolerance)
+      and is_close(times[row].micros(), window.earliest, leeway)
+      and is_close(times[row].micros(), window.latest, leeway)
   } by {
     start = starts[row]
-    in_micros(start, times[row], tolerance, tick, start.time + later[row].shift)
-    in_micros(start, times[row], tolerance, tick, start.time - earlier[row].shift)
-    inside_close(window, ranges[row], nearest[row], times[row], tolerance, tick)
+    in_micros(start, times[row], leeway, tick, start.time + later[row].shift)
+    in_micros(start, times[row], leeway, tick, start.time - earlier[row].shift)
+    inside_close(window, ranges[row], nearest[row], times[row], leeway, tick)
   }
 
   prove every rule in rules { rule.is_ensured(times, allowed) } by {
@@ -290,15 +288,15 @@ proof fn inside_close(
   range: Window,
   nearest: Moment,
   time: Moment,
-  tolerance: Duration,
+  leeway: Leeway,
   tick: TickSize,
 ) {
-  require is_close(time.micros(), range.earliest, tolerance),
-    is_close(time.micros(), range.latest, tolerance)
+  require is_close(time.micros(), range.earliest, leeway),
+    is_close(time.micros(), range.latest, leeway)
   require range.earliest <= window.earliest <= nearest.micros() <= window.latest <= range.latest
   require nearest.micros() % tick == 0
-  claim is_close(time.micros(), window.earliest, tolerance)
-    and is_close(time.micros(), window.latest, tolerance)
+  claim is_close(time.micros(), window.earliest, leeway)
+    and is_close(time.micros(), window.latest, leeway)
   claim window.has_tick(tick)
 }
 
