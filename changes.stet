@@ -61,7 +61,7 @@ pub fn Archive.add(
   claim terminates
 
   @check_totals(kinds)
-  check_log(kinds.size + events.size, links, tolerance)
+  check_log(kinds.size + events.size, links, tolerance, 1m)
 
   leeway = Leeway { tolerance }
   new_kinds = events.map(event => event.kind)

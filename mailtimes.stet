@@ -21,7 +21,7 @@ pub data Event { kind: Kind, time: Moment }
 pub type Link = windows.Link
 
 // `no_such_row` has the position of the link that names a row past the last event.
-pub type PackError = negative_tolerance | no_such_row(Size)
+pub type PackError = negative_tolerance | no_such_row(Size) | nonpositive_interval
 pub type OpenError = container.OpenError
 
 // The kinds that were given for the stored rows don't have as many of `kind` as the archive does.
@@ -32,6 +32,7 @@ PackError is Shown {
     match self {
       :negative_tolerance => "the tolerance is negative"
       :no_such_row(link) => "link {link} names a row that has no event"
+      :nonpositive_interval => "the reporting interval isn't above zero"
     }
   }
 }
@@ -47,13 +48,18 @@ pub type Archive { bytes: List<u8>, unit: TickSize, streams: List<Stream> }
   where streams.size == container.stream_count
   claim container.tick_sizes.has(@unit) and every events in @streams { events.is_in_unit(@unit) }
 
-// Packs the events' times. Each may move by up to `tolerance`, but stays in its minute, and stays
-// on the same side of every event that it's linked to.
-pub fn pack(events: [Event], links: [Link], tolerance: Duration) -> Archive fails PackError {
-  claim fails == (tolerance < 0s or links.any(link => max(link.earlier, link.later) >= events.size))
+// Packs the events' times. Each may move by up to `tolerance`, but stays in its minute and in its
+// reporting interval, and stays on the same side of every event that it's linked to. Intervals lie
+// end to end from the start of Unix time, so the default asks for nothing more than the minute.
+pub fn pack(events: [Event], links: [Link], tolerance: Duration, interval: Duration = 1m) -> Archive
+    fails PackError {
+  claim fails
+    == (tolerance < 0s
+      or interval <= 0s
+      or links.any(link => max(link.earlier, link.later) >= events.size))
   claim if succeeds {
     moved = result.unpack(events.map(event => event.kind))
-    is_faithful(events, links, Leeway { tolerance }, moved)
+    is_faithful(events, links, Leeway { tolerance, interval }, moved)
   }
 
   // Each kind's stream has that kind's events, each in its own minute.
@@ -69,9 +75,9 @@ pub fn pack(events: [Event], links: [Link], tolerance: Duration) -> Archive fail
   claim never panics
   claim terminates
 
-  check_log(events.size, links, tolerance)
+  check_log(events.size, links, tolerance, interval)
 
-  leeway = Leeway { tolerance }
+  leeway = Leeway { tolerance, interval }
   kinds = events.map(event => event.kind)
   times = parallel.map(events, event => event.time)
   allowed = windows.of_events(times, links, leeway)
@@ -87,11 +93,15 @@ pub fn pack(events: [Event], links: [Link], tolerance: Duration) -> Archive fail
   archive
 }
 
-fn check_log(rows: Int, links: [Link], tolerance: Duration) fails PackError {
-  claim fails == (tolerance < 0s or links.any(link => max(link.earlier, link.later) >= rows))
+fn check_log(rows: Int, links: [Link], tolerance: Duration, interval: Duration) fails PackError {
+  claim fails
+    == (tolerance < 0s
+      or interval <= 0s
+      or links.any(link => max(link.earlier, link.later) >= rows))
   claim never panics
 
   if tolerance < 0s { fail :negative_tolerance }
+  if interval <= 0s { fail :nonpositive_interval }
   if links.find_where(link => max(link.earlier, link.later) >= rows) is some(at) {
     fail :no_such_row(at)
   }

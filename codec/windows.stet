@@ -1,11 +1,9 @@
 // Works out how far each event may move. Any choice of one time from each window keeps the
-// package's promises, so the code that fits runs needn't know about tolerances, minutes or links.
+// package's promises, so the code that fits runs needn't know what they are.
 
 must only panic explicitly
 
 import parallel
-
-const minute = 60_000_000
 
 // The last Moment. Its minute goes on after it, but no event can be moved there.
 pub const max_micros = 1 << 59
@@ -19,7 +17,8 @@ pub data Window { earliest: Micros, latest: Micros }
 pub data Link { earlier: Size, later: Size }
 
 // How far one call lets its events move. They stay in their minutes too.
-pub data Leeway { tolerance: Duration } where tolerance >= 0s
+pub data Leeway { tolerance: Duration, interval: Duration = 1m }
+  where tolerance >= 0s and interval > 0s
 
 pub fn Window.has(self, time: Moment) -> Bool { @earliest <= time.micros() <= @latest }
 
@@ -37,6 +36,12 @@ pub spec fn are_inside(times: [Int], windows: [Window]) -> Bool {
 pub spec fn is_close(original: Int, moved: Int, leeway: Leeway) -> Bool {
   -leeway.tolerance.micros() <= moved - original <= leeway.tolerance.micros()
     and moved.floor_div(60_000_000) == original.floor_div(60_000_000)
+    and is_same_interval(original, moved, leeway.interval)
+}
+
+// Intervals lie end to end from the start of Unix time, forwards and backwards.
+pub spec fn is_same_interval(a: Int, b: Int, interval: Duration) -> Bool {
+  interval > 0s and a.floor_div(interval.micros()) == b.floor_div(interval.micros())
 }
 
 // Whether two linked events that were at `a` and `b` are in the same order at `new_a` and `new_b`.
@@ -117,18 +122,23 @@ pub spec fn are_narrowed(windows: [Window], wider: [Window], times: [Moment]) ->
   }
 }
 
-// Returns the widest window that the tolerance and the minute allow.
+// Returns the widest window that the tolerance, the minute and the interval allow.
 pub fn around(time: Moment, leeway: Leeway) -> Window {
   claim is_safe(result, time, leeway)
   claim result.earliest == -max_micros or not is_close(time.micros(), result.earliest - 1, leeway)
   claim result.latest == max_micros or not is_close(time.micros(), result.latest + 1, leeway)
 
   (own, reach) = (time.micros(), leeway.tolerance.micros())
-  minute_start = own.floor_div(minute) * minute
-  Window {
-    earliest: max(own - reach, max(minute_start, -max_micros)),
-    latest: min(own + reach, min(minute_start + minute - 1, max_micros)),
-  }
+  near = Window { earliest: max(own - reach, -max_micros), latest: min(own + reach, max_micros) }
+  near.cut_to_interval(time, 1m).cut_to_interval(time, leeway.interval)
+}
+
+// Returns the part of the window that's in the same interval as `time`.
+inline fn Window.cut_to_interval(self, time: Moment, interval: Duration) -> Window {
+  require interval > 0s
+
+  start = time.micros() - time.micros().floor_mod(interval.micros())
+  Window { earliest: max(@earliest, start), latest: min(@latest, start + interval.micros() - 1) }
 }
 
 // Returns the multiples of `tick` that are in the window, as counts of ticks.

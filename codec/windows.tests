@@ -16,6 +16,17 @@ test "a window stops at the edges of its minute, even before 1970" {
   expect ends([-1], [], 1h) == [(-60_000_000, -1)]
 }
 
+test "a window stops at the edge of its interval or its minute, whichever is nearer" {
+  leeway = Leeway { tolerance: 1h, interval: 7s }
+  expect around(Moment.from_ms(57_000), leeway)
+    == Window { earliest: 56_000_000, latest: 59_999_999 }
+  expect around(Moment.from_ms(62_999), leeway)
+    == Window { earliest: 60_000_000, latest: 62_999_999 }
+  expect around(Moment.from_ms(63_000), leeway)
+    == Window { earliest: 63_000_000, latest: 69_999_999 }
+  expect around(Moment.from_ms(-7000), leeway) == Window { earliest: -7_000_000, latest: -1 }
+}
+
 test "linked events share the time between them, whichever way the link points" {
   expect ends([5000, 5200], [each((0, 1), (1, 0))], 1s)
     == [(4_000_000, 5_100_000), (5_100_001, 6_200_000)]

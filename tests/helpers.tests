@@ -30,14 +30,21 @@ pub fn varied_events() -> List<Event> {
 }
 
 // Packs the events, opens the bytes afresh, and checks every promise.
-pub fn packed(events: [Event], links: [Link], tolerance: Duration) -> Archive {
-  archive = Archive.open(mailtimes.pack(events, links, tolerance).bytes())
+pub fn packed(
+  events: [Event],
+  links: [Link],
+  tolerance: Duration,
+  interval: Duration? = none,
+) -> Archive {
+  fresh = match interval {
+    some(length) => mailtimes.pack(events, links, tolerance, interval: length)
+    none => mailtimes.pack(events, links, tolerance)
+  }
+
+  archive = Archive.open(fresh.bytes())
   moved = archive.unpack(events.map(event => event.kind))
   expect moved.size == events.size
-  for row, event in events {
-    expect (moved[row] - event.time).abs() <= tolerance
-    expect moved[row].seconds().floor_div(60) == event.time.seconds().floor_div(60)
-  }
+  for row, event in events { expect_close(event.time, moved[row], tolerance, interval) }
 
   for link in links {
     (a, b) = (link.earlier, link.later)
@@ -48,6 +55,14 @@ pub fn packed(events: [Event], links: [Link], tolerance: Duration) -> Archive {
 
   expect_exact_counts(archive)
   archive
+}
+
+fn expect_close(original: Moment, moved: Moment, tolerance: Duration, interval: Duration?) {
+  expect (moved - original).abs() <= tolerance
+  expect moved.seconds().floor_div(60) == original.seconds().floor_div(60)
+  if interval?.micros() is some(length) {
+    expect moved.micros().floor_div(length) == original.micros().floor_div(length)
+  }
 }
 
 // Compares the archive's counts with its decoded times, on both sides of some of those times, or of

@@ -2,6 +2,7 @@ import mailtimes { Event, Kind, KindMismatch, Link }
 import ./helpers { at_ms, attempts, noon, packed }
 
 type Tolerance = Duration where it >= 0s
+type Interval = Duration where it > 0s
 type NearMinute = Int where -20 <= it <= 20
 
 fn links_among(size: Size, pairs: [(u8, u8)]) -> List<Link> {
@@ -25,6 +26,28 @@ test "linked events that crowd around a minute's edge keep the promises" (
   for tick in [1us, 1ms, 1s] {
     events = rows.map(((kind, offset)) => Event { kind, time: noon + tick * offset })
     _ = packed(events, links_among(events.size, pairs), tick * Int(ticks))
+  }
+}
+
+test "any events can be packed with any interval, and stay in it" (
+  events: List<Event>,
+  pairs: List<(u8, u8)>,
+  tolerance: Tolerance,
+  interval: Interval,
+) {
+  _ = packed(events, links_among(events.size, pairs), tolerance, interval)
+}
+
+test "linked events stay in intervals that needn't fit their unit or their minute" (
+  rows: List<(Kind, NearMinute)>,
+  pairs: List<(u8, u8)>,
+  ticks: u8,
+  quarters: u8,
+) {
+  for tick in [4us, 1ms, 1s] {
+    events = rows.map(((kind, offset)) => Event { kind, time: noon + tick * offset })
+    interval = tick * (1 + Int(quarters) % 64) / 4
+    _ = packed(events, links_among(events.size, pairs), tick * Int(ticks), interval)
   }
 }
 
@@ -99,6 +122,7 @@ test "kinds that don't match the archive are refused" {
 
 test "a failure says what was wrong" {
   expect "{mailtimes.PackError.no_such_row(4)}" == "link 4 names a row that has no event"
+  expect "{mailtimes.PackError.nonpositive_interval}" == "the reporting interval isn't above zero"
   expect "{mailtimes.OpenError.too_many_events(9)}"
     == "the archive has more events than max_events, which is 9"
   expect "{KindMismatch { kind: :delay, given: 2, stored: 3 }}"

@@ -1,0 +1,79 @@
+// Reporting intervals, and the counts that they keep true.
+
+import mailtimes { Archive, Event, Kind, Link }
+import random
+import ../bench/traffic { Log }
+import ./helpers { at, attempts, dawn, logged, packed }
+
+// Messages at random times in one hour, in rows by message. Each answer is linked to its attempt.
+fn random_hour(from: Moment, messages: Size) -> Log {
+  var rng = random.new(from.seconds()), log = Log {}
+  for message in 0..messages {
+    delay = 1 + rng.below(2000)
+    sent = from + 1ms * rng.below(3_600_000 - delay)
+    answer: Kind = if rng.chance(0.1) { :delay } else { :acceptance }
+    log.events.push(Event { kind: :attempt, time: sent })
+    log.events.push(Event { kind: answer, time: sent + 1ms * delay })
+    log.links.push(Link { earlier: 2 * message, later: 2 * message + 1 })
+  }
+
+  log
+}
+
+// Checks that each kind's histogram from 09:00 is that of the original events.
+fn expect_true_counts(archive: Archive, originals: [Event], width: Duration, buckets: Size) {
+  nine = at("09:00:00")
+  for kind in Kind.all {
+    var expected = List.filled(buckets, 0)
+    for event in originals {
+      if event.kind == kind { expected[(event.time - nine) / width] += 1 }
+    }
+
+    expect archive.histogram(kind, nine, width, buckets) == expected
+  }
+}
+
+test "histograms by the interval, or by a multiple of it, are those of the originals" {
+  log = random_hour(at("09:00:00"), 50_000)
+  archive = packed(log.events, log.links, 5s, interval: 10s)
+  expect_true_counts(archive, log.events, 10s, 360)
+  expect_true_counts(archive, log.events, 30s, 120)
+}
+
+test "an interval has its first instant, and not the next one's" {
+  events = [logged(:attempt, "09:00:09.999"), logged(:attempt, "09:00:10.000")]
+  archive = packed(events, [], 5s, interval: 10s)
+  times = archive.times(:attempt)
+  expect at("09:00:04.999") <= times[0] <= at("09:00:09.999")
+  expect at("09:00:10.000") <= times[1] <= at("09:00:15.000")
+  expect archive.count(:attempt, at("09:00:00"), at("09:00:10")) == 1
+}
+
+test "nothing moves if the interval is no longer than the log's unit" {
+  events = ["09:00:03", "09:00:04", "09:00:08"].map(clock => logged(:attempt, clock))
+  archive = packed(events, [], 30s, interval: each(1s, 250ms))
+  expect archive.times(:attempt) == events.map(event => event.time)
+}
+
+test "intervals go backwards from the start of Unix time too" {
+  archive = packed([Event { kind: :attempt, time: Moment.from_ms(-1) }], [], 30s, interval: 10s)
+  expect -10_000 <= archive.times(:attempt)[0].ms() <= -1
+}
+
+test "an interval may reach past either end of time" {
+  longest = (1 << 60) * 1us
+  ends = [dawn, dawn + longest].map(time => Event { kind: :delay, time })
+  _ = packed(ends, [Link { earlier: 0, later: 1 }], longest, each(1us, 7s, longest - 1us, longest))
+}
+
+test "an interval of zero or less is refused, with events or without" {
+  (events, interval) = (attempts([0, 1][..each(0, 2)]), each(0s, -10s))
+  expect mailtimes.pack(events, [], 1s, interval) fails :nonpositive_interval
+}
+
+test "busy traffic by ten seconds takes under a tenth of its exact size" {
+  set_time_limit(120s)
+  log = traffic.generate(:busy, 1_000_000, 1)
+  by_interval = mailtimes.pack(log.events, log.links, 1s, interval: 10s)
+  expect by_interval.bytes().size * 10 < mailtimes.pack(log.events, log.links, 0s).bytes().size
+}
