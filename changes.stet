@@ -17,21 +17,23 @@ NoSuchRow is Shown {
 pub data Removal { archive: Archive, rows: List<Int> }
 
 // Returns the archive with a batch of events after its rows. `kinds` has the kind of every stored
-// row, and links number the new rows on from those. The batch gets every promise of `pack`. If a
-// link has one stored row, its later event comes back strictly after its earlier one, and if it has
-// two, it's ignored.
+// row, and links number the new rows on from those. The batch gets every promise of `pack`, with
+// its own tolerance and reporting interval. If a link has one stored row, its later event comes
+// back strictly after its earlier one, and if it has two, it's ignored.
 pub fn Archive.add(
   self,
   kinds: [Kind],
   events: [Event],
   links: [Link],
   tolerance: Duration,
+  interval: Duration = 1m,
 ) -> Archive fails KindMismatch | PackError | Clash {
   spec stored = @row_micros(kinds)
   spec all_kinds = kinds + events.map(event => event.kind)
   spec unit = min(@unit, unit_of(events.map(event => event.time)))
   spec is_valid = @has_totals(kinds)
     and tolerance >= 0s
+    and interval > 0s
     and every link in links { max(link.earlier, link.later) < all_kinds.size }
 
   // The stored rows keep their times, and the new ones keep every promise.
@@ -39,7 +41,7 @@ pub fn Archive.add(
   claim if succeeds { result.row_micros(all_kinds)[..kinds.size] == stored }
   claim if succeeds {
     moved = result.row_micros(all_kinds)[kinds.size..]
-    is_added(stored, events, links, Leeway { tolerance }, moved)
+    is_added(stored, events, links, Leeway { tolerance, interval }, moved)
   }
 
   claim if succeeds { result.unit == unit and result.is_saved() }
@@ -47,7 +49,7 @@ pub fn Archive.add(
   // A valid batch is accepted if any choice of times in the unit would do.
   claim every moved: List<Int> {
     if is_valid
-        and is_added(stored, events, links, Leeway { tolerance }, moved)
+        and is_added(stored, events, links, Leeway { tolerance, interval }, moved)
         and pushing.are_ticks(moved, unit) {
       succeeds
     }
@@ -61,9 +63,9 @@ pub fn Archive.add(
   claim terminates
 
   @check_totals(kinds)
-  check_log(kinds.size + events.size, links, tolerance, 1m)
+  check_log(kinds.size + events.size, links, tolerance, interval)
 
-  leeway = Leeway { tolerance }
+  leeway = Leeway { tolerance, interval }
   new_kinds = events.map(event => event.kind)
   times = events.map(event => event.time)
   rules = @rules_of(kinds, links)

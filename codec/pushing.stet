@@ -27,7 +27,7 @@ pub Clash is Shown {
   }
 }
 
-// A new event's time, and the window that its tolerance and minute allow, in ticks.
+// A new event's time, and the window that its leeway and minute allow, in ticks.
 type Start { time: Micros, window: Window }
 
 type Way = later | earlier
@@ -40,7 +40,7 @@ type Need { shift: Shift, link: Size? }
 // The event at `from` can move `slack` ticks toward the one at `to` before it pushes it.
 type Push { from: Size, to: Size, slack: Shift } where slack >= 0
 
-// Any choice of one time from each window keeps the tolerance, the minutes and the rules.
+// Any choice of one time from each window keeps the leeway, the minutes and the rules.
 pub fn of_batch(times: [Moment], rules: [Rule], leeway: Leeway, tick: TickSize) -> List<Window>
     fails Clash {
   proved require every time in times { time.micros() % tick == 0 }
@@ -310,7 +310,7 @@ pub spec fn Rule.holds(self, times: [Moment], moved: [Int]) -> Bool {
   }
 }
 
-// Whether `moved` keeps the tolerance, the minutes and the rules.
+// Whether `moved` keeps the leeway, the minutes and the rules.
 pub spec fn is_faithful(moved: [Int], times: [Moment], rules: [Rule], leeway: Leeway) -> Bool {
   moved.size == times.size
     and every row, time in times { is_close(time.micros(), moved[row], leeway) }

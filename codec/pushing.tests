@@ -19,12 +19,15 @@ fn keeps(rule: Rule, times: [Moment], moved: [Moment]) -> Bool {
   }
 }
 
-// Every way to give the events whole seconds that are within the tolerance and in their minutes.
-fn choices(times: [Moment], tolerance: Duration) -> List<List<Moment>> {
+// Every way to give the events whole seconds that are within the tolerance, and in their minutes
+// and their intervals.
+fn choices(times: [Moment], tolerance: Duration, interval: Duration) -> List<List<Moment>> {
   var all: List<List<Moment>> = [[]]
   for time in times {
     near = List.filled_by(5, i => time + 1s * (i - 2)).filter(moved => {
-      (moved - time).abs() <= tolerance and moved.round_down(1m) == time.round_down(1m)
+      (moved - time).abs() <= tolerance
+        and moved.round_down(1m) == time.round_down(1m)
+        and moved.round_down(interval) == time.round_down(interval)
     })
 
     all = all.flat_map(chosen => near.map(moved => chosen + [moved]))
@@ -38,8 +41,26 @@ test "a batch is refused just when no choice of times works, and the link named 
   drawn: List<Drawn>,
   half_seconds: u8,
 ) {
+  compare_with_every_choice(seconds, drawn, 500ms * Int(half_seconds % 6), 1m)
+}
+
+test "an interval only makes a batch be refused if it leaves no choice of times" (
+  seconds: [Second; 4],
+  drawn: List<Drawn>,
+  half_seconds: u8,
+) {
+  for interval in [250ms, 1500ms, 2s, 3s, 90s] {
+    compare_with_every_choice(seconds, drawn, 500ms * Int(half_seconds % 6), interval)
+  }
+}
+
+fn compare_with_every_choice(
+  seconds: [Second; 4],
+  drawn: [Drawn],
+  tolerance: Duration,
+  interval: Duration,
+) {
   times = seconds.map(count => second(count))
-  tolerance = 500ms * Int(half_seconds % 6)
   rules: List<Rule> = drawn.first_items(7).map(rule => match rule {
     :between(earlier, later) => Rule.between(Link { earlier, later })
     :after(row, shift, is_late) => Rule.after(row, second(seconds[row] + shift / 2, is_late))
@@ -47,12 +68,12 @@ test "a batch is refused just when no choice of times works, and the link named 
   })
 
   // Each choice is a mask of the rules that it breaks.
-  all = choices(times, tolerance)
+  all = choices(times, tolerance, interval)
   broken = all.map(moved => {
     List.filled_by(rules.size, at => Int(not keeps(rules[at], times, moved)) << at).sum()
   })
 
-  allowed = of_batch(times, rules, Leeway { tolerance }, 1_000_000) catch Clash { link } {
+  allowed = of_batch(times, rules, Leeway { tolerance, interval }, 1_000_000) catch Clash { link } {
     expect rules[link] is :after(_, _) | :before(_, _)
     expect not broken.has(0)
 
@@ -79,7 +100,7 @@ test "a batch is refused just when no choice of times works, and the link named 
 }
 
 test "a link that's too much by itself is named, and not one that only stands in its way" {
-  leeway = Leeway { tolerance: 1s }
+  leeway = Leeway { tolerance: 1s, interval: 1m }
   rules: [Rule] = [:before(0, second(30)), :after(0, second(31))]
   expect of_batch([second(30)], rules, leeway, 1_000_000) fails Clash { link: 1 }
   mirrored: [Rule] = [:after(0, second(30)), :before(0, second(29))]
@@ -96,6 +117,6 @@ test "a push goes down a long chain or across a wide fan, however the links are 
 
   for row in 0..size { rules.push(:after(row, second(11) - 1us * row)) }
   if each(false, true) { rules.reverse() }
-  allowed = of_batch(times, rules, Leeway { tolerance: 2s }, 1)
+  allowed = of_batch(times, rules, Leeway { tolerance: 2s, interval: 1m }, 1)
   expect allowed.all(window => window.earliest > second(11).micros())
 }

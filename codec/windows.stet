@@ -17,8 +17,7 @@ pub data Window { earliest: Micros, latest: Micros }
 pub data Link { earlier: Size, later: Size }
 
 // How far one call lets its events move. They stay in their minutes too.
-pub data Leeway { tolerance: Duration, interval: Duration = 1m }
-  where tolerance >= 0s and interval > 0s
+pub data Leeway { tolerance: Duration, interval: Duration } where tolerance >= 0s and interval > 0s
 
 pub fn Window.has(self, time: Moment) -> Bool { @earliest <= time.micros() <= @latest }
 

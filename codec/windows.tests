@@ -2,7 +2,7 @@
 fn ends(times: [Int], links: [(Size, Size)], tolerance: Duration) -> List<(Int, Int)> {
   moments = times.map(ms => Moment.from_ms(ms))
   linked = links.map(((earlier, later)) => Link { earlier, later })
-  windows = of_events(moments, linked, Leeway { tolerance })
+  windows = of_events(moments, linked, Leeway { tolerance, interval: 1m })
   windows.map(window => (Int(window.earliest), Int(window.latest)))
 }
 

@@ -11,7 +11,7 @@ table Unit    | tick: Duration {
   microsecond | 1us
 }
 
-data Batch { unit: Unit, rows: List<(Kind, Offset)>, tolerance: u8 }
+data Batch { unit: Unit, rows: List<(Kind, Offset)>, tolerance: u8, half_ticks: u8? }
 
 type Step =
   | add(Batch, List<(u8, u8)>)
@@ -28,15 +28,17 @@ fn Batch.events(self) -> List<Event> {
 
 fn Batch.slack(self) -> Duration { @unit.tick * Int(@tolerance) }
 
+fn Batch.interval(self) -> Duration? { @unit.tick * (2 + Int(try @half_ticks) % 30) / 2 }
+
 // Drops each link that's named in a refusal, as README.md suggests, until the batch is accepted.
 fn add_with_any_links(table: Table, batch: Batch, pairs: [(u8, u8)]) -> Table {
   (stored, size) = (table.kinds.size, table.kinds.size + batch.events().size)
-  if size == 0 { return table.add([], [], batch.slack()) }
+  if size == 0 { return table.add([], [], batch.slack(), batch.interval()) }
 
   var links =
     pairs.map(((a, b)) => Link { earlier: size - 1 - a % size, later: size - 1 - b % size })
   loop {
-    return table.add(batch.events(), links, batch.slack()) catch Clash { link } {
+    return table.add(batch.events(), links, batch.slack(), batch.interval()) catch Clash { link } {
       expect (links[link].earlier < stored) != (links[link].later < stored)
       _ = links.remove(link)
       continue
@@ -49,8 +51,8 @@ test "no series of changes moves a stored event, or makes a count wrong" (steps:
   for step in steps.first_items(12) {
     table = match step {
       :add(batch, pairs) => add_with_any_links(table, batch, pairs)
-      :append(batch) => table.join(Table.of(batch.events(), batch.slack()))
-      :prepend(batch) => Table.of(batch.events(), batch.slack()).join(table)
+      :append(batch) => table.join(Table.of(batch.events(), batch.slack(), batch.interval()))
+      :prepend(batch) => Table.of(batch.events(), batch.slack(), batch.interval()).join(table)
       :remove(rows) => table.remove(rows.map(row => Int(row)).filter(row => row < table.kinds.size))
       :cut(unit, offset) => table.remove_before(noon + unit.tick * offset)
       :reopen => table.reopened()

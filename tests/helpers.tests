@@ -82,8 +82,8 @@ pub fn expect_exact_counts(archive: Archive) {
 // What a user keeps: an archive, and each row's kind. `times` is what the rows should decode as.
 pub data Table { archive: Archive, kinds: List<Kind>, times: List<Moment> }
 
-pub fn Table.of(events: [Event], tolerance: Duration = 0s) -> Table {
-  archive = packed(events, [], tolerance)
+pub fn Table.of(events: [Event], tolerance: Duration = 0s, interval: Duration? = none) -> Table {
+  archive = packed(events, [], tolerance, interval)
   kinds = events.map(event => event.kind)
   Table { archive, kinds, times: archive.unpack(kinds) }
 }
@@ -102,15 +102,24 @@ pub fn Table.checked(archive: Archive, kinds: [Kind], times: [Moment]) -> Table 
 pub fn Table.reopened(self) -> Table { Table { ..self, archive: Archive.open(@archive.bytes()) } }
 
 // Adds a batch, and checks every promise about it.
-pub fn Table.add(self, events: [Event], links: [Link], tolerance: Duration) -> Table {
-  archive = @archive.add(@kinds, events, links, tolerance)
+pub fn Table.add(
+  self,
+  events: [Event],
+  links: [Link],
+  tolerance: Duration,
+  interval: Duration? = none,
+) -> Table {
+  archive = match interval {
+    some(length) => @archive.add(@kinds, events, links, tolerance, interval: length)
+    none => @archive.add(@kinds, events, links, tolerance)
+  }
+
   kinds = @kinds + events.map(event => event.kind)
   moved = archive.unpack(kinds)
   stored = @kinds.size
   expect moved[..stored] == @times
   for row, event in events {
-    expect (moved[stored + row] - event.time).abs() <= tolerance
-    expect moved[stored + row].seconds().floor_div(60) == event.time.seconds().floor_div(60)
+    expect_close(event.time, moved[stored + row], tolerance, interval)
   }
 
   for link in links {

@@ -1,9 +1,9 @@
 // Reporting intervals, and the counts that they keep true.
 
-import mailtimes { Archive, Event, Kind, Link }
+import mailtimes { Archive, Clash, Event, Kind, Link, PackError }
 import random
 import ../bench/traffic { Log }
-import ./helpers { at, attempts, dawn, logged, packed }
+import ./helpers { Table, at, attempts, dawn, logged, packed }
 
 // Messages at random times in one hour, in rows by message. Each answer is linked to its attempt.
 fn random_hour(from: Moment, messages: Size) -> Log {
@@ -69,6 +69,58 @@ test "an interval may reach past either end of time" {
 test "an interval of zero or less is refused, with events or without" {
   (events, interval) = (attempts([0, 1][..each(0, 2)]), each(0s, -10s))
   expect mailtimes.pack(events, [], 1s, interval) fails :nonpositive_interval
+  expect Table.of(attempts([5])).add(events, [], 1s, interval) fails PackError.nonpositive_interval
+}
+
+test "a link to a stored row can't push an event out of its interval" {
+  table = Table.of([logged(:attempt, "09:00:09.999")])
+  (answer, links) = ([logged(:acceptance, "09:00:09.500")], [Link { earlier: 0, later: 1 }])
+  expect table.add(answer, links, 2s, interval: 10s) fails Clash { link: 0 }
+
+  for grown in [table.add(answer, links, 2s, interval: 15s), table.add(answer, links, 2s)] {
+    expect grown.times[0] == at("09:00:09.999")
+    expect at("09:00:10.000") <= grown.times[1] <= at("09:00:11.500")
+  }
+}
+
+test "a push along a chain stops at the start of an interval too" {
+  table = Table.of([logged(:acceptance, "09:00:10.001")])
+  events = [logged(:delay, "09:00:10.200"), logged(:attempt, "09:00:10.300")]
+  links = [Link { earlier: 1, later: 2 }, Link { earlier: 2, later: 0 }]
+  expect table.add(events, links, 2s, interval: 10s) fails Clash { link: 1 }
+  expect table.add(events, links, 2s, interval: 15s).times[1] < at("09:00:10")
+}
+
+test "a batch takes the archive's finer unit if its own would leave the interval" {
+  table = Table.of([logged(:attempt, "09:00:09.998")])
+  (answer, links) = ([logged(:acceptance, "09:00:09")], [Link { earlier: 0, later: 1 }])
+  expect table.add(answer, links, 1s, interval: 15s).times[1] == at("09:00:10")
+  expect table.add(answer, links, 1s, interval: 10s).times[1] == at("09:00:09.999")
+}
+
+test "an archive's interval doesn't bind a later batch" {
+  table = Table.of([logged(:attempt, "09:00:09.999")], interval: 10s)
+  grown = table.add([logged(:acceptance, "09:00:09.500")], [Link { earlier: 0, later: 1 }], 500ms)
+  expect grown.times[1] == at("09:00:10")
+}
+
+test "counts by a multiple of every batch's interval stay true after a join and a removal" {
+  (first, second, third) = (
+    random_hour(at("09:00:00"), 10_000).events,
+    random_hour(at("10:00:00"), 10_000).events,
+    random_hour(at("11:00:00"), 10_000).events,
+  )
+
+  events = first + second + third
+  kinds = events.map(event => event.kind)
+  rows = List.filled_by(events.size, row => row)
+  archive = mailtimes.pack(first, [], 5s, interval: 10s)
+    .add(kinds[..first.size], second, [], 5s, interval: 15s)
+    .join(mailtimes.pack(third, [], 5s, interval: 30s))
+    .remove(kinds, rows.filter(row => row % 100 == 99))
+
+  remaining = rows.filter(row => row % 100 != 99).map(row => events[row])
+  expect_true_counts(Archive.open(archive.bytes()), remaining, 30s, 360)
 }
 
 test "busy traffic by ten seconds takes under a tenth of its exact size" {
