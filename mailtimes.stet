@@ -2,7 +2,7 @@
 
 pub module
 
-part changes, proofs/changes, proofs/mailtimes
+part changes, intervals, proofs/changes, proofs/mailtimes
 
 import parallel
 import system
@@ -11,7 +11,7 @@ import ./codec/pieces { Piece, number_before }
 import ./codec/pushing { Rule }
 import ./codec/stream { Stream }
 import ./codec/trimming { kept }
-import ./codec/windows { Leeway, Window, is_close, is_same_order }
+import ./codec/windows { Leeway, Window, is_close, is_same_interval, is_same_order }
 
 pub type Kind = attempt | delay | acceptance
 pub data Event { kind: Kind, time: Moment }
@@ -65,7 +65,7 @@ pub fn pack(events: [Event], links: [Link], tolerance: Duration, interval: Durat
   // Each kind's stream has that kind's events, each in its own minute.
   claim if succeeds {
     every kind: Kind {
-      keeps_minutes(events, result.streams[Int(kind)].micros(), kind)
+      keeps_intervals(events, result.streams[Int(kind)].micros(), kind, 1m)
     }
   }
 
@@ -85,9 +85,15 @@ pub fn pack(events: [Event], links: [Link], tolerance: Duration, interval: Durat
 
   archive = write_checked(encode(kinds, allowed, tick), kinds, allowed)
   prove every kind: Kind {
-    keeps_minutes(events, archive.streams[Int(kind)].micros(), kind)
+    keeps_intervals(events, archive.streams[Int(kind)].micros(), kind, 1m)
   } by {
     safe_windows_keep_minutes(archive, events, allowed, leeway, kind)
+  }
+
+  prove every row, time in archive.unpack(kinds) {
+    is_close(events[row].time.micros(), time.micros(), leeway)
+  } by {
+    windows.safe_is_close(allowed[row], times[row], leeway, time.micros())
   }
 
   archive
@@ -112,18 +118,19 @@ pub proof fn whole_minutes_count_the_originals(
   events: [Event],
   links: [Link],
   tolerance: Duration,
+  interval: Duration,
   kind: Kind,
   from: Moment,
   until: Moment,
 ) {
   require from.micros() % 60_000_000 == 0, until.micros() % 60_000_000 == 0
-  claim if pack(events, links, tolerance) returns archive {
+  claim if pack(events, links, tolerance, interval) returns archive {
     archive.count(kind, from, until)
       == events.count(event => event.kind == kind and from <= event.time < until)
   }
 
-  if pack(events, links, tolerance) returns archive {
-    same_minutes(events, archive.streams[Int(kind)].micros(), kind, from, until, events.size)
+  if pack(events, links, tolerance, interval) returns archive {
+    same_intervals(events, archive.streams[Int(kind)].micros(), kind, 1m, from, until, events.size)
   }
 }
 
@@ -400,5 +407,5 @@ pub proof fn whole_minutes_count_what_remains(
   claim archive.count(kind, from, until)
     == events.count(event => event.kind == kind and from <= event.time < until)
 
-  same_minutes(events, archive.micros(kind), kind, from, until, events.size)
+  same_intervals(events, archive.micros(kind), kind, 1m, from, until, events.size)
 }

@@ -55,6 +55,11 @@ pub spec fn is_safe(window: Window, time: Moment, leeway: Leeway) -> Bool {
     and is_close(time.micros(), window.latest, leeway)
 }
 
+pub proof fn safe_is_close(window: Window, time: Moment, leeway: Leeway, moved: Int) {
+  require is_safe(window, time, leeway), window.earliest <= moved <= window.latest
+  claim is_close(time.micros(), moved, leeway)
+}
+
 pub spec fn are_apart(a: Moment, b: Moment, of_a: Window, of_b: Window) -> Bool {
   if a < b {
     of_a.latest < of_b.earliest

@@ -119,6 +119,18 @@ proof fn kept_of_kind(items: [Int], kinds: [Kind], is_gone: [Bool], kind: Kind) 
   }
 }
 
+proof fn kept_in_intervals(micros: [Int], events: [Event], is_gone: [Bool], interval: Duration) {
+  require are_in_intervals(micros, events, interval), is_gone.size == events.size
+  decreases events.size
+  claim kinds_of(kept(events, is_gone)) == kept(kinds_of(events), is_gone)
+  claim are_in_intervals(kept(micros, is_gone), kept(events, is_gone), interval)
+
+  last = events.size - 1
+  if last >= 0 {
+    kept_in_intervals(micros[..last], events[..last], is_gone[..last], interval)
+  }
+}
+
 spec fn are_rules(rules: [Rule], links: [Link], stored: [Int]) -> Bool {
   rules.size == links.size and every at, link in links { is_rule(rules[at], link, stored) }
 }
