@@ -33,7 +33,6 @@ pub proof fn whole_intervals_count_what_remains(
   claim archive.count(kind, from, until)
     == events.count(event => event.kind == kind and from <= event.time < until)
 
-  rows_in_streams(archive, kinds_of(events))
   same_intervals(events, archive.micros(kind), kind, interval, from, until, events.size)
 }
 
@@ -77,8 +76,6 @@ pub proof fn join_keeps_intervals(
 ) {
   require first.is_true_to(events, interval), second.is_true_to(more, interval)
   claim if first.join(second) returns both { both.is_true_to(events + more, interval) }
-
-  prove kinds_of(events + more) == kinds_of(events) + kinds_of(more)
 
   join_keeps_rows(first, kinds_of(events), second, kinds_of(more))
 }

@@ -169,30 +169,10 @@ proof fn no_choice(
     }
 
     back = Shifts { by_row: range_list(0, starts.size).map(row => starts[row].time - ticks[row]) }
-    prove every rule in rules { rule.is_met(starts, forward, tick, :later) } by {
-      met_in_ticks(rule, starts, forward, tick, :later, times, moved)
-    }
+    prove every rule in rules { rule.is_met(starts, forward, tick, :later) }
 
     prove are_enough(back, starts, rules, tick, :earlier)
   }
-}
-
-proof fn met_in_ticks(
-  rule: Rule,
-  starts: [Start],
-  shifts: Shifts,
-  tick: TickSize,
-  way: Way,
-  times: [Moment],
-  moved: [Int],
-) {
-  require rule.holds(times, moved), starts.size == times.size, shifts.by_row.size == times.size
-  require every row, start in starts {
-    start.time * tick == times[row].micros()
-      and start.moved(shifts.by_row[row], way) * tick == moved[row]
-  }
-
-  claim rule.is_met(starts, shifts, tick, way)
 }
 
 proof fn scaled(a: Int, b: Int, tick: TickSize) {
