@@ -1,11 +1,12 @@
-// Packs five million events of each sort of traffic, checks every promise, and checks that the
-// archives haven't grown.
+// Packs five million events of each sort of traffic, with a reporting interval and without. It
+// checks every promise, and that the archives haven't grown.
 
 import mailtimes { Archive, Kind }
 import ../bench/traffic { Log, Traffic }
 
 const size = 5_000_000
 const tolerance = 1s
+const interval = 10s
 
 table most_bits_per_event(shape: Traffic) -> F64 {
   :campaign   => 0.02
@@ -18,6 +19,17 @@ table most_bits_per_event(shape: Traffic) -> F64 {
   :deferred   => 0.8
 }
 
+table most_bits_with_interval(shape: Traffic) -> F64 {
+  :campaign   => 0.04
+  :busy       => 0.07
+  :light      => 1.9
+  :sparse     => 8.1
+  :throttled  => 0.41
+  :stuck      => 0.11
+  :greylisted => 0.07
+  :deferred   => 0.9
+}
+
 fn main() {
   for shape in Traffic.all {
     log = traffic.generate(shape, size, 2)
@@ -26,6 +38,21 @@ fn main() {
     if bits > most_bits_per_event(shape) { panic("{shape.name} takes {bits} bits an event") }
     check_times(log, archive.unpack(log.events.map(event => event.kind)))
     for kind in Kind.all { check_counts(archive, kind) }
+    check_with_interval(shape, log)
+  }
+}
+
+fn check_with_interval(shape: Traffic, log: Log) {
+  archive = Archive.open(mailtimes.pack(log.events, log.links, tolerance, interval).bytes())
+  bits = F64(archive.bytes().size * 8) / F64(log.events.size)
+  if bits > most_bits_with_interval(shape) { panic("{shape.name} takes {bits} with an interval") }
+
+  moved = archive.unpack(log.events.map(event => event.kind))
+  check_times(log, moved)
+  for row, event in log.events {
+    if moved[row].round_down(interval) != event.time.round_down(interval) {
+      panic("row {row} left its interval")
+    }
   }
 }
 
