@@ -3,7 +3,7 @@ Stores the times of mail attempts, delays and acceptances as steady runs, bursts
 
 - No event is lost. Each stays within your tolerance, and inside its original minute.
 - An event that followed a linked event still follows it.
-- Counts from the archive are exactly the counts of the decoded events.
+- Counts from the archive are exactly the counts of the decoded events. For whole minutes, or a reporting interval that you choose, they're those of the originals.
 - You can add, join and remove events, and a stored time never changes.
 
 ## Using it
@@ -34,7 +34,7 @@ fn main() {
 
 | Call | What it does |
 |-|-|
-| `pack(events, links, tolerance)` | Returns an Archive. With a tolerance of `0s`, nothing moves. |
+| `pack(events, links, tolerance, interval)` | Returns an Archive. With a tolerance of `0s`, nothing moves. The reporting `interval` is optional. |
 | `archive.bytes()` | Returns the bytes to save. |
 | `Archive.open(bytes, max_events)` | Reads them, or fails if they're damaged. One byte can stand for 65,536 events, and crafted ones can take over 500 bytes of memory each, so give `max_events` for bytes that you don't trust. |
 | `archive.count(kind, from, until)` | Counts one kind's events in a period, which includes `from` and not `until`. |
@@ -42,7 +42,7 @@ fn main() {
 | `archive.size(kind)` | Counts all of them. |
 | `archive.times(kind)` | Decodes one kind's times, in the order of their rows. |
 | `archive.unpack(kinds)` | Decodes every row's time, given every row's kind. |
-| `archive.add(kinds, events, links, tolerance)` | Returns the archive with a batch after its rows. |
+| `archive.add(kinds, events, links, tolerance, interval)` | Returns the archive with a batch after its rows. `interval` is optional here too. |
 | `archive.join(other)` | Returns an archive of its rows and then the other's. |
 | `archive.remove(kinds, rows)` | Returns it without those rows. |
 | `archive.remove_before(kinds, cutoff)` | Returns the `archive` without the rows whose stored times are before the cutoff, and those `rows` in rising order. |
@@ -51,11 +51,41 @@ demo/main.stet is a longer example.
 
 - **The archive replaces your table's column of times, and nothing else.** Keep each row's kind and links yourself, and keep the rows in order. If they're reordered, `unpack` gives them each other's times, and can't tell.
 - **Any order of rows works,** but runs are found among neighboring rows of one kind. So list them by time or by message.
-- **Counts for whole minutes are those of the original events.** Counts for other periods are those of the moved ones.
+- **Counts for whole minutes are those of the original events,** and so are counts for whole reporting intervals. Counts for other periods are those of the moved ones.
 - **Don't measure short delays from the decoded times.** Two linked events that are close together have more room to move apart than together, so on average the gap between them grows. With a tolerance of 1 s, a mean of 160 ms came back as about a second.
 - **If all the times are whole seconds or whole milliseconds, so are the decoded ones.** No other unit is kept. A log in hundredths of a second comes back in milliseconds, and rounding those can tie two linked events.
 - **A larger tolerance usually gives a smaller archive, but not always,** since the fitter is greedy.
 - **Pack from the originals.** Packing decoded times again can move them by the tolerance again. Use `add`, `join` and `remove` instead.
+
+## True counts for a reporting interval
+If you chart by something other than whole minutes, give its length as `interval` to `pack` or `add`. Every event of that call then comes back in the interval that it happened in. Carrying on from above:
+
+```stet
+  charted = mailtimes.pack(events, links, tolerance: 5s, interval: 10s)
+  Console.print("{charted.histogram(:attempt, nine, 10s, 3)}")  // [1, 0, 0]
+```
+
+- **It can be any length above zero.** Zero or less fails with `:nonpositive_interval`, even if there are no events. No other interval makes `pack` refuse a log, but one can make `add` refuse a batch that's linked to stored rows.
+- **Intervals lie end to end from the start of Unix time,** forwards and backwards. Each includes its first instant and not the next one's. So start a chart at `time.round_down(interval)`, and make its buckets one or more whole intervals wide.
+- **Events still stay in their minutes,** even with an interval of 7 s or an hour. Giving none is the same as giving `1m`.
+- **It belongs to the call, and the archive doesn't remember it.** Give the same one every time, and a count over whole intervals is that of the originals that remain, after any join or removal too. If batches have different ones, chart by a multiple of them all, such as 30 s for 10 s and 15 s.
+- **For a log that several teams chart,** give an interval that divides each of theirs, such as 5 s for 10 s and 15 s.
+- **It can't mend events that are already stored.** Pack those again from the originals.
+
+Events near the edge of an interval have less room to move, so a shorter one takes more bytes. These are bits an event, for ten million events within 1 s:
+
+| Traffic | No interval | 30 s | 10 s | 1 s | 100 ms | Packed exactly |
+|-|-:|-:|-:|-:|-:|-:|
+| Paced at 200 messages a second | 0.012 | 0.016 | 0.029 | 0.12 | 0.40 | 3.7 |
+| 100 random messages a second | 0.026 | 0.035 | 0.059 | 0.25 | 0.77 | 5.0 |
+| 2 random messages a second | 1.6 | 1.7 | 1.8 | 2.6 | 4.7 | 10.6 |
+| A random message a minute | 7.6 | 7.7 | 7.9 | 9.5 | 11.5 | 17.5 |
+| One every 5 s, with strays and gaps | 0.38 | 0.38 | 0.39 | 0.38 | 3.0 | 12.3 |
+| 12 messages retried every 15 minutes | 0.004 | 0.004 | 0.098 | 0.35 | 5.3 | 16.6 |
+| 3 tries each, in rows by message | 0.002 | 0.002 | 0.058 | 0.19 | 5.4 | 16.7 |
+| 4 to 96 tries each, in rows by message | 0.75 | 0.78 | 0.85 | 1.7 | 5.9 | 19.5 |
+
+An interval that's no longer than the log's unit leaves no room at all, and costs as much as packing exactly.
 
 ## Keeping an archive up to date
 Each of these gives a new archive and leaves the old one as it was. `kinds` has the kind of every stored row, as for `unpack`. Change your table in the same way: new rows go at the end, and after a removal the rest keep their order and are numbered afresh. Carrying on from above:
@@ -73,16 +103,16 @@ Each of these gives a new archive and leaves the old one as it was. `kinds` has 
   Console.print("{removal.archive.join(archive).size(:attempt)}")  // 4
 ```
 
-- **A batch gets every promise and refusal of `pack`,** with its own tolerance.
+- **A batch gets every promise and refusal of `pack`,** with its own tolerance and interval.
 - **A link between a new row and a stored one is taken at its word.** Its `later` event comes back strictly after its `earlier` one, which may push other new events along. A link between two stored rows is ignored.
 - **An archive's unit is the finest of all the logs that went into it,** even after their rows are removed. A coarser batch still comes back in its own unit, unless its links can only be kept in the archive's.
 - **Older programs can't read what this one writes,** which is version 2 of the format. Archives of version 1 open and can be changed.
 
 ### When a batch is refused
-A stored event may have been moved by its own tolerance, and can't move back. So it can be in the way of a new event that's linked to it. `add` fails with `Clash { link }` if no choice of times in the archive's unit keeps every link, tolerance and minute, and adds nothing. `link` is the position of a link to a stored row that's part of the clash. That happens when:
+A stored event may have been moved by its own tolerance, and can't move back. So it can be in the way of a new event that's linked to it. `add` fails with `Clash { link }` if no choice of times in the archive's unit keeps every link, tolerance, minute and interval, and adds nothing. `link` is the position of a link to a stored row that's part of the clash. That happens when:
 
 - the new event, or one that it pushes along, would have to move further than the batch's tolerance
-- one of them would have to leave its minute, as when it has to follow an event that's stored at 09:00:59.999, in milliseconds. No tolerance helps with that.
+- one of them would have to leave its minute or its interval, as when it has to follow an event that's stored at 09:00:59.999, in milliseconds. No tolerance helps with that.
 - there's no room between two stored events for the new ones that are linked between them, or the links contradict each other.
 
 **To avoid it, cut your batches between two minutes,** and hold a minute back until all of its events have arrived. A batch is never refused for its links if, in each one to a stored row, the `later` event really was later, and either in a later minute or by more than the stored event's tolerance. If one is refused, try a larger tolerance, or drop the link that's named and add the batch again. That pair may then come back out of order, and another link may be named next.
@@ -103,7 +133,7 @@ These are for ten million made-up events in whole milliseconds, each answer link
 
 `unpack` takes about 40 ms. A count takes about a microsecond when the rows are in order of time. It looks at every run that spans either end of its period, so when each message is a run of its own, it can take about a millisecond. For many periods, call `histogram`, which looks at each run once for each bucket that has any of its events. If that's only an event or so for each bucket, it takes 0.1 to 0.2 s, and decoding is faster.
 
-With ten million events stored, adding 1,000 takes 1 to 5 ms, or up to 15 ms if they're linked to rows all over the archive. A join takes a few milliseconds at most, a cutoff about 0.1 s, and removing rows from every block about as long as `pack`. Adding a batch of ten million takes about 2 s.
+With ten million events stored, adding 1,000 takes 1 to 5 ms, or up to 15 ms if they're linked to rows all over the archive. A join takes a few milliseconds at most, a cutoff about 0.1 s, and removing rows from every block about as long as `pack`. Adding a batch of ten million takes about 2 s. A short interval slows a batch that large if it has many links, to about 13 s with 250 ms. `pack` takes 0.4 s for the same events, so pack and join a huge batch that has no links to stored rows.
 
 - **A joined archive is about as large as its parts,** and smaller if they're small. So is one that's built by adding, unless links to stored rows hem most of a batch in. Adding all of a busy log's answers after their attempts took twice the bytes of the two unlinked, though less than packing them together.
 - **Removing the oldest half frees about half.** It frees less if the archive is only a few hundred bytes, or if the newer half is the costlier one. A cutoff also frees less when it falls inside most messages' own runs: with 4 to 96 tries each, it freed a quarter to a third.
@@ -113,33 +143,36 @@ With ten million events stored, adding 1,000 takes 1 to 5 ms, or up to 15 ms if 
 
     stet build bench/main.stet -o tmp/bench && tmp/bench 10000000 1000
 
+A third argument gives an interval, in milliseconds.
+
 ## How it works
 Each kind is a stream, in blocks of up to 65,536 events. The modules are in codec/.
 
-1. **windows** gives each event the times that it may move to. Linked events whose windows overlap each keep their own side of the point halfway between them.
+1. **windows** gives each event the times that it may move to, within its tolerance, its minute and its interval. Linked events whose windows overlap each keep their own side of the point halfway between them.
 2. **fitting** covers a block with runs. **drafting** and **corridor** find how far evenly spaced times can pass through the windows, and **periods** looks for patterns of up to 256 events. A late, stray or missing event is an exception to its run, and events with no rhythm are left loose.
 3. **settling** picks the roundest numbers that fit, which **numbers** and **range_coder** write in the fewest bits.
 4. **tally** counts a run with a division for each event in its cycle, and corrects that for the exceptions. **buckets** shares a run among the periods of a histogram.
 
 A change keeps the blocks that it doesn't touch, and each block has its own unit. **stream** merges small blocks where two archives meet. **pushing** works out the windows of a batch that's linked to stored events, and **trimming** cuts rows out of runs.
 
-The format is described at the top of container.stet and block_format.stet. Lemmas are in proofs/ and codec/proofs/, and `stet doc FILE --code` prints a module without its proofs.
+The format is described at the top of container.stet and block_format.stet. intervals.stet has the claims about counts by interval. Lemmas are in proofs/ and codec/proofs/, and `stet doc FILE --code` prints a module without its proofs.
 
 ## What's proved
 **Packing**
-- `pack` fails for a negative tolerance or a link to a row that doesn't exist, and packs every other log. It never panics, and always ends.
-- `unpack` then gives every row a time that's within the tolerance and in its original minute, and linked events are in their original order. Two that were tied may move apart, but only in their link's direction.
+- `pack` fails for a negative tolerance, an interval of zero or less or a link to a row that doesn't exist, and packs every other log. It never panics, and always ends.
+- `unpack` then gives every row a time that's within the tolerance and in its original minute and interval, and linked events are in their original order. Two that were tied may move apart, but only in their link's direction.
 - The saved bytes open as the very archive that `pack` returned, under any `max_events` that has room for the events.
 
 **Counting**
 - For any archive, `count` and each bucket of `histogram` are exactly the number of decoded times in that period, and `size` is the number of them all.
 - A `count` from the start of one minute to the start of another is that of the original events.
+- If every event was packed or added with the same interval, a `count` from the start of one interval to the start of another is that of the originals that remain, after any joins and removals.
 - `unpack` gives the rows of each kind that kind's decoded times, in order. It fails just when the kinds' totals don't match the archive's.
 
 **Changing**
 - After `add`, `join` or either removal, every stored row that remains has the time that it had, and the rows are in the order described above.
-- Each added event is within its batch's tolerance and in its original minute, and is in order with every event that it's linked to, stored or new.
-- `add` accepts a batch whenever its kinds, tolerance and row numbers are valid and any choice of times in the unit would do. If it refuses a valid batch, it names a link between a stored row and a new one. That this link is part of the clash is only tested.
+- Each added event is within its batch's tolerance and in its original minute and interval, and is in order with every event that it's linked to, stored or new.
+- `add` accepts a batch whenever its kinds, tolerance, interval and row numbers are valid and any choice of times in the unit would do. If it refuses a valid batch, it names a link between a stored row and a new one. That this link is part of the clash is only tested.
 - `remove` fails just for the wrong totals or a row that doesn't exist. `remove_before` fails just for the wrong totals, and reports exactly the rows whose stored times are before the cutoff.
 - The unit after adding or joining is the finer of the two, and a removal leaves it alone.
 - A changed archive's bytes open with the same unit and times. Its counts are those of its decoded times, and for whole minutes those of the originals that remain.
@@ -160,5 +193,6 @@ The format is described at the top of container.stet and block_format.stet. Lemm
 - That damage is refused, which rests on a CRC-32. Damage that keeps the checksum right may open as some other archive.
 - That opening and counting don't visit every event of a run, and that no histogram is far slower than decoding. test/counting_cost.stet times them against it.
 - That the link in a `Clash` is part of the clash. codec/pushing.tests compares it with every choice of times for small batches.
+- That batches with different intervals have true counts by a multiple of them all, in tests/intervals.tests.
 - That runs survive a change, and that a small batch is quick. test/changing.stet builds an archive of ten million events an hour at a time.
 - That whole seconds and milliseconds stay whole, that patterns are found, and the sizes above. The tests use generated events, and five million of each sort of traffic.
