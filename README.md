@@ -170,11 +170,11 @@ The format is described at the top of container.stet and block_format.stet. inte
 - `unpack` gives the rows of each kind that kind's decoded times, in order. It fails just when the kinds' totals don't match the archive's.
 
 **Changing**
-- After `add`, `join` or either removal, every stored row that remains has the time that it had, and the rows are in the order described above.
-- Each added event is within its batch's tolerance and in its original minute and interval, and is in order with every event that it's linked to, stored or new.
-- `add` accepts a batch whenever its kinds, tolerance, interval and row numbers are valid and any choice of times in the unit would do. If it refuses a valid batch, it names a link between a stored row and a new one. That this link is part of the clash is only tested.
+- After `add`, `join` or either removal, every stored row that remains keeps its time and its order, and new rows come after them.
+- Each added event is within its batch's tolerance and in its original minute and interval. Two linked new events keep their original order. If one of the two is stored, the link's `later` event comes back strictly after its `earlier` one, whichever happened first.
+- `add` fails for the wrong totals of kinds, and for whatever `pack` would. It only refuses another batch if no choice of times keeps the rule above, in the finer of the archive's and the batch's units. Then it names a link between a stored row and a new one.
 - `remove` fails just for the wrong totals or a row that doesn't exist. `remove_before` fails just for the wrong totals, and reports exactly the rows whose stored times are before the cutoff.
-- The unit after adding or joining is the finer of the two, and a removal leaves it alone.
+- After adding or joining, the archive's unit (seconds, milliseconds or microseconds) is the finer of the two. A removal leaves it alone.
 - A changed archive's bytes open with the same unit and times. Its counts are those of its decoded times, and for whole minutes those of the originals that remain.
 - These calls always end, and never panic unless a kind would pass 2^56 events.
 
@@ -182,7 +182,11 @@ The format is described at the top of container.stet and block_format.stet. inte
 - No bytes can make `open` panic or run forever, and it never accepts more than `max_events` events.
 - Counting and decoding what it accepted never panic, except for a histogram whose width isn't above zero.
 
-**Where the proofs stop.** They assume that memory and time don't run out, so give `max_events` for bytes that you don't trust. They're about one version of the writer and the reader together, and say nothing about the size of an archive. Nothing is proved about the fitter's floats, and nothing needs to be, since a poor step can only cost bits.
+**Where the proofs stop**
+- They take your `kinds` on trust, since only their totals can be checked. If they're in the wrong order, `unpack` gives rows the wrong times, `add` links to the wrong events and `remove` deletes the wrong ones, with no error.
+- They say nothing about the size of an archive, or how long a call takes. One that always ends may still be slow.
+- They assume that memory doesn't run out, so give `max_events` for bytes that you don't trust.
+- They're about bytes that are written and read by the same version of this package.
 
 **Checked by the compiler.** `count` allocates nothing, and neither it nor `histogram` can reach the decoder.
 
@@ -192,6 +196,7 @@ The format is described at the top of container.stet and block_format.stet. inte
 - That saved archives stay readable. tests/format.tests has one of version 2. For version 1, tests/version_1/ has saved ones in each unit, across several blocks and at the ends of time, and codec/block_format.tests has blocks at the format's limits.
 - That damage is refused, which rests on a CRC-32. Damage that keeps the checksum right may open as some other archive.
 - That opening and counting don't visit every event of a run, and that no histogram is far slower than decoding. test/counting_cost.stet times them against it.
+- That a bad argument gets the right error, naming the right link, row or kind.
 - That the link in a `Clash` is part of the clash. codec/pushing.tests compares it with every choice of times for small batches.
 - That batches with different intervals have true counts by a multiple of them all, in tests/intervals.tests.
 - That runs survive a change, and that a small batch is quick. test/changing.stet builds an archive of ten million events an hour at a time.
