@@ -39,3 +39,79 @@ I tried each of these. They aren't bugs by the spec or the ticket, but could hur
 - Rule 12 of NOTES.md, on six sorts of traffic with intervals of 1 s, 7 s, 10 s and none. Adding and joining never took more than the parts, and the oldest half always freed over a third.
 - The speed of `pack` and `remove` on 6,000 logs of one to three senders, with jitter and gaps, and of `pack` on 24,000 more with two. That found the bug.
 - Every cut and every flipped bit of a small archive, and its bytes twice over. All were refused.
+
+## 2027-01-09, a second look, at 25f646d
+Three bugs, of size and speed. I saw no wrong time, count or refusal. The bug above is still open. In each input, `nine` is as above and there are no links.
+
+### Bug 1: a rare missing event makes steady bursts take hundreds of times the bytes
+**Input.** Every 30 s, a sender makes five attempts a second apart. One attempt in 10,000 is missing.
+
+```stet
+var events = List<Event>()
+for i in 0..1_000_000 {
+  time = nine + 1ms + 30s * (i / 5) + 1s * (i % 5)
+  if i % 10_000 != 5000 { events.push(Event { kind: :attempt, time }) }
+}
+
+archive = mailtimes.pack(events, [], 1s)
+```
+
+**The right answer** is under a kilobyte. SPEC.md says that repeating patterns are fitted and exceptions are coded separately, and README.md that a missing event is an exception to its run. These same events take 654 bytes with a tolerance of zero, and that archive is within 1 s too.
+
+**What it did.** The archive took 211,949 bytes, 324 times as many. README.md warns that a larger tolerance isn't always smaller, but it happens with none too. Without the `1ms` the log is in whole seconds, and takes 65,749 bytes exactly and 189,902 within 1 s. Packing that log with nothing missing, and then removing the hundred rows, gives 594.
+
+**How common it is.** Jitter doesn't prevent it. These are bytes for a million attempts with up to 100 ms of jitter, within 1 s, with a random one in 10,000 missing:
+
+| Traffic | Packed without them | Packed whole, and then removed |
+|-|-:|-:|
+| 3 at once, every 5 s | 112,023 | 604 |
+| 5 at once, every minute | 163,117 | 618 |
+| 50 at once, every minute | 24,226 | 659 |
+| 60 messages, each retried every minute | 40,770 | 883 |
+
+Bursts of two were fine, and so was the benchmark's `stuck`, `greylisted` and `campaign` traffic.
+
+### Bug 2: removing a few rows from steady bursts takes 15 or more times as long as packing
+**Input.** One sender makes three attempts at once every 5 s.
+
+```stet
+events = List.filled_by(10_000_000, i => Event { kind: :attempt, time: nine + 5s * (i / 3) })
+archive = mailtimes.pack(events, [], 1s)
+left = archive.remove(events.map(event => event.kind), List.filled_by(200, i => i * 50_000 + 25_000))
+```
+
+**The right answer** takes about half a second. README.md says that removing rows from every block takes about as long as `pack`, which took 0.3 to 0.5 s here.
+
+**What it did.** `remove` took 7.5 s, on four cores and built by `stet build`. Packing the log without those 200 rows took 16 s. With up to 100 ms of jitter they took about 8 s and 9 s. For a quicker try, removing row 20,000 from 65,536 such events takes 0.65 s, and removing row 0 takes 9 ms. Bursts of four to eight are slow too, though less so.
+
+### Bug 3: removing the oldest half of a retried queue frees nothing
+**Input.** 250 messages are retried every 15 minutes for three days, in order of time.
+
+```stet
+var events = List<Event>()
+for i in 0..72_000 {
+  time = nine + 15m * (i / 250) + 1ms * (i % 250 * 3600 + (i % 250).pow(3) % 3511)
+  events.push(Event { kind: :attempt, time })
+  events.push(Event { kind: :delay, time: time + 50ms })
+}
+
+removal = mailtimes.pack(events, [], 0s).remove_before(events.map(event => event.kind), nine + 36h)
+```
+
+**The right answer** frees a third, by rule 12 of NOTES.md, since the log is steady, in order of time and over a few hundred bytes. Even the accepted limit for a cutoff through retries is a quarter.
+
+**What it did.** 72,000 of the 144,000 rows went, and the archive grew from 1,721 bytes to 1,725. Little is at stake, so the owner may prefer to narrow the rule. With rows by message it can grow more. For 600,000 messages that start 5 ms apart, with five tries 15 minutes apart and within 1 s, cutting off the oldest half took it from 1,279 bytes to 5,578.
+
+### For the owner to decide
+- **`add` ignores a batch's links if they're numbered from 0, as for `pack`, with no error.** They name stored rows, and a link between two of those is ignored. I added 100,000 busy events that way, and 14,741 of their 54,445 links came back tied or reversed, for good.
+- **`join` can't keep a link across a cut inside a minute,** and gives no error. Of 200 attempts that were packed apart from their answers 150 ms later, within 1 s, 176 came back tied or reversed. README.md does say to cut between minutes.
+- **A retry pattern isn't found across batches.** 60,000 events of the `stuck` traffic take 79 bytes packed at once, 12,230 added by the hour and 44,413 added by the minute. README.md's table is only for logs that are packed at once.
+- **Scattered removals can make an archive far larger.** Removing a random tenth of a million busy events took it from 4,438 bytes to 63,249.
+- **A large tolerance slows a huge linked `add`, even with no interval.** Five million events took up to 7 s within 30 s, against 0.8 s within 1 s and 0.4 s for `pack`. README.md only warns of short intervals.
+
+### What else I tried
+- The size and speed of `pack`, `remove` and `remove_before` on 12,000 logs of bursts, queues and retries, with jitter and gaps, by time, by message and newest first. That led to all three bugs.
+- 2,000 archives written by the last commit of version 1, in all three units and before 1970. Each opened with the same times, and kept them through an add, a join and a removal.
+- 2,000 logs packed, added, trimmed and joined with no interval, here and at the commit before the ticket. The bytes and the 160 refusals were the same.
+- Rolling archives of five sorts of traffic, with up to 18,000 adds and 20 cutoffs and reopenings. No stored time moved, and the sizes leveled off.
+- 32 tasks changing one archive at once. Their sizes and counts were those of one task alone.
