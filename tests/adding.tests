@@ -59,10 +59,13 @@ test "a late event is moved to before the stored one that follows it" {
   expect table.add(late, [link(1, 0)], 0s) fails Clash { link: 0 }
 }
 
-test "a link between two stored rows is ignored" {
-  table = Table.of(attempts([10, 20]))
-  _ = table.add(attempts([5]), [link(0, 1), link(1, 0), link(0, 0)], 0s)
-  expect table.add([], [link(1, 0)], 1s).archive.bytes() == table.archive.bytes()
+fn delivery(minute: Str) -> List<Event> {
+  [logged(:attempt, "{minute}:00.120"), logged(:acceptance, "{minute}:00.310")]
+}
+
+test "a batch whose links are numbered from 0 isn't accepted" {
+  table = Table.of(delivery("09:00"))
+  expect table.archive.add(table.kinds, delivery("09:05"), [link(0, 1)], 1s) fails _
 }
 
 test "a batch comes back in its own unit if that can keep its links" {
