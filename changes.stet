@@ -100,12 +100,13 @@ spec fn is_added(
     and every link in links { is_link_kept(link, stored, events, moved) }
 }
 
+// A link only counts as kept if `add` saw to it, which it can't for two stored rows.
 spec fn is_link_kept(link: Link, stored: [Int], events: [Event], moved: [Int]) -> Bool {
   all = stored + moved
   if moved.size != events.size or max(link.earlier, link.later) >= all.size { return false }
 
   (a, b) = (link.earlier - stored.size, link.later - stored.size)
-  if a < 0 and b < 0 { return true }
+  if a < 0 and b < 0 { return false }
   if a < 0 or b < 0 { return all[link.earlier] < all[link.later] }
   is_same_order(events[a].time.micros(), events[b].time.micros(), moved[a], moved[b])
 }

@@ -124,7 +124,7 @@ pub fn Table.add(
 
   for link in links {
     (a, b) = (link.earlier, link.later)
-    if a < stored and b < stored { continue }
+    expect a >= stored or b >= stored
     if a < stored or b < stored or events[a - stored].time < events[b - stored].time {
       expect moved[a] < moved[b]
     } else if events[a - stored].time > events[b - stored].time {
