@@ -19,9 +19,9 @@ None.
    change.
 10. Once an event is stored, its time never changes again, whatever is added, joined or removed, and
     no other row gets it.
-11. A batch is only refused for its links if no choice of times keeps every link, tolerance, minute
-    and reporting interval in the archive's unit. The refusal names a link to a stored row that's
-    part of the clash.
+11. A batch is only refused for its links if one is between two stored rows (rule 16), or if no
+    choice of times keeps every link, tolerance, minute and reporting interval in the archive's
+    unit. That refusal names a link to a stored row that's part of the clash.
 12. Runs survive. For ordinary traffic in one unit, adding or joining takes at most a tenth more
     than the parts packed separately, and removing the oldest half frees at least a third.
 13. Adding a small batch to a large open archive is far quicker than packing it all.
@@ -29,6 +29,8 @@ None.
     So if they all had the same one, a count over whole intervals is that of the originals that
     remain, after any join or removal too.
 15. An interval above zero never makes packing refuse a log.
+16. If a batch is accepted, none of the links that I gave with it was ignored. So a link between two
+    stored rows is refused, and nothing is added.
 
 ## Other rules
 - A minute is a minute of Unix time. It includes its first instant and not the next minute's.
@@ -42,8 +44,7 @@ None.
   never comes back before its `earlier` one.
 - A link whose `later` event has the earlier time is accepted, and the recorded order is kept.
 - A negative tolerance, or a link to a row that doesn't exist, is refused. A link from an event to
-  itself, a repeated link and a cycle of links are all accepted, unless they make a clash (rule 11).
-- A link between two stored rows is ignored.
+  itself, a repeated link and a cycle of links are all accepted, unless `add` refuses them (rule 11).
 - An archive's unit is the finest of all the logs that went into it, and removing rows doesn't
   change it. An empty log counts as whole seconds.
 - A batch that's coarser than its archive keeps its own unit where its links allow. Otherwise the

@@ -103,19 +103,22 @@ Each of these gives a new archive and leaves the old one as it was. `kinds` has 
   Console.print("{removal.archive.join(archive).size(:attempt)}")  // 4
 ```
 
+- **A batch's rows are numbered on from the stored ones, and not from 0.** With 1,000 rows stored, the batch's first event is row 1,000. So if you numbered its links as for `pack`, add `kinds.size` to both ends of each.
 - **A batch gets every promise and refusal of `pack`,** with its own tolerance and interval.
-- **A link between a new row and a stored one is taken at its word.** Its `later` event comes back strictly after its `earlier` one, which may push other new events along. A link between two stored rows is ignored.
+- **A link between a new row and a stored one is taken at its word.** Its `later` event comes back strictly after its `earlier` one, which may push other new events along.
 - **An archive's unit is the finest of all the logs that went into it,** even after their rows are removed. A coarser batch still comes back in its own unit, unless its links can only be kept in the archive's.
 - **Older programs can't read what this one writes,** which is version 2 of the format. Archives of version 1 open and can be changed.
 
 ### When a batch is refused
+No link is ever ignored. If one is between two stored rows, or from a stored row to itself, `add` fails with `BothStored { link }` and adds nothing, even if the batch has no events. `link` is the position of the first such link. It's reported after the wrong totals of kinds and whatever `pack` would refuse, and before a clash.
+
 A stored event may have been moved by its own tolerance, and can't move back. So it can be in the way of a new event that's linked to it. `add` fails with `Clash { link }` if no choice of times in the archive's unit keeps every link, tolerance, minute and interval, and adds nothing. `link` is the position of a link to a stored row that's part of the clash. That happens when:
 
 - the new event, or one that it pushes along, would have to move further than the batch's tolerance
 - one of them would have to leave its minute or its interval, as when it has to follow an event that's stored at 09:00:59.999, in milliseconds. No tolerance helps with that.
 - there's no room between two stored events for the new ones that are linked between them, or the links contradict each other.
 
-**To avoid it, cut your batches between two minutes,** and hold a minute back until all of its events have arrived. A batch is never refused for its links if, in each one to a stored row, the `later` event really was later, and either in a later minute or by more than the stored event's tolerance. If one is refused, try a larger tolerance, or drop the link that's named and add the batch again. That pair may then come back out of order, and another link may be named next.
+**To avoid a clash, cut your batches between two minutes,** and hold a minute back until all of its events have arrived. A batch never has a clash if, in each link to a stored row, the `later` event really was later, and either in a later minute or by more than the stored event's tolerance. If one does, try a larger tolerance, or drop the link that's named and add the batch again. That pair may then come back out of order, and another link may be named next.
 
 ## Size and speed
 These are for ten million made-up events in whole milliseconds, each answer linked to its attempt, on four cores. The times are with a tolerance of 1 s.
@@ -172,7 +175,7 @@ The format is described at the top of container.stet and block_format.stet. inte
 **Changing**
 - After `add`, `join` or either removal, every stored row that remains keeps its time and its order, and new rows come after them.
 - Each added event is within its batch's tolerance and in its original minute and interval. Two linked new events keep their original order. If one of the two is stored, the link's `later` event comes back strictly after its `earlier` one, whichever happened first.
-- `add` fails for the wrong totals of kinds, and for whatever `pack` would. It only refuses another batch if no choice of times keeps the rule above, in the finer of the archive's and the batch's units. Then it names a link between a stored row and a new one.
+- `add` fails for the wrong totals of kinds, for whatever `pack` would, and for a link between two stored rows, of which it names the first. It only refuses another batch if no choice of times keeps the rule above, in the finer of the archive's and the batch's units. Then it names a link between a stored row and a new one.
 - `remove` fails just for the wrong totals or a row that doesn't exist. `remove_before` fails just for the wrong totals, and reports exactly the rows whose stored times are before the cutoff.
 - After adding or joining, the archive's unit (seconds, milliseconds or microseconds) is the finer of the two. A removal leaves it alone.
 - A changed archive's bytes open with the same unit and times. Its counts are those of its decoded times, and for whole minutes those of the originals that remain.

@@ -6,6 +6,15 @@ part of mailtimes
 // position of a link to a stored row that's part of the clash.
 pub type Clash = pushing.Clash
 
+// A link names two stored rows, which can't move to suit it. `link` is the position of the first.
+pub data BothStored { link: Size }
+
+BothStored is Shown {
+  fn text(self) -> Text {
+    "link {@link} is between two stored rows, and a batch's rows are numbered on from those"
+  }
+}
+
 // A row that was to be removed isn't in the archive.
 pub data NoSuchRow { row: Int }
 
@@ -19,7 +28,7 @@ pub data Removal { archive: Archive, rows: List<Int> }
 // Returns the archive with a batch of events after its rows. `kinds` has the kind of every stored
 // row, and links number the new rows on from those. The batch gets every promise of `pack`, with
 // its own tolerance and reporting interval. If a link has one stored row, its later event comes
-// back strictly after its earlier one, and if it has two, it's ignored.
+// back strictly after its earlier one, and if it has two, the batch is refused.
 pub fn Archive.add(
   self,
   kinds: [Kind],
@@ -27,7 +36,7 @@ pub fn Archive.add(
   links: [Link],
   tolerance: Duration,
   interval: Duration = 1m,
-) -> Archive fails KindMismatch | PackError | Clash {
+) -> Archive fails KindMismatch | PackError | BothStored | Clash {
   spec stored = @row_micros(kinds)
   spec all_kinds = kinds + events.map(event => event.kind)
   spec unit = min(@unit, unit_of(events.map(event => event.time)))
@@ -55,8 +64,13 @@ pub fn Archive.add(
     }
   }
 
+  // Otherwise it's refused for its first link between stored rows, or else for a clash.
   claim if is_valid and fails {
-    fails Clash { link } and link < links.size and is_crossing(links[link], kinds.size)
+    if links.find_where(link => max(link.earlier, link.later) < kinds.size) is some(first) {
+      fails BothStored { link } and link == first
+    } else {
+      fails Clash { link } and link < links.size and is_crossing(links[link], kinds.size)
+    }
   }
 
   claim never panics except [stream.too_many_blocks]
@@ -64,6 +78,9 @@ pub fn Archive.add(
 
   @check_totals(kinds)
   check_log(kinds.size + events.size, links, tolerance, interval)
+  if links.find_where(link => max(link.earlier, link.later) < kinds.size) is some(link) {
+    fail BothStored { link }
+  }
 
   leeway = Leeway { tolerance, interval }
   new_kinds = events.map(event => event.kind)
@@ -144,6 +161,7 @@ fn place(times: [Moment], rules: [Rule], leeway: Leeway, unit: TickSize) -> (Lis
 
 fn Archive.rules_of(self, kinds: [Kind], links: [Link]) -> List<Rule> {
   proved require @has_totals(kinds)
+  proved require every link in links { max(link.earlier, link.later) >= kinds.size }
   claim are_rules(result, links, @row_micros(kinds))
 
   size = kinds.size
@@ -153,7 +171,7 @@ fn Archive.rules_of(self, kinds: [Kind], links: [Link]) -> List<Rule> {
     (false, false) => Rule.between(Link { earlier: link.earlier - size, later: link.later - size })
     (true, false) => Rule.after(link.later - size, stored[link.earlier])
     (false, true) => Rule.before(link.earlier - size, stored[link.later])
-    (true, true) => Rule.ignored
+    (true, true) => never
   })
 }
 

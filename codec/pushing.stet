@@ -15,7 +15,7 @@ import ./windows {
 
 // What one link asks of the batch, whose rows count from 0. `after` and `before` have a new event's
 // row and a stored event's time.
-pub type Rule = between(Link) | after(Size, Moment) | before(Size, Moment) | ignored
+pub type Rule = between(Link) | after(Size, Moment) | before(Size, Moment)
 
 // No choice of times can keep every link. `link` is the position of one that names a stored row,
 // and is part of the clash.
@@ -291,7 +291,6 @@ pub spec fn Rule.is_in(self, rows: Int) -> Bool {
   match self {
     :between(link) => link.earlier < rows and link.later < rows
     :after(row, _) | :before(row, _) => row < rows
-    :ignored => true
   }
 }
 
@@ -306,7 +305,6 @@ pub spec fn Rule.holds(self, times: [Moment], moved: [Int]) -> Bool {
       is_same_order(times[a].micros(), times[b].micros(), moved[a], moved[b])
     :after(row, stored) => moved[row] > stored.micros()
     :before(row, stored) => moved[row] < stored.micros()
-    :ignored => true
   }
 }
 

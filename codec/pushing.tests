@@ -15,7 +15,6 @@ fn keeps(rule: Rule, times: [Moment], moved: [Moment]) -> Bool {
     :between(Link { earlier: a, later: b }) => moved[a] <= moved[b]
     :after(row, stored) => moved[row] > stored
     :before(row, stored) => moved[row] < stored
-    :ignored => true
   }
 }
 

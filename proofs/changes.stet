@@ -141,6 +141,5 @@ spec fn is_rule(rule: Rule, link: Link, stored: [Int]) -> Bool {
     :between(inner) => link.earlier == inner.earlier + size and link.later == inner.later + size
     :after(row, time) => link.later == row + size and stored.get(link.earlier) == time.micros()
     :before(row, time) => link.earlier == row + size and stored.get(link.later) == time.micros()
-    :ignored => link.earlier < size and link.later < size
   }
 }

@@ -1,4 +1,4 @@
-import mailtimes { Archive, Clash, Event, Kind, KindMismatch, Link, PackError }
+import mailtimes { Archive, BothStored, Clash, Event, Kind, KindMismatch, Link, PackError }
 import random
 import ../bench/traffic { Traffic }
 import ./helpers { Table, at, at_ms, attempts, dawn, logged }
@@ -65,7 +65,33 @@ fn delivery(minute: Str) -> List<Event> {
 
 test "a batch whose links are numbered from 0 isn't accepted" {
   table = Table.of(delivery("09:00"))
-  expect table.archive.add(table.kinds, delivery("09:05"), [link(0, 1)], 1s) fails _
+  expect table.archive.add(table.kinds, delivery("09:05"), [link(0, 1)], 1s) fails BothStored {
+    link: 0,
+  }
+
+  expect "{BothStored { link: 4 }}"
+    == "link 4 is between two stored rows, and a batch's rows are numbered on from those"
+
+  times = table.add(delivery("09:05"), [link(2, 3)], 1s).times
+  expect times[2] < times[3]
+}
+
+test "the first link between stored rows is named, even with one row or no events" {
+  table = Table.of(delivery("09:00"))
+  expect table.add([], [link(0, 1)], 1s) fails BothStored { link: 0 }
+  expect table.add(delivery("09:05"), [link(2, 3), link(1, 1), link(0, 1)], 1s) fails BothStored {
+    link: 1,
+  }
+}
+
+test "a link between stored rows is reported before a clash, and after every other refusal" {
+  (table, batch) = (Table.of(delivery("09:00")), delivery("09:05"))
+  expect table.add(batch, [link(2, 0)], 1s) fails Clash { link: 0 }
+  expect table.add(batch, [link(2, 0), link(0, 1)], 1s) fails BothStored { link: 1 }
+  expect table.add(batch, [link(0, 1), link(2, 9)], 1s) fails PackError.no_such_row(1)
+  expect table.add(batch, [link(0, 1)], -1s) fails PackError.negative_tolerance
+  expect table.add(batch, [link(0, 1)], 1s, interval: 0s) fails PackError.nonpositive_interval
+  expect table.archive.add([:attempt, :delay], batch, [link(0, 1)], 1s) fails KindMismatch { .. }
 }
 
 test "a batch comes back in its own unit if that can keep its links" {
@@ -113,7 +139,8 @@ test "a batch that's cut between minutes is never refused" (
   links = log.links.map(was => link(new_rows[was.earlier], new_rows[was.later]))
 
   cut = events.partition_point(event => event.time < events[200].time.round_down(1m))
-  _ = Table.of(events[..cut], 1m).add(events[cut..], links, Int(tolerance) * 1ms)
+  own = links.filter(it => max(it.earlier, it.later) >= cut)
+  _ = Table.of(events[..cut], 1m).add(events[cut..], own, Int(tolerance) * 1ms)
 }
 
 test "links can reach from one end of time to the other" {

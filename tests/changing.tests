@@ -1,6 +1,6 @@
 // Mixes every sort of change, and checks each against a plain table of times.
 
-import mailtimes { Clash, Event, Kind, Link }
+import mailtimes { BothStored, Clash, Event, Kind, Link }
 import ./helpers { Table, noon }
 
 type Offset = Int where -20 <= it <= 20
@@ -38,6 +38,15 @@ fn add_with_any_links(table: Table, batch: Batch, pairs: [(u8, u8)]) -> Table {
   var links =
     pairs.map(((a, b)) => Link { earlier: size - 1 - a % size, later: size - 1 - b % size })
   loop {
+    if links.find_where(link => link.earlier < stored and link.later < stored) is some(first) {
+      expect table.add(batch.events(), links, batch.slack(), batch.interval()) fails BothStored {
+        link: first,
+      }
+
+      _ = links.remove(first)
+      continue
+    }
+
     return table.add(batch.events(), links, batch.slack(), batch.interval()) catch Clash { link } {
       expect (links[link].earlier < stored) != (links[link].later < stored)
       _ = links.remove(link)

@@ -104,7 +104,6 @@ spec fn Rule.is_met(self, starts: [Start], shifts: Shifts, tick: TickSize, way: 
       way == :earlier or starts[row].time + shifts.by_row[row] > stored.micros().floor_div(tick)
     :before(row, stored) =>
       way == :later or starts[row].time - shifts.by_row[row] < stored.micros().ceil_div(tick)
-    :ignored => true
   }
 }
 
@@ -203,7 +202,6 @@ spec fn Rule.is_ensured(self, times: [Moment], allowed: [Window]) -> Bool {
     :between(Link { earlier: a, later: b }) => are_apart(times[a], times[b], allowed[a], allowed[b])
     :after(row, stored) => allowed[row].earliest > stored.micros()
     :before(row, stored) => allowed[row].latest < stored.micros()
-    :ignored => true
   }
 }
 
@@ -258,7 +256,6 @@ proof fn narrowed_ranges_are_safe(
       }
       :after(row, stored) => past_stored(starts[row].time + later[row].shift, stored, tick)
       :before(row, stored) => past_stored(starts[row].time - earlier[row].shift, stored, tick)
-      :ignored => {}
     }
   }
 }
