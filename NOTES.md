@@ -23,7 +23,9 @@ None.
     choice of times keeps every link, tolerance, minute and reporting interval in the archive's
     unit. That refusal names a link to a stored row that's part of the clash.
 12. Runs survive. For ordinary traffic in one unit, adding or joining takes at most a tenth more
-    than the parts packed separately, and removing the oldest half frees at least a third.
+    than the parts packed separately, and removing the oldest half frees at least a third. But a
+    repeating pattern is stored once, so cutting off some of its rounds may free nothing, or add
+    bytes.
 13. Adding a small batch to a large open archive is far quicker than packing it all.
 14. No event leaves the reporting interval that it happened in, if it was packed or added with one.
     So if they all had the same one, a count over whole intervals is that of the originals that
@@ -62,8 +64,9 @@ These are limits that the owner has accepted:
   the tolerance, and most ties come apart.
 - Logs in tenths or hundredths of a second come back in milliseconds.
 - Ordinary traffic, in rule 12, is a steady log in order of time, whose archive is more than a few
-  hundred bytes. A cutoff through most messages' own runs of retries can free only a quarter. A
-  batch whose every event closely follows a stored one can take twice what it would with no links.
+  hundred bytes. A cutoff through most messages' own runs of retries can free only a quarter, or
+  nothing if they make one pattern. A batch whose every event closely follows a stored one can take
+  twice what it would with no links.
 - `open` has no limit by default, so a crafted file of a few kilobytes can use up the memory.
 - A retry schedule is only a run while its messages start steadily, to within about the tolerance.
   Six tries, starting every 2 s on average, take 8 bits an event within 1 s, and 0.3 within 5 s.

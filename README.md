@@ -139,7 +139,8 @@ These are for ten million made-up events in whole milliseconds, each answer link
 With ten million events stored, adding 1,000 takes 1 to 5 ms, or up to 15 ms if they're linked to rows all over the archive. A join takes a few milliseconds at most, a cutoff about 0.1 s, and removing rows from every block about as long as `pack`. Adding a batch of ten million takes about 2 s. A short interval slows a batch that large if it has many links, to about 13 s with 250 ms. `pack` takes 0.4 s for the same events, so pack and join a huge batch that has no links to stored rows.
 
 - **A joined archive is about as large as its parts,** and smaller if they're small. So is one that's built by adding, unless links to stored rows hem most of a batch in. Adding all of a busy log's answers after their attempts took twice the bytes of the two unlinked, though less than packing them together.
-- **Removing the oldest half frees about half.** It frees less if the archive is only a few hundred bytes, or if the newer half is the costlier one. A cutoff also frees less when it falls inside most messages' own runs: with 4 to 96 tries each, it freed a quarter to a third.
+- **Removing the oldest half frees about half, unless it's a repeating pattern.** It frees less if the archive is only a few hundred bytes, or if the newer half is the costlier one. A cutoff also frees less when it falls inside most messages' own runs: with 4 to 96 tries each, it freed a quarter to a third.
+- **A repeating pattern is stored once, so cutting off some of its rounds may free nothing, or add bytes.** A queue of 250 retried messages takes about 1,700 bytes with or without its oldest half. In rows by message, a cutoff leaves a gap in every message that it falls inside, and can make the archive several times as large.
 - **Removing a row from the middle of a run adds about two bytes,** since the gap has to be stored. So this isn't a way to hide that an event happened.
 
 `pack` holds all of its events in memory, so pack a large log a day or a week at a time, and join the parts. Cut it between two minutes, and links that cross the cut keep their order without being listed. To measure it on your machine:

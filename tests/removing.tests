@@ -108,3 +108,19 @@ test "removing every other row of a steady run leaves a steady run" {
   left = table.remove(table.rows().filter(row => row % 2 == 1))
   expect left.archive.bytes().size <= table.archive.bytes().size + 1
 }
+
+// Its pattern is stored once, so the archive needn't get any smaller.
+test "a cutoff takes the oldest rounds of a retried queue, and the rest keep their times" {
+  events = List.filled_by(144_000, row => {
+    (round, m) = (row / 500, row / 2 % 250)
+    tried = at("09:00:00") + 15m * round + 1ms * (3600 * m + m.pow(3) % 3511)
+    if row % 2 == 0 {
+      Event { kind: :attempt, time: tried }
+    } else {
+      Event { kind: :delay, time: tried + 50ms }
+    }
+  })
+
+  left = Table.of(events).remove_before(at("09:00:00") + 36h)
+  expect left.times == events[72_000..].map(event => event.time)
+}
