@@ -1,0 +1,116 @@
+// Times rhythms that are hard to fit against traffic with no rhythm, which should take about as
+// long to pack, add and remove.
+
+import mailtimes { Archive, Event }
+import random
+
+const nine = Moment.from_seconds(1_799_398_800)
+const one_block = 65_536
+
+// How many times as long as other traffic a log may take. One block is timed more loosely, since
+// it takes only milliseconds.
+const large_allowance = 3
+const small_allowance = 8
+
+// It makes `burst` attempts that are `gap` apart, at `first` past nine and then in every `cycle`.
+data Sender { first: Duration, cycle: Duration, burst: Size = 1, gap: Duration = 0s }
+
+fn main() {
+  near_20s = [
+    Sender { first: 500ms, cycle: 5s },
+    Sender { first: 2500ms, cycle: 20_100ms, burst: 3 },
+  ]
+  check(
+    "two senders",
+    log_of(near_20s, one_block),
+    100ms,
+    1m,
+    usual_time(one_block) * small_allowance,
+  )
+
+  limit = usual_time(10_000_000) * large_allowance
+  events = log_of(near_20s, 10_000_000)
+  expect_quick("packing two senders", limit, () => mailtimes.pack(events, [], 100ms))
+
+  near_2m = [Sender { first: 3s, cycle: 30s }, Sender { first: 0s, cycle: 121s, burst: 5 }]
+  seconds = log_of(near_2m, 10_000_000)
+  expect_quick("packing with an interval", limit, () => mailtimes.pack(seconds, [], 2s, 10s))
+
+  check_bursts_with_gaps(limit)
+}
+
+fn check_bursts_with_gaps(limit: Duration) {
+  events = log_of([Sender { first: 0s, cycle: 5s, burst: 3 }], 10_000_000)
+  (archive, kinds) = (mailtimes.pack(events, [], 1s), events.map(event => event.kind))
+  rows = List.filled_by(200, i => 25_000 + i * 50_000)
+  expect_quick("removing from bursts", limit, () => archive.remove(kinds, rows))
+  if archive.remove(kinds, rows).times(:attempt) != without(archive.times(:attempt), rows) {
+    panic("removing from bursts moved other rows")
+  }
+
+  left = without(events, rows)
+  expect_quick("packing bursts with gaps", limit, () => mailtimes.pack(left, [], 1s))
+}
+
+// Packs the events, adds them to an empty archive, and removes one from the middle.
+fn check(name: Str, events: [Event], tolerance: Duration, interval: Duration, limit: Duration) {
+  (empty, kinds) = (mailtimes.pack([], [], 0s), events.map(event => event.kind))
+  expect_quick("packing {name}", limit, () => mailtimes.pack(events, [], tolerance, interval))
+  expect_quick("adding {name}", limit, () => empty.add([], events, [], tolerance, interval))
+
+  archive = mailtimes.pack(events, [], tolerance, interval)
+  expect_quick("removing from {name}", limit, () => archive.remove(kinds, [events.size / 3]))
+}
+
+// Returns the senders' first attempts, in order of time.
+fn log_of(senders: [Sender], size: Size) -> List<Event> {
+  var times = List<Moment>()
+  for sender in senders {
+    for i in 0..size {
+      times.push(
+        nine + sender.first + sender.cycle * (i / sender.burst) + sender.gap * (i % sender.burst)
+      )
+    }
+  }
+
+  times.sort_by_int(time => time.micros())
+  times[..size].map(time => Event { kind: :attempt, time })
+}
+
+fn without<T: Copy + Owned>(items: [T], rows: [Int]) -> List<T> {
+  var left = List<T>(), from = 0
+  for row in rows + [items.size] {
+    left.extend(items[from..row])
+    from = row + 1
+  }
+
+  left
+}
+
+// How long it takes to pack attempts that come at random.
+fn usual_time(size: Size) -> Duration {
+  var rng = random.new(1), now = nine
+  events = List.filled_by(size, _ => {
+    now += 1ms * rng.below(10_000)
+    Event { kind: :attempt, time: now }
+  })
+
+  List.filled_by(3, _ => time_of(() => mailtimes.pack(events, [], 1s))).sorted()[1]
+}
+
+// It tries again if the work is slow, in case the machine was busy.
+fn expect_quick<E>(name: Str, limit: Duration, work: fn() -> Archive fails E) fails E {
+  var took = 0s
+  for _ in 0..5 {
+    took = time_of(work)
+    if took <= limit { return }
+  }
+
+  panic("{name} took {took}, and should take under {limit}")
+}
+
+fn time_of<E>(work: fn() -> Archive fails E) -> Duration fails E {
+  began = Clock.monotonic()
+  if work().size(:attempt) == 0 { panic("no events were stored") }
+  Clock.monotonic() - began
+}
