@@ -2,7 +2,7 @@
 // long to pack, add and remove.
 
 import mailtimes { Archive, Event }
-import random
+import random { Rng }
 
 const nine = Moment.from_seconds(1_799_398_800)
 const one_block = 65_536
@@ -16,6 +16,8 @@ const small_allowance = 8
 data Sender { first: Duration, cycle: Duration, burst: Size = 1, gap: Duration = 0s }
 
 fn main() {
+  check_drawn_rhythms()
+
   near_20s = [
     Sender { first: 500ms, cycle: 5s },
     Sender { first: 2500ms, cycle: 20_100ms, burst: 3 },
@@ -38,6 +40,40 @@ fn main() {
 
   check_bursts_with_gaps(limit)
 }
+
+// Draws logs of one to three senders, whose cycles are often nearly multiples of each other.
+fn check_drawn_rhythms() {
+  sizes = [one_block / 4, one_block]
+  limits = sizes.map(size => usual_time(size) * small_allowance)
+  for seed in 0..300 {
+    var rng = random.new(seed)
+    unit = one_of(edit rng, [1ms, 1s])
+    senders = List.filled_by(1 + rng.below(3), _ => any_sender(edit rng, unit))
+    jitter = if unit == 1ms { one_of(edit rng, [0, 0, 3, 100]) } else { 0 }
+    missing = one_of(edit rng, [0.0, 0.0001, 0.01])
+
+    var events = List<Event>()
+    for event in log_of(senders, sizes[seed % 2]) {
+      time = event.time + 1ms * rng.below(jitter + 1)
+      if not rng.chance(missing) { events.push(Event { ..event, time }) }
+    }
+
+    tolerance = one_of(edit rng, [0s, 100ms, 1s, 2s, 30s])
+    check("rhythm {seed}", events, tolerance, one_of(edit rng, [1m, 10s, 1s]), limits[seed % 2])
+  }
+}
+
+fn any_sender(edit rng: Rng, unit: Duration) -> Sender {
+  cycle = one_of(edit rng, [1s, 5s, 20s, 30s, 2m]) + one_of(edit rng, [0s, 1ms, 100ms, 1s])
+  Sender {
+    first: unit * rng.below(5s / unit),
+    cycle: unit * (cycle / unit),
+    burst: one_of(edit rng, [1, 1, 2, 3, 3, 5, 8, 50, 300]),
+    gap: one_of(edit rng, [0s, 0s, unit]),
+  }
+}
+
+fn one_of<T: Copy + Owned>(edit rng: Rng, choices: [T]) -> T { choices[rng.below(choices.size)] }
 
 fn check_bursts_with_gaps(limit: Duration) {
   events = log_of([Sender { first: 0s, cycle: 5s, burst: 3 }], 10_000_000)
