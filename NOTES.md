@@ -33,6 +33,8 @@ None.
 15. An interval above zero never makes packing refuse a log.
 16. If a batch is accepted, none of the links that I gave with it was ignored. So a link between two
     stored rows is refused, and nothing is added.
+17. No rhythm of events makes packing, adding or removing take far longer than other traffic of the
+    same size.
 
 ## Other rules
 - A minute is a minute of Unix time. It includes its first instant and not the next minute's.

@@ -17,6 +17,10 @@ const run_cost = 12
 const lane_cost = 2
 const exception_cost = 10
 
+// Steady drafts may look at this many rows for each one that's been fitted, and at the whole block
+// twice more. Otherwise a long one that keeps losing to short patterns is drafted over and over.
+const drafted_per_row = 4
+
 // The windows are in ticks.
 pub fn fit(windows: [Window]) -> List<Piece> {
   proved require windows.size <= block_size and are_usable(windows)
@@ -26,15 +30,19 @@ pub fn fit(windows: [Window]) -> List<Piece> {
   claim terminates
 
   var pieces = List<Piece>(), loose = List<Tick>(), drafter = Drafter.new(), finder = Finder.new()
-  var row = 0, previous: Tick = 0, step: Step = 0
+  var row = 0, previous: Tick = 0, step: Step = 0, drafted = 0
   while row < windows.size {
     invariant 0 <= row <= windows.size
       and are_inside(times_of(pieces) + loose_times(loose), windows[..row])
     invariant every piece in pieces { piece.is_writable() }
+    invariant 0 <= drafted <= 2 * windows.size + drafted_per_row * (row - 1)
+      or (row == 0 and drafted == 0)
     decreases windows.size - row
 
     rest = windows[row..]
-    var draft = drafter.draft(rest, 1)
+    allowance = 2 * windows.size + drafted_per_row * row - drafted
+    var draft = drafter.draft(rest.first_items(allowance), 1)
+    drafted += draft.rows
     steady_rows = draft.rows / (draft.skips.size + 1)
     if steady_rows < max_period
         and finder.draft(edit drafter, rest, row, steady_rows) is some(pattern) {
@@ -44,7 +52,7 @@ pub fn fit(windows: [Window]) -> List<Piece> {
     if not beats_loose(draft, rest) {
       // Moving on by part of the draft, and not by one row, keeps the total work linear.
       spec first = row
-      for at, window in rest[..draft.rows.ceil_div(4)] {
+      for at, window in rest[..draft.rows.ceil_div(drafted_per_row)] {
         invariant row == first + at
           and are_inside(times_of(pieces) + loose_times(loose), windows[..row])
 

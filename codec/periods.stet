@@ -10,6 +10,11 @@ import ./windows { Window }
 // counts as two.
 const search_budget = 8
 
+// One search stops trying periods after this many comparisons for each row that's left, and a few
+// more. Finding a skip counts as `skip_effort` of them.
+const search_limit = 32
+const skip_effort = 64
+
 // A period that holds for this many pairs of rows, and this many cycles, is unlikely to be chance.
 const convincing_pairs = 1024
 const convincing_cycles = 64
@@ -64,10 +69,12 @@ fn search(edit drafter: Drafter, windows: [Window], rows_to_beat: Int) -> Search
   claim 0 <= result.comparisons <= max_period * 4 * block_size
   claim never panics
 
-  var best: Period? = none, best_score = 0, is_best_promising = false, comparisons = 0
+  var best: Period? = none, best_score = 0, is_best_promising = false, comparisons = 0, skips = 0
   for period in 2..min(max_period, windows.size / 2) + 1 {
     invariant 0 <= comparisons <= (period - 2) * 4 * block_size
+    invariant 0 <= skips <= (period - 2) * block_size
 
+    if comparisons + skip_effort * skips > search_limit * windows.size + block_size { break }
     most = min(convincing_pairs, windows.size - period)
     pairs = agreeing_pairs(windows[..most], windows[period..period + most])
     comparisons += pairs + 1
@@ -83,6 +90,7 @@ fn search(edit drafter: Drafter, windows: [Window], rows_to_beat: Int) -> Search
     fits_sample = lasts and trial.skips.is_empty()
     if fits_sample { trial = drafter.draft(windows, period) }
     comparisons += 2 * trial.rows
+    skips += trial.skips.size
     if fits_sample and trial.skips.size * max_period < trial.rows {
       return Search { pattern: trial, is_promising, comparisons }
     }
