@@ -86,6 +86,7 @@ fn check_bursts_with_gaps(limit: Duration) {
 
   left = without(events, rows)
   expect_quick("packing bursts with gaps", limit, () => mailtimes.pack(left, [], 1s))
+  if mailtimes.pack(left, [], 1s).bytes().size >= 7000 { panic("the gaps take too many bytes") }
 }
 
 // Packs the events, adds them to an empty archive, and removes one from the middle.
