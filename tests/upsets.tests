@@ -1,7 +1,7 @@
 // A rare missing or stray event in a steady pattern should cost a few bytes.
 
 import mailtimes { Event }
-import random
+import random { Rng }
 import ./helpers { at, packed }
 
 const million = 1_000_000
@@ -43,4 +43,74 @@ test "nor do a hundred that are missing at random from bursts with jitter" {
   var events = times.map(attempt)
   for _ in 0..100 { _ = events.remove(rng.below(events.size)) }
   expect packed(events, [], 1s).bytes().size < 2000
+}
+
+// How the events of one cycle are laid out.
+type Shape = at_once | a_second_apart | queue | by_message
+
+data Pattern { times: List<Moment>, period: Size, unit: Duration, tolerance: Duration }
+
+fn one_of<T: Copy + Owned>(edit rng: Rng, choices: [T]) -> T { choices[rng.below(choices.size)] }
+
+// Draws a log that repeats a cycle of up to 256 events.
+fn any_pattern(edit rng: Rng, shape: Shape, size: Size) -> Pattern {
+  period = one_of(edit rng, [1 + rng.below(8), 1 + rng.below(256), 256])
+  (unit, jitter, tolerance) = one_of(edit rng, [
+    (1s, 0, 0s),
+    (1s, 0, 1s),
+    (1ms, 0, 0s),
+    (1ms, 0, 1s),
+    (1ms, 20, 100ms),
+    (1ms, 100, 1s),
+  ])
+
+  cycle = if shape is :a_second_apart { 5m } else { one_of(edit rng, [5s, 30s, 1m, 15m]) }
+  lanes = List
+    .filled_by(period, lane => match shape {
+      :at_once => 0s
+      :a_second_apart => 1s * lane
+      :queue => 1s * rng.below(cycle / 1s) + unit * rng.below(900ms / unit + 1)
+      :by_message => 1m * lane * lane
+    })
+    .sorted()
+
+  start = at("09:00:00") + unit + one_of(edit rng, [0s, 2s])
+  var times = List.filled_by(size, row => {
+    start + cycle * (row / period) + lanes[row % period] + 1ms * rng.below(jitter + 1)
+  })
+
+  if shape is not :by_message { times.sort() }
+  Pattern { times, period, unit, tolerance }
+}
+
+// Returns the bytes that it adds to leave an event out, or put a stray in, at each of these rows.
+fn Pattern.cost_of_upsets(self, edit rng: Rng, rows: [Int]) -> Int {
+  var upset = @times
+  for row in reverse rows.sorted() {
+    if rng.chance(0.5) {
+      _ = upset.remove(row)
+    } else {
+      room = (upset[row + 1] - upset[row]) / @unit
+      upset.insert(row + 1, upset[row] + @unit * (room * rng.below(101) / 100))
+    }
+  }
+
+  whole = packed(@times.map(attempt), [], @tolerance)
+  packed(upset.map(attempt), [], @tolerance).bytes().size - whole.bytes().size
+}
+
+test "scattered upsets cost a few bytes each, in any pattern" {
+  set_time_limit(120s)
+  var rng = random.new(each(0..40))
+  pattern = any_pattern(edit rng, each(Shape.all), 70_000)
+  rows = List.filled_by(10, _ => rng.below(69_000))
+  expect pattern.cost_of_upsets(edit rng, rows) <= 12 * rows.size
+}
+
+test "so does one in the first cycles, before there's a pattern to break" {
+  set_time_limit(120s)
+  var rng = random.new(each(0..100))
+  pattern = any_pattern(edit rng, each(Shape.all), one_of(edit rng, [4000, 20_000]))
+  row = rng.below(3 * pattern.period)
+  expect pattern.cost_of_upsets(edit rng, [row]) <= 16
 }
