@@ -12,8 +12,8 @@ const search_budget = 8
 
 // One search stops trying periods after this many comparisons for each row that's left, and a few
 // more. Finding a skip counts as `skip_effort` of them.
-const search_limit = 32
-const skip_effort = 64
+const search_limit = 64
+const skip_effort = 16
 
 // A period that holds for this many pairs of rows, and this many cycles, is unlikely to be chance.
 const convincing_pairs = 1024
