@@ -25,8 +25,7 @@ const confirming_rows = 2
 // The longest interruption that a run looks past.
 const max_skipped_rows = 8
 
-// A run that can be fitted, though its numbers haven't been chosen. Its first cycle and its last
-// row fit.
+// A run that can be fitted, though its numbers haven't been chosen. Its first and last rows fit.
 pub data Draft { period: Period, rows: Size, slots: Size, steps: Steps, skips: List<Skip> }
 
 // At row `at` and slot `slot`, some rows and some slots are passed over. With both, those events

@@ -89,8 +89,9 @@ fn overhead(draft: Draft) -> Int {
 
 fn beats_loose(draft: Draft, windows: [Window]) -> Bool {
   proved require draft.skips.size < draft.rows <= windows.size <= block_size
-  claim if result { draft.period < draft.rows }
+  claim if result { draft.period < draft.slots }
 
+  if draft.slots <= draft.period { return false }
   var left = overhead(draft)
   for row in draft.period + 1..draft.rows {
     left -= loose_cost(windows[row], windows[row - 1].earliest)

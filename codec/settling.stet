@@ -12,9 +12,12 @@ import ./numbers { roundest }
 import ./pieces { Exception, Run, are_ordered, block_size, lane_size, max_slots_per_row }
 import ./windows { Micros, Window, are_inside, are_usable }
 
-// The starts that a lane may still have, in fractions of a tick after its first window opens.
-type Starts { first: Window, low: Int, high: Int }
-  claim 0 <= @low <= @high < (@first.latest + 1 - @first.earliest) * one_tick <= 1 << 46
+// Every window of a run is closer than this to its first, in fractions of a tick.
+const max_start = 1 << 60
+
+// The starts that a lane may still have, in fractions of a tick after `base`.
+type Starts { base: Micros, low: Int, high: Int }
+  claim -max_start <= @low <= @high <= max_start
 
 // An exception whose time hasn't been chosen. If its event is missing, `row` is the next event's.
 type Misfit { row: Size, slot: Size, has_event: Bool, vacates_slot: Bool }
@@ -22,7 +25,7 @@ type Misfit { row: Size, slot: Size, has_event: Bool, vacates_slot: Bool }
 // `previous` and `last_step` are what the run's first time and step will be written against.
 pub fn settle(draft: Draft, windows: [Window], previous: Tick, last_step: Step) -> Run {
   proved require windows.size <= block_size and are_usable(windows)
-  proved require draft.is_sound(windows) and draft.period <= draft.rows
+  proved require draft.is_sound(windows) and draft.period <= draft.slots
   claim result.is_writable() and are_inside(result.times(), windows[..draft.rows])
   claim never panics
 
@@ -49,18 +52,19 @@ pub fn settle(draft: Draft, windows: [Window], previous: Tick, last_step: Step) 
 // Gives each row its slot, and returns the starts that each lane may have, and the exceptions.
 fn lay_out(draft: Draft, windows: [Window], step: Step) -> (List<Starts>, List<Misfit>) {
   proved require windows.size <= block_size and are_usable(windows)
-  proved require draft.is_sound(windows) and draft.period <= draft.rows
+  proved require draft.is_sound(windows) and draft.period <= draft.slots
   proved require -max_travel <= step * ((draft.slots - 1) / draft.period) <= max_travel
   claim result.0.size == draft.period and result.1.size <= draft.rows * max_slots_per_row
   claim is_laid_out(result.0, step, result.1, windows, draft.rows, draft.slots)
   claim every misfit in result.1 { misfit.slot < draft.slots }
 
-  var starts = windows[..draft.period].map(window => Starts.new(window))
+  anywhere = Starts { base: windows[0].earliest, low: -max_start, high: max_start }
+  var starts = List.filled(draft.period, anywhere)
   var misfits = List<Misfit>(), row = 0, slot = 0
   for stretch, skip in draft.skips {
     invariant row == drafting.row_after(draft.skips, stretch)
     invariant slot == drafting.slot_after(draft.skips, stretch)
-    invariant starts.size == draft.period and are_near(starts, windows)
+    invariant starts.size == draft.period and are_based(starts, windows)
     invariant misfits.size <= row * max_slots_per_row
     invariant is_laid_out(starts, step, misfits, windows, row, slot)
 
@@ -95,12 +99,12 @@ inline fn place(
 ) {
   spec end_slot = first_slot + end - first_row
   proved require first_row < end <= windows.size and are_usable(windows)
-  proved require starts.size >= 1 and are_near(starts, windows)
+  proved require starts.size >= 1 and are_based(starts, windows)
   proved require every row in first_row..end { is_near(windows, row) }
   proved require end_slot <= 1 << 20
     and -max_travel <= step * ((end_slot - 1) / starts.size) <= max_travel
   proved require is_laid_out(starts, step, misfits, windows, first_row, first_slot)
-  claim are_near(starts, windows) and misfits.size <= old misfits.size + end - first_row
+  claim are_based(starts, windows) and misfits.size <= old misfits.size + end - first_row
   claim is_laid_out(starts, step, misfits, windows, end, end_slot)
   claim every misfit in misfits { misfit.slot < end_slot }
   claim never panics
@@ -173,33 +177,30 @@ fn choose_step(steps: Steps, last_step: Step, size: LineSize) -> Step {
 
 fn to_fixed_point(ticks: F64) -> F64 { (ticks * F64(one_tick)).round() }
 
-fn Starts.new(first: Window) -> Starts {
-  proved require 0 <= first.latest - first.earliest < 60_000_000
-
-  Starts { first, low: 0, high: (first.latest + 1 - first.earliest) * one_tick - 1 }
-}
-
 // Keeps the starts from which `travel` ends in the window, or returns false if there are none.
 inline fn Starts.narrow(edit self, window: Window, travel: Int) -> Bool {
   proved require -max_travel <= travel <= max_travel
-  proved require -(1 << 40) <= window.earliest - @first.earliest <= 1 << 40
+  proved require -(1 << 40) <= window.earliest - @base <= 1 << 40
   proved require 0 <= window.latest - window.earliest < 60_000_000
   claim @is_within(old self)
   claim if result { @all_reach(window, travel) } else { self == old self }
 
-  low = max(@low, (window.earliest - @first.earliest) * one_tick - travel)
-  high = min(@high, (window.latest + 1 - @first.earliest) * one_tick - 1 - travel)
+  low = max(@low, (window.earliest - @base) * one_tick - travel)
+  high = min(@high, (window.latest + 1 - @base) * one_tick - 1 - travel)
   if low > high { return false }
   (@low, @high) = (low, high)
   true
 }
 
 // Returns a first time and a phase, which is 0 if it can be.
-fn Starts.choose(self, previous: Tick) -> (Micros, Phase) {
-  claim @low <= (result.0 - @first.earliest) * one_tick + result.1 <= @high
+fn Starts.choose(self, previous: Tick) -> (Tick, Phase) {
+  claim @low <= (result.0 - @base) * one_tick + result.1 <= @high
 
-  earliest = @first.earliest + @low.ceil_div(one_tick)
-  latest = @first.earliest + (@high >> fraction_bits)
-  if earliest > latest { return (latest, roundest(@low % one_tick, @high % one_tick)) }
-  (cheapest(Window { earliest, latest }, previous), 0)
+  earliest = @base + @low.ceil_div(one_tick)
+  latest = @base + (@high >> fraction_bits)
+  if earliest > latest {
+    return (latest, roundest(@low.floor_mod(one_tick), @high.floor_mod(one_tick)))
+  }
+
+  (previous + roundest(earliest - previous, latest - previous), 0)
 }

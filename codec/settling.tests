@@ -1,3 +1,20 @@
+import ./drafting { Skip }
+
+test "a lane whose first slot is empty starts from its later events" {
+  windows = [0, 7, 100, 103, 107, 200, 203].map(time => Window { earliest: time, latest: time })
+  draft = Draft {
+    period: 3,
+    rows: 7,
+    slots: 8,
+    steps: Steps { least: 100.0, most: 100.0 },
+    skips: [Skip { at: 1, slot: 1, rows: 0, slots: 1 }],
+  }
+
+  run = settle(draft, windows, 0, 0)
+  expect run.lanes.map(lane => Int(lane.first)) == [0, 3, 7]
+  expect run.exceptions == [Exception { slot: 1, change: :missing }]
+}
+
 test "a window that the draft was wrong about becomes an exception" {
   windows = [0, 10, 21, 30].map(time => Window { earliest: time, latest: time })
   draft = Draft {

@@ -5,10 +5,9 @@ part of drafting
 // All that settling needs of a draft. None of it depends on how good the steps are.
 pub spec fn Draft.is_sound(self, windows: [Window]) -> Bool {
   1 <= @rows <= windows.size
-    and min(@period, @rows) <= @slots <= @rows * max_slots_per_row
+    and 1 <= @slots <= @rows * max_slots_per_row
     and @skips.size < @rows
     and are_sound(@skips, windows, @rows, @slots)
-    and every row in 0..min(@period, @rows) { is_near(windows, row) }
     and is_stretch(@skips, @skips.size, windows, @rows, @slots)
 }
 

@@ -4,22 +4,20 @@ part of settling
 
 // Whether every one of these starts is in the window after `travel`.
 spec fn Starts.all_reach(self, window: Window, travel: Int) -> Bool {
-  (window.earliest - @first.earliest) * one_tick <= @low + travel
-    and @high + travel < (window.latest + 1 - @first.earliest) * one_tick
+  (window.earliest - @base) * one_tick <= @low + travel
+    and @high + travel < (window.latest + 1 - @base) * one_tick
 }
 
 spec fn Starts.is_within(self, wider: Starts) -> Bool {
-  @first == wider.first and wider.low <= @low and @high <= wider.high
+  @base == wider.base and wider.low <= @low and @high <= wider.high
 }
 
 spec fn Starts.allows(self, line: Line, step: Int) -> Bool {
-  line.step == step and @low <= (line.first - @first.earliest) * one_tick + line.phase <= @high
+  line.step == step and @low <= (line.first - @base) * one_tick + line.phase <= @high
 }
 
-spec fn are_near(starts: [Starts], windows: [Window]) -> Bool {
-  every lane in 0..starts.size {
-    is_near(windows, lane) and starts[lane].first == windows[lane]
-  }
+spec fn are_based(starts: [Starts], windows: [Window]) -> Bool {
+  windows.size >= 1 and every lane in starts { lane.base == windows[0].earliest }
 }
 
 spec fn Misfit.is_in(self, windows: [Window]) -> Bool {
