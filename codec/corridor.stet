@@ -39,7 +39,7 @@ pub fn Corridor.restart(edit self, first: Gate) {
 }
 
 // Returns those of `steps` that would be left if the gate were added.
-pub fn Corridor.steps_through(self, gate: Gate, steps: Steps) -> Steps {
+pub inline fn Corridor.steps_through(self, gate: Gate, steps: Steps) -> Steps {
   (most, _) = @rising.steepest_under(gate.x, gate.ceiling)
   (least, _) = @falling.steepest_under(gate.x, -gate.floor)
   steps.within(-least, most)

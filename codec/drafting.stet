@@ -22,6 +22,9 @@ const min_rows_before_skip = 2
 // A skip is only made if this many rows fit after it.
 const confirming_rows = 2
 
+// Skips are compared over this many cycles. In a burst, a wrong one fits until the burst ends.
+const compared_cycles = 2
+
 // The longest interruption that a run looks past.
 const max_skipped_rows = 8
 
@@ -63,41 +66,48 @@ pub fn Drafter.draft(edit self, windows: [Window], period: Period) -> Draft {
   if draft.rows < period { return draft }
 
   loop {
-    spec done = draft.skips.size
+    invariant @is_drafting(windows, draft) and draft.period == period
+    decreases windows.size - draft.rows
 
-    invariant @period == period and @base == windows[0].earliest and period <= @lanes.size
-    invariant draft.period == period
-      and period <= draft.rows <= windows.size
-      and period <= draft.slots
-    invariant draft.skips.size < draft.rows + Int(done > 0)
-    invariant every row in 0..period { is_near(windows, row) }
-    invariant are_sound(draft.skips, windows, draft.rows + 1, draft.slots + 1)
-    invariant if done == 0 {
-      draft.rows == period and draft.slots == period
-    } else {
-      draft.rows == row_after(draft.skips, done)
-        and draft.slots == slot_after(draft.skips, done)
-        and draft.slots <= draft.rows * max_slots_per_row
-        and draft.rows < windows.size
-        and @fits(windows[draft.rows], draft.slots, draft.steps)
-    }
-
-    decreases windows.size - draft.rows + Int(done == 0)
-
-    fitted = @add_while_fitting(windows[draft.rows..], draft.slots, edit draft.steps)
-    draft.rows += fitted
-    draft.slots += fitted
+    @add_rows(windows, windows.size, edit draft)
     misfit = windows.get(draft.rows) else break
     if draft.rows < 2 * period + min_rows_before_skip { break }
     if @is_drift(misfit, draft.slots, draft.steps) { break }
 
     skip = @find_skip(windows, draft.rows, draft.slots, draft.steps) else break
-    draft.rows += skip.rows
-    draft.slots += skip.slots
-    draft.skips.push(skip)
+    if not @add_skip(windows, skip, edit draft) { break }
   }
 
   draft
+}
+
+// Adds up to `count` more rows to the draft, as long as they fit.
+fn Drafter.add_rows(edit self, windows: [Window], count: Size, edit draft: Draft) {
+  proved require @is_drafting(windows, draft)
+  claim @is_drafting(windows, draft) and draft.period == old draft.period
+  claim old draft.rows <= draft.rows
+  claim never panics
+
+  next = windows[draft.rows..].first_items(count)
+  fitted = @add_while_fitting(next, draft.slots, edit draft.steps)
+  draft.rows += fitted
+  draft.slots += fitted
+}
+
+// Makes a skip of this one's size at the end of the draft, and adds the row after it. If that row
+// doesn't fit, it returns false.
+fn Drafter.add_skip(edit self, windows: [Window], skip: Skip, edit draft: Draft) -> Bool {
+  proved require @is_drafting(windows, draft) and skip.is_allowed()
+  claim @is_drafting(windows, draft) and draft.period == old draft.period
+  claim old draft.rows + Int(result) <= draft.rows
+  claim never panics
+
+  (row, slot) = (draft.rows + skip.rows, draft.slots + skip.slots)
+  next = windows.slice(row, row + 1) else return false
+  if @add_while_fitting(next, slot, edit draft.steps) == 0 { return false }
+  draft.skips.push(Skip { ..skip, at: draft.rows, slot: draft.slots })
+  (draft.rows, draft.slots) = (row + 1, slot + 1)
+  true
 }
 
 // Gives windows to the slots from `first_slot` on, and returns how many fitted.
@@ -107,10 +117,9 @@ fn Drafter.add_while_fitting(
   first_slot: Int,
   edit steps: Steps,
 ) -> Size {
-  proved require @period <= @lanes.size and 0 <= first_slot <= block_size * max_slots_per_row
+  proved require @period <= @lanes.size and 0 <= first_slot <= 1 << 57
   claim @period == old @period and @base == old @base and @lanes.size == old @lanes.size
   claim result <= windows.size and every row in 0..result { @is_in_span(windows[row]) }
-  claim if windows.size > 0 and (old self).fits(windows[0], first_slot, old steps) { result > 0 }
 
   var lane = first_slot % @period, cycle = first_slot / @period
   for row, window in windows {
@@ -137,40 +146,65 @@ fn Drafter.is_drift(self, window: Window, slot: Size, steps: Steps) -> Bool {
   not @lanes[slot % @period].steps_through(wider, steps).is_empty()
 }
 
-// Returns the shortest skip after which the run goes on.
+// Returns the shortest skip after which the run goes on, and of those the one that gets furthest.
 fn Drafter.find_skip(self, windows: [Window], at: Size, slot: Size, steps: Steps) -> Skip? {
   proved require @period <= @lanes.size
-  claim if result is some(skip) {
-    skip.at == at
-      and skip.slot == slot
-      and skip.slots < skip.rows + max_slots_per_row
-      and at + skip.rows < windows.size
-      and @fits(windows[at + skip.rows], slot + skip.slots, steps)
-  }
+  claim if result is some(skip) { skip.at == at and skip.slot == slot and skip.is_allowed() }
 
+  far = compared_cycles * @period
   for length in 1..=max_skipped_rows {
+    var best: Skip? = none
     for (rows, slots) in [(length, length), (length, 0), (0, length)] {
+      invariant if best is some(skip) { skip.at == at and skip.slot == slot and skip.is_allowed() }
+
       if rows == 0 and slots >= max_slots_per_row { continue }
-      next = windows.slice(at + rows, at + rows + confirming_rows) else continue
-      if @all_fit(next, slot + slots, steps) { return Skip { at, slot, rows, slots } }
+      skip = Skip { at, slot, rows, slots }
+      if @fitting_after(windows, skip, steps, confirming_rows) < confirming_rows { continue }
+      if best is some(other)
+          and @fitting_after(windows, other, steps, far)
+            >= @fitting_after(windows, skip, steps, far) {
+        continue
+      }
+
+      best = skip
     }
+
+    if best is not none { return best }
   }
 
   none
 }
 
-fn Drafter.all_fit(self, windows: [Window], first_slot: Int, steps: Steps) -> Bool {
-  proved require @period <= @lanes.size and 0 <= first_slot <= 1 << 57
-  claim if result and windows.size > 0 { @fits(windows[0], first_slot, steps) }
+// Returns how many rows would fit after the skip, up to `most`.
+inline fn Drafter.fitting_after(
+  self,
+  windows: [Window],
+  skip: Skip,
+  steps: Steps,
+  most: Size,
+) -> Size {
+  proved require @period <= @lanes.size
 
-  var left = steps
-  for i, window in windows {
-    slot = first_slot + i
-    left = @lanes[slot % @period].steps_through(@gate(window, slot / @period), left)
-    if left.is_empty() or not @is_in_span(window) { return false }
+  rest = windows.slice(skip.at + skip.rows, windows.size) else return 0
+  @try_rows(rest.first_items(most), skip.slot + skip.slots, steps).0
+}
+
+// Returns how many of the windows would fit the slots from `first_slot` on, and the steps that they
+// would leave. It doesn't add them, so it can't tell if two of one lane's are at odds.
+fn Drafter.try_rows(self, windows: [Window], first_slot: Int, steps: Steps) -> (Size, Steps) {
+  proved require @period <= @lanes.size and 0 <= first_slot <= 1 << 57
+  claim result.0 <= windows.size
+
+  var left = steps, lane = first_slot % @period, cycle = first_slot / @period
+  for row, window in windows {
+    narrowed = @lanes[lane].steps_through(@gate(window, cycle), left)
+    if narrowed.is_empty() or not @is_in_span(window) { return (row, left) }
+    left = narrowed
+    lane += 1
+    if lane == @period { (lane, cycle) = (0, cycle + 1) }
   }
 
-  true
+  (windows.size, left)
 }
 
 inline fn Drafter.is_in_span(self, window: Window) -> Bool {

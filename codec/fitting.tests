@@ -59,3 +59,10 @@ test "a message that needs fewer tries is an exception to the pattern" {
   expect exceptions_of(retries(0, 42) + retries(44, 100))
     == [42, 43].map(slot => Exception { slot, change: :missing })
 }
+
+// Calling the next burst's first event late would fit too, but only until that burst ended.
+test "an event that's missing from a burst is one exception, and the next burst is in step" {
+  var times = List.filled_by(300, i => i / 3 * 1000)
+  _ = times.remove(150)
+  expect exceptions_of(times) == [Exception { slot: 152, change: :missing }]
+}

@@ -16,7 +16,7 @@ spec fn are_sound(skips: [Skip], windows: [Window], rows: Int, slots: Int) -> Bo
     is_stretch(skips, count, windows, skip.at, skip.slot)
       and skip.at + skip.rows < rows
       and skip.slot + skip.slots < slots
-      and skip.slots < skip.rows + max_slots_per_row
+      and skip.is_allowed()
   }
 }
 
@@ -48,9 +48,13 @@ pub spec fn is_near(windows: [Window], row: Int) -> Bool {
   0 <= row < windows.size and -max_span < windows[row].earliest - windows[0].earliest < max_span
 }
 
-spec fn Drafter.fits(self, window: Window, slot: Int, steps: Steps) -> Bool {
-  0 <= slot <= 1 << 57
-    and @is_in_span(window)
-    and @lanes.get(slot % @period) is some(lane)
-    and not lane.steps_through(@gate(window, slot / @period), steps).is_empty()
+spec fn Skip.is_allowed(self) -> Bool { @slots < @rows + max_slots_per_row }
+
+// Whether the drafter's lanes are set up for this draft of the windows.
+spec fn Drafter.is_drafting(self, windows: [Window], draft: Draft) -> Bool {
+  draft.is_sound(windows)
+    and windows.size <= block_size
+    and @base == windows[0].earliest
+    and @period == draft.period
+    and @period <= @lanes.size
 }
