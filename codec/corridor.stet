@@ -12,6 +12,8 @@ pub const any_step = Steps { least: -F64.infinity(), most: F64.infinity() }
 
 pub fn Steps.is_empty(self) -> Bool { @least > @most }
 
+pub fn Steps.width(self) -> F64 { @most - @least }
+
 // A line passes through a gate if its height at `x` is from `floor` to `ceiling`.
 pub data Gate { x: F64, floor: F64, ceiling: F64 }
 
@@ -45,15 +47,16 @@ pub inline fn Corridor.steps_through(self, gate: Gate, steps: Steps) -> Steps {
   steps.within(-least, most)
 }
 
-// Adds a gate beyond the others, and narrows `steps` to suit it. If no step would be left, it
-// changes nothing and returns false.
-pub inline fn Corridor.add(edit self, gate: Gate, edit steps: Steps) -> Bool {
-  claim result == not (old self).steps_through(gate, old steps).is_empty()
+// Adds a gate beyond the others, and narrows `steps` to suit it. If they'd be empty, or
+// narrower than `min_width`, it changes nothing and returns false.
+pub inline fn Corridor.add(edit self, gate: Gate, edit steps: Steps, min_width: F64 = 0.0) -> Bool {
+  spec left = (old self).steps_through(gate, old steps)
+  claim result == not (left.is_empty() or left.width() < min_width)
 
   (most, rising_pivot) = @rising.steepest_under(gate.x, gate.ceiling)
   (least, falling_pivot) = @falling.steepest_under(gate.x, -gate.floor)
   narrowed = steps.within(-least, most)
-  if narrowed.is_empty() { return false }
+  if narrowed.is_empty() or narrowed.width() < min_width { return false }
   steps = narrowed
 
   // A ceiling that the steepest line clears can never matter, and nor can a floor of that sort.

@@ -2,7 +2,7 @@
 
 must only panic explicitly
 
-part proofs/drafting
+part following, proofs/drafting
 
 import ./corridor { Corridor, Gate, Steps, any_step }
 import ./pieces { Period, block_size, max_slots_per_row }
@@ -58,8 +58,7 @@ pub fn Drafter.draft(edit self, windows: [Window], period: Period) -> Draft {
     invariant every row in 0..lane { is_near(windows, row) }
 
     if not @is_in_span(window) { return draft }
-    gate = @gate(window, 0)
-    if lane < @lanes.size { @lanes[lane].restart(gate) } else { @lanes.push(Corridor.new(gate)) }
+    @start_lane(lane, @gate(window, 0))
     (draft.rows, draft.slots) = (lane + 1, lane + 1)
   }
 
@@ -81,15 +80,27 @@ pub fn Drafter.draft(edit self, windows: [Window], period: Period) -> Draft {
   draft
 }
 
-// Adds up to `count` more rows to the draft, as long as they fit.
-fn Drafter.add_rows(edit self, windows: [Window], count: Size, edit draft: Draft) {
+inline fn Drafter.start_lane(edit self, lane: Size, first: Gate) {
+  proved require lane <= @lanes.size
+
+  if lane < @lanes.size { @lanes[lane].restart(first) } else { @lanes.push(Corridor.new(first)) }
+}
+
+// Adds up to `count` more rows to the draft, as long as they fit and leave steps of `min_width`.
+fn Drafter.add_rows(
+  edit self,
+  windows: [Window],
+  count: Size,
+  edit draft: Draft,
+  min_width: F64 = 0.0,
+) {
   proved require @is_drafting(windows, draft)
   claim @is_drafting(windows, draft) and draft.period == old draft.period
   claim old draft.rows <= draft.rows
   claim never panics
 
   next = windows[draft.rows..].first_items(count)
-  fitted = @add_while_fitting(next, draft.slots, edit draft.steps)
+  fitted = @add_while_fitting(next, draft.slots, edit draft.steps, min_width)
   draft.rows += fitted
   draft.slots += fitted
 }
@@ -116,6 +127,7 @@ fn Drafter.add_while_fitting(
   windows: [Window],
   first_slot: Int,
   edit steps: Steps,
+  min_width: F64 = 0.0,
 ) -> Size {
   proved require @period <= @lanes.size and 0 <= first_slot <= 1 << 57
   claim @period == old @period and @base == old @base and @lanes.size == old @lanes.size
@@ -124,7 +136,7 @@ fn Drafter.add_while_fitting(
   var lane = first_slot % @period, cycle = first_slot / @period
   for row, window in windows {
     gate = @gate(window, cycle)
-    if not (@is_in_span(window) and @lanes[lane].add(gate, edit steps)) { return row }
+    if not (@is_in_span(window) and @lanes[lane].add(gate, edit steps, min_width)) { return row }
     lane += 1
     if lane == @period { (lane, cycle) = (0, cycle + 1) }
   }

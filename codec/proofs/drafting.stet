@@ -48,6 +48,15 @@ pub spec fn is_near(windows: [Window], row: Int) -> Bool {
   0 <= row < windows.size and -max_span < windows[row].earliest - windows[0].earliest < max_span
 }
 
+// Whether the format allows each skip, and there's a row on both sides of it.
+pub spec fn Draft.has_stretches(self) -> Bool {
+  every count in 0..=@skips.size { row_after(@skips, count) < @stretch_end(count) }
+    and every skip in @skips { skip.is_allowed() }
+}
+
+// Where the rows that follow the first `count` skips end.
+spec fn Draft.stretch_end(self, count: Int) -> Int { @skips.get(count)?.at else @rows }
+
 spec fn Skip.is_allowed(self) -> Bool { @slots < @rows + max_slots_per_row }
 
 // Whether the drafter's lanes are set up for this draft of the windows.
