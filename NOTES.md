@@ -35,6 +35,8 @@ None.
     stored rows is refused, and nothing is added.
 17. No rhythm of events makes packing, adding or removing take far longer than other traffic of the
     same size.
+18. A rare missing or stray event in a steady pattern costs a few bytes, however large its bursts,
+    in cycles of up to 256 events.
 
 ## Other rules
 - A minute is a minute of Unix time. It includes its first instant and not the next minute's.

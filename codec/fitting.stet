@@ -1,7 +1,8 @@
 // Chooses a block's pieces, so that each event's time is inside its window.
 //
-// It's greedy. From each row it drafts the longest steady run that it can, and sometimes a
-// repeating pattern too. It keeps whichever looks cheapest, or else leaves an event loose.
+// A survey takes the long, steady patterns first. Between those, it's greedy. From each row it
+// drafts the longest steady run that it can, and sometimes a repeating pattern too. It keeps
+// whichever looks cheapest, or else leaves an event loose.
 
 must only panic explicitly
 
@@ -10,6 +11,7 @@ import ./line { Step, Tick }
 import ./periods { Finder }
 import ./pieces { Piece, block_size, max_period, times_of }
 import ./settling
+import ./surveying
 import ./windows { Window, are_inside, are_usable }
 
 // Rough costs in bits, found by trying the benchmark's traffic.
@@ -29,24 +31,28 @@ pub fn fit(windows: [Window]) -> List<Piece> {
   claim never panics
   claim terminates
 
+  finds = surveying.survey(windows)
   var pieces = List<Piece>(), loose = List<Tick>(), drafter = Drafter.new(), finder = Finder.new()
-  var row = 0, previous: Tick = 0, step: Step = 0, drafted = 0
+  var row = 0, previous: Tick = 0, step: Step = 0, drafted = 0, next_find = 0
   while row < windows.size {
     invariant 0 <= row <= windows.size
       and are_inside(times_of(pieces) + loose_times(loose), windows[..row])
     invariant every piece in pieces { piece.is_writable() }
     invariant 0 <= drafted <= 2 * windows.size + drafted_per_row * (row - 1)
       or (row == 0 and drafted == 0)
+    invariant 0 <= next_find <= finds.size and row <= (finds.get(next_find)?.row else windows.size)
     decreases windows.size - row
 
     rest = windows[row..]
-    allowance = 2 * windows.size + drafted_per_row * row - drafted
-    var draft = drafter.draft(rest.first_items(allowance), 1)
-    drafted += draft.rows
-    steady_rows = draft.rows / (draft.skips.size + 1)
-    if steady_rows < max_period
-        and finder.draft(edit drafter, rest, row, steady_rows) is some(pattern) {
-      if beats_loose(pattern, rest) and is_cheaper(pattern, draft, rest) { draft = pattern }
+    end = finds.get(next_find)?.row else windows.size
+    draft = if row == end {
+      next_find += 1
+      finds[next_find - 1].draft
+    } else {
+      allowance = 2 * windows.size + drafted_per_row * row - drafted
+      steady = drafter.draft(rest.first_items(min(end - row, allowance)), 1)
+      drafted += steady.rows
+      cheaper_pattern(edit finder, edit drafter, rest[..end - row], row, steady) else steady
     }
 
     if not beats_loose(draft, rest) {
@@ -74,6 +80,28 @@ pub fn fit(windows: [Window]) -> List<Piece> {
 
   if not loose.is_empty() { pieces.push(:loose(loose)) }
   pieces
+}
+
+// Looks for a repeating pattern that's cheaper than the steady run from the same row.
+fn cheaper_pattern(
+  edit finder: Finder,
+  edit drafter: Drafter,
+  windows: [Window],
+  row: Size,
+  steady: Draft,
+) -> Draft? {
+  proved require steady.is_sound(windows) and windows.size <= block_size and are_usable(windows)
+  claim if result is some(pattern) { pattern.is_sound(windows) }
+  claim never panics
+
+  steady_rows = steady.rows / (steady.skips.size + 1)
+  if steady_rows >= max_period { return none }
+  pattern = try finder.draft(edit drafter, windows, row, steady_rows)
+  if beats_loose(pattern, windows) and is_cheaper(pattern, steady, windows) {
+    pattern
+  } else {
+    none
+  }
 }
 
 spec fn loose_times(times: [Tick]) -> [Int] { times.map(time => Int(time)) }

@@ -119,7 +119,7 @@ fn score(rows: Size, period: Period, skips: Size) -> Int {
 }
 
 // Returns how many pairs, from the first on, could all be the same distance apart.
-fn agreeing_pairs(earlier: [Window], later: [Window]) -> Int {
+pub fn agreeing_pairs(earlier: [Window], later: [Window]) -> Int {
   require earlier.size == later.size
   claim 0 <= result <= earlier.size
 
