@@ -47,7 +47,7 @@ pub fn Finder.draft(
   found = search(edit drafter, windows, rows_to_beat)
   (@period, @next_search) = (none, row + found.comparisons / search_budget)
   pattern = try found.pattern
-  @next_draft = row + pattern.rows / 2
+  @next_draft = max(@next_draft, row + pattern.rows / 2)
   if found.is_promising or pattern.rows >= convincing_cycles * pattern.period {
     @period = pattern.period
   }
