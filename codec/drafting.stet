@@ -73,7 +73,10 @@ pub fn Drafter.draft(edit self, windows: [Window], period: Period) -> Draft {
     if draft.rows < 2 * period + min_rows_before_skip { break }
     if @is_drift(misfit, draft.slots, draft.steps) { break }
 
-    skip = @find_skip(windows, draft.rows, draft.slots, draft.steps) else break
+    // Comparing skips is slow, so it waits for the sign of a wrong one, which recurs each cycle.
+    recurs = draft.skips.last()?.slot == draft.slots - period
+    far = if recurs { compared_cycles * period } else { confirming_rows }
+    skip = @find_skip(windows, draft.rows, draft.slots, draft.steps, far) else break
     if not @add_skip(windows, skip, edit draft) { break }
   }
 
@@ -158,47 +161,36 @@ fn Drafter.is_drift(self, window: Window, slot: Size, steps: Steps) -> Bool {
   not @lanes[slot % @period].steps_through(wider, steps).is_empty()
 }
 
-// Returns the shortest skip after which the run goes on, and of those the one that gets furthest.
-fn Drafter.find_skip(self, windows: [Window], at: Size, slot: Size, steps: Steps) -> Skip? {
+// Returns the shortest skip after which the run goes on, and of those the one that gets furthest
+// in the next `far` rows.
+fn Drafter.find_skip(
+  self,
+  windows: [Window],
+  at: Size,
+  slot: Size,
+  steps: Steps,
+  far: Size,
+) -> Skip? {
   proved require @period <= @lanes.size
   claim if result is some(skip) { skip.at == at and skip.slot == slot and skip.is_allowed() }
 
-  far = compared_cycles * @period
   for length in 1..=max_skipped_rows {
-    var best: Skip? = none
+    var best: Skip? = none, furthest = confirming_rows - 1
     for (rows, slots) in [(length, length), (length, 0), (0, length)] {
       invariant if best is some(skip) { skip.at == at and skip.slot == slot and skip.is_allowed() }
 
       if rows == 0 and slots >= max_slots_per_row { continue }
       skip = Skip { at, slot, rows, slots }
-      if @fitting_after(windows, skip, steps, confirming_rows) < confirming_rows { continue }
-      if best is some(other)
-          and @fitting_after(windows, other, steps, far)
-            >= @fitting_after(windows, skip, steps, far) {
-        continue
-      }
-
-      best = skip
+      rest = windows.slice(at + rows, windows.size) else continue
+      (fitting, _) = @try_rows(rest.first_items(far), slot + slots, steps)
+      if fitting == far { return skip }
+      if fitting > furthest { (best, furthest) = (skip, fitting) }
     }
 
     if best is not none { return best }
   }
 
   none
-}
-
-// Returns how many rows would fit after the skip, up to `most`.
-inline fn Drafter.fitting_after(
-  self,
-  windows: [Window],
-  skip: Skip,
-  steps: Steps,
-  most: Size,
-) -> Size {
-  proved require @period <= @lanes.size
-
-  rest = windows.slice(skip.at + skip.rows, windows.size) else return 0
-  @try_rows(rest.first_items(most), skip.slot + skip.slots, steps).0
 }
 
 // Returns how many of the windows would fit the slots from `first_slot` on, and the steps that they

@@ -128,7 +128,7 @@ fn Drafter.skip_for_misfit(self, windows: [Window], draft: Draft, fitting: Size)
   claim if result is some(skip) { skip.at >= draft.rows and skip.is_allowed() }
 
   (at, slot) = (draft.rows + fitting, draft.slots + fitting)
-  skip = try @find_skip(windows, at, slot, draft.steps)
+  skip = try @find_skip(windows, at, slot, draft.steps, compared_cycles * @period)
 
   // A pattern that goes on a lane further along hasn't drifted, however close its cycles are.
   shifts_lanes = skip.rows != skip.slots and @period > 1
