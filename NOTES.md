@@ -1,7 +1,10 @@
 # Notes
 
 ## Open questions
-None.
+- Is rule 18 met closely enough? Where events are closer together than the tolerance, or jitter
+  carries some across the ends of minutes, an exception can hide among the others. Of thousands of
+  drawn patterns, 99% took under 15 bytes for each. The worst took about 30 each, or 160 for a lone
+  one in a block's first cycles.
 
 ## Rules that must always hold
 1. No event is lost or made up, and each row gets its own time back.
@@ -36,7 +39,7 @@ None.
 17. No rhythm of events makes packing, adding or removing take far longer than other traffic of the
     same size.
 18. A rare missing or stray event in a steady pattern costs a few bytes, however large its bursts,
-    in cycles of up to 256 events.
+    in cycles of up to 256 events. Rare means fewer than about one in 500.
 
 ## Other rules
 - A minute is a minute of Unix time. It includes its first instant and not the next minute's.
@@ -55,6 +58,8 @@ None.
   change it. An empty log counts as whole seconds.
 - A batch that's coarser than its archive keeps its own unit where its links allow. Otherwise the
   whole batch uses the archive's.
+- A stray event that's finer than the rest of its log changes the log's unit, and that can cost more
+  than rule 18's few bytes.
 - A row that's listed twice for removal goes once, and one that doesn't exist is refused.
 - A cutoff goes by stored times, and keeps an event that's exactly at it.
 - A period that ends before it starts has no events.
@@ -63,7 +68,14 @@ None.
 
 These are limits that the owner has accepted:
 - The archive holds only times. The caller's table keeps each row's kind, message and links.
-- It doesn't notice reordered rows, and then gives them the wrong times with no error.
+- It doesn't notice reordered rows, and then gives them the wrong times with no error. `remove`
+  then deletes the wrong events, for good.
+- One batch that's added without the usual interval spoils counts by that interval, with no error.
+- An interval can leave a new event no room after a stored one, so that its batch is refused.
+- `join` can't keep a link across a cut inside a minute, and gives no error.
+- A pattern isn't found across batches, so a queue that's added by the minute takes far more bytes.
+- Scattered removals can make an archive far larger.
+- A short interval or a large tolerance slows an `add` of millions of linked events.
 - It keeps the order of linked events, and not the delay between them. Short delays grow to about
   the tolerance, and most ties come apart.
 - Logs in tenths or hundredths of a second come back in milliseconds.

@@ -68,7 +68,7 @@ If you chart by something other than whole minutes, give its length as `interval
 - **It can be any length above zero.** Zero or less fails with `:nonpositive_interval`, even if there are no events. No other interval makes `pack` refuse a log, but one can make `add` refuse a batch that's linked to stored rows.
 - **Intervals lie end to end from the start of Unix time,** forwards and backwards. Each includes its first instant and not the next one's. So start a chart at `time.round_down(interval)`, and make its buckets one or more whole intervals wide.
 - **Events still stay in their minutes,** even with an interval of 7 s or an hour. Giving none is the same as giving `1m`.
-- **It belongs to the call, and the archive doesn't remember it.** Give the same one every time, and a count over whole intervals is that of the originals that remain, after any join or removal too. If batches have different ones, chart by a multiple of them all, such as 30 s for 10 s and 15 s.
+- **It belongs to the call, and the archive doesn't remember it.** One batch that's added without it spoils the chart, with no error. Give the same one every time, and a count over whole intervals is that of the originals that remain, after any join or removal too. If batches have different ones, chart by a multiple of them all, such as 30 s for 10 s and 15 s.
 - **For a log that several teams chart,** give an interval that divides each of theirs, such as 5 s for 10 s and 15 s.
 - **It can't mend events that are already stored.** Pack those again from the originals.
 
@@ -81,7 +81,7 @@ Events near the edge of an interval have less room to move, so a shorter one tak
 | 2 random messages a second | 1.6 | 1.7 | 1.8 | 2.6 | 4.7 | 10.6 |
 | A random message a minute | 7.6 | 7.7 | 7.9 | 9.5 | 11.5 | 17.5 |
 | One every 5 s, with strays and gaps | 0.38 | 0.38 | 0.39 | 0.38 | 3.0 | 12.3 |
-| 12 messages retried every 15 minutes | 0.004 | 0.004 | 0.098 | 0.35 | 5.3 | 16.6 |
+| 12 messages retried every 15 minutes | 0.004 | 0.004 | 0.046 | 0.35 | 5.3 | 16.6 |
 | 3 tries each, in rows by message | 0.002 | 0.002 | 0.058 | 0.19 | 5.4 | 16.7 |
 | 4 to 96 tries each, in rows by message | 0.75 | 0.78 | 0.85 | 1.7 | 5.9 | 19.5 |
 
@@ -136,14 +136,17 @@ These are for ten million made-up events in whole milliseconds, each answer link
 
 `unpack` takes about 40 ms. A count takes about a microsecond when the rows are in order of time. It looks at every run that spans either end of its period, so when each message is a run of its own, it can take about a millisecond. For many periods, call `histogram`, which looks at each run once for each bucket that has any of its events. If that's only an event or so for each bucket, it takes 0.1 to 0.2 s, and decoding is faster.
 
-With ten million events stored, adding 1,000 takes 1 to 5 ms, or up to 15 ms if they're linked to rows all over the archive. A join takes a few milliseconds at most, a cutoff about 0.1 s, and removing rows from every block about as long as `pack`. Adding a batch of ten million takes about 2 s. A short interval slows a batch that large if it has many links, to about 13 s with 250 ms. `pack` takes 0.4 s for the same events, so pack and join a huge batch that has no links to stored rows.
+With ten million events stored, adding 1,000 takes 1 to 5 ms, or up to 15 ms if they're linked to rows all over the archive. A join takes a few milliseconds at most, a cutoff about 0.1 s, and removing rows from every block about as long as `pack`. Adding a batch of ten million takes about 2 s. If a batch that large has many links, a short interval slows it, to about 13 s with 250 ms, and so does a tolerance as large as 30 s. `pack` takes 0.4 s for the same events, so pack and join a huge batch that has no links to stored rows.
 
+- **No rhythm is far slower than other traffic.** The hardest ones that we know of, such as two steady senders whose cycles nearly match, take two to five times as long as random events.
+- **A rare missing or stray event costs about four bytes,** in a steady pattern of up to 256 events. Rare means fewer than about one in 500. It can cost more if events are closer together than the tolerance, or if jitter carries some across the ends of minutes. That was up to about 30 bytes each in our trials, or 160 for one in a block's first cycles.
+- **A pattern is only found within one call.** A retried queue that took 79 bytes packed at once took 44,000 added by the minute. The tables are for logs that are packed at once.
 - **A joined archive is about as large as its parts,** and smaller if they're small. So is one that's built by adding, unless links to stored rows hem most of a batch in. Adding all of a busy log's answers after their attempts took twice the bytes of the two unlinked, though less than packing them together.
 - **Removing the oldest half frees about half, unless it's a repeating pattern.** It frees less if the archive is only a few hundred bytes, or if the newer half is the costlier one. A cutoff also frees less when it falls inside most messages' own runs: with 4 to 96 tries each, it freed a quarter to a third.
 - **A repeating pattern is stored once, so cutting off some of its rounds may free nothing, or add bytes.** A queue of 250 retried messages takes about 1,700 bytes with or without its oldest half. In rows by message, a cutoff leaves a gap in every message that it falls inside, and can make the archive several times as large.
-- **Removing a row from the middle of a run adds about two bytes,** since the gap has to be stored. So this isn't a way to hide that an event happened.
+- **Removing a row from the middle of a run adds about two bytes,** since the gap has to be stored. So scattered removals can make an archive far larger, over ten times for a random tenth of a busy log. Nor is this a way to hide that an event happened.
 
-`pack` holds all of its events in memory, so pack a large log a day or a week at a time, and join the parts. Cut it between two minutes, and links that cross the cut keep their order without being listed. To measure it on your machine:
+`pack` holds all of its events in memory, so pack a large log a day or a week at a time, and join the parts. Cut it between two minutes, and links that cross the cut keep their order without being listed. Across a cut inside a minute, linked events may come back tied or reversed, and `join` can't tell. To measure it on your machine:
 
     stet build bench/main.stet -o tmp/bench && tmp/bench 10000000 1000
 
@@ -153,7 +156,7 @@ A third argument gives an interval, in milliseconds.
 Each kind is a stream, in blocks of up to 65,536 events. The modules are in codec/.
 
 1. **windows** gives each event the times that it may move to, within its tolerance, its minute and its interval. Linked events whose windows overlap each keep their own side of the point halfway between them.
-2. **fitting** covers a block with runs. **drafting** and **corridor** find how far evenly spaced times can pass through the windows, and **periods** looks for patterns of up to 256 events. A late, stray or missing event is an exception to its run, and events with no rhythm are left loose.
+2. **fitting** covers a block with runs. First **surveying** probes it for long, steady patterns, which **following** traces through their exceptions. For the rest, **drafting** and **corridor** find how far evenly spaced times can pass through the windows, and **periods** looks for patterns of up to 256 events. A late, stray or missing event is an exception to its run, and events with no rhythm are left loose.
 3. **settling** picks the roundest numbers that fit, which **numbers** and **range_coder** write in the fewest bits.
 4. **tally** counts a run with a division for each event in its cycle, and corrects that for the exceptions. **buckets** shares a run among the periods of a histogram.
 
@@ -204,4 +207,6 @@ The format is described at the top of container.stet and block_format.stet. inte
 - That the link in a `Clash` is part of the clash. codec/pushing.tests compares it with every choice of times for small batches.
 - That batches with different intervals have true counts by a multiple of them all, in tests/intervals.tests.
 - That runs survive a change, and that a small batch is quick. test/changing.stet builds an archive of ten million events an hour at a time.
+- That no rhythm stalls. test/stalls.stet times hundreds of drawn ones against random events.
+- That a rare missing or stray event costs a few bytes, in tests/upsets.tests.
 - That whole seconds and milliseconds stay whole, that patterns are found, and the sizes above. The tests use generated events, and five million of each sort of traffic.

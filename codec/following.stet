@@ -90,7 +90,7 @@ fn Drafter.follow_on(edit self, windows: [Window], edit draft: Draft) {
     ahead = windows[draft.rows..].first_items(reach)
     (fitting, _) = @try_rows(ahead, draft.slots, draft.steps)
 
-    // Only the nearer half is added, since an exception in the other may not show yet.
+    // Only the nearer half is added, since an exception in the further one may not show yet.
     half = ahead.size.ceil_div(2)
     if @plan_skip(windows, draft, fitting, ahead.size) is some(skip)
         and skip.at - draft.rows < half {
