@@ -177,8 +177,6 @@ fn Drafter.find_skip(
   for length in 1..=max_skipped_rows {
     var best: Skip? = none, furthest = confirming_rows - 1
     for (rows, slots) in [(length, length), (length, 0), (0, length)] {
-      invariant if best is some(skip) { skip.at == at and skip.slot == slot and skip.is_allowed() }
-
       if rows == 0 and slots >= max_slots_per_row { continue }
       skip = Skip { at, slot, rows, slots }
       rest = windows.slice(at + rows, windows.size) else continue

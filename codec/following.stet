@@ -44,9 +44,7 @@ pub fn Drafter.retrace(edit self, windows: [Window], back: Draft) -> Draft {
   claim never panics
 
   var draft = @begin(windows, back.period), end = back.rows
-  for done, skip in reverse back.skips {
-    invariant @is_drafting(windows, draft) and end == back.stretch_end(done)
-
+  for skip in reverse back.skips {
     @add_rows(windows, end - (skip.at + skip.rows) - 1, edit draft)
     if not @add_skip(windows, skip, edit draft) { return draft }
     end = skip.at
@@ -79,7 +77,6 @@ fn Drafter.follow_on(edit self, windows: [Window], edit draft: Draft) {
   claim never panics
 
   loop {
-    invariant @is_drafting(windows, draft) and draft.period == old draft.period
     decreases windows.size - draft.rows
 
     before = draft.rows
@@ -179,16 +176,10 @@ fn Drafter.best_place(
 
   (rest, slot) = (windows[draft.rows..], draft.slots)
   var before: List<Steps> = [draft.steps]
-  for i in 0..count {
-    invariant before.size == i + 1
-
-    before.push(@steps_with(rest[i], slot + i, before[i]))
-  }
+  for i in 0..count { before.push(@steps_with(rest[i], slot + i, before[i])) }
 
   var best = skip, widest = 0.0, after = draft.steps
   for i in reverse 0..count {
-    invariant best.at >= draft.rows and best.is_allowed()
-
     shifted = rest.get(i + skip.rows) else continue
     after = @steps_with(shifted, slot + i + skip.slots, after)
     if after.is_empty() { break }

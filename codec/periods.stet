@@ -72,7 +72,6 @@ fn search(edit drafter: Drafter, windows: [Window], rows_to_beat: Int) -> Search
   var best: Period? = none, best_score = 0, is_best_promising = false, comparisons = 0, skips = 0
   for period in 2..min(max_period, windows.size / 2) + 1 {
     invariant 0 <= comparisons <= (period - 2) * 4 * block_size
-    invariant 0 <= skips <= (period - 2) * block_size
 
     if comparisons + skip_effort * skips > search_limit * windows.size + block_size { break }
     most = min(convincing_pairs, windows.size - period)

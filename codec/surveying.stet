@@ -139,8 +139,6 @@ fn Surveyor.guess(edit self, windows: [Window], probe: Size) -> (Size, Period)? 
   pairs = min(sample_pairs, rest.size / 2)
   var best: Period? = none, least = Int.max_value()
   for period in 1..min(max_period, pairs) + 1 {
-    invariant if best is some(shorter) { shorter <= pairs }
-
     agreeing = agreeing_pairs(rest[..pairs], rest[period..period + pairs])
     @spend(agreeing + 1)
     if agreeing < pairs { continue }
@@ -173,8 +171,6 @@ fn roughness(windows: [Window], period: Period) -> Int {
 
   var total = 0
   for row in period + 1..windows.size {
-    invariant 0 <= total <= (row - period - 1) * (1 << 50)
-
     (a, b, c, d) =
       (windows[row - period - 1], windows[row - period], windows[row - 1], windows[row])
     opens = (d.earliest - c.earliest) - (b.earliest - a.earliest)

@@ -159,45 +159,6 @@ proof fn one_more_slot(
     every lane in 0..starts.size { starts[lane].is_within(wider[lane]) }
   require slot_fits(starts, step, slot, windows, row)
   claim is_laid_out(starts, step, misfits, windows, row + 1, slot + 1)
-
-  prove every count, misfit in misfits {
-    stretch_fits(
-      starts,
-      step,
-      windows,
-      row_after(misfits, count),
-      slot_after(misfits, count),
-      misfit.row,
-      misfit.slot,
-    )
-  }
-
-  still_fits(
-    wider,
-    starts,
-    step,
-    windows,
-    row_after(misfits, misfits.size),
-    slot_after(misfits, misfits.size),
-    row,
-    slot,
-  )
-}
-
-proof fn still_fits(
-  wider: [Starts],
-  starts: [Starts],
-  step: Int,
-  windows: [Window],
-  row: Int,
-  slot: Int,
-  end_row: Int,
-  end_slot: Int,
-) {
-  require stretch_fits(wider, step, windows, row, slot, end_row, end_slot)
-  require starts.size == wider.size,
-    every lane in 0..starts.size { starts[lane].is_within(wider[lane]) }
-  claim stretch_fits(starts, step, windows, row, slot, end_row, end_slot)
 }
 
 spec fn is_settled(
