@@ -3,7 +3,7 @@
 ## Open questions
 - Is rule 18 met closely enough? Where events are closer together than the tolerance, or jitter
   carries some across the ends of minutes, an exception can hide among the others. Of thousands of
-  drawn patterns, 99% took under 15 bytes for each. The worst took about 30 each, or 160 for a lone
+  drawn patterns, 99% took under 15 bytes for each. The worst took about 35 each, or 160 for a lone
   one in a block's first cycles.
 
 ## Rules that must always hold

@@ -139,7 +139,7 @@ These are for ten million made-up events in whole milliseconds, each answer link
 With ten million events stored, adding 1,000 takes 1 to 5 ms, or up to 15 ms if they're linked to rows all over the archive. A join takes a few milliseconds at most, a cutoff about 0.1 s, and removing rows from every block about as long as `pack`. Adding a batch of ten million takes about 2 s. If a batch that large has many links, a short interval slows it, to about 13 s with 250 ms, and so does a tolerance as large as 30 s. `pack` takes 0.4 s for the same events, so pack and join a huge batch that has no links to stored rows.
 
 - **No rhythm is far slower than other traffic.** The hardest ones that we know of, such as two steady senders whose cycles nearly match, take two to five times as long as random events.
-- **A rare missing or stray event costs about four bytes,** in a steady pattern of up to 256 events. Rare means fewer than about one in 500. It can cost more if events are closer together than the tolerance, or if jitter carries some across the ends of minutes. That was up to about 30 bytes each in our trials, or 160 for one in a block's first cycles.
+- **A rare missing or stray event costs about four bytes,** in a steady pattern of up to 256 events. Rare means fewer than about one in 500. It can cost more if events are closer together than the tolerance, or if jitter carries some across the ends of minutes. That was up to about 35 bytes each in our trials, or 160 for one in a block's first cycles.
 - **A pattern is only found within one call.** A retried queue that took 79 bytes packed at once took 44,000 added by the minute. The tables are for logs that are packed at once.
 - **A joined archive is about as large as its parts,** and smaller if they're small. So is one that's built by adding, unless links to stored rows hem most of a batch in. Adding all of a busy log's answers after their attempts took twice the bytes of the two unlinked, though less than packing them together.
 - **Removing the oldest half frees about half, unless it's a repeating pattern.** It frees less if the archive is only a few hundred bytes, or if the newer half is the costlier one. A cutoff also frees less when it falls inside most messages' own runs: with 4 to 96 tries each, it freed a quarter to a third.
