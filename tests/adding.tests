@@ -1,7 +1,7 @@
 import mailtimes { Archive, BothStored, Clash, Event, Kind, KindMismatch, Link, PackError }
 import random
 import ../bench/traffic { Traffic }
-import ./helpers { Table, at, at_ms, attempts, dawn, logged }
+import ./helpers { Table, at, at_ms, attempt_and_delay, attempts, dawn, logged }
 
 fn link(earlier: Size, later: Size) -> Link { Link { earlier, later } }
 
@@ -124,6 +124,24 @@ test "a batch gets every refusal of packing, and the kinds have to match" {
   expect table.add([], [], -1us) fails PackError.negative_tolerance
   expect table.archive.add([:attempt], [], [], 1s) fails KindMismatch { given: 1, stored: 2, .. }
   expect "{Clash { link: 4 }}" == "link 4 can't be kept, since its stored event can't move"
+}
+
+test "the wrong kinds are reported before anything that's wrong with the batch" {
+  archive = Table.of(attempt_and_delay()).archive
+  expect archive.add([:attempt], [], [link(0, 5)], -1s, interval: 0s) fails KindMismatch { .. }
+}
+
+test "adding nothing gives the very same bytes" {
+  table = Table.of(attempt_and_delay())
+  expect table.add([], [], each(0s, 1s)).archive.bytes() == table.archive.bytes()
+}
+
+test "a batch's tied events may have repeated links, a link to themselves and a cycle" {
+  table = Table.of(attempt_and_delay())
+  batch = List.filled(3, logged(:attempt, "09:05:00.250"))
+  times = table.add(batch, [link(2, 2), link(2, 3), link(2, 3), link(3, 4), link(4, 2)], 1s).times
+  expect times[..2] == ["09:00:00", "09:00:01"].map(at)
+  expect times[2] == times[3] and times[3] == times[4]
 }
 
 test "a batch that's cut between minutes is never refused" (

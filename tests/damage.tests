@@ -1,7 +1,7 @@
 import crc
 import mailtimes { Archive, Event, Kind }
 import random
-import ./helpers { Table, expect_exact_counts, packed, varied_events }
+import ./helpers { Table, attempt_and_delay, expect_exact_counts, packed, varied_events }
 
 fn sample() -> List<u8> { packed(varied_events(), [], 0s).bytes() }
 
@@ -38,6 +38,19 @@ test "other files and other versions are told apart from damage" {
   expect Archive.open("time,kind") fails :not_an_archive
   expect Archive.open(sealed(['M', 'T', 'C', 3, 1, 0, 0, 0])) fails :unknown_version(3)
   expect Archive.open(sealed(['M', 'T', 'C', 0, 1, 0, 0, 0])) fails :unknown_version(0)
+}
+
+fn refusal(bytes: [u8]) -> Text {
+  _ = Archive.open(bytes) catch e { return "{e}" }
+  panic("it should be refused")
+}
+
+test "a refusal to open says what was wrong with the bytes" {
+  var bytes = copy packed(attempt_and_delay(), [], 0s).bytes()
+  expect refusal("time,kind") == "this isn't an archive of mail event times"
+  expect refusal(bytes[..bytes.size - 1]) == "the archive is damaged or cut short"
+  bytes[3] = 3
+  expect refusal(bytes) == "the archive has version 3, and not 1 or 2"
 }
 
 test "a good checksum doesn't excuse a bad layout" {

@@ -176,3 +176,7 @@ pub fn at(clock: Str) -> Moment {
 }
 
 pub fn logged(kind: Kind, clock: Str) -> Event { Event { kind, time: at(clock) } }
+
+pub fn attempt_and_delay() -> List<Event> {
+  [logged(:attempt, "09:00:00"), logged(:delay, "09:00:01")]
+}

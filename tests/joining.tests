@@ -1,6 +1,6 @@
 import mailtimes { Event }
 import ../bench/traffic { Traffic }
-import ./helpers { Table, at, attempts, logged }
+import ./helpers { Table, at, attempt_and_delay, attempts, logged }
 
 test "joined archives keep their rows and times, though their periods and units differ" {
   first = Table.of([logged(:attempt, "09:00:05"), logged(:attempt, "09:00:07")])
@@ -11,6 +11,18 @@ test "joined archives keep their rows and times, though their periods and units 
   expect both.join(both).archive.count(:attempt, at("09:00:00"), at("09:01:00")) == 4
   expect both.join(Table.of([])).times == both.times
   expect Table.of([]).join(both).times == both.times
+}
+
+test "joining with an empty archive gives the very same bytes, either way round" {
+  (pair, empty) = (Table.of(attempt_and_delay()), Table.of([]))
+  expect pair.join(empty).archive.bytes() == pair.archive.bytes()
+  expect empty.join(pair).archive.bytes() == pair.archive.bytes()
+}
+
+test "a histogram or a cutoff can be finer than the units of the archives that were joined" {
+  both = Table.of([logged(:attempt, "09:00:10")]).join(Table.of([logged(:attempt, "09:00:10.500")]))
+  expect both.archive.histogram(:attempt, at("09:00:09.750"), 250ms, 4) == [0, 1, 0, 1]
+  expect both.archive.remove_before(both.kinds, at("09:00:10.000001")).rows == [0]
 }
 
 test "any archives can be joined, one after another" (logs: List<(List<Event>, u8, u8)>) {

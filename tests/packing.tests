@@ -1,5 +1,5 @@
 import mailtimes { Event, Kind, KindMismatch, Link }
-import ./helpers { at_ms, attempts, noon, packed }
+import ./helpers { at_ms, attempt_and_delay, attempts, noon, packed }
 
 type Tolerance = Duration where it >= 0s
 type Interval = Duration where it > 0s
@@ -103,6 +103,12 @@ test "a bad link or tolerance is refused" {
   bad = each(Link { earlier: 2, later: 0 }, Link { earlier: 0, later: 2 })
   expect mailtimes.pack(events, [good, bad], 1s) fails :no_such_row(1)
   expect mailtimes.pack(events, [], -1us) fails :negative_tolerance
+}
+
+test "a bad tolerance is reported before a bad interval, and that before a bad link" {
+  links = [Link { earlier: 0, later: 5 }]
+  expect mailtimes.pack(attempt_and_delay(), links, -1s, interval: 0s) fails :negative_tolerance
+  expect mailtimes.pack(attempt_and_delay(), links, 1s, interval: 0s) fails :nonpositive_interval
 }
 
 test "kinds that don't match the archive are refused" {

@@ -1,7 +1,7 @@
 import mailtimes { Event, KindMismatch, NoSuchRow }
 import random
 import ../bench/traffic { Traffic }
-import ./helpers { Table, at, attempts, logged, varied_events }
+import ./helpers { Table, at, attempt_and_delay, attempts, logged, varied_events }
 
 fn five_rows() -> Table {
   Table.of([
@@ -30,6 +30,12 @@ test "kinds that don't match the archive are refused" {
   table = five_rows()
   expect table.archive.remove(table.kinds[..4], []) fails KindMismatch { kind: :attempt, .. }
   expect table.archive.remove_before(table.kinds[..4], at("08:00:00")) fails KindMismatch { .. }
+}
+
+test "a removal is refused for the wrong kinds, or else for the first row that doesn't exist" {
+  table = Table.of(attempt_and_delay())
+  expect table.archive.remove([:attempt], [7]) fails KindMismatch { .. }
+  expect table.archive.remove(table.kinds, [1, 7, -1]) fails NoSuchRow { row: 7 }
 }
 
 test "a cutoff takes the rows before it, wherever they are, and reports them" {

@@ -1,8 +1,8 @@
 // A rare missing or stray event in a steady pattern should cost a few bytes.
 
-import mailtimes { Event }
+import mailtimes { Event, Link }
 import random { Rng }
-import ./helpers { at, packed }
+import ./helpers { Table, at, packed }
 
 const million = 1_000_000
 
@@ -11,16 +11,37 @@ fn attempt(time: Moment) -> Event { Event { kind: :attempt, time } }
 // Five attempts a second apart, every 30 s.
 fn in_bursts(start: Moment, row: Int) -> Event { attempt(start + 30s * (row / 5) + 1s * (row % 5)) }
 
-test "a hundred missing events don't bloat a million in bursts" {
-  set_time_limit(120s)
-  (clock, tolerance) = each(("09:00:00.001", 1s), ("09:00:00", 1s), ("09:00:00", 0s))
-  start = at(clock)
+// Leaves out one in every 10,000 of `size` attempts.
+fn bursts_with_gaps(start: Moment, size: Size) -> List<Event> {
   var events = List<Event>()
-  for row in 0..million {
+  for row in 0..size {
     if row % 10_000 != 5000 { events.push(in_bursts(start, row)) }
   }
 
-  expect packed(events, [], tolerance).bytes().size < 2000
+  events
+}
+
+test "a hundred missing events don't bloat a million in bursts" {
+  set_time_limit(120s)
+  (clock, tolerance) = each(("09:00:00.001", 1s), ("09:00:00", 1s), ("09:00:00", 0s))
+  expect packed(bursts_with_gaps(at(clock), million), [], tolerance).bytes().size < 2000
+}
+
+test "missing events don't bloat bursts that are listed newest first" {
+  events = bursts_with_gaps(at("09:00:00.001"), 200_000).reversed()
+  expect packed(events, [], 1s).bytes().size < 300
+}
+
+test "missing events don't bloat bursts that have linked answers and an interval" {
+  var events = List<Event>(), links = List<Link>()
+  for sent in bursts_with_gaps(at("09:00:00.001"), 200_000) {
+    links.push(Link { earlier: events.size, later: events.size + 1 })
+    events.extend([sent, Event { kind: :acceptance, time: sent.time + 200ms }])
+  }
+
+  // Both helpers check that each acceptance comes back after its attempt.
+  expect packed(events, links, 1s, interval: 10s).bytes().size < 500
+  expect Table.of([]).add(events, links, 1s, interval: 10s).archive.bytes().size < 500
 }
 
 test "nor do a hundred strays" {
