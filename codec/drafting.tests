@@ -1,8 +1,10 @@
+import ./helpers { exact_windows }
+
 // Bursts of five that are a tick apart, in every 30 ticks, without one of their events.
 fn bursts_without(row: Int) -> List<Window> {
   var times = List.filled_by(1000, i => i / 5 * 30 + i % 5)
   _ = times.remove(row)
-  times.map(time => Window { earliest: time, latest: time })
+  exact_windows(times)
 }
 
 fn missing(row: Size) -> Skip { Skip { at: row, slot: row, rows: 0, slots: 1 } }
@@ -26,7 +28,6 @@ test "a pattern is retraced through an exception in its first cycles" {
 
 test "a period that needs a skip in every cycle isn't followed far" {
   var drafter = Drafter.new()
-  windows =
-    List.filled_by(5000, i => i + i / 50 * 2).map(at => Window { earliest: at * 9, latest: at * 9 })
+  windows = exact_windows(List.filled_by(5000, i => (i + i / 50 * 2) * 9))
   expect drafter.follow(windows, 1).rows < 1000
 }

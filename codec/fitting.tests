@@ -1,8 +1,5 @@
+import ./helpers { exact_windows }
 import ./pieces { Exception }
-
-fn exactly(times: [Int]) -> List<Window> {
-  times.map(time => Window { earliest: time, latest: time })
-}
 
 fn steady(from: Int, until: Int) -> List<Int> {
   List.filled_by(until - from, i => (from + i) * 100)
@@ -10,7 +7,7 @@ fn steady(from: Int, until: Int) -> List<Int> {
 
 // Expects the times to make one run, and returns its exceptions.
 fn exceptions_of(times: [Int]) -> List<Exception> {
-  [:run(run)] = fit(exactly(times)) else panic("it should be one run")
+  [:run(run)] = fit(exact_windows(times)) else panic("it should be one run")
   run.exceptions
 }
 
@@ -30,12 +27,12 @@ test "slots with no event are exceptions" {
 }
 
 test "a change of rate starts a new run" {
-  pieces = fit(exactly(steady(0, 20) + List.filled_by(20, i => 5000 + i * 7)))
+  pieces = fit(exact_windows(steady(0, 20) + List.filled_by(20, i => 5000 + i * 7)))
   expect pieces.map(piece => (piece is :run(_), piece.size())) == [(true, 20), (true, 20)]
 }
 
 test "events with no rhythm are left loose" {
-  expect fit(exactly([5, 900, 1300, 7000, 7001])) == [:loose([5, 900, 1300, 7000, 7001])]
+  expect fit(exact_windows([5, 900, 1300, 7000, 7001])) == [:loose([5, 900, 1300, 7000, 7001])]
 }
 
 test "a rate that drifts starts a new run, and doesn't pile up exceptions" {
@@ -50,7 +47,7 @@ fn retries(from: Int, until: Int) -> List<Int> {
 }
 
 test "a retry schedule is one run, with a lane for each try" {
-  [:run(run)] = fit(exactly(retries(0, 102))) else panic("it should be one run")
+  [:run(run)] = fit(exact_windows(retries(0, 102))) else panic("it should be one run")
   expect run.lanes.map(lane => (Int(lane.first), Int(lane.size)))
     == [(0, 26), (60, 26), (360, 25), (1260, 25)]
 }

@@ -1,7 +1,8 @@
 import ./drafting { Skip }
+import ./helpers { exact_windows }
 
 test "a lane whose first slot is empty starts from its later events" {
-  windows = [0, 7, 100, 103, 107, 200, 203].map(time => Window { earliest: time, latest: time })
+  windows = exact_windows([0, 7, 100, 103, 107, 200, 203])
   draft = Draft {
     period: 3,
     rows: 7,
@@ -16,7 +17,7 @@ test "a lane whose first slot is empty starts from its later events" {
 }
 
 test "a window that the draft was wrong about becomes an exception" {
-  windows = [0, 10, 21, 30].map(time => Window { earliest: time, latest: time })
+  windows = exact_windows([0, 10, 21, 30])
   draft = Draft {
     period: 1,
     rows: 4,
@@ -33,7 +34,7 @@ test "a window that the draft was wrong about becomes an exception" {
 }
 
 test "even a draft with absurd steps gives a run that has every time" {
-  windows = [0, 10, 20, 30].map(time => Window { earliest: time, latest: time })
+  windows = exact_windows([0, 10, 20, 30])
   step = each(1e300, -1e300, F64.infinity(), 0.0 / 0.0)
   draft = Draft {
     period: 1,

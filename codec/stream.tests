@@ -1,7 +1,8 @@
 import random
+import ./helpers { exact_windows }
 
 fn stream_of(times: [Int], tick: TickSize = 1) -> Stream {
-  allowed = times.map(time => Window { earliest: time * tick, latest: time * tick })
+  allowed = exact_windows(times.map(time => time * tick))
   Stream.read(write(List.filled_by(times.size, row => row), allowed, tick))
 }
 

@@ -1,5 +1,5 @@
 import ./fitting
-import ./windows { Window }
+import ./helpers { exact_windows }
 
 fn steady(first: Tick, slots: line.LineSize, exceptions: [Exception] = []) -> Piece {
   lanes: List<Line> = [Line { first, phase: 0, step: 10 * one_tick, size: slots }]
@@ -55,7 +55,7 @@ test "trimmed pieces can be written, and have the times that were left" (
       .any(((from, size, spared)) => { 0 <= row - from < size and row % (Int(spared) + 2) != 0 })
   })
 
-  whole = fitting.fit(ticks.map(time => Window { earliest: time, latest: time }))
+  whole = fitting.fit(exact_windows(ticks))
   left = without(whole, is_gone)
   expect left.all(piece => piece.can_be_written())
   expect decoded(left) == keep(decoded(whole), is_gone)

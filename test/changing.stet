@@ -3,6 +3,7 @@
 
 import mailtimes { Archive, Event, Kind, Link }
 import ../bench/traffic { Log, Traffic }
+import ./checks { check_times, fastest }
 
 const tolerance = 1s
 
@@ -28,9 +29,12 @@ fn check(shape: Traffic, size: Size, period: Duration) {
     from += batch.size
   }
 
+  // A join isn't told of the links between its parts.
+  check_times(log.events, log.links, Archive.open(added.bytes()).unpack(kinds), tolerance)
+  check_times(log.events, [], Archive.open(joined.bytes()).unpack(kinds), tolerance)
+
   for archive in [added, joined] {
     if archive.bytes().size * 10 > apart * 11 { panic("{shape.name} grew by over a tenth") }
-    check_times(log.events, Archive.open(archive.bytes()).unpack(kinds))
 
     left = archive.remove(kinds, List.filled_by(kinds.size / 2, row => row))
     if left.bytes().size * 3 > archive.bytes().size * 2 { panic("{shape.name} didn't shrink") }
@@ -39,8 +43,6 @@ fn check(shape: Traffic, size: Size, period: Duration) {
     }
   }
 
-  moved = added.unpack(kinds)
-  if log.links.any(link => moved[link.earlier] >= moved[link.later]) { panic("a link was broken") }
   if size == 10_000_000 { check_speed(log, kinds, added) }
 }
 
@@ -62,31 +64,12 @@ fn within(links: [Link], from: Int) -> List<Link> {
     .map(link => Link { earlier: link.earlier - from, later: link.later - from })
 }
 
-fn check_times(events: [Event], moved: [Moment]) {
-  for row, event in events {
-    if (moved[row] - event.time).abs() > tolerance { panic("row {row} moved too far") }
-    if moved[row].round_down(1m) != event.time.round_down(1m) { panic("row {row} left its minute") }
-  }
-}
-
 // The batch follows stored rows in every block, which is the slowest that its links can be.
 fn check_speed(log: Log, kinds: [Kind], archive: Archive) {
   last = log.events[kinds.size - 1].time
   batch = List.filled_by(1000, i => Event { kind: Kind.all[i % 3], time: last + 1m + 7ms * i })
   links = List.filled_by(1000, i => Link { earlier: i * 9973, later: kinds.size + i })
-  packing = fastest(2, () => mailtimes.pack(log.events, log.links, tolerance))
-  adding = fastest(15, () => archive.add(kinds, batch, links, tolerance))
+  packing = fastest(2, () => mailtimes.pack(log.events, log.links, tolerance).size(:attempt))
+  adding = fastest(15, () => archive.add(kinds, batch, links, tolerance).size(:attempt))
   if adding * 5 >= packing { panic("adding took {adding}, and packing {packing}") }
-}
-
-// The best of several tries leaves out any time for which the machine was busy.
-fn fastest<E>(tries: Int, work: fn() -> Archive fails E) -> Duration fails E {
-  var best = 1h
-  for _ in 0..tries {
-    began = Clock.monotonic()
-    if work().size(:attempt) == 0 { panic("no events were stored") }
-    best = min(best, Clock.monotonic() - began)
-  }
-
-  best
 }

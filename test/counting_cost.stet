@@ -5,9 +5,11 @@
 import mailtimes { Archive, Event }
 import random
 import ../bench/traffic { Traffic }
+import ./checks { fastest }
 
 const size = 2_000_000
 const queries = 100
+const tries = 15
 
 // A count that expanded even half of one block would take longer than decoding this many events.
 const events_per_count = 10_000
@@ -31,17 +33,18 @@ fn check(shape: Traffic) {
   times = archive.times(:attempt)
   width = (times[times.size - 1] - traffic.start) / queries
 
-  decoding = fastest(() => archive.times(:attempt).count(time => time >= traffic.start))
-  opening = fastest(() => Archive.open(archive.bytes()).size(:attempt))
+  decoding = fastest(tries, () => archive.times(:attempt).count(time => time >= traffic.start))
+  opening = fastest(tries, () => Archive.open(archive.bytes()).size(:attempt))
   counting = fastest(
+    tries,
     () => List
       .filled_by(queries, i => {
         from = traffic.start + width * i
         archive.count(:attempt, from, from + width)
       })
-      .sum()
+      .sum(),
   )
-  bucketing = fastest(() => archive.histogram(:attempt, traffic.start, width, queries).sum())
+  bucketing = fastest(tries, () => archive.histogram(:attempt, traffic.start, width, queries).sum())
   if opening > decoding {
     panic("{shape.name}: open took {opening}, and decoding {decoding}")
   }
@@ -64,8 +67,9 @@ fn check_histograms(shape: Traffic, order: Order) {
   span = (archive.times(:attempt).max() else panic("every log has attempts")) - traffic.start
   for buckets in [10, 1000, 100_000] {
     width = span / buckets + 1us
-    decoding = fastest(() => decoded_histogram(archive, width, buckets).sum())
-    bucketing = fastest(() => archive.histogram(:attempt, traffic.start, width, buckets).sum())
+    decoding = fastest(tries, () => decoded_histogram(archive, width, buckets).sum())
+    bucketing =
+      fastest(tries, () => archive.histogram(:attempt, traffic.start, width, buckets).sum())
     if bucketing > decoding * decodings_per_histogram {
       panic("{shape.name}, {order.name}: {buckets} buckets took {bucketing}, not near {decoding}")
     }
@@ -94,17 +98,4 @@ fn decoded_histogram(archive: Archive, width: Duration, buckets: Size) -> List<I
   for time in archive.times(:attempt) { counts[(time - traffic.start) / width] += 1 }
 
   counts
-}
-
-// The best of several tries leaves out any time for which the machine was busy. The work returns a
-// number of events, so that it can't be optimized away.
-fn fastest<E>(work: fn() -> Int fails E) -> Duration fails E {
-  var best = 1h
-  for _ in 0..15 {
-    began = Clock.monotonic()
-    if work() == 0 { panic("no events were found") }
-    best = min(best, Clock.monotonic() - began)
-  }
-
-  best
 }

@@ -3,6 +3,7 @@
 
 import mailtimes { Archive, Kind }
 import ../bench/traffic { Log, Traffic }
+import ./checks { check_times }
 
 const size = 5_000_000
 const tolerance = 1s
@@ -36,7 +37,8 @@ fn main() {
     archive = Archive.open(mailtimes.pack(log.events, log.links, tolerance).bytes())
     bits = F64(archive.bytes().size * 8) / F64(log.events.size)
     if bits > most_bits_per_event(shape) { panic("{shape.name} takes {bits} bits an event") }
-    check_times(log, archive.unpack(log.events.map(event => event.kind)))
+    moved = archive.unpack(log.events.map(event => event.kind))
+    check_times(log.events, log.links, moved, tolerance)
     for kind in Kind.all { check_counts(archive, kind) }
     check_with_interval(shape, log)
   }
@@ -48,22 +50,12 @@ fn check_with_interval(shape: Traffic, log: Log) {
   if bits > most_bits_with_interval(shape) { panic("{shape.name} takes {bits} with an interval") }
 
   moved = archive.unpack(log.events.map(event => event.kind))
-  check_times(log, moved)
+  check_times(log.events, log.links, moved, tolerance)
   for row, event in log.events {
     if moved[row].round_down(interval) != event.time.round_down(interval) {
       panic("row {row} left its interval")
     }
   }
-}
-
-fn check_times(log: Log, moved: [Moment]) {
-  if moved.size != log.events.size { panic("an event was lost") }
-  for row, event in log.events {
-    if (moved[row] - event.time).abs() > tolerance { panic("row {row} moved too far") }
-    if moved[row].round_down(1m) != event.time.round_down(1m) { panic("row {row} left its minute") }
-  }
-
-  if log.links.any(link => moved[link.earlier] >= moved[link.later]) { panic("a link was broken") }
 }
 
 // The buckets' width is odd, so that their edges fall inside runs and between ticks.

@@ -3,6 +3,8 @@
 
 import mailtimes { Archive, Event }
 import random { Rng }
+import ../tests/inputs { one_of }
+import ./checks { fastest }
 
 const nine = Moment.from_seconds(1_799_398_800)
 const one_block = 65_536
@@ -73,8 +75,6 @@ fn any_sender(edit rng: Rng, unit: Duration) -> Sender {
   }
 }
 
-fn one_of<T: Copy + Owned>(edit rng: Rng, choices: [T]) -> T { choices[rng.below(choices.size)] }
-
 fn check_bursts_with_gaps(limit: Duration) {
   events = log_of([Sender { first: 0s, cycle: 5s, burst: 3 }], 10_000_000)
   (archive, kinds) = (mailtimes.pack(events, [], 1s), events.map(event => event.kind))
@@ -132,22 +132,18 @@ fn usual_time(size: Size) -> Duration {
     Event { kind: :attempt, time: now }
   })
 
-  List.filled_by(3, _ => time_of(() => mailtimes.pack(events, [], 1s))).sorted()[1]
+  List
+    .filled_by(3, _ => fastest(1, () => mailtimes.pack(events, [], 1s).size(:attempt)))
+    .sorted()[1]
 }
 
 // It tries again if the work is slow, in case the machine was busy.
 fn expect_quick<E>(name: Str, limit: Duration, work: fn() -> Archive fails E) fails E {
   var took = 0s
   for _ in 0..5 {
-    took = time_of(work)
+    took = fastest(1, () => work().size(:attempt))
     if took <= limit { return }
   }
 
   panic("{name} took {took}, and should take under {limit}")
-}
-
-fn time_of<E>(work: fn() -> Archive fails E) -> Duration fails E {
-  began = Clock.monotonic()
-  if work().size(:attempt) == 0 { panic("no events were stored") }
-  Clock.monotonic() - began
 }

@@ -45,14 +45,7 @@ pub fn packed(
   moved = archive.unpack(events.map(event => event.kind))
   expect moved.size == events.size
   for row, event in events { expect_close(event.time, moved[row], tolerance, interval) }
-
-  for link in links {
-    (a, b) = (link.earlier, link.later)
-    if events[a].time < events[b].time { expect moved[a] < moved[b] }
-    if events[a].time > events[b].time { expect moved[a] > moved[b] }
-    if events[a].time == events[b].time { expect moved[a] <= moved[b] }
-  }
-
+  for link in links { expect_same_order(link, events, moved) }
   expect_exact_counts(archive)
   archive
 }
@@ -63,6 +56,14 @@ fn expect_close(original: Moment, moved: Moment, tolerance: Duration, interval: 
   if interval?.micros() is some(length) {
     expect moved.micros().floor_div(length) == original.micros().floor_div(length)
   }
+}
+
+// Linked events keep their recorded order. Tied ones may only move apart in the link's direction.
+fn expect_same_order(link: Link, events: [Event], moved: [Moment]) {
+  (a, b) = (link.earlier, link.later)
+  if events[a].time < events[b].time { expect moved[a] < moved[b] }
+  if events[a].time > events[b].time { expect moved[a] > moved[b] }
+  if events[a].time == events[b].time { expect moved[a] <= moved[b] }
 }
 
 // Compares the archive's counts with its decoded times, on both sides of some of those times, or of
@@ -125,12 +126,10 @@ pub fn Table.add(
   for link in links {
     (a, b) = (link.earlier, link.later)
     expect a >= stored or b >= stored
-    if a < stored or b < stored or events[a - stored].time < events[b - stored].time {
+    if a < stored or b < stored {
       expect moved[a] < moved[b]
-    } else if events[a - stored].time > events[b - stored].time {
-      expect moved[a] > moved[b]
     } else {
-      expect moved[a] <= moved[b]
+      expect_same_order(Link { earlier: a - stored, later: b - stored }, events, moved[stored..])
     }
   }
 

@@ -3,6 +3,7 @@
 import mailtimes { Event, Link }
 import random { Rng }
 import ./helpers { Table, at, packed }
+import ./inputs { one_of }
 
 const million = 1_000_000
 
@@ -70,8 +71,6 @@ test "nor do a hundred that are missing at random from bursts with jitter" {
 type Shape = at_once | a_second_apart | queue | by_message
 
 data Pattern { times: List<Moment>, period: Size, unit: Duration, tolerance: Duration }
-
-fn one_of<T: Copy + Owned>(edit rng: Rng, choices: [T]) -> T { choices[rng.below(choices.size)] }
 
 // Draws a log that repeats a cycle of up to 256 events.
 fn any_pattern(edit rng: Rng, shape: Shape, size: Size) -> Pattern {
