@@ -7,7 +7,7 @@ fn second(count: Int, is_late: Bool = false) -> Moment {
   Moment.from_seconds(count) + if is_late { 500ms } else { 0s }
 }
 
-// This is written from the ticket's words, and shares nothing with the code.
+// This is written from the rule on links in NOTES.md, and shares nothing with the code.
 fn keeps(rule: Rule, times: [Moment], moved: [Moment]) -> Bool {
   match rule {
     :between(Link { earlier: a, later: b }) if times[a] < times[b] => moved[a] < moved[b]

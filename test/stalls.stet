@@ -3,10 +3,10 @@
 
 import mailtimes { Archive, Event }
 import random { Rng }
-import ../tests/inputs { one_of }
+import ../tests/inputs { at, one_of }
 import ./checks { fastest }
 
-const nine = Moment.from_seconds(1_799_398_800)
+const start = at("09:00:00")
 const one_block = 65_536
 
 // How many times as long as other traffic a log may take. One block is timed more loosely, since
@@ -14,7 +14,8 @@ const one_block = 65_536
 const large_allowance = 3
 const small_allowance = 8
 
-// It makes `burst` attempts that are `gap` apart, at `first` past nine and then in every `cycle`.
+// It makes `burst` attempts that are `gap` apart, at `first` past the start and then in every
+// `cycle`.
 data Sender { first: Duration, cycle: Duration, burst: Size = 1, gap: Duration = 0s }
 
 fn main() {
@@ -105,7 +106,7 @@ fn log_of(senders: [Sender], size: Size) -> List<Event> {
   for sender in senders {
     for i in 0..size {
       times.push(
-        nine + sender.first + sender.cycle * (i / sender.burst) + sender.gap * (i % sender.burst)
+        start + sender.first + sender.cycle * (i / sender.burst) + sender.gap * (i % sender.burst)
       )
     }
   }
@@ -126,7 +127,7 @@ fn without<T: Copy + Owned>(items: [T], rows: [Int]) -> List<T> {
 
 // How long it takes to pack attempts that come at random.
 fn usual_time(size: Size) -> Duration {
-  var rng = random.new(1), now = nine
+  var rng = random.new(1), now = start
   events = List.filled_by(size, _ => {
     now += 1ms * rng.below(10_000)
     Event { kind: :attempt, time: now }

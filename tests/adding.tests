@@ -1,7 +1,8 @@
 import mailtimes { Archive, BothStored, Clash, Event, Kind, KindMismatch, Link, PackError }
 import random
 import ../bench/traffic { Traffic }
-import ./helpers { Table, at, at_ms, attempt_and_delay, attempts, dawn, logged }
+import ./helpers { Table, attempt_and_delay, attempts, dawn, dusk, logged }
+import ./inputs { at, at_ms }
 
 fn link(earlier: Size, later: Size) -> Link { Link { earlier, later } }
 
@@ -162,7 +163,6 @@ test "a batch that's cut between minutes is never refused" (
 }
 
 test "links can reach from one end of time to the other" {
-  dusk = dawn + (1 << 60) * 1us
   ends = [dawn, dusk].map(time => Event { kind: :delay, time })
   table = Table.of(ends)
   _ = table.add(ends, [link(0, 2), link(2, 3), link(3, 1)], each(1us, 1000h))

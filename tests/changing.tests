@@ -1,7 +1,8 @@
 // Mixes every sort of change, and checks each against a plain table of times.
 
 import mailtimes { BothStored, Clash, Event, Kind, Link }
-import ./helpers { Table, noon }
+import ./helpers { Table }
+import ./inputs { at }
 
 type Offset = Int where -20 <= it <= 20
 
@@ -23,7 +24,8 @@ type Step =
 
 // The events crowd around the start of a minute.
 fn Batch.events(self) -> List<Event> {
-  @rows.first_items(20).map(((kind, offset)) => Event { kind, time: noon + @unit.tick * offset })
+  @rows.first_items(20)
+    .map(((kind, offset)) => Event { kind, time: at("09:00:00") + @unit.tick * offset })
 }
 
 fn Batch.slack(self) -> Duration { @unit.tick * Int(@tolerance) }
@@ -63,7 +65,7 @@ test "no series of changes moves a stored event, or makes a count wrong" (steps:
       :append(batch) => table.join(Table.of(batch.events(), batch.slack(), batch.interval()))
       :prepend(batch) => Table.of(batch.events(), batch.slack(), batch.interval()).join(table)
       :remove(rows) => table.remove(rows.map(row => Int(row)).filter(row => row < table.kinds.size))
-      :cut(unit, offset) => table.remove_before(noon + unit.tick * offset)
+      :cut(unit, offset) => table.remove_before(at("09:00:00") + unit.tick * offset)
       :reopen => table.reopened()
     }
   }

@@ -1,6 +1,7 @@
 import mailtimes { Event, Kind }
 import ../bench/traffic { Traffic }
-import ./helpers { at_ms, attempts, dawn, noon, packed }
+import ./helpers { attempts, dawn, dusk, packed }
+import ./inputs { at, at_ms }
 
 type Width = Duration where it > 0s
 
@@ -11,8 +12,8 @@ test "a period has its start and not its end" {
   expect archive.count(:attempt, at_ms(20), at_ms(20)) == 0
   expect archive.count(:attempt, at_ms(30), at_ms(10)) == 0
   expect archive.count(:delay, at_ms(10), at_ms(30)) == 0
-  expect archive.histogram(:attempt, noon, 10ms, 5) == [0, 1, 2, 1, 0]
-  expect archive.histogram(:attempt, noon, 10ms, 0) == []
+  expect archive.histogram(:attempt, at("09:00:00"), 10ms, 5) == [0, 1, 2, 1, 0]
+  expect archive.histogram(:attempt, at("09:00:00"), 10ms, 0) == []
 }
 
 test "a count is the number of decoded times in the period" (
@@ -64,11 +65,10 @@ test "a histogram of any part of a log sorts its runs' times into buckets" (
 test "the counts for whole minutes are those of the original events" (offsets: List<u16>) {
   events = attempts(offsets.map(offset => Int(offset) * 4))
   expected = List.filled_by(5, minute => offsets.count(offset => offset / 15_000 == minute))
-  expect packed(events, [], 1h).histogram(:attempt, noon, 1m, 5) == expected
+  expect packed(events, [], 1h).histogram(:attempt, at("09:00:00"), 1m, 5) == expected
 }
 
 test "a histogram may run past the end of time" {
-  dusk = dawn + (1 << 60) * 1us
   archive = packed([dawn, dusk].map(time => Event { kind: :delay, time }), [], 0s)
   expect archive.histogram(:delay, dawn, dusk - dawn, 12) == [1, 1] + List.filled(10, 0)
 }

@@ -6,10 +6,14 @@ import codec
 import crc
 import mailtimes { Archive, Event, Kind, Link }
 import random
-import ./helpers { Table, at_ms, attempts, dawn, expect_exact_counts, noon, varied_events }
+import ./helpers { Table, dawn, expect_exact_counts, varied_events }
+import ./inputs { at }
 
 const version_1 = "4d544301e8072812828180c2cd281295c345ec3cba97f62d589928168281cb4b4280775245ea5501"
   + "0194980f3a2ffebe3ff4281c014a04a570d17a0046d72f9698e677f48d212c9585046f6791776f4828169612"
+
+// The saved logs start here, so this can't follow the other tests' times.
+const saved_start = at("12:00:00")
 
 // These were packed with no tolerance.
 const in_seconds: [u8] = embed "version_1/seconds.mtc"
@@ -43,7 +47,7 @@ fn irregular_events(unit: Duration) -> List<Event> {
       }
 
       for shift in shifts {
-        events.push(Event { kind, time: noon + unit * (time + shift) })
+        events.push(Event { kind, time: saved_start + unit * (time + shift) })
       }
     }
 
@@ -59,7 +63,7 @@ fn long_streams() -> List<Event> {
   var events = List<Event>()
   for (kind, size) in [(Kind.attempt, 131_073), (:delay, 65_536), (:acceptance, 65_535)] {
     for i in 0..size {
-      events.push(Event { kind, time: at_ms(i * (3 + i / 50_000)) })
+      events.push(Event { kind, time: saved_start + 1ms * (i * (3 + i / 50_000)) })
     }
   }
 
@@ -85,7 +89,7 @@ fn expect_holds(bytes: [u8], events: [Event]) {
 }
 
 test "an archive of version 1 can still be read" {
-  expect_holds(codec.from_hex(version_1) else panic("it's hex"), varied_events())
+  expect_holds(codec.from_hex(version_1) else panic("it's hex"), varied_events(saved_start))
 }
 
 test "version 1 can still be read in each unit" {
@@ -119,8 +123,9 @@ test "a large archive of version 1 can be changed, and keeps its times" {
   saved = Table { archive, kinds, times: archive.unpack(kinds) }
   expect crc.crc32(0, saved.times.map(time => "{time.micros()}").join(" ")) == 2_686_828_991
 
+  batch = [5ms, 7000s].map(after => Event { kind: :attempt, time: saved_start + after })
   links = [Link { earlier: 65_535, later: 279_999 }, Link { earlier: 279_998, later: 279_997 }]
-  changed = saved.remove([0, 65_536]).add(attempts([5, 7_000_000]), links, 1s).join(saved)
+  changed = saved.remove([0, 65_536]).add(batch, links, 1s).join(saved)
   expect changed.reopened().archive.unpack(changed.kinds).size == 560_000
 }
 
@@ -130,9 +135,10 @@ const version_2 = "4d54430201033d8783fff8523c340cfd6c24014786839fac006e28828180c
   + "23400001aa0128014a04a570d17a0046d72f9698e677f48d212c9585046f6791776f48817c263d"
 
 test "an archive of version 2 can still be read, with full and short blocks in each unit" {
-  fine = Event { kind: :delay, time: noon + 1us }
-  coarse = List.filled_by(65_537, i => Event { kind: :attempt, time: noon + 1s * i })
-
-  //X
-  expect_holds(codec.from_hex(version_2) else panic("it's hex"), coarse + varied_events() + [fine])
+  fine = Event { kind: :delay, time: saved_start + 1us }
+  coarse = List.filled_by(65_537, i => Event { kind: :attempt, time: saved_start + 1s * i })
+  expect_holds(
+    codec.from_hex(version_2) else panic("it's hex"),
+    coarse + varied_events(saved_start) + [fine],
+  )
 }

@@ -1,32 +1,30 @@
 // The promises, written from the spec's words with none of the package's own code.
 import mailtimes { Archive, Event, Kind, Link }
-import time as timestamps
+import ./inputs { at, at_ms }
 
-pub const noon = Moment.from_seconds(1_799_409_600)
-
+// The first and the last times that a Moment can hold.
 pub const dawn = Moment.checked_from_micros(-(1 << 59)) else never
-
-pub fn at_ms(ms: Int) -> Moment { noon + ms * 1ms }
+pub const dusk = Moment.checked_from_micros(1 << 59) else never
 
 pub fn attempts(offsets_ms: [Int]) -> List<Event> {
   offsets_ms.map(ms => Event { kind: :attempt, time: at_ms(ms) })
 }
 
 // These need loose events, a pattern, a burst, a falling run, a phase and every sort of exception.
-pub fn varied_events() -> List<Event> {
-  var events = List<Event>()
+pub fn varied_events(start: Moment = at("09:00:00")) -> List<Event> {
+  var rows = List<(Kind, Int)>()
   for i in 0..40 {
-    events.push(Event { kind: :attempt, time: at_ms(i / 3 * 7 + [0, 60_000, 360_000][i % 3]) })
+    rows.push((:attempt, i / 3 * 7 + [0, 60_000, 360_000][i % 3]))
     if i != 30 {
-      events.push(Event { kind: :delay, time: at_ms(if i == 10 { 5 } else { 9000 - i * 100 }) })
+      rows.push((:delay, if i == 10 { 5 } else { 9000 - i * 100 }))
     }
 
-    if i == 20 { events.push(Event { kind: :delay, time: at_ms(77) }) }
+    if i == 20 { rows.push((:delay, 77)) }
     accepted = if i < 5 { i.pow(5) } else if i < 20 { 4000 } else { (i * 1000 + 4) / 7 + 9000 }
-    events.push(Event { kind: :acceptance, time: at_ms(accepted) })
+    rows.push((:acceptance, accepted))
   }
 
-  events
+  rows.map(((kind, ms)) => Event { kind, time: start + 1ms * ms })
 }
 
 // Packs the events, opens the bytes afresh, and checks every promise.
@@ -167,11 +165,6 @@ fn expect_exact_histograms(archive: Archive) {
     for time in times { expected[(time - from) / width] += 1 }
     expect archive.histogram(kind, from, width, 37) == expected
   }
-}
-
-// Reads a time of day, such as "09:00:10.5".
-pub fn at(clock: Str) -> Moment {
-  timestamps.parse("2027-01-08T{clock}Z") else panic("it's a time")
 }
 
 pub fn logged(kind: Kind, clock: Str) -> Event { Event { kind, time: at(clock) } }

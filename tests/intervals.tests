@@ -3,7 +3,8 @@
 import mailtimes { Archive, Clash, Event, Kind, Link, PackError }
 import random
 import ../bench/traffic { Log }
-import ./helpers { Table, at, attempts, dawn, logged, packed }
+import ./helpers { Table, attempts, dawn, dusk, logged, packed }
+import ./inputs { at }
 
 // Messages at random times in one hour, in rows by message. Each answer is linked to its attempt.
 fn random_hour(from: Moment, messages: Size) -> Log {
@@ -22,14 +23,14 @@ fn random_hour(from: Moment, messages: Size) -> Log {
 
 // Checks that each kind's histogram from 09:00 is that of the original events.
 fn expect_true_counts(archive: Archive, originals: [Event], width: Duration, buckets: Size) {
-  nine = at("09:00:00")
+  from = at("09:00:00")
   for kind in Kind.all {
     var expected = List.filled(buckets, 0)
     for event in originals {
-      if event.kind == kind { expected[(event.time - nine) / width] += 1 }
+      if event.kind == kind { expected[(event.time - from) / width] += 1 }
     }
 
-    expect archive.histogram(kind, nine, width, buckets) == expected
+    expect archive.histogram(kind, from, width, buckets) == expected
   }
 }
 
@@ -61,8 +62,8 @@ test "intervals go backwards from the start of Unix time too" {
 }
 
 test "an interval may reach past either end of time" {
-  longest = (1 << 60) * 1us
-  ends = [dawn, dawn + longest].map(time => Event { kind: :delay, time })
+  longest = dusk - dawn
+  ends = [dawn, dusk].map(time => Event { kind: :delay, time })
   _ = packed(ends, [Link { earlier: 0, later: 1 }], longest, each(1us, 7s, longest - 1us, longest))
 }
 

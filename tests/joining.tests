@@ -1,6 +1,7 @@
 import mailtimes { Event }
 import ../bench/traffic { Traffic }
-import ./helpers { Table, at, attempt_and_delay, attempts, logged }
+import ./helpers { Table, attempt_and_delay, attempts, logged }
+import ./inputs { at }
 
 test "joined archives keep their rows and times, though their periods and units differ" {
   first = Table.of([logged(:attempt, "09:00:05"), logged(:attempt, "09:00:07")])

@@ -1,5 +1,6 @@
 import mailtimes { Event, Kind, KindMismatch, Link }
-import ./helpers { at_ms, attempt_and_delay, attempts, noon, packed }
+import ./helpers { attempt_and_delay, attempts, dawn, dusk, packed }
+import ./inputs { at, at_ms }
 
 type Tolerance = Duration where it >= 0s
 type Interval = Duration where it > 0s
@@ -24,7 +25,7 @@ test "linked events that crowd around a minute's edge keep the promises" (
   ticks: u8,
 ) {
   for tick in [1us, 1ms, 1s] {
-    events = rows.map(((kind, offset)) => Event { kind, time: noon + tick * offset })
+    events = rows.map(((kind, offset)) => Event { kind, time: at("09:00:00") + tick * offset })
     _ = packed(events, links_among(events.size, pairs), tick * Int(ticks))
   }
 }
@@ -45,7 +46,7 @@ test "linked events stay in intervals that needn't fit their unit or their minut
   quarters: u8,
 ) {
   for tick in [4us, 1ms, 1s] {
-    events = rows.map(((kind, offset)) => Event { kind, time: noon + tick * offset })
+    events = rows.map(((kind, offset)) => Event { kind, time: at("09:00:00") + tick * offset })
     interval = tick * (1 + Int(quarters) % 64) / 4
     _ = packed(events, links_among(events.size, pairs), tick * Int(ticks), interval)
   }
@@ -57,14 +58,14 @@ test "with no tolerance, the times come back exactly" (events: List<Event>) {
 }
 
 test "the first and last times that there are can be packed" {
-  ends = [-(1 << 59), 1 << 59].map(micros => Moment.checked_from_micros(micros) else never)
+  ends = [dawn, dusk]
   repeats = each(1, 20)
   events = List.filled_by(40, i => Event { kind: :delay, time: ends[i / repeats % 2] })
   _ = packed(events, [Link { earlier: 0, later: 39 }], each(0s, 1s, 1000h))
 }
 
 test "an event at the start of time isn't moved to before it" {
-  times = [-1, -(1 << 59)].map(micros => Moment.checked_from_micros(micros) else never)
+  times = [Moment.epoch() - 1us, dawn]
   _ = packed(times.map(time => Event { kind: :delay, time }), [], 2us)
 }
 
@@ -88,7 +89,7 @@ test "each kind has its own stream, in the order of its rows" {
 
 test "times come back in the unit that they were logged in" {
   tick = each(1s, 1ms)
-  events = List.filled_by(50, i => Event { kind: :attempt, time: noon + tick * (i * i) })
+  events = List.filled_by(50, i => Event { kind: :attempt, time: at("09:00:00") + tick * (i * i) })
   expect packed(events, [], 2500ms).times(:attempt).all(time => time.round_down(tick) == time)
 }
 

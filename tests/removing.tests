@@ -1,7 +1,8 @@
 import mailtimes { Event, KindMismatch, NoSuchRow }
 import random
 import ../bench/traffic { Traffic }
-import ./helpers { Table, at, attempt_and_delay, attempts, logged, varied_events }
+import ./helpers { Table, attempt_and_delay, attempts, logged, varied_events }
+import ./inputs { at }
 
 fn five_rows() -> Table {
   Table.of([

@@ -1,6 +1,7 @@
 import mailtimes { Event }
 import random
-import ./helpers { at_ms, attempts, noon, packed }
+import ./helpers { attempts, packed }
+import ./inputs { at, at_ms }
 
 // The header, the checksum and one run.
 const one_run = 32
@@ -37,7 +38,7 @@ test "a burst costs a few bytes, however many events it has" {
 }
 
 test "a run may be longer than the span of one line" {
-  events = List.filled_by(400, i => Event { kind: :attempt, time: noon + 24h * i + 1us })
+  events = List.filled_by(400, i => Event { kind: :attempt, time: at("09:00:00") + 24h * i + 1us })
   _ = packed(events, [], each(0s, 1s))
 }
 

@@ -2,8 +2,8 @@
 
 import mailtimes { Event, Link }
 import random { Rng }
-import ./helpers { Table, at, packed }
-import ./inputs { one_of }
+import ./helpers { Table, packed }
+import ./inputs { at, one_of }
 
 const million = 1_000_000
 
@@ -45,7 +45,7 @@ test "missing events don't bloat bursts that have linked answers and an interval
   expect Table.of([]).add(events, links, 1s, interval: 10s).archive.bytes().size < 500
 }
 
-test "nor do a hundred strays" {
+test "a hundred strays don't bloat a million events in bursts" {
   set_time_limit(120s)
   start = at("09:00:00.001")
   var events = List<Event>()
@@ -57,7 +57,7 @@ test "nor do a hundred strays" {
   expect packed(events, [], 1s).bytes().size < 2000
 }
 
-test "nor do a hundred that are missing at random from bursts with jitter" {
+test "a hundred events that are missing at random don't bloat bursts with jitter" {
   set_time_limit(120s)
   var rng = random.new(each(1, 2, 3))
   start = at("09:00:02")
@@ -127,7 +127,7 @@ test "scattered upsets cost a few bytes each, in any pattern" {
   expect pattern.cost_of_upsets(edit rng, rows) <= 12 * rows.size
 }
 
-test "so does one in the first cycles, before there's a pattern to break" {
+test "an upset in the first cycles costs a few bytes, though there's no pattern to break yet" {
   set_time_limit(120s)
   var rng = random.new(each(0..100))
   pattern = any_pattern(edit rng, each(Shape.all), one_of(edit rng, [4000, 20_000]))
