@@ -59,7 +59,7 @@ pub fn Archive.add(
   claim every moved: List<Int> {
     if is_valid
         and is_added(stored, events, links, Leeway { tolerance, interval }, moved)
-        and pushing.are_ticks(moved, unit) {
+        and pushing.are_whole_ticks(moved, unit) {
       succeeds
     }
   }
@@ -86,10 +86,10 @@ pub fn Archive.add(
   new_kinds = events.map(event => event.kind)
   times = events.map(event => event.time)
   rules = @rules_of(kinds, links)
-  (allowed, tick) = place(times, rules, leeway, @unit)
+  (allowed, tick) = windows_for_batch(times, rules, leeway, @unit)
   batch = write_checked(encode(new_kinds, allowed, tick), new_kinds, allowed)
   proof rows_in_streams(batch, new_kinds)
-  proof pushing.safe_windows_are_faithful(
+  proof pushing.safe_windows_keep_promises(
     batch.row_micros(new_kinds),
     allowed,
     times,
@@ -134,8 +134,12 @@ fn is_crossing(link: Link, stored_rows: Size) -> Bool {
 
 // Returns a batch's windows and its tick. That's the batch's own, as it would be for `pack`, unless
 // its links can only be kept in the archive's finer unit.
-fn place(times: [Moment], rules: [Rule], leeway: Leeway, unit: TickSize) -> (List<Window>, TickSize)
-    fails Clash {
+fn windows_for_batch(
+  times: [Moment],
+  rules: [Rule],
+  leeway: Leeway,
+  unit: TickSize,
+) -> (List<Window>, TickSize) fails Clash {
   spec finest = min(unit, unit_of(times))
   proved require container.tick_sizes.has(unit)
   proved require every rule in rules { rule.is_in(times.size) }

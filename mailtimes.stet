@@ -59,7 +59,7 @@ pub fn pack(events: [Event], links: [Link], tolerance: Duration, interval: Durat
       or links.any(link => max(link.earlier, link.later) >= events.size))
   claim if succeeds {
     moved = result.unpack(events.map(event => event.kind))
-    is_faithful(events, links, Leeway { tolerance, interval }, moved)
+    is_packed(events, links, Leeway { tolerance, interval }, moved)
   }
 
   // Each kind's stream has that kind's events, each in its own minute.
@@ -168,7 +168,7 @@ spec fn Archive.reopens_under(self, limit: Size) -> Bool {
 }
 
 // Whether `moved` has a time for each event that keeps every promise of `pack`.
-spec fn is_faithful(events: [Event], links: [Link], leeway: Leeway, moved: [Moment]) -> Bool {
+spec fn is_packed(events: [Event], links: [Link], leeway: Leeway, moved: [Moment]) -> Bool {
   moved.size == events.size
     and every row in 0..events.size {
       is_close(events[row].time.micros(), moved[row].micros(), leeway)

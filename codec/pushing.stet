@@ -28,7 +28,7 @@ pub Clash is Shown {
 }
 
 // A new event's time, and the window that its leeway and minute allow, in ticks.
-type Start { time: Micros, window: Window }
+type NewEvent { time: Micros, window: Window }
 
 type Way = later | earlier
 type Shift = Int where -(1 << 61) <= it <= 1 << 61
@@ -54,46 +54,46 @@ pub fn of_batch(times: [Moment], rules: [Rule], leeway: Leeway, tick: TickSize) 
   claim never panics
   claim terminates
 
-  starts = times.map(time => Start.of(time, leeway, tick))
-  later = least_moves(starts, rules, tick, :later)
-  earlier = least_moves(starts, rules, tick, :earlier)
-  if find_clash(starts, later, earlier) is some(need) {
+  events = times.map(time => NewEvent.of(time, leeway, tick))
+  later = least_moves(events, rules, tick, :later)
+  earlier = least_moves(events, rules, tick, :earlier)
+  if find_clash(events, later, earlier) is some(need) {
     prove every moved: List<Int> { not is_choice(moved, times, rules, leeway, tick) } by {
-      no_choice(moved, times, rules, leeway, tick, starts, later, earlier)
+      no_choice(moved, times, rules, leeway, tick, events, later, earlier)
     }
 
     fail Clash { link: need.link else panic("only a stored event can push one off its own time") }
   }
 
   var allowed = List<Window>(), nearest = List<Moment>()
-  for row, start in starts {
+  for row, event in events {
     // The nearest times keep every link, so they can stand in for the originals in `separate`.
     invariant every done in 0..row {
-      is_range(allowed[done], nearest[done], starts[done], later[done], earlier[done], tick)
+      is_range(allowed[done], nearest[done], events[done], later[done], earlier[done], tick)
     }
 
-    (earliest, latest) = (start.time + later[row].shift, start.time - earlier[row].shift)
-    proof in_micros(start, times[row], leeway, tick, earliest)
-    proof in_micros(start, times[row], leeway, tick, latest)
-    proof in_micros(start, times[row], leeway, tick, start.time.clamp(earliest, latest))
+    (earliest, latest) = (event.time + later[row].shift, event.time - earlier[row].shift)
+    proof is_close_in_micros(event, times[row], leeway, tick, earliest)
+    proof is_close_in_micros(event, times[row], leeway, tick, latest)
+    proof is_close_in_micros(event, times[row], leeway, tick, event.time.clamp(earliest, latest))
     allowed.push(Window { earliest: earliest * tick, latest: latest * tick })
-    nearest.push(Moment.checked_from_micros(start.time.clamp(earliest, latest) * tick) else never)
+    nearest.push(Moment.checked_from_micros(event.time.clamp(earliest, latest) * tick) else never)
   }
 
   spec ranges = allowed
   windows.separate(edit allowed, nearest, links_in(rules))
   proof narrowed_ranges_are_safe(
-    allowed, ranges, nearest, times, rules, leeway, tick, starts, later, earlier,
+    allowed, ranges, nearest, times, rules, leeway, tick, events, later, earlier,
   )
   allowed
 }
 
-fn Start.of(time: Moment, leeway: Leeway, tick: TickSize) -> Start {
+fn NewEvent.of(time: Moment, leeway: Leeway, tick: TickSize) -> NewEvent {
   proved require time.micros() % tick == 0
-  claim is_start(result, time, leeway, tick)
+  claim is_event_at(result, time, leeway, tick)
   claim never panics
 
-  Start { time: time.micros() / tick, window: around(time, leeway).in_ticks(tick) }
+  NewEvent { time: time.micros() / tick, window: around(time, leeway).in_ticks(tick) }
 }
 
 fn links_in(rules: [Rule]) -> List<Link> {
@@ -106,35 +106,35 @@ fn links_in(rules: [Rule]) -> List<Link> {
 }
 
 // Returns how far each event has to move one way, if nothing stopped it from the other side.
-fn least_moves(starts: [Start], rules: [Rule], tick: TickSize, way: Way) -> List<Need> {
-  proved require every start in starts {
-    start.window.earliest <= start.time <= start.window.latest
+fn least_moves(events: [NewEvent], rules: [Rule], tick: TickSize, way: Way) -> List<Need> {
+  proved require every event in events {
+    event.window.earliest <= event.time <= event.window.latest
   }
 
-  proved require every rule in rules { rule.is_in(starts.size) }
-  claim are_least_moves(result, starts, rules, tick, way)
+  proved require every rule in rules { rule.is_in(events.size) }
+  claim are_least_moves(result, events, rules, tick, way)
   claim every need in result { need.has_cause(rules) }
   claim never panics
   claim terminates
 
-  var needs = starts.map(start => Need { shift: start.least_shift(way), link: none })
+  var needs = events.map(event => Need { shift: event.least_shift(way), link: none })
   var pushes = List<Push>()
   for at, rule in rules {
-    invariant needs.size == starts.size and every push in pushes { push.is_in(starts.size) }
+    invariant needs.size == events.size and every push in pushes { push.is_in(events.size) }
     invariant every need in needs { need.has_cause(rules) }
     invariant every shifts: Shifts {
-      if shifts.by_row.size == starts.size {
-        are_enough(shifts, starts, rules[..at], tick, way)
+      if shifts.by_row.size == events.size {
+        are_enough(shifts, events, rules[..at], tick, way)
           == (shifts.cover(needs) and shifts.respect(pushes))
       }
     }
 
     match rule {
-      :between(link) => pushes.push(Push.of(link, starts, way))
+      :between(link) => pushes.push(Push.of(link, events, way))
       :after(row, stored) if way == :later =>
-        needs[row].raise(stored.micros().floor_div(tick) + 1 - starts[row].time, at)
+        needs[row].raise(stored.micros().floor_div(tick) + 1 - events[row].time, at)
       :before(row, stored) if way == :earlier =>
-        needs[row].raise(starts[row].time + 1 - stored.micros().ceil_div(tick), at)
+        needs[row].raise(events[row].time + 1 - stored.micros().ceil_div(tick), at)
       else => {}
     }
   }
@@ -143,21 +143,21 @@ fn least_moves(starts: [Start], rules: [Rule], tick: TickSize, way: Way) -> List
   needs
 }
 
-fn Start.least_shift(self, way: Way) -> Shift {
+fn NewEvent.least_shift(self, way: Way) -> Shift {
   if way == :later { @window.earliest - @time } else { @time - @window.latest }
 }
 
 // Events that were apart have to stay a tick apart, and tied ones may stay tied.
-fn Push.of(link: Link, starts: [Start], way: Way) -> Push {
-  proved require link.earlier < starts.size and link.later < starts.size
-  claim result.is_in(starts.size)
+fn Push.of(link: Link, events: [NewEvent], way: Way) -> Push {
+  proved require link.earlier < events.size and link.later < events.size
+  claim result.is_in(events.size)
   claim every shifts: Shifts {
-    if shifts.by_row.size == starts.size {
-      result.is_met(shifts) == keeps_order(link, starts, shifts, way)
+    if shifts.by_row.size == events.size {
+      result.is_met(shifts) == keeps_order(link, events, shifts, way)
     }
   }
 
-  gap = starts[link.later].time - starts[link.earlier].time
+  gap = events[link.later].time - events[link.earlier].time
   (from, to) = if (gap >= 0) == (way == :later) {
     (link.earlier, link.later)
   } else {
@@ -195,7 +195,7 @@ fn spread(edit needs: [Need], take pushes: List<Push>) {
     invariant is_queued(is_waiting, queue.items(), needs.size)
     invariant every push in pushes { is_waiting[push.from] or not push.moves(needs) }
     invariant are_raised(needs, old needs, pushes)
-    decreases (headroom(needs), queue.size)
+    decreases (room_to_rise(needs), queue.size)
 
     first = pushes.partition_point(push => push.from < row)
     end = pushes.partition_point(push => push.from <= row)
@@ -207,7 +207,8 @@ fn spread(edit needs: [Need], take pushes: List<Push>) {
       }
 
       invariant are_raised(needs, old needs, pushes)
-      invariant headroom(needs) < headroom(before) or (needs == before and queue.size == queued)
+      invariant room_to_rise(needs) < room_to_rise(before)
+        or (needs == before and queue.size == queued)
 
       push = pushes[at]
       if push.moves(needs) {
@@ -264,21 +265,21 @@ fn is_larger(a: (Int, Size), b: (Int, Size)) -> Bool { a.0 > b.0 }
 
 // Returns a need that can't be met. One that's too much by itself comes first, since the link that
 // pushes from the other side may then be blameless.
-fn find_clash(starts: [Start], later: [Need], earlier: [Need]) -> Need? {
-  proved require later.size == starts.size and earlier.size == starts.size
-  proved require every start in starts {
-    start.window.earliest <= start.time <= start.window.latest
+fn find_clash(events: [NewEvent], later: [Need], earlier: [Need]) -> Need? {
+  proved require later.size == events.size and earlier.size == events.size
+  proved require every event in events {
+    event.window.earliest <= event.time <= event.window.latest
   }
 
-  claim (result is none) == have_room(starts, later, earlier)
+  claim (result is none) == have_room(events, later, earlier)
   claim if result is some(need) { need.shift > 0 and (later.has(need) or earlier.has(need)) }
 
-  for row, start in starts {
-    if start.time + later[row].shift > start.window.latest { return later[row] }
-    if start.time - earlier[row].shift < start.window.earliest { return earlier[row] }
+  for row, event in events {
+    if event.time + later[row].shift > event.window.latest { return later[row] }
+    if event.time - earlier[row].shift < event.window.earliest { return earlier[row] }
   }
 
-  for row in 0..starts.size {
+  for row in 0..events.size {
     if later[row].shift + earlier[row].shift > 0 {
       return if later[row].shift > 0 { later[row] } else { earlier[row] }
     }
@@ -309,7 +310,7 @@ pub spec fn Rule.holds(self, times: [Moment], moved: [Int]) -> Bool {
 }
 
 // Whether `moved` keeps the leeway, the minutes and the rules.
-pub spec fn is_faithful(moved: [Int], times: [Moment], rules: [Rule], leeway: Leeway) -> Bool {
+pub spec fn keeps_promises(moved: [Int], times: [Moment], rules: [Rule], leeway: Leeway) -> Bool {
   moved.size == times.size
     and every row, time in times { is_close(time.micros(), moved[row], leeway) }
     and every rule in rules { rule.holds(times, moved) }
@@ -322,15 +323,15 @@ pub spec fn is_choice(
   leeway: Leeway,
   tick: TickSize,
 ) -> Bool {
-  is_faithful(moved, times, rules, leeway) and are_ticks(moved, tick)
+  keeps_promises(moved, times, rules, leeway) and are_whole_ticks(moved, tick)
 }
 
 // Whether each of these is a whole number of ticks, and is a time that a Moment can hold.
-pub spec fn are_ticks(micros: [Int], tick: TickSize) -> Bool {
+pub spec fn are_whole_ticks(micros: [Int], tick: TickSize) -> Bool {
   every time in micros { time % tick == 0 and -max_micros <= time <= max_micros }
 }
 
-// Whether each window has a tick, and any choice of times from them is faithful.
+// Whether each window has a tick, and any choice of times from them keeps the promises.
 pub spec fn are_safe(
   allowed: [Window],
   times: [Moment],
@@ -347,7 +348,7 @@ pub spec fn are_safe(
     and every rule in rules { rule.is_ensured(times, allowed) }
 }
 
-pub proof fn safe_windows_are_faithful(
+pub proof fn safe_windows_keep_promises(
   moved: [Int],
   allowed: [Window],
   times: [Moment],
@@ -357,5 +358,5 @@ pub proof fn safe_windows_are_faithful(
 ) {
   require are_safe(allowed, times, rules, leeway, tick)
   require windows.are_inside(moved, allowed)
-  claim is_faithful(moved, times, rules, leeway)
+  claim keeps_promises(moved, times, rules, leeway)
 }

@@ -68,7 +68,7 @@ fn lay_out(draft: Draft, windows: [Window], step: Step) -> (List<Starts>, List<M
     invariant misfits.size <= row * max_slots_per_row
     invariant is_laid_out(starts, step, misfits, windows, row, slot)
 
-    place(edit starts, step, edit misfits, windows, row, slot, skip.at)
+    lay_out_stretch(edit starts, step, edit misfits, windows, row, slot, skip.at)
     (row, slot) = (skip.at, skip.slot)
     for i in 0..max(skip.rows, skip.slots) {
       invariant row == skip.at + min(i, skip.rows) and slot == skip.slot + min(i, skip.slots)
@@ -83,12 +83,12 @@ fn lay_out(draft: Draft, windows: [Window], step: Step) -> (List<Starts>, List<M
     }
   }
 
-  place(edit starts, step, edit misfits, windows, row, slot, draft.rows)
+  lay_out_stretch(edit starts, step, edit misfits, windows, row, slot, draft.rows)
   (starts, misfits)
 }
 
 // Gives the rows from `first_row` up to `end` the slots from `first_slot` on.
-inline fn place(
+inline fn lay_out_stretch(
   edit starts: [Starts],
   step: Step,
   edit misfits: List<Misfit>,

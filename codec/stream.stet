@@ -289,7 +289,7 @@ fn Block.without(self, is_gone: [Bool]) -> Block {
   proof kept_times(all, @ticks(), tick, is_gone)
   proof trimming.kept_all_or_none(all, is_gone)
   refitted = Block.exactly(times, tick)
-  prove every at, piece in @pieces { trimming.are_ticks(piece.times()) } by {
+  prove every at, piece in @pieces { trimming.are_tick_times(piece.times()) } by {
     prove @ticks() == times_of(@pieces[..at]) + piece.times() + times_of(@pieces[at + 1..])
   }
 

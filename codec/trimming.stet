@@ -16,7 +16,7 @@ data Seat { slot: Size, change: Change? }
 
 pub fn without(pieces: [Piece], is_gone: [Bool]) -> List<Piece> {
   proved require is_gone.size == times_of(pieces).size
-  proved require every piece in pieces { piece.is_ordered() and are_ticks(piece.times()) }
+  proved require every piece in pieces { piece.is_ordered() and are_tick_times(piece.times()) }
   claim never panics
 
   var left = List<Piece>(), row = 0
@@ -36,7 +36,7 @@ pub fn without(pieces: [Piece], is_gone: [Bool]) -> List<Piece> {
   left
 }
 
-pub spec fn are_ticks(times: [Int]) -> Bool {
+pub spec fn are_tick_times(times: [Int]) -> Bool {
   every time in times { -(1 << 60) <= time <= 1 << 60 }
 }
 
@@ -67,7 +67,7 @@ pub fn keep<T: Copy + Owned>(items: [T], is_gone: [Bool]) -> List<T> {
 
 // Returns a seat for each of the run's rows.
 fn seats_of(run: Run) -> List<Seat> {
-  proved require are_ordered(run.exceptions, run.slots) and are_ticks(run.times())
+  proved require are_ordered(run.exceptions, run.slots) and are_tick_times(run.times())
   claim result.size == run.times().size and are_seats(result, run)
 
   var seats = List<Seat>(), next = 0

@@ -36,7 +36,7 @@ spec fn are_raised(needs: [Need], first: [Need], pushes: [Push]) -> Bool {
     }
 }
 
-spec fn headroom(needs: [Need]) -> Int {
+spec fn room_to_rise(needs: [Need]) -> Int {
   claim result >= 0
 
   needs.sum(need => (1 << 61) - need.shift)
@@ -47,7 +47,7 @@ proof fn one_more_push(needs: [Need], first: [Need], pushes: [Push], push: Push,
   require need.link == needs[push.from].link, need.shift == needs[push.from].shift - push.slack
   require need.shift > needs[push.to].shift
   claim are_raised(needs.with_item_at(push.to, need), first, pushes)
-  claim headroom(needs.with_item_at(push.to, need)) < headroom(needs)
+  claim room_to_rise(needs.with_item_at(push.to, need)) < room_to_rise(needs)
 }
 
 spec fn is_queued(is_waiting: [Bool], queue: [(Int, Size)], rows: Int) -> Bool {
@@ -59,84 +59,91 @@ spec fn is_queued(is_waiting: [Bool], queue: [(Int, Size)], rows: Int) -> Bool {
 }
 
 // A window in ticks has just the times that are close to the event's own.
-spec fn is_start(start: Start, time: Moment, leeway: Leeway, tick: Int) -> Bool {
-  start.time * tick == time.micros()
-    and start.window.earliest <= start.time <= start.window.latest
+spec fn is_event_at(event: NewEvent, time: Moment, leeway: Leeway, tick: Int) -> Bool {
+  event.time * tick == time.micros()
+    and event.window.earliest <= event.time <= event.window.latest
     and every moved: Micros {
-      (start.window.earliest <= moved <= start.window.latest)
+      (event.window.earliest <= moved <= event.window.latest)
         == (-max_micros <= moved * tick <= max_micros
           and is_close(time.micros(), moved * tick, leeway))
     }
 }
 
-spec fn are_starts(starts: [Start], times: [Moment], leeway: Leeway, tick: Int) -> Bool {
-  starts.size == times.size
-    and every row, start in starts { is_start(start, times[row], leeway, tick) }
+spec fn are_events_at(events: [NewEvent], times: [Moment], leeway: Leeway, tick: Int) -> Bool {
+  events.size == times.size
+    and every row, event in events { is_event_at(event, times[row], leeway, tick) }
 }
 
-proof fn in_micros(start: Start, time: Moment, leeway: Leeway, tick: TickSize, moved: Int) {
-  require is_start(start, time, leeway, tick), start.window.earliest <= moved <= start.window.latest
+proof fn is_close_in_micros(
+  event: NewEvent,
+  time: Moment,
+  leeway: Leeway,
+  tick: TickSize,
+  moved: Int,
+) {
+  require is_event_at(event, time, leeway, tick),
+    event.window.earliest <= moved <= event.window.latest
   claim -max_micros <= moved * tick <= max_micros and is_close(time.micros(), moved * tick, leeway)
 }
 
-spec fn Start.moved(self, shift: Int, way: Way) -> Int {
+spec fn NewEvent.moved(self, shift: Int, way: Way) -> Int {
   if way == :later { @time + shift } else { @time - shift }
 }
 
-spec fn keeps_order(link: Link, starts: [Start], shifts: Shifts, way: Way) -> Bool {
+spec fn keeps_order(link: Link, events: [NewEvent], shifts: Shifts, way: Way) -> Bool {
   (a, b) = (link.earlier, link.later)
-  a < starts.size
-    and b < starts.size
-    and shifts.by_row.size == starts.size
+  a < events.size
+    and b < events.size
+    and shifts.by_row.size == events.size
     and is_same_order(
-      starts[a].time,
-      starts[b].time,
-      starts[a].moved(shifts.by_row[a], way),
-      starts[b].moved(shifts.by_row[b], way),
+      events[a].time,
+      events[b].time,
+      events[a].moved(shifts.by_row[a], way),
+      events[b].moved(shifts.by_row[b], way),
     )
 }
 
 // Whether the shifts keep a rule, leaving aside one that pushes the other way.
-spec fn Rule.is_met(self, starts: [Start], shifts: Shifts, tick: TickSize, way: Way) -> Bool {
-  @is_in(starts.size) and shifts.by_row.size == starts.size and match self {
-    :between(link) => keeps_order(link, starts, shifts, way)
+spec fn Rule.is_met(self, events: [NewEvent], shifts: Shifts, tick: TickSize, way: Way) -> Bool {
+  @is_in(events.size) and shifts.by_row.size == events.size and match self {
+    :between(link) => keeps_order(link, events, shifts, way)
     :after(row, stored) =>
-      way == :earlier or starts[row].time + shifts.by_row[row] > stored.micros().floor_div(tick)
+      way == :earlier or events[row].time + shifts.by_row[row] > stored.micros().floor_div(tick)
     :before(row, stored) =>
-      way == :later or starts[row].time - shifts.by_row[row] < stored.micros().ceil_div(tick)
+      way == :later or events[row].time - shifts.by_row[row] < stored.micros().ceil_div(tick)
   }
 }
 
 spec fn are_enough(
   shifts: Shifts,
-  starts: [Start],
+  events: [NewEvent],
   rules: [Rule],
   tick: TickSize,
   way: Way,
 ) -> Bool {
-  shifts.by_row.size == starts.size
-    and every row, start in starts { start.least_shift(way) <= shifts.by_row[row] }
-    and every rule in rules { rule.is_met(starts, shifts, tick, way) }
+  shifts.by_row.size == events.size
+    and every row, event in events { event.least_shift(way) <= shifts.by_row[row] }
+    and every rule in rules { rule.is_met(events, shifts, tick, way) }
 }
 
 spec fn are_least_moves(
   needs: [Need],
-  starts: [Start],
+  events: [NewEvent],
   rules: [Rule],
   tick: TickSize,
   way: Way,
 ) -> Bool {
-  needs.size == starts.size
-    and are_enough(shifts_of(needs), starts, rules, tick, way)
+  needs.size == events.size
+    and are_enough(shifts_of(needs), events, rules, tick, way)
     and every shifts: Shifts {
-      if are_enough(shifts, starts, rules, tick, way) { shifts.cover(needs) }
+      if are_enough(shifts, events, rules, tick, way) { shifts.cover(needs) }
     }
 }
 
-spec fn have_room(starts: [Start], later: [Need], earlier: [Need]) -> Bool {
-  later.size == starts.size and earlier.size == starts.size and every row, start in starts {
-    start.window.earliest <= start.time - earlier[row].shift
-      and start.time + later[row].shift <= start.window.latest
+spec fn have_room(events: [NewEvent], later: [Need], earlier: [Need]) -> Bool {
+  later.size == events.size and earlier.size == events.size and every row, event in events {
+    event.window.earliest <= event.time - earlier[row].shift
+      and event.time + later[row].shift <= event.window.latest
       and later[row].shift + earlier[row].shift <= 0
   }
 }
@@ -148,29 +155,29 @@ proof fn no_choice(
   rules: [Rule],
   leeway: Leeway,
   tick: TickSize,
-  starts: [Start],
+  events: [NewEvent],
   later: [Need],
   earlier: [Need],
 ) {
-  require are_starts(starts, times, leeway, tick)
-  require are_least_moves(later, starts, rules, tick, :later)
-  require are_least_moves(earlier, starts, rules, tick, :earlier)
-  claim if is_choice(moved, times, rules, leeway, tick) { have_room(starts, later, earlier) }
+  require are_events_at(events, times, leeway, tick)
+  require are_least_moves(later, events, rules, tick, :later)
+  require are_least_moves(earlier, events, rules, tick, :earlier)
+  claim if is_choice(moved, times, rules, leeway, tick) { have_room(events, later, earlier) }
 
   if is_choice(moved, times, rules, leeway, tick) {
     ticks = moved.map(time => time / tick)
-    prove every row, start in starts {
-      ticks[row] * tick == moved[row] and start.window.earliest <= ticks[row] <= start.window.latest
+    prove every row, event in events {
+      ticks[row] * tick == moved[row] and event.window.earliest <= ticks[row] <= event.window.latest
     }
 
     forward = Shifts {
-      by_row: range_list(0, starts.size).map(row => ticks[row] - starts[row].time),
+      by_row: range_list(0, events.size).map(row => ticks[row] - events[row].time),
     }
 
-    back = Shifts { by_row: range_list(0, starts.size).map(row => starts[row].time - ticks[row]) }
-    prove every rule in rules { rule.is_met(starts, forward, tick, :later) }
+    back = Shifts { by_row: range_list(0, events.size).map(row => events[row].time - ticks[row]) }
+    prove every rule in rules { rule.is_met(events, forward, tick, :later) }
 
-    prove are_enough(back, starts, rules, tick, :earlier)
+    prove are_enough(back, events, rules, tick, :earlier)
   }
 }
 
@@ -179,21 +186,21 @@ proof fn scaled(a: Int, b: Int, tick: TickSize) {
 }
 
 // The tick that's nearest to an event's own time, of those that its needs leave it.
-spec fn nearest_tick(start: Start, later: Need, earlier: Need) -> Int {
-  start.time + min(max(0, later.shift), -earlier.shift)
+spec fn nearest_tick(event: NewEvent, later: Need, earlier: Need) -> Int {
+  event.time + min(max(0, later.shift), -earlier.shift)
 }
 
 spec fn is_range(
   range: Window,
   nearest: Moment,
-  start: Start,
+  event: NewEvent,
   later: Need,
   earlier: Need,
   tick: Int,
 ) -> Bool {
-  range.earliest == (start.time + later.shift) * tick
-    and range.latest == (start.time - earlier.shift) * tick
-    and nearest.micros() == nearest_tick(start, later, earlier) * tick
+  range.earliest == (event.time + later.shift) * tick
+    and range.latest == (event.time - earlier.shift) * tick
+    and nearest.micros() == nearest_tick(event, later, earlier) * tick
     and later.shift + earlier.shift <= 0
 }
 
@@ -213,16 +220,16 @@ proof fn narrowed_ranges_are_safe(
   rules: [Rule],
   leeway: Leeway,
   tick: TickSize,
-  starts: [Start],
+  events: [NewEvent],
   later: [Need],
   earlier: [Need],
 ) {
-  require are_starts(starts, times, leeway, tick), have_room(starts, later, earlier)
-  require are_enough(shifts_of(later), starts, rules, tick, :later)
-  require are_enough(shifts_of(earlier), starts, rules, tick, :earlier)
+  require are_events_at(events, times, leeway, tick), have_room(events, later, earlier)
+  require are_enough(shifts_of(later), events, rules, tick, :later)
+  require are_enough(shifts_of(earlier), events, rules, tick, :earlier)
   require windows.are_narrowed(allowed, ranges, nearest), nearest.size == times.size
-  require every row, start in starts {
-    is_range(ranges[row], nearest[row], start, later[row], earlier[row], tick)
+  require every row, event in events {
+    is_range(ranges[row], nearest[row], event, later[row], earlier[row], tick)
   }
 
   require every rule in rules {
@@ -238,9 +245,9 @@ proof fn narrowed_ranges_are_safe(
       and is_close(times[row].micros(), window.earliest, leeway)
       and is_close(times[row].micros(), window.latest, leeway)
   } by {
-    start = starts[row]
-    in_micros(start, times[row], leeway, tick, start.time + later[row].shift)
-    in_micros(start, times[row], leeway, tick, start.time - earlier[row].shift)
+    event = events[row]
+    is_close_in_micros(event, times[row], leeway, tick, event.time + later[row].shift)
+    is_close_in_micros(event, times[row], leeway, tick, event.time - earlier[row].shift)
     inside_close(window, ranges[row], nearest[row], times[row], leeway, tick)
   }
 
@@ -248,14 +255,14 @@ proof fn narrowed_ranges_are_safe(
     match rule {
       :between(Link { earlier: a, later: b }) => {
         (near_a, near_b) = (
-          nearest_tick(starts[a], later[a], earlier[a]),
-          nearest_tick(starts[b], later[b], earlier[b]),
+          nearest_tick(events[a], later[a], earlier[a]),
+          nearest_tick(events[b], later[b], earlier[b]),
         )
-        scaled(starts[a].time, starts[b].time, tick)
+        scaled(events[a].time, events[b].time, tick)
         scaled(near_a, near_b, tick)
       }
-      :after(row, stored) => past_stored(starts[row].time + later[row].shift, stored, tick)
-      :before(row, stored) => past_stored(starts[row].time - earlier[row].shift, stored, tick)
+      :after(row, stored) => past_stored(events[row].time + later[row].shift, stored, tick)
+      :before(row, stored) => past_stored(events[row].time - earlier[row].shift, stored, tick)
     }
   }
 }

@@ -14,7 +14,7 @@ spec fn are_seats(seats: [Seat], run: Run) -> Bool {
 // The slots that come after the first `count` exceptions, and before the next, hold events.
 proof fn slots_are_ticks(run: Run, count: Int) {
   require are_ordered(run.exceptions, run.slots),
-    are_ticks(run.times()),
+    are_tick_times(run.times()),
     0 <= count <= run.exceptions.size
 
   spec end = run.exceptions.get(count)?.slot else run.slots
