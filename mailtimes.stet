@@ -6,11 +6,12 @@ part changes, intervals, proofs/changes, proofs/mailtimes
 
 import parallel
 import system
-import ./codec/container { Contents, TickSize }
+import ./codec/container { Contents }
 import ./codec/pieces { Piece, number_before }
 import ./codec/pushing { Rule }
 import ./codec/stream { Stream }
 import ./codec/trimming { kept }
+import ./codec/units { TickSize, micros_per_minute }
 import ./codec/windows { Leeway, Window, is_close, is_same_interval, is_same_order }
 
 pub type Kind = attempt | delay | acceptance
@@ -123,7 +124,7 @@ pub proof fn whole_minutes_count_the_originals(
   from: Moment,
   until: Moment,
 ) {
-  require from.micros() % 60_000_000 == 0, until.micros() % 60_000_000 == 0
+  require from.micros() % micros_per_minute == 0, until.micros() % micros_per_minute == 0
   claim if pack(events, links, tolerance, interval) returns archive {
     archive.count(kind, from, until)
       == events.count(event => event.kind == kind and from <= event.time < until)
@@ -397,11 +398,11 @@ pub proof fn whole_minutes_count_what_remains(
 ) {
   spec kinds = events.map(event => event.kind)
 
-  require from.micros() % 60_000_000 == 0, until.micros() % 60_000_000 == 0
+  require from.micros() % micros_per_minute == 0, until.micros() % micros_per_minute == 0
   require archive.has_totals(kinds)
   require every row, event in events {
-    archive.row_micros(kinds)[row].floor_div(60_000_000)
-      == event.time.micros().floor_div(60_000_000)
+    archive.row_micros(kinds)[row].floor_div(micros_per_minute)
+      == event.time.micros().floor_div(micros_per_minute)
   }
 
   claim archive.count(kind, from, until)

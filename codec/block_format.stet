@@ -20,13 +20,14 @@ must only panic explicitly
 
 part proofs/block_format
 
-import ./line { Line, LineSize, Phase, Step, Tick }
+import ./line { Line, LineSize, Phase, Step }
 import ./numbers { Model }
 import ./pieces {
   Change, Exception, Period, Piece, Run, block_size, lane_size, max_slots_per_row, are_ordered,
   times_of,
 }
 import ./range_coder { Decoder, Encoder, Odds }
+import ./units { TickTime }
 
 pub type Malformed {}
 
@@ -49,8 +50,8 @@ type Models {
   exception_offset: Model = Model.new(),
 }
 
-type Writer { encoder: Encoder, models: Models = Models {}, previous: Tick = 0, step: Step = 0 }
-type Reader { decoder: Decoder, models: Models = Models {}, previous: Tick = 0, step: Step = 0 }
+type Writer { encoder: Encoder, models: Models = Models {}, previous: TickTime = 0, step: Step = 0 }
+type Reader { decoder: Decoder, models: Models = Models {}, previous: TickTime = 0, step: Step = 0 }
 
 pub fn write(pieces: [Piece]) -> List<u8> {
   spec size = times_of(pieces).size
@@ -140,7 +141,7 @@ fn Reader.get_piece(edit self, follows_run: Bool, left: Size) -> Piece {
   piece
 }
 
-fn Writer.put_loose(edit self, times: [Tick], left: ProofOnly<Size>) {
+fn Writer.put_loose(edit self, times: [TickTime], left: ProofOnly<Size>) {
   proved require 1 <= times.size <= left <= block_size
   claim every bytes: List<u8> {
     if @reader(bytes) is some(after) {
@@ -165,17 +166,18 @@ fn Writer.put_loose(edit self, times: [Tick], left: ProofOnly<Size>) {
   }
 }
 
-fn Reader.get_loose(edit self, most: Size) -> List<Tick> {
+fn Reader.get_loose(edit self, most: Size) -> List<TickTime> {
   proved require most <= block_size
 
   count = 1 + @models.loose_count.get(edit @decoder)
   if not (1 <= count <= most) { fail Malformed {} }
 
-  var times = List<Tick>()
+  var times = List<TickTime>()
   for at in 0..count {
     invariant times.size == at
 
-    @previous = Tick.of(@previous + @models.loose_offset.get(edit @decoder)) else fail Malformed {}
+    @previous = TickTime.of(@previous + @models.loose_offset.get(edit @decoder))
+      else fail Malformed {}
     times.push(@previous)
   }
 
@@ -212,7 +214,7 @@ fn Reader.get_run(edit self, most_rows: Size) -> Run {
   }
 
   var run = @get_lanes(slots, period)
-  @previous = Tick.of(run.time(slots - 1)) else fail Malformed {}
+  @previous = TickTime.of(run.time(slots - 1)) else fail Malformed {}
   run.exceptions = @get_exceptions(run, most_rows)
   run
 }
@@ -262,7 +264,7 @@ fn Reader.get_lane(edit self, at: Size, size: LineSize) -> Line {
   claim if succeeds { result.size == size }
 
   offset = @models.first_offset[min(at, 1)].get(edit @decoder)
-  @previous = Tick.of(@previous + offset) else fail Malformed {}
+  @previous = TickTime.of(@previous + offset) else fail Malformed {}
   phase = Phase.of(@models.phase.get(edit @decoder)) else fail Malformed {}
   if not line.is_within_reach(@step, size) { fail Malformed {} }
   Line { first: @previous, phase, step: @step, size }
@@ -349,6 +351,6 @@ fn Reader.get_change(edit self, base: Int) -> Change {
 
   vacates_slot = @decoder.get(edit @models.vacates_slot)
   if vacates_slot and @decoder.get(edit @models.is_missing) { return :missing }
-  time = Tick.of(base + @models.exception_offset.get(edit @decoder)) else fail Malformed {}
+  time = TickTime.of(base + @models.exception_offset.get(edit @decoder)) else fail Malformed {}
   if vacates_slot { :moved(time) } else { :extra(time) }
 }

@@ -1,7 +1,7 @@
 import codec
 import ./line { one_tick }
 
-fn lane(first: Tick, size: LineSize) -> Line {
+fn lane(first: TickTime, size: LineSize) -> Line {
   Line { first, phase: one_tick / 2, step: 21 * one_tick / 2, size }
 }
 

@@ -2,10 +2,9 @@
 
 must only panic explicitly
 
-import ./container { TickSize }
 import ./line { Line }
 import ./pieces { is_rising, number_before }
-import ./windows { Micros, max_micros }
+import ./units { Micros, TickSize, max_micros }
 
 // `from` and `width` are in microseconds, and the times that are counted are in ticks.
 pub data Buckets { from: Micros, width: Int, size: Size, tick: TickSize } where width >= 1

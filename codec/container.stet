@@ -22,6 +22,7 @@ import crc
 import cursor
 import leb128
 import ./pieces { block_size }
+import ./units { TickSize }
 
 const magic = "MTC"
 const version = 2
@@ -30,7 +31,6 @@ pub const stream_count = 3
 
 // The units that an archive may use, from the coarsest.
 pub const tick_sizes: [TickSize; 3] = [1_000_000, 1000, 1]
-pub type TickSize = Int where 1 <= it <= 1_000_000
 
 pub type OpenError = not_an_archive | unknown_version(u8) | damaged | too_many_events(Size)
 

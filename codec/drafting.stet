@@ -6,7 +6,8 @@ part following, proofs/drafting
 
 import ./corridor { Corridor, Gate, Steps, any_step }
 import ./pieces { Period, block_size, max_slots_per_row }
-import ./windows { Micros, Window }
+import ./units { MomentInTicks }
+import ./windows { TickWindow }
 
 // A run ends before it's this many ticks from its start, which keeps its arithmetic in range. Even
 // in microseconds that's 6 days.
@@ -37,12 +38,12 @@ pub data Skip { at: Size, slot: Size, rows: SkipSize, slots: SkipSize }
 pub type SkipSize = Int where 0 <= it <= max_skipped_rows
 
 // Keeps its memory from one draft to the next. The current one uses the first `period` lanes.
-pub type Drafter { lanes: List<Corridor>, period: Period, base: Micros }
+pub type Drafter { lanes: List<Corridor>, period: Period, base: MomentInTicks }
 
 pub fn Drafter.new() -> Drafter { Drafter { lanes: [], period: 1, base: 0 } }
 
 // Drafts the run with this many lanes that starts at the first of the windows.
-pub fn Drafter.draft(edit self, windows: [Window], period: Period) -> Draft {
+pub fn Drafter.draft(edit self, windows: [TickWindow], period: Period) -> Draft {
   proved require 1 <= windows.size <= block_size
   claim result.period == period and result.is_sound(windows)
   claim never panics
@@ -92,7 +93,7 @@ inline fn Drafter.start_lane(edit self, lane: Size, first: Gate) {
 // Adds up to `count` more rows to the draft, as long as they fit and leave steps of `min_width`.
 fn Drafter.add_rows(
   edit self,
-  windows: [Window],
+  windows: [TickWindow],
   count: Size,
   edit draft: Draft,
   min_width: F64 = 0.0,
@@ -110,7 +111,7 @@ fn Drafter.add_rows(
 
 // Makes a skip of this one's size at the end of the draft, and adds the row after it. If that row
 // doesn't fit, it returns false.
-fn Drafter.add_skip(edit self, windows: [Window], skip: Skip, edit draft: Draft) -> Bool {
+fn Drafter.add_skip(edit self, windows: [TickWindow], skip: Skip, edit draft: Draft) -> Bool {
   proved require @is_drafting(windows, draft) and skip.is_allowed()
   claim @is_drafting(windows, draft) and draft.period == old draft.period
   claim old draft.rows + Int(result) <= draft.rows
@@ -127,7 +128,7 @@ fn Drafter.add_skip(edit self, windows: [Window], skip: Skip, edit draft: Draft)
 // Gives windows to the slots from `first_slot` on, and returns how many fitted.
 fn Drafter.add_while_fitting(
   edit self,
-  windows: [Window],
+  windows: [TickWindow],
   first_slot: Int,
   edit steps: Steps,
   min_width: F64 = 0.0,
@@ -149,7 +150,7 @@ fn Drafter.add_while_fitting(
 
 // Where events are closer together than their windows are wide, a near miss means that the rate has
 // drifted. A skip would buy only a few more rows, and a new run does better.
-fn Drafter.is_drift(self, window: Window, slot: Size, steps: Steps) -> Bool {
+fn Drafter.is_drift(self, window: TickWindow, slot: Size, steps: Steps) -> Bool {
   proved require @period <= @lanes.size
 
   width = F64(window.latest - window.earliest)
@@ -165,7 +166,7 @@ fn Drafter.is_drift(self, window: Window, slot: Size, steps: Steps) -> Bool {
 // in the next `far` rows.
 fn Drafter.find_skip(
   self,
-  windows: [Window],
+  windows: [TickWindow],
   at: Size,
   slot: Size,
   steps: Steps,
@@ -193,7 +194,7 @@ fn Drafter.find_skip(
 
 // Returns how many of the windows would fit the slots from `first_slot` on, and the steps that they
 // would leave. It doesn't add them, so it can't tell if two of one lane's are at odds.
-fn Drafter.try_rows(self, windows: [Window], first_slot: Int, steps: Steps) -> (Size, Steps) {
+fn Drafter.try_rows(self, windows: [TickWindow], first_slot: Int, steps: Steps) -> (Size, Steps) {
   proved require @period <= @lanes.size and 0 <= first_slot <= 1 << 57
   claim result.0 <= windows.size
 
@@ -209,11 +210,11 @@ fn Drafter.try_rows(self, windows: [Window], first_slot: Int, steps: Steps) -> (
   (windows.size, left)
 }
 
-inline fn Drafter.is_in_span(self, window: Window) -> Bool {
+inline fn Drafter.is_in_span(self, window: TickWindow) -> Bool {
   (window.earliest - @base).abs() < max_span
 }
 
-inline fn Drafter.gate(self, window: Window, cycle: Int) -> Gate {
+inline fn Drafter.gate(self, window: TickWindow, cycle: Int) -> Gate {
   Gate {
     x: F64(cycle),
     floor: F64(window.earliest - @base),

@@ -1,7 +1,7 @@
 import ./helpers { exact_windows }
 
 // Bursts of five that are a tick apart, in every 30 ticks, without one of their events.
-fn bursts_without(row: Int) -> List<Window> {
+fn bursts_without(row: Int) -> List<TickWindow> {
   var times = List.filled_by(1000, i => i / 5 * 30 + i % 5)
   _ = times.remove(row)
   exact_windows(times)

@@ -7,12 +7,13 @@
 must only panic explicitly
 
 import ./drafting { Draft, Drafter }
-import ./line { Step, Tick }
+import ./line { Step }
 import ./periods { Finder }
 import ./pieces { Piece, block_size, max_period, times_of }
 import ./settling
 import ./surveying
-import ./windows { Window, are_inside, are_usable }
+import ./units { TickTime }
+import ./windows { TickWindow, are_inside, are_usable }
 
 // Rough costs in bits, found by trying the benchmark's traffic.
 const run_cost = 12
@@ -24,7 +25,7 @@ const exception_cost = 10
 const drafted_per_row = 4
 
 // The windows are in ticks.
-pub fn fit(windows: [Window]) -> List<Piece> {
+pub fn fit(windows: [TickWindow]) -> List<Piece> {
   proved require windows.size <= block_size and are_usable(windows)
   claim are_inside(times_of(result), windows)
   claim every piece in result { piece.is_writable() }
@@ -32,8 +33,11 @@ pub fn fit(windows: [Window]) -> List<Piece> {
   claim terminates
 
   finds = surveying.survey(windows)
-  var pieces = List<Piece>(), loose = List<Tick>(), drafter = Drafter.new(), finder = Finder.new()
-  var row = 0, previous: Tick = 0, step: Step = 0, drafted = 0, next_find = 0
+  var pieces = List<Piece>()
+  var loose = List<TickTime>()
+  var drafter = Drafter.new()
+  var finder = Finder.new()
+  var row = 0, previous: TickTime = 0, step: Step = 0, drafted = 0, next_find = 0
   while row < windows.size {
     invariant 0 <= row <= windows.size
       and are_inside(times_of(pieces) + loose_times(loose), windows[..row])
@@ -86,7 +90,7 @@ pub fn fit(windows: [Window]) -> List<Piece> {
 fn cheaper_pattern(
   edit finder: Finder,
   edit drafter: Drafter,
-  windows: [Window],
+  windows: [TickWindow],
   row: Size,
   steady: Draft,
 ) -> Draft? {
@@ -104,7 +108,7 @@ fn cheaper_pattern(
   }
 }
 
-spec fn loose_times(times: [Tick]) -> [Int] { times.map(time => Int(time)) }
+spec fn loose_times(times: [TickTime]) -> [Int] { times.map(time => Int(time)) }
 
 // A run's first cycle and its step cost about what that many loose events do. This is the rest.
 fn overhead(draft: Draft) -> Int {
@@ -115,7 +119,7 @@ fn overhead(draft: Draft) -> Int {
   run_cost + lane_cost * (draft.period - 1) + exception_cost * exceptions
 }
 
-fn beats_loose(draft: Draft, windows: [Window]) -> Bool {
+fn beats_loose(draft: Draft, windows: [TickWindow]) -> Bool {
   proved require draft.skips.size < draft.rows <= windows.size <= block_size
   claim if result { draft.period < draft.slots }
 
@@ -130,13 +134,13 @@ fn beats_loose(draft: Draft, windows: [Window]) -> Bool {
 }
 
 // Whether `a` takes fewer bits for each row than `b`.
-fn is_cheaper(a: Draft, b: Draft, windows: [Window]) -> Bool {
+fn is_cheaper(a: Draft, b: Draft, windows: [TickWindow]) -> Bool {
   proved require a.is_sound(windows) and b.is_sound(windows) and windows.size <= block_size
 
   cost(a, windows) * b.rows < cost(b, windows) * a.rows
 }
 
-fn cost(draft: Draft, windows: [Window]) -> Int {
+fn cost(draft: Draft, windows: [TickWindow]) -> Int {
   proved require draft.skips.size < draft.rows <= windows.size <= block_size
   claim 0 <= result <= 1 << 25
 
@@ -148,7 +152,7 @@ fn cost(draft: Draft, windows: [Window]) -> Int {
   bits
 }
 
-fn loose_cost(window: Window, previous: Tick) -> Int {
+fn loose_cost(window: TickWindow, previous: TickTime) -> Int {
   claim 2 <= result <= 66
 
   width = window.latest - window.earliest

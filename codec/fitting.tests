@@ -36,7 +36,8 @@ test "events with no rhythm are left loose" {
 }
 
 test "a rate that drifts starts a new run, and doesn't pile up exceptions" {
-  windows = List.filled_by(2000, i => Window { earliest: i * i / 100, latest: i * i / 100 + 200 })
+  windows =
+    List.filled_by(2000, i => TickWindow { earliest: i * i / 100, latest: i * i / 100 + 200 })
   expect fit(windows).all(piece => piece is :run(run) and run.exceptions.is_empty())
 }
 

@@ -26,7 +26,7 @@ const longest_cycle_rows = pieces.max_period + 32
 
 // Drafts the run with this many lanes that starts at the first of the windows, for as long as its
 // skips are rare. Its first two cycles should have no exception.
-pub fn Drafter.follow(edit self, windows: [Window], period: Period) -> Draft {
+pub fn Drafter.follow(edit self, windows: [TickWindow], period: Period) -> Draft {
   proved require 1 <= windows.size <= block_size
   claim result.period == period and result.is_sound(windows)
   claim never panics
@@ -38,7 +38,7 @@ pub fn Drafter.follow(edit self, windows: [Window], period: Period) -> Draft {
 
 // The same for a run whose first cycles may have exceptions. `back` is a draft of the first of the
 // windows in reverse, which shows where they are.
-pub fn Drafter.retrace(edit self, windows: [Window], back: Draft) -> Draft {
+pub fn Drafter.retrace(edit self, windows: [TickWindow], back: Draft) -> Draft {
   proved require 1 <= windows.size <= block_size and back.has_stretches()
   claim result.is_sound(windows)
   claim never panics
@@ -56,7 +56,7 @@ pub fn Drafter.retrace(edit self, windows: [Window], back: Draft) -> Draft {
 }
 
 // Returns a draft of one row. The other lanes may start anywhere, until they get rows of their own.
-fn Drafter.begin(edit self, windows: [Window], period: Period) -> Draft {
+fn Drafter.begin(edit self, windows: [TickWindow], period: Period) -> Draft {
   proved require 1 <= windows.size <= block_size
   claim @is_drafting(windows, result) and result.period == period
 
@@ -71,7 +71,7 @@ fn Drafter.begin(edit self, windows: [Window], period: Period) -> Draft {
   Draft { period, rows: 1, slots: 1, steps: any_step, skips: [] }
 }
 
-fn Drafter.follow_on(edit self, windows: [Window], edit draft: Draft) {
+fn Drafter.follow_on(edit self, windows: [TickWindow], edit draft: Draft) {
   proved require @is_drafting(windows, draft)
   claim draft.is_sound(windows) and draft.period == old draft.period
   claim never panics
@@ -108,7 +108,13 @@ fn Draft.has_frequent_skips(self) -> Bool {
 }
 
 // Plans the next skip, if there's one among the `count` rows ahead. `fitting` of those fit.
-fn Drafter.plan_skip(self, windows: [Window], draft: Draft, fitting: Size, count: Size) -> Skip? {
+fn Drafter.plan_skip(
+  self,
+  windows: [TickWindow],
+  draft: Draft,
+  fitting: Size,
+  count: Size,
+) -> Skip? {
   proved require @is_drafting(windows, draft) and fitting <= count <= windows.size - draft.rows
   claim if result is some(skip) { skip.at >= draft.rows and skip.is_allowed() }
 
@@ -120,7 +126,7 @@ fn Drafter.plan_skip(self, windows: [Window], draft: Draft, fitting: Size, count
 }
 
 // Plans a skip for the misfit that comes after `fitting` more rows.
-fn Drafter.skip_for_misfit(self, windows: [Window], draft: Draft, fitting: Size) -> Skip? {
+fn Drafter.skip_for_misfit(self, windows: [TickWindow], draft: Draft, fitting: Size) -> Skip? {
   proved require @is_drafting(windows, draft) and draft.rows + fitting < windows.size
   claim if result is some(skip) { skip.at >= draft.rows and skip.is_allowed() }
 
@@ -137,7 +143,7 @@ fn Drafter.skip_for_misfit(self, windows: [Window], draft: Draft, fitting: Size)
 
 // Looks for a missing or stray event among `count` rows that all fit, but only by tilting the
 // lanes. Skipping it has to leave `gain` times the steps.
-fn Drafter.hidden_skip(self, windows: [Window], draft: Draft, count: Size, gain: F64) -> Skip? {
+fn Drafter.hidden_skip(self, windows: [TickWindow], draft: Draft, count: Size, gain: F64) -> Skip? {
   proved require @is_drafting(windows, draft) and draft.rows + count <= windows.size
   claim if result is some(skip) { skip.at >= draft.rows and skip.is_allowed() }
 
@@ -155,7 +161,7 @@ fn Drafter.hidden_skip(self, windows: [Window], draft: Draft, count: Size, gain:
 }
 
 // The width of the steps that `count` more rows would leave, with no skip.
-fn Drafter.width_after(self, windows: [Window], draft: Draft, count: Size) -> F64 {
+fn Drafter.width_after(self, windows: [TickWindow], draft: Draft, count: Size) -> F64 {
   proved require @is_drafting(windows, draft)
 
   @try_rows(windows[draft.rows..].first_items(count), draft.slots, draft.steps).1.width()
@@ -165,7 +171,7 @@ fn Drafter.width_after(self, windows: [Window], draft: Draft, count: Size) -> F6
 // returns that width too. It's 0 if there's no such row.
 fn Drafter.best_place(
   self,
-  windows: [Window],
+  windows: [TickWindow],
   draft: Draft,
   count: Size,
   skip: Skip,
@@ -192,7 +198,7 @@ fn Drafter.best_place(
   (best, widest)
 }
 
-fn Drafter.steps_with(self, window: Window, slot: Size, steps: Steps) -> Steps {
+fn Drafter.steps_with(self, window: TickWindow, slot: Size, steps: Steps) -> Steps {
   proved require @period <= @lanes.size
 
   @lanes[slot % @period].steps_through(@gate(window, slot / @period), steps)

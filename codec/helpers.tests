@@ -1,6 +1,6 @@
-import ./windows { Window }
+import ./windows { TickWindow }
 
 // Windows that leave each event no room to move.
-pub fn exact_windows(times: [Int]) -> List<Window> {
-  times.map(time => Window { earliest: time, latest: time })
+pub fn exact_windows(times: [Int]) -> List<TickWindow> {
+  times.map(time => TickWindow { earliest: time, latest: time })
 }

@@ -2,8 +2,7 @@
 
 must only panic explicitly
 
-// A time in the archive's own unit, which is a second, a millisecond or a microsecond.
-pub type Tick = Int where -(1 << 60) <= it <= 1 << 60
+import ./units { TickTime }
 
 // Steps and phases are in fractions of a tick, since few rates divide a second evenly.
 pub const fraction_bits = 20
@@ -18,7 +17,7 @@ pub type LineSize = Int where 1 <= it <= 1 << 20
 
 // A line whose step is 0 is a burst. One whose step is negative comes from rows that are listed
 // newest first.
-pub data Line { first: Tick, phase: Phase, step: Step, size: LineSize }
+pub data Line { first: TickTime, phase: Phase, step: Step, size: LineSize }
   where is_within_reach(step, size)
 
 pub fn is_within_reach(step: Step, size: LineSize) -> Bool {

@@ -4,7 +4,7 @@ must only panic explicitly
 
 import ./drafting { Draft, Drafter }
 import ./pieces { Period, block_size, max_period }
-import ./windows { Window }
+import ./windows { TickWindow }
 
 // Searches are spaced out, so that they average at most this many comparisons a row. Drafting a row
 // counts as two.
@@ -29,7 +29,7 @@ pub fn Finder.new() -> Finder { Finder {} }
 pub fn Finder.draft(
   edit self,
   edit drafter: Drafter,
-  windows: [Window],
+  windows: [TickWindow],
   row: Size,
   rows_to_beat: Int,
 ) -> Draft? {
@@ -63,7 +63,7 @@ data Search { pattern: Draft?, is_promising: Bool, comparisons: Int }
 //
 // Comparing pairs of rows quickly rules most periods out. But where the windows are about as wide
 // as the gaps between them, false periods pass too, so each that's left is drafted over a sample.
-fn search(edit drafter: Drafter, windows: [Window], rows_to_beat: Int) -> Search {
+fn search(edit drafter: Drafter, windows: [TickWindow], rows_to_beat: Int) -> Search {
   proved require 1 <= windows.size <= block_size
   claim if result.pattern is some(pattern) { pattern.is_sound(windows) }
   claim 0 <= result.comparisons <= max_period * 4 * block_size
@@ -118,7 +118,7 @@ fn score(rows: Size, period: Period, skips: Size) -> Int {
 }
 
 // Returns how many pairs, from the first on, could all be the same distance apart.
-pub fn agreeing_pairs(earlier: [Window], later: [Window]) -> Int {
+pub fn agreeing_pairs(earlier: [TickWindow], later: [TickWindow]) -> Int {
   require earlier.size == later.size
   claim 0 <= result <= earlier.size
 

@@ -2,8 +2,8 @@
 
 part proofs/pieces
 
-import ./line { Line, LineSize, Step, Tick }
-import ./windows { max_micros }
+import ./line { Line, LineSize, Step }
+import ./units { TickTime, is_tick_time, max_micros }
 
 // Blocks are fitted and read independently, so they can use every core.
 pub const block_size = 1 << 16
@@ -17,7 +17,7 @@ pub const max_period = 256
 pub type Period = Int where 1 <= it <= max_period
 
 // Each piece holds the next few rows. Loose events fit no run, and each has a time of its own.
-pub type Piece = loose(List<Tick>) | run(Run)
+pub type Piece = loose(List<TickTime>) | run(Run)
 
 // A run takes a time from each of its lanes in turn, and the lanes share one step. A steady rate or
 // a burst has one lane, and a retry pattern has one for each event in its cycle.
@@ -39,9 +39,9 @@ pub data Exception { slot: Size, change: Change }
 
 // An extra event comes in the row before the slot's own, and a slot may have several. The other two
 // leave the slot's time unused.
-pub type Change = extra(Tick) | moved(Tick) | missing
+pub type Change = extra(TickTime) | moved(TickTime) | missing
 
-pub fn Change.time(self) -> Tick? {
+pub fn Change.time(self) -> TickTime? {
   match self {
     :extra(time) | :moved(time) => time
     :missing => none
@@ -103,7 +103,7 @@ pub fn Piece.can_be_written(self) -> Bool {
           at == 0 or exceptions[at - 1].next_slot() <= exceptions[at].slot
         })
         and max(run.slots, exceptions.size).ceil_div(max_slots_per_row) <= @size()
-        and Tick.of(run.time(run.slots - 1)) is not none
+        and TickTime.of(run.time(run.slots - 1)) is not none
         and run.lanes.all(lane => lane.step == run.step())
     }
   }
@@ -260,7 +260,7 @@ pub spec fn Piece.is_writable(self) -> Bool {
 pub spec fn Run.is_writable(self) -> Bool {
   are_ordered(@exceptions, @slots)
     and max(@slots, @exceptions.size) <= @times().size * max_slots_per_row
-    and -(1 << 60) <= @slot_time(@slots - 1) <= 1 << 60
+    and is_tick_time(@slot_time(@slots - 1))
     and every lane in @lanes { lane.step == @lanes[0].step }
 }
 

@@ -8,10 +8,8 @@ must only panic explicitly
 
 part proofs/pushing
 
-import ./container { TickSize }
-import ./windows {
-  Leeway, Link, Micros, Window, are_apart, around, is_close, is_same_order, max_micros,
-}
+import ./units { MomentInTicks, TickSize, max_micros }
+import ./windows { Leeway, Link, TickWindow, Window, are_apart, around, is_close, is_same_order }
 
 // What one link asks of the batch, whose rows count from 0. `after` and `before` have a new event's
 // row and a stored event's time.
@@ -28,7 +26,7 @@ pub Clash is Shown {
 }
 
 // A new event's time, and the window that its leeway and minute allow, in ticks.
-type NewEvent { time: Micros, window: Window }
+type NewEvent { time: MomentInTicks, window: TickWindow }
 
 type Way = later | earlier
 type Shift = Int where -(1 << 61) <= it <= 1 << 61
@@ -357,6 +355,7 @@ pub proof fn safe_windows_keep_promises(
   tick: TickSize,
 ) {
   require are_safe(allowed, times, rules, leeway, tick)
-  require windows.are_inside(moved, allowed)
+  require moved.size == allowed.size
+  require every row, window in allowed { window.earliest <= moved[row] <= window.latest }
   claim keeps_promises(moved, times, rules, leeway)
 }

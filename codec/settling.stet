@@ -7,23 +7,24 @@ part proofs/settling
 
 import ./corridor { Steps }
 import ./drafting { Draft, is_near }
-import ./line { Line, LineSize, Phase, Step, Tick, fraction_bits, max_travel, one_tick }
+import ./line { Line, LineSize, Phase, Step, fraction_bits, max_travel, one_tick }
 import ./numbers { roundest }
 import ./pieces { Exception, Run, are_ordered, block_size, lane_size, max_slots_per_row }
-import ./windows { Micros, Window, are_inside, are_usable }
+import ./units { MomentInTicks, TickTime, is_tick_time }
+import ./windows { TickWindow, are_inside, are_usable }
 
 // Every window of a run is closer than this to its first, in fractions of a tick.
 const max_start = 1 << 60
 
 // The starts that a lane may still have, in fractions of a tick after `base`.
-type Starts { base: Micros, low: Int, high: Int }
+type Starts { base: MomentInTicks, low: Int, high: Int }
   claim -max_start <= @low <= @high <= max_start
 
 // An exception whose time hasn't been chosen. If its event is missing, `row` is the next event's.
 type Misfit { row: Size, slot: Size, has_event: Bool, vacates_slot: Bool }
 
 // `previous` and `last_step` are what the run's first time and step will be written against.
-pub fn settle(draft: Draft, windows: [Window], previous: Tick, last_step: Step) -> Run {
+pub fn settle(draft: Draft, windows: [TickWindow], previous: TickTime, last_step: Step) -> Run {
   proved require windows.size <= block_size and are_usable(windows)
   proved require draft.is_sound(windows) and draft.period <= draft.slots
   claim result.is_writable() and are_inside(result.times(), windows[..draft.rows])
@@ -50,7 +51,7 @@ pub fn settle(draft: Draft, windows: [Window], previous: Tick, last_step: Step) 
 }
 
 // Gives each row its slot, and returns the starts that each lane may have, and the exceptions.
-fn lay_out(draft: Draft, windows: [Window], step: Step) -> (List<Starts>, List<Misfit>) {
+fn lay_out(draft: Draft, windows: [TickWindow], step: Step) -> (List<Starts>, List<Misfit>) {
   proved require windows.size <= block_size and are_usable(windows)
   proved require draft.is_sound(windows) and draft.period <= draft.slots
   proved require -max_travel <= step * ((draft.slots - 1) / draft.period) <= max_travel
@@ -92,7 +93,7 @@ inline fn lay_out_stretch(
   edit starts: [Starts],
   step: Step,
   edit misfits: List<Misfit>,
-  windows: [Window],
+  windows: [TickWindow],
   first_row: Size,
   first_slot: Size,
   end: Size,
@@ -130,7 +131,7 @@ inline fn lay_out_stretch(
   }
 }
 
-fn choose_exceptions(run: Run, misfits: [Misfit], windows: [Window]) -> List<Exception> {
+fn choose_exceptions(run: Run, misfits: [Misfit], windows: [TickWindow]) -> List<Exception> {
   proved require are_usable(windows)
   proved require every misfit in misfits { misfit.slot < run.slots and misfit.is_in(windows) }
   claim result.size == misfits.size
@@ -154,7 +155,7 @@ fn choose_exceptions(run: Run, misfits: [Misfit], windows: [Window]) -> List<Exc
 }
 
 // Returns the time in the window that takes the fewest bits to write as an offset from `base`.
-pub fn cheapest(window: Window, base: Int) -> Micros {
+pub fn cheapest(window: TickWindow, base: Int) -> MomentInTicks {
   require window.earliest <= window.latest, -(1 << 61) <= base <= 1 << 61
   claim window.earliest <= result <= window.latest
 
@@ -178,10 +179,10 @@ fn choose_step(steps: Steps, last_step: Step, size: LineSize) -> Step {
 fn to_fixed_point(ticks: F64) -> F64 { (ticks * F64(one_tick)).round() }
 
 // Keeps the starts from which `travel` ends in the window, or returns false if there are none.
-inline fn Starts.narrow(edit self, window: Window, travel: Int) -> Bool {
+inline fn Starts.narrow(edit self, window: TickWindow, travel: Int) -> Bool {
   proved require -max_travel <= travel <= max_travel
   proved require -(1 << 40) <= window.earliest - @base <= 1 << 40
-  proved require 0 <= window.latest - window.earliest < 60_000_000
+  proved require window.is_usable()
   claim @is_within(old self)
   claim if result { @all_reach(window, travel) } else { self == old self }
 
@@ -193,7 +194,7 @@ inline fn Starts.narrow(edit self, window: Window, travel: Int) -> Bool {
 }
 
 // Returns a first time and a phase, which is 0 if it can be.
-fn Starts.choose(self, previous: Tick) -> (Tick, Phase) {
+fn Starts.choose(self, previous: TickTime) -> (TickTime, Phase) {
   claim @low <= (result.0 - @base) * one_tick + result.1 <= @high
 
   earliest = @base + @low.ceil_div(one_tick)

@@ -7,14 +7,13 @@ part proofs/stream
 import parallel
 import ./block_format
 import ./buckets { Buckets, are_within }
-import ./container {
-  OpenError, PackedBlock, TickSize, count_events, events_in, is_stream, tick_sizes,
-}
+import ./container { OpenError, PackedBlock, count_events, events_in, is_stream, tick_sizes }
 import ./fitting
 import ./pieces { Piece, are_decoded, are_moments, block_size, number_before, push_piece, times_of }
 import ./tally { Tally }
 import ./trimming { kept }
-import ./windows { Micros, Window, max_micros }
+import ./units { Micros, TickSize, max_micros }
+import ./windows { TickWindow, Window }
 
 // Small blocks are merged where streams meet, or a year of small batches would make every count
 // slow. Each merge rewrites both, so a higher limit would slow each batch instead.
@@ -307,7 +306,8 @@ fn Block.exactly(times: [Moment], tick: TickSize) -> Block {
   claim result.packed.tick == tick and result.micros() == times.map(time => time.micros())
   claim never panics
 
-  exact = times.map(time => Window { earliest: time.micros() / tick, latest: time.micros() / tick })
+  exact =
+    times.map(time => TickWindow { earliest: time.micros() / tick, latest: time.micros() / tick })
   pieces = fitting.fit(exact)
   Block.of(pieces, tick) else panic("the fitter's pieces can be written")
 }

@@ -1,8 +1,9 @@
 import random
-import ./helpers { exact_windows }
+
+const no_leeway = windows.Leeway { tolerance: 0s, interval: 1m }
 
 fn stream_of(times: [Int], tick: TickSize = 1) -> Stream {
-  allowed = exact_windows(times.map(time => time * tick))
+  allowed = times.map(time => windows.around(Moment.epoch() + 1us * time * tick, no_leeway))
   Stream.read(write(List.filled_by(times.size, row => row), allowed, tick))
 }
 

@@ -9,7 +9,7 @@ must only panic explicitly
 import ./drafting { Draft, Drafter, rare_skip_rows }
 import ./periods { agreeing_pairs }
 import ./pieces { Period, block_size, max_period }
-import ./windows { Window }
+import ./windows { TickWindow }
 
 // A period is judged on this many pairs of rows.
 const sample_pairs = 2 * max_period
@@ -32,7 +32,7 @@ pub data Find { row: Size, draft: Draft }
 
 fn Find.end(self) -> Int { @row + @draft.rows }
 
-pub spec fn Find.is_in(self, windows: [Window]) -> Bool {
+pub spec fn Find.is_in(self, windows: [TickWindow]) -> Bool {
   @row < windows.size and @draft.is_sound(windows[@row..])
 }
 
@@ -45,7 +45,7 @@ pub spec fn are_in_order(finds: [Find]) -> Bool {
 
 type Surveyor { drafter: Drafter, budget: Size }
 
-pub fn survey(windows: [Window]) -> List<Find> {
+pub fn survey(windows: [TickWindow]) -> List<Find> {
   proved require windows.size <= block_size
   claim are_in_order(result) and every find in result { find.is_in(windows) }
   claim never panics
@@ -76,7 +76,7 @@ pub fn survey(windows: [Window]) -> List<Find> {
 }
 
 // Returns a long pattern that's at or near the row `probe`, and doesn't start before `from`.
-fn Surveyor.look(edit self, windows: [Window], from: Size, probe: Size) -> Find? {
+fn Surveyor.look(edit self, windows: [TickWindow], from: Size, probe: Size) -> Find? {
   proved require from <= probe < windows.size <= block_size
   claim if result is some(find) { from <= find.row and find.is_in(windows) }
   claim never panics
@@ -101,7 +101,7 @@ fn Surveyor.look(edit self, windows: [Window], from: Size, probe: Size) -> Find?
   if is_long(find.draft, windows.size) { find } else { none }
 }
 
-fn Surveyor.follow(edit self, windows: [Window], row: Size, period: Period) -> Find {
+fn Surveyor.follow(edit self, windows: [TickWindow], row: Size, period: Period) -> Find {
   proved require row < windows.size <= block_size
   claim result.row == row and result.is_in(windows)
   claim never panics
@@ -112,7 +112,7 @@ fn Surveyor.follow(edit self, windows: [Window], row: Size, period: Period) -> F
 }
 
 // Returns the pattern from as far back as it goes, unless that spoils it.
-fn Surveyor.extend_back(edit self, windows: [Window], from: Size, take find: Find) -> Find {
+fn Surveyor.extend_back(edit self, windows: [TickWindow], from: Size, take find: Find) -> Find {
   proved require from <= find.row and find.is_in(windows) and windows.size <= block_size
   claim from <= result.row and result.is_in(windows)
   claim never panics
@@ -130,7 +130,7 @@ fn Surveyor.extend_back(edit self, windows: [Window], from: Size, take find: Fin
 
 // Returns the period that best suits the rows at `probe`, and the row near there where it's
 // cleanest.
-fn Surveyor.guess(edit self, windows: [Window], probe: Size) -> (Size, Period)? {
+fn Surveyor.guess(edit self, windows: [TickWindow], probe: Size) -> (Size, Period)? {
   proved require probe < windows.size <= block_size
   claim if result is some((anchor, _)) { probe <= anchor < windows.size }
   claim never panics
@@ -165,7 +165,7 @@ fn Surveyor.spend(edit self, comparisons: Size) { @budget = max(@budget - compar
 
 // Adds up how much each gap between rows differs from the one that's a period before it. A minute
 // or a link may have cut one end of a window, so it goes by whichever end differs less.
-fn roughness(windows: [Window], period: Period) -> Int {
+fn roughness(windows: [TickWindow], period: Period) -> Int {
   proved require windows.size <= period + sample_pairs
   claim 0 <= result <= sample_pairs * (1 << 50)
 
@@ -184,7 +184,7 @@ fn roughness(windows: [Window], period: Period) -> Int {
 }
 
 // Whether the pattern is long, or may turn out to be once it's been extended back.
-fn Find.lasts(self, windows: [Window]) -> Bool {
+fn Find.lasts(self, windows: [TickWindow]) -> Bool {
   is_long(@draft, min(windows.size, 2 * (windows.size - @row)))
 }
 

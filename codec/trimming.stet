@@ -5,8 +5,9 @@ must only panic explicitly
 
 part proofs/trimming
 
-import ./line { Line, Tick, one_tick }
+import ./line { Line, one_tick }
 import ./pieces { Change, Exception, Piece, Run, are_ordered, lane_size, push_piece, times_of }
+import ./units { TickTime, is_tick_time }
 
 // A gap of more cycles than this costs more as missing events than a new run does.
 const max_gap_cycles = 16
@@ -37,7 +38,7 @@ pub fn without(pieces: [Piece], is_gone: [Bool]) -> List<Piece> {
 }
 
 pub spec fn are_tick_times(times: [Int]) -> Bool {
-  every time in times { -(1 << 60) <= time <= 1 << 60 }
+  every time in times { is_tick_time(time) }
 }
 
 // The items that `is_gone` doesn't mark, in order.
@@ -139,7 +140,7 @@ fn lane_from(run: Run, slot: Size, size: line.LineSize) -> Line? {
   lane = run.lanes[slot % run.lanes.size]
   if not line.is_within_reach(lane.step, size) { return none }
   phase = (lane.phase + slot / run.lanes.size * lane.step).floor_mod(one_tick)
-  Line { first: try Tick.of(run.time(slot)), phase, step: lane.step, size }
+  Line { first: try TickTime.of(run.time(slot)), phase, step: lane.step, size }
 }
 
 fn add_missing(edit exceptions: List<Exception>, from: Size, until: Size) {
@@ -150,6 +151,7 @@ fn as_loose(run: Run, seats: [Seat]) -> Piece {
   proved require are_seats(seats, run)
 
   :loose(seats.map(seat => {
-    seat.change?.time() else (Tick.of(run.time(seat.slot)) else panic("open checked every time"))
+    seat.change?.time()
+      else (TickTime.of(run.time(seat.slot)) else panic("open checked every time"))
   }))
 }

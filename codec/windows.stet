@@ -4,14 +4,13 @@
 must only panic explicitly
 
 import parallel
+import ./units { Micros, MomentInTicks, max_micros, micros_per_minute }
 
-// The last Moment. Its minute goes on after it, but no event can be moved there.
-pub const max_micros = 1 << 59
-
-pub type Micros = Int where -max_micros <= it <= max_micros
-
-// Both ends are included.
+// The times that an event may be given. Both ends are included.
 pub data Window { earliest: Micros, latest: Micros }
+
+// The same in a block's ticks, which is how the fitter sees it.
+pub data TickWindow { earliest: MomentInTicks, latest: MomentInTicks }
 
 // Two related events, by their positions in the list of events.
 pub data Link { earlier: Size, later: Size }
@@ -21,12 +20,15 @@ pub data Leeway { tolerance: Duration, interval: Duration } where tolerance >= 0
 
 pub fn Window.has(self, time: Moment) -> Bool { @earliest <= time.micros() <= @latest }
 
-// What the fitter needs of each window, in any unit.
-pub spec fn are_usable(windows: [Window]) -> Bool {
-  every window in windows { 0 <= window.latest - window.earliest < 60_000_000 }
+// What the fitter needs of a window. It has a time, and no more than a minute of the shortest
+// ticks.
+pub spec fn TickWindow.is_usable(self) -> Bool { 0 <= @latest - @earliest < micros_per_minute }
+
+pub spec fn are_usable(windows: [TickWindow]) -> Bool {
+  every window in windows { window.is_usable() }
 }
 
-pub spec fn are_inside(times: [Int], windows: [Window]) -> Bool {
+pub spec fn are_inside(times: [Int], windows: [TickWindow]) -> Bool {
   times.size == windows.size
     and every row in 0..times.size { windows[row].earliest <= times[row] <= windows[row].latest }
 }
@@ -34,7 +36,7 @@ pub spec fn are_inside(times: [Int], windows: [Window]) -> Bool {
 // Whether an event may be moved from `original` to `moved`, if it has no links.
 pub spec fn is_close(original: Int, moved: Int, leeway: Leeway) -> Bool {
   -leeway.tolerance.micros() <= moved - original <= leeway.tolerance.micros()
-    and moved.floor_div(60_000_000) == original.floor_div(60_000_000)
+    and moved.floor_div(micros_per_minute) == original.floor_div(micros_per_minute)
     and is_same_interval(original, moved, leeway.interval)
 }
 
@@ -146,18 +148,20 @@ inline fn Window.cut_to_interval(self, time: Moment, interval: Duration) -> Wind
 }
 
 // Returns the multiples of `tick` that are in the window, as counts of ticks.
-pub fn Window.in_ticks(self, tick: Int) -> Window {
+pub fn Window.in_ticks(self, tick: Int) -> TickWindow {
   require tick >= 1
   claim every time: Int {
     (result.earliest <= time <= result.latest) == (@earliest <= time * tick <= @latest)
   }
 
-  claim if @has_tick(tick) { 0 <= result.latest - result.earliest < 60_000_000 }
+  claim if @has_tick(tick) { result.is_usable() }
 
-  Window { earliest: @earliest.ceil_div(tick), latest: @latest.floor_div(tick) }
+  TickWindow { earliest: @earliest.ceil_div(tick), latest: @latest.floor_div(tick) }
 }
 
 // Whether the window is no longer than a minute, and has a whole number of ticks in it.
 pub spec fn Window.has_tick(self, tick: Int) -> Bool {
-  tick >= 1 and @latest - @earliest < 60_000_000 and @earliest <= @latest.floor_div(tick) * tick
+  tick >= 1
+    and @latest - @earliest < micros_per_minute
+    and @earliest <= @latest.floor_div(tick) * tick
 }

@@ -19,7 +19,7 @@ fn Reader.after_get_piece(self, follows_run: Bool, left: Size) -> (Piece, Reader
   (got, reader)
 }
 
-fn Reader.after_get_loose(self, left: Size) -> (List<Tick>, Reader)? {
+fn Reader.after_get_loose(self, left: Size) -> (List<TickTime>, Reader)? {
   require left <= block_size
 
   var reader = self

@@ -3,7 +3,7 @@
 part of drafting
 
 // All that settling needs of a draft. None of it depends on how good the steps are.
-pub spec fn Draft.is_sound(self, windows: [Window]) -> Bool {
+pub spec fn Draft.is_sound(self, windows: [TickWindow]) -> Bool {
   1 <= @rows <= windows.size
     and 1 <= @slots <= @rows * max_slots_per_row
     and @skips.size < @rows
@@ -11,7 +11,7 @@ pub spec fn Draft.is_sound(self, windows: [Window]) -> Bool {
     and is_stretch(@skips, @skips.size, windows, @rows, @slots)
 }
 
-spec fn are_sound(skips: [Skip], windows: [Window], rows: Int, slots: Int) -> Bool {
+spec fn are_sound(skips: [Skip], windows: [TickWindow], rows: Int, slots: Int) -> Bool {
   every count, skip in skips {
     is_stretch(skips, count, windows, skip.at, skip.slot)
       and skip.at + skip.rows < rows
@@ -25,7 +25,7 @@ spec fn are_sound(skips: [Skip], windows: [Window], rows: Int, slots: Int) -> Bo
 pub spec fn is_stretch(
   skips: [Skip],
   count: Int,
-  windows: [Window],
+  windows: [TickWindow],
   end_row: Int,
   end_slot: Int,
 ) -> Bool {
@@ -44,7 +44,7 @@ pub spec fn slot_after(skips: [Skip], count: Int) -> Int {
   last.slot + last.slots
 }
 
-pub spec fn is_near(windows: [Window], row: Int) -> Bool {
+pub spec fn is_near(windows: [TickWindow], row: Int) -> Bool {
   0 <= row < windows.size and -max_span < windows[row].earliest - windows[0].earliest < max_span
 }
 
@@ -60,7 +60,7 @@ spec fn Draft.stretch_end(self, count: Int) -> Int { @skips.get(count)?.at else 
 spec fn Skip.is_allowed(self) -> Bool { @slots < @rows + max_slots_per_row }
 
 // Whether the drafter's lanes are set up for this draft of the windows.
-spec fn Drafter.is_drafting(self, windows: [Window], draft: Draft) -> Bool {
+spec fn Drafter.is_drafting(self, windows: [TickWindow], draft: Draft) -> Bool {
   draft.is_sound(windows)
     and windows.size <= block_size
     and @base == windows[0].earliest

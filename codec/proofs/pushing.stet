@@ -62,7 +62,7 @@ spec fn is_queued(is_waiting: [Bool], queue: [(Int, Size)], rows: Int) -> Bool {
 spec fn is_event_at(event: NewEvent, time: Moment, leeway: Leeway, tick: Int) -> Bool {
   event.time * tick == time.micros()
     and event.window.earliest <= event.time <= event.window.latest
-    and every moved: Micros {
+    and every moved: MomentInTicks {
       (event.window.earliest <= moved <= event.window.latest)
         == (-max_micros <= moved * tick <= max_micros
           and is_close(time.micros(), moved * tick, leeway))

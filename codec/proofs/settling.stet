@@ -3,7 +3,7 @@
 part of settling
 
 // Whether every one of these starts is in the window after `travel`.
-spec fn Starts.all_reach(self, window: Window, travel: Int) -> Bool {
+spec fn Starts.all_reach(self, window: TickWindow, travel: Int) -> Bool {
   (window.earliest - @base) * one_tick <= @low + travel
     and @high + travel < (window.latest + 1 - @base) * one_tick
 }
@@ -16,15 +16,15 @@ spec fn Starts.allows(self, line: Line, step: Int) -> Bool {
   line.step == step and @low <= (line.first - @base) * one_tick + line.phase <= @high
 }
 
-spec fn are_based(starts: [Starts], windows: [Window]) -> Bool {
+spec fn are_based(starts: [Starts], windows: [TickWindow]) -> Bool {
   windows.size >= 1 and every lane in starts { lane.base == windows[0].earliest }
 }
 
-spec fn Misfit.is_in(self, windows: [Window]) -> Bool {
+spec fn Misfit.is_in(self, windows: [TickWindow]) -> Bool {
   if @has_event { @row < windows.size } else { @vacates_slot }
 }
 
-spec fn Misfit.is_settled_by(self, exception: Exception, windows: [Window]) -> Bool {
+spec fn Misfit.is_settled_by(self, exception: Exception, windows: [TickWindow]) -> Bool {
   exception.slot == @slot
     and exception.change.vacates_slot() == @vacates_slot
     and if exception.change.time() is some(time) {
@@ -45,7 +45,7 @@ spec fn slot_after(misfits: [Misfit], count: Int) -> Int {
 }
 
 // Whether the slot is in the row's window, whichever of the starts its lane is given.
-spec fn slot_fits(starts: [Starts], step: Int, slot: Int, windows: [Window], row: Int) -> Bool {
+spec fn slot_fits(starts: [Starts], step: Int, slot: Int, windows: [TickWindow], row: Int) -> Bool {
   opaque
 
   starts.size >= 1
@@ -58,7 +58,7 @@ spec fn slot_fits(starts: [Starts], step: Int, slot: Int, windows: [Window], row
 spec fn stretch_fits(
   starts: [Starts],
   step: Int,
-  windows: [Window],
+  windows: [TickWindow],
   row: Int,
   slot: Int,
   end_row: Int,
@@ -77,7 +77,7 @@ spec fn is_laid_out(
   starts: [Starts],
   step: Int,
   misfits: [Misfit],
-  windows: [Window],
+  windows: [TickWindow],
   rows: Int,
   slots: Int,
 ) -> Bool {
@@ -101,7 +101,12 @@ spec fn is_laid_out(
     )
 }
 
-spec fn stretches_fit(starts: [Starts], step: Int, misfits: [Misfit], windows: [Window]) -> Bool {
+spec fn stretches_fit(
+  starts: [Starts],
+  step: Int,
+  misfits: [Misfit],
+  windows: [TickWindow],
+) -> Bool {
   every count, misfit in misfits {
     misfit.is_in(windows)
       and stretch_fits(
@@ -116,7 +121,13 @@ spec fn stretches_fit(starts: [Starts], step: Int, misfits: [Misfit], windows: [
   }
 }
 
-proof fn slots_rise(starts: [Starts], step: Int, misfits: [Misfit], windows: [Window], count: Int) {
+proof fn slots_rise(
+  starts: [Starts],
+  step: Int,
+  misfits: [Misfit],
+  windows: [TickWindow],
+  count: Int,
+) {
   require 0 <= count <= misfits.size
   decreases count
   claim if stretches_fit(starts, step, misfits, windows) {
@@ -130,7 +141,7 @@ proof fn one_more_misfit(
   starts: [Starts],
   step: Int,
   misfits: [Misfit],
-  windows: [Window],
+  windows: [TickWindow],
   misfit: Misfit,
 ) {
   require is_laid_out(starts, step, misfits, windows, misfit.row, misfit.slot),
@@ -150,7 +161,7 @@ proof fn one_more_slot(
   starts: [Starts],
   step: Int,
   misfits: [Misfit],
-  windows: [Window],
+  windows: [TickWindow],
   row: Int,
   slot: Int,
 ) {
@@ -166,7 +177,7 @@ spec fn is_settled(
   starts: [Starts],
   step: Int,
   misfits: [Misfit],
-  windows: [Window],
+  windows: [TickWindow],
 ) -> Bool {
   run.lanes.size == starts.size
     and run.exceptions.size == misfits.size
@@ -179,7 +190,7 @@ proof fn run_is_inside(
   starts: [Starts],
   step: Int,
   misfits: [Misfit],
-  windows: [Window],
+  windows: [TickWindow],
   rows: Int,
 ) {
   require is_settled(run, starts, step, misfits, windows)
@@ -187,7 +198,7 @@ proof fn run_is_inside(
   require every misfit in misfits { misfit.slot < run.slots }
   claim 0 <= rows <= windows.size and are_inside(run.times(), windows[..rows])
   claim are_ordered(run.exceptions, run.slots)
-  claim -(1 << 60) <= run.slot_time(run.slots - 1) <= 1 << 60
+  claim is_tick_time(run.slot_time(run.slots - 1))
 
   inside_through(run, starts, step, misfits, windows, misfits.size)
   slots_are_inside(
@@ -209,7 +220,7 @@ proof fn inside_through(
   starts: [Starts],
   step: Int,
   misfits: [Misfit],
-  windows: [Window],
+  windows: [TickWindow],
   count: Int,
 ) {
   require is_settled(run, starts, step, misfits, windows),
@@ -239,7 +250,7 @@ proof fn slots_are_inside(
   run: Run,
   starts: [Starts],
   step: Int,
-  windows: [Window],
+  windows: [TickWindow],
   row: Int,
   slot: Int,
   end_row: Int,

@@ -5,8 +5,7 @@ part of trimming
 spec fn are_seats(seats: [Seat], run: Run) -> Bool {
   every j, seat in seats {
     seat.slot < run.slots
-      and (seat.change is some(:extra(_) | :moved(_))
-        or -(1 << 60) <= run.slot_time(seat.slot) <= 1 << 60)
+      and (seat.change is some(:extra(_) | :moved(_)) or is_tick_time(run.slot_time(seat.slot)))
       and every i in 0..j { seats[i].slot <= seat.slot }
   }
 }
@@ -18,7 +17,7 @@ proof fn slots_are_ticks(run: Run, count: Int) {
     0 <= count <= run.exceptions.size
 
   spec end = run.exceptions.get(count)?.slot else run.slots
-  claim every slot in run.slot_after(count)..end { -(1 << 60) <= run.slot_time(slot) <= 1 << 60 }
+  claim every slot in run.slot_after(count)..end { is_tick_time(run.slot_time(slot)) }
 
   if count < run.exceptions.size { pieces.times_start_with(run, count + 1, run.exceptions.size) }
 }
