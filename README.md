@@ -156,7 +156,7 @@ A third argument gives an interval, in milliseconds.
 Each kind is a stream, in blocks of up to 65,536 events. The modules are in codec/.
 
 1. **windows** gives each event the times that it may move to, within its tolerance, its minute and its interval. Linked events whose windows overlap each keep their own side of the point halfway between them.
-2. **fitting** covers a block with runs. First **surveying** probes it for long, steady patterns, which **following** traces through their exceptions. For the rest, **drafting** and **corridor** find how far evenly spaced times can pass through the windows, and **periods** looks for patterns of up to 256 events. A late, stray or missing event is an exception to its run, and events with no rhythm are left loose.
+2. **fitting** covers a block with runs. First **long_patterns** probes it for long, steady patterns, which **following** traces through their exceptions. For the rest, **drafting** and **corridor** find how far evenly spaced times can pass through the windows, and **local_patterns** looks for patterns of up to 256 events. A late, stray or missing event is an exception to its run, and events with no rhythm are left loose.
 3. **settling** picks the roundest numbers that fit, which **numbers** and **range_coder** write in the fewest bits.
 4. **tally** counts a run with a division for each event in its cycle, and corrects that for the exceptions. **buckets** shares a run among the periods of a histogram.
 

@@ -8,10 +8,10 @@ must only panic explicitly
 
 import ./drafting { Draft, Drafter }
 import ./line { Step }
-import ./periods { Finder }
+import ./local_patterns { Searcher }
 import ./pieces { Piece, block_size, max_period, times_of }
 import ./settling
-import ./surveying
+import ./long_patterns
 import ./units { TickTime }
 import ./windows { TickWindow, are_inside, are_usable }
 
@@ -32,31 +32,32 @@ pub fn fit(windows: [TickWindow]) -> List<Piece> {
   claim never panics
   claim terminates
 
-  finds = surveying.survey(windows)
+  surveyed = long_patterns.survey(windows)
   var pieces = List<Piece>()
   var loose = List<TickTime>()
   var drafter = Drafter.new()
-  var finder = Finder.new()
-  var row = 0, previous: TickTime = 0, step: Step = 0, drafted = 0, next_find = 0
+  var searcher = Searcher.new()
+  var row = 0, previous: TickTime = 0, step: Step = 0, drafted = 0, next_long = 0
   while row < windows.size {
     invariant 0 <= row <= windows.size
       and are_inside(times_of(pieces) + loose_times(loose), windows[..row])
     invariant every piece in pieces { piece.is_writable() }
     invariant 0 <= drafted <= 2 * windows.size + drafted_per_row * (row - 1)
       or (row == 0 and drafted == 0)
-    invariant 0 <= next_find <= finds.size and row <= (finds.get(next_find)?.row else windows.size)
+    invariant 0 <= next_long <= surveyed.size
+      and row <= (surveyed.get(next_long)?.row else windows.size)
     decreases windows.size - row
 
     rest = windows[row..]
-    end = finds.get(next_find)?.row else windows.size
+    end = surveyed.get(next_long)?.row else windows.size
     draft = if row == end {
-      next_find += 1
-      finds[next_find - 1].draft
+      next_long += 1
+      surveyed[next_long - 1].draft
     } else {
       allowance = 2 * windows.size + drafted_per_row * row - drafted
       steady = drafter.draft(rest.first_items(min(end - row, allowance)), 1)
       drafted += steady.rows
-      cheaper_pattern(edit finder, edit drafter, rest[..end - row], row, steady) else steady
+      cheaper_pattern(edit searcher, edit drafter, rest[..end - row], row, steady) else steady
     }
 
     if not beats_loose(draft, rest) {
@@ -88,7 +89,7 @@ pub fn fit(windows: [TickWindow]) -> List<Piece> {
 
 // Looks for a repeating pattern that's cheaper than the steady run from the same row.
 fn cheaper_pattern(
-  edit finder: Finder,
+  edit searcher: Searcher,
   edit drafter: Drafter,
   windows: [TickWindow],
   row: Size,
@@ -100,7 +101,7 @@ fn cheaper_pattern(
 
   steady_rows = steady.rows / (steady.skips.size + 1)
   if steady_rows >= max_period { return none }
-  pattern = try finder.draft(edit drafter, windows, row, steady_rows)
+  pattern = try searcher.draft(edit drafter, windows, row, steady_rows)
   if beats_loose(pattern, windows) and is_cheaper(pattern, steady, windows) {
     pattern
   } else {

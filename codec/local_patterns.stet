@@ -1,4 +1,6 @@
-// Looks for repeating patterns, by guessing how many events their cycles have.
+// Searches for a repeating pattern that starts at the row that the fitter has reached, by guessing
+// how many events its cycle has. It's for those that are too short or too rough for the survey in
+// long_patterns.stet.
 
 must only panic explicitly
 
@@ -21,12 +23,12 @@ const convincing_cycles = 64
 
 // `period` is the last search's answer, unless that looked like chance. It's tried until the next
 // search is due, so that a pattern is picked up again after it drifts or is interrupted.
-pub type Finder { period: Period? = none, next_search: Int = 0, next_draft: Int = 0 }
+pub type Searcher { period: Period? = none, next_search: Int = 0, next_draft: Int = 0 }
 
-pub fn Finder.new() -> Finder { Finder {} }
+pub fn Searcher.new() -> Searcher { Searcher {} }
 
 // Drafts a pattern that starts at the first of the windows, which is at `row` in its block.
-pub fn Finder.draft(
+pub fn Searcher.draft(
   edit self,
   edit drafter: Drafter,
   windows: [TickWindow],

@@ -8,10 +8,10 @@ test "the patterns that are drafted in a block only cover it a few times" {
   windows = exact_windows(times.sorted()[..block_size])
 
   // As in the fitter, when every pattern loses to the steady run.
-  var finder = Finder.new(), drafter = Drafter.new(), row = 0, drafted = 0
+  var searcher = Searcher.new(), drafter = Drafter.new(), row = 0, drafted = 0
   while row < block_size {
     steady = drafter.draft(windows[row..], 1)
-    drafted += finder.draft(edit drafter, windows[row..], row, steady.rows)?.rows else 0
+    drafted += searcher.draft(edit drafter, windows[row..], row, steady.rows)?.rows else 0
     row += if steady.rows > 2 { steady.rows } else { 1 }
   }
 

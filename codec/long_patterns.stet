@@ -1,4 +1,5 @@
-// Finds a block's long, steady patterns, before the rest of it is fitted.
+// Surveys a whole block for long, steady patterns, before any of it is fitted. The rows that they
+// leave are searched by local_patterns.stet.
 //
 // A greedy fitter has to guess a period from the rows in front of it, and one exception there can
 // spoil the guess for the whole block. So this probes the block in several places, takes a pattern
@@ -7,7 +8,7 @@
 must only panic explicitly
 
 import ./drafting { Draft, Drafter, rare_skip_rows }
-import ./periods { agreeing_pairs }
+import ./local_patterns { agreeing_pairs }
 import ./pieces { Period, block_size, max_period }
 import ./windows { TickWindow }
 
@@ -28,26 +29,26 @@ const budget_per_row = 10
 const follow_effort = 4
 
 // A pattern whose draft starts at this row of its block.
-pub data Find { row: Size, draft: Draft }
+pub data LongPattern { row: Size, draft: Draft }
 
-fn Find.end(self) -> Int { @row + @draft.rows }
+fn LongPattern.end(self) -> Int { @row + @draft.rows }
 
-pub spec fn Find.is_in(self, windows: [TickWindow]) -> Bool {
+pub spec fn LongPattern.is_in(self, windows: [TickWindow]) -> Bool {
   @row < windows.size and @draft.is_sound(windows[@row..])
 }
 
-// Whether the finds are in order, and don't overlap.
-pub spec fn are_in_order(finds: [Find]) -> Bool {
-  every at in 1..finds.size {
-    finds[at - 1].row + finds[at - 1].draft.rows <= finds[at].row
+// Whether the patterns are in order, and don't overlap.
+pub spec fn are_in_order(patterns: [LongPattern]) -> Bool {
+  every at in 1..patterns.size {
+    patterns[at - 1].row + patterns[at - 1].draft.rows <= patterns[at].row
   }
 }
 
 type Surveyor { drafter: Drafter, budget: Size }
 
-pub fn survey(windows: [TickWindow]) -> List<Find> {
+pub fn survey(windows: [TickWindow]) -> List<LongPattern> {
   proved require windows.size <= block_size
-  claim are_in_order(result) and every find in result { find.is_in(windows) }
+  claim are_in_order(result) and every pattern in result { pattern.is_in(windows) }
   claim never panics
   claim terminates
 
@@ -56,76 +57,81 @@ pub fn survey(windows: [TickWindow]) -> List<Find> {
 
   // Probes get further apart while they fail, so other traffic only pays for a few.
   first_stride = 1 + windows.size / 64
-  var finds = List<Find>(), from = 0, probe = 0, stride = first_stride
+  var patterns = List<LongPattern>(), from = 0, probe = 0, stride = first_stride
   while probe < windows.size and surveyor.budget > 0 {
     invariant 0 <= from <= probe <= 4 * block_size and 1 <= stride <= first_stride + 2 * probe
-    invariant from == (finds.last()?.end() else 0)
-    invariant are_in_order(finds) and every find in finds { find.is_in(windows) }
+    invariant from == (patterns.last()?.end() else 0)
+    invariant are_in_order(patterns) and every pattern in patterns { pattern.is_in(windows) }
     decreases windows.size - probe
 
-    if surveyor.look(windows, from, probe) is some(find) {
-      (from, probe, stride) = (find.end(), max(find.end(), probe + 1), first_stride)
-      finds.push(find)
+    if surveyor.look(windows, from, probe) is some(pattern) {
+      (from, probe, stride) = (pattern.end(), max(pattern.end(), probe + 1), first_stride)
+      patterns.push(pattern)
     } else {
       probe += stride
       stride += 1 + stride / 4
     }
   }
 
-  finds
+  patterns
 }
 
 // Returns a long pattern that's at or near the row `probe`, and doesn't start before `from`.
-fn Surveyor.look(edit self, windows: [TickWindow], from: Size, probe: Size) -> Find? {
+fn Surveyor.look(edit self, windows: [TickWindow], from: Size, probe: Size) -> LongPattern? {
   proved require from <= probe < windows.size <= block_size
-  claim if result is some(find) { from <= find.row and find.is_in(windows) }
+  claim if result is some(pattern) { from <= pattern.row and pattern.is_in(windows) }
   claim never panics
 
-  var find = @follow(windows, probe, 1)
-  if not find.lasts(windows) and @guess(windows, probe) is some((anchor, guess)) {
+  var pattern = @follow(windows, probe, 1)
+  if not pattern.lasts(windows) and @guess(windows, probe) is some((anchor, guess)) {
     // The guess may be a multiple of the true period.
     for period in 1..guess + 1 {
-      invariant from <= find.row and find.is_in(windows)
+      invariant from <= pattern.row and pattern.is_in(windows)
 
       if guess % period != 0 or (period == 1 and anchor == probe) { continue }
       other = @follow(windows, anchor, period)
-      if other.lasts(windows) and worth(other.draft) > worth(find.draft) {
-        find = other
-        if find.end() == windows.size or find.draft.rows >= block_size / 4 { break }
+      if other.lasts(windows) and worth(other.draft) > worth(pattern.draft) {
+        pattern = other
+        if pattern.end() == windows.size or pattern.draft.rows >= block_size / 4 { break }
       }
     }
   }
 
-  if not find.lasts(windows) { return none }
-  if find.row > from { find = @extend_back(windows, from, find) }
-  if is_long(find.draft, windows.size) { find } else { none }
+  if not pattern.lasts(windows) { return none }
+  if pattern.row > from { pattern = @extend_back(windows, from, pattern) }
+  if is_long(pattern.draft, windows.size) { pattern } else { none }
 }
 
-fn Surveyor.follow(edit self, windows: [TickWindow], row: Size, period: Period) -> Find {
+fn Surveyor.follow(edit self, windows: [TickWindow], row: Size, period: Period) -> LongPattern {
   proved require row < windows.size <= block_size
   claim result.row == row and result.is_in(windows)
   claim never panics
 
   draft = @drafter.follow(windows[row..], period)
   @spend(follow_effort * draft.rows)
-  Find { row, draft }
+  LongPattern { row, draft }
 }
 
 // Returns the pattern from as far back as it goes, unless that spoils it.
-fn Surveyor.extend_back(edit self, windows: [TickWindow], from: Size, take find: Find) -> Find {
-  proved require from <= find.row and find.is_in(windows) and windows.size <= block_size
+fn Surveyor.extend_back(
+  edit self,
+  windows: [TickWindow],
+  from: Size,
+  take pattern: LongPattern,
+) -> LongPattern {
+  proved require from <= pattern.row and pattern.is_in(windows) and windows.size <= block_size
   claim from <= result.row and result.is_in(windows)
   claim never panics
 
-  period = find.draft.period
-  end = find.row + min(find.draft.rows, sample_pairs + period)
+  period = pattern.draft.period
+  end = pattern.row + min(pattern.draft.rows, sample_pairs + period)
   back = @drafter.follow(windows[from..end].reversed(), period)
   row = end - back.rows
-  whole = Find { row, draft: @drafter.retrace(windows[row..], back) }
+  whole = LongPattern { row, draft: @drafter.retrace(windows[row..], back) }
   @spend(follow_effort * (back.rows + whole.draft.rows))
 
-  gets_as_far = whole.end() > find.row + find.draft.rows / 2
-  if gets_as_far and is_long(whole.draft, windows.size) { whole } else { find }
+  gets_as_far = whole.end() > pattern.row + pattern.draft.rows / 2
+  if gets_as_far and is_long(whole.draft, windows.size) { whole } else { pattern }
 }
 
 // Returns the period that best suits the rows at `probe`, and the row near there where it's
@@ -184,7 +190,7 @@ fn roughness(windows: [TickWindow], period: Period) -> Int {
 }
 
 // Whether the pattern is long, or may turn out to be once it's been extended back.
-fn Find.lasts(self, windows: [TickWindow]) -> Bool {
+fn LongPattern.lasts(self, windows: [TickWindow]) -> Bool {
   is_long(@draft, min(windows.size, 2 * (windows.size - @row)))
 }
 
