@@ -6,6 +6,7 @@
 
 must only panic explicitly
 
+import ./costs { beats_loose, is_cheaper }
 import ./drafting { Draft, Drafter }
 import ./line { Step }
 import ./local_patterns { Searcher }
@@ -14,11 +15,6 @@ import ./settling
 import ./long_patterns
 import ./units { TickTime }
 import ./windows { TickWindow, are_inside, are_usable }
-
-// Rough costs in bits, found by trying the benchmark's traffic.
-const run_cost = 12
-const lane_cost = 2
-const exception_cost = 10
 
 // Steady drafts may look at this many rows for each one that's been fitted, and at the whole block
 // twice more. Otherwise a long one that keeps losing to short patterns is drafted over and over.
@@ -110,52 +106,3 @@ fn cheaper_pattern(
 }
 
 spec fn loose_times(times: [TickTime]) -> [Int] { times.map(time => Int(time)) }
-
-// A run's first cycle and its step cost about what that many loose events do. This is the rest.
-fn overhead(draft: Draft) -> Int {
-  proved require draft.skips.size <= block_size
-  claim 0 <= result <= 1 << 24
-
-  exceptions = draft.skips.sum(skip => max(skip.rows, skip.slots))
-  run_cost + lane_cost * (draft.period - 1) + exception_cost * exceptions
-}
-
-fn beats_loose(draft: Draft, windows: [TickWindow]) -> Bool {
-  proved require draft.skips.size < draft.rows <= windows.size <= block_size
-  claim if result { draft.period < draft.slots }
-
-  if draft.slots <= draft.period { return false }
-  var left = overhead(draft)
-  for row in draft.period + 1..draft.rows {
-    left -= loose_cost(windows[row], windows[row - 1].earliest)
-    if left < 0 { return true }
-  }
-
-  false
-}
-
-// Whether `a` takes fewer bits for each row than `b`.
-fn is_cheaper(a: Draft, b: Draft, windows: [TickWindow]) -> Bool {
-  proved require a.is_sound(windows) and b.is_sound(windows) and windows.size <= block_size
-
-  cost(a, windows) * b.rows < cost(b, windows) * a.rows
-}
-
-fn cost(draft: Draft, windows: [TickWindow]) -> Int {
-  proved require draft.skips.size < draft.rows <= windows.size <= block_size
-  claim 0 <= result <= 1 << 25
-
-  var bits = overhead(draft)
-  for row in 1..min(draft.period + 1, draft.rows) {
-    bits += loose_cost(windows[row], windows[row - 1].earliest)
-  }
-
-  bits
-}
-
-fn loose_cost(window: TickWindow, previous: TickTime) -> Int {
-  claim 2 <= result <= 66
-
-  width = window.latest - window.earliest
-  2 + max((window.earliest - previous).abs().bit_width() - width.bit_width(), 0)
-}

@@ -4,9 +4,12 @@
 
 must only panic explicitly
 
+import ./costs { Ranking }
 import ./drafting { Draft, Drafter }
 import ./pieces { Period, block_size, max_period }
 import ./windows { TickWindow }
+
+const ranking = Ranking.local_patterns
 
 // Searches are spaced out, so that they average at most this many comparisons a row. Drafting a row
 // counts as two.
@@ -83,7 +86,7 @@ fn search(edit drafter: Drafter, windows: [TickWindow], rows_to_beat: Int) -> Se
 
     is_promising = pairs == most
     sample = windows.first_items(pairs + period * if is_promising { convincing_cycles } else { 1 })
-    if not is_promising and score(sample.size, period, 0) <= best_score { continue }
+    if not is_promising and ranking.score(sample.size, period, 0) <= best_score { continue }
 
     // A false period can fit the sample, and then need an exception in every cycle.
     var trial = drafter.draft(sample, period)
@@ -100,7 +103,7 @@ fn search(edit drafter: Drafter, windows: [TickWindow], rows_to_beat: Int) -> Se
     is_multiple = best is some(shorter) and period % shorter == 0
     if is_multiple and is_best_promising and not lasts { continue }
 
-    trial_score = score(trial.rows, period, trial.skips.size)
+    trial_score = ranking.score(trial.rows, period, trial.skips.size)
     if trial.rows > max(2 * period, rows_to_beat) and trial_score > best_score {
       (best, best_score, is_best_promising) = (period, trial_score, is_promising)
     }
@@ -110,13 +113,6 @@ fn search(edit drafter: Drafter, windows: [TickWindow], rows_to_beat: Int) -> Se
   pattern = drafter.draft(windows, period)
   comparisons = max(comparisons, 2 * pattern.rows)
   Search { pattern, is_promising: is_best_promising, comparisons }
-}
-
-// A run costs about as much as two more lanes, and an exception as five.
-fn score(rows: Size, period: Period, skips: Size) -> Int {
-  proved require rows <= block_size
-
-  rows * max_period / (period + 2 + 5 * skips)
 }
 
 // Returns how many pairs, from the first on, could all be the same distance apart.

@@ -7,6 +7,7 @@
 
 must only panic explicitly
 
+import ./costs { Ranking }
 import ./drafting { Draft, Drafter, rare_skip_rows }
 import ./local_patterns { agreeing_pairs }
 import ./pieces { Period, block_size, max_period }
@@ -90,7 +91,7 @@ fn Surveyor.look(edit self, windows: [TickWindow], from: Size, probe: Size) -> L
 
       if guess % period != 0 or (period == 1 and anchor == probe) { continue }
       other = @follow(windows, anchor, period)
-      if other.lasts(windows) and worth(other.draft) > worth(pattern.draft) {
+      if other.lasts(windows) and other.score() > pattern.score() {
         pattern = other
         if pattern.end() == windows.size or pattern.draft.rows >= block_size / 4 { break }
       }
@@ -200,10 +201,8 @@ fn is_long(draft: Draft, block_rows: Int) -> Bool {
     and draft.skips.size <= 4 + draft.rows / rare_skip_rows
 }
 
-// The rows that a draft covers for its cost. A run costs about as much as seven more lanes, and an
-// exception as four.
-fn worth(draft: Draft) -> Int {
-  proved require draft.rows <= block_size
+fn LongPattern.score(self) -> Int {
+  proved require @draft.rows <= block_size
 
-  draft.rows * max_period / (draft.period + 7 + 4 * draft.skips.size)
+  Ranking.long_patterns.score(@draft.rows, @draft.period, @draft.skips.size)
 }
