@@ -8,6 +8,7 @@ must only panic explicitly
 
 import ./costs { beats_loose, is_cheaper }
 import ./drafting { Draft, Drafter }
+import ./effort { steady_allowance }
 import ./line { Step }
 import ./local_patterns { Searcher }
 import ./pieces { Piece, block_size, max_period, times_of }
@@ -15,10 +16,6 @@ import ./settling
 import ./long_patterns
 import ./units { TickTime }
 import ./windows { TickWindow, are_inside, are_usable }
-
-// Steady drafts may look at this many rows for each one that's been fitted, and at the whole block
-// twice more. Otherwise a long one that keeps losing to short patterns is drafted over and over.
-const drafted_per_row = 4
 
 // The windows are in ticks.
 pub fn fit(windows: [TickWindow]) -> List<Piece> {
@@ -38,8 +35,7 @@ pub fn fit(windows: [TickWindow]) -> List<Piece> {
     invariant 0 <= row <= windows.size
       and are_inside(times_of(pieces) + loose_times(loose), windows[..row])
     invariant every piece in pieces { piece.is_writable() }
-    invariant 0 <= drafted <= 2 * windows.size + drafted_per_row * (row - 1)
-      or (row == 0 and drafted == 0)
+    invariant effort.is_within_allowance(drafted, windows.size, row)
     invariant 0 <= next_long <= surveyed.size
       and row <= (surveyed.get(next_long)?.row else windows.size)
     decreases windows.size - row
@@ -50,16 +46,15 @@ pub fn fit(windows: [TickWindow]) -> List<Piece> {
       next_long += 1
       surveyed[next_long - 1].draft
     } else {
-      allowance = 2 * windows.size + drafted_per_row * row - drafted
+      allowance = steady_allowance(windows.size, row) - drafted
       steady = drafter.draft(rest.first_items(min(end - row, allowance)), 1)
       drafted += steady.rows
       cheaper_pattern(edit searcher, edit drafter, rest[..end - row], row, steady) else steady
     }
 
     if not beats_loose(draft, rest) {
-      // Moving on by part of the draft, and not by one row, keeps the total work linear.
       spec first = row
-      for at, window in rest[..draft.rows.ceil_div(drafted_per_row)] {
+      for at, window in rest[..effort.rows_to_leave_loose(draft.rows)] {
         invariant row == first + at
           and are_inside(times_of(pieces) + loose_times(loose), windows[..row])
 

@@ -22,6 +22,10 @@ pub const rare_skip_rows = 512
 
 // It takes this many skips to show that they aren't rare, or that there's one in every cycle.
 const telling_skips = 12
+
+// Skips that average fewer rows apart than this may be one in every cycle of some longer pattern,
+// which means that the period is wrong. The 32 is a rough margin for cycles that strays have
+// lengthened, and keeps this well short of `rare_skip_rows`.
 const longest_cycle_rows = pieces.max_period + 32
 
 // Drafts the run with this many lanes that starts at the first of the windows, for as long as its

@@ -6,19 +6,11 @@ must only panic explicitly
 
 import ./costs { Ranking }
 import ./drafting { Draft, Drafter }
+import ./effort { draft_effort, skip_effort }
 import ./pieces { Period, block_size, max_period }
 import ./windows { TickWindow }
 
 const ranking = Ranking.local_patterns
-
-// Searches are spaced out, so that they average at most this many comparisons a row. Drafting a row
-// counts as two.
-const search_budget = 8
-
-// One search stops trying periods after this many comparisons for each row that's left, and a few
-// more. Finding a skip counts as `skip_effort` of them.
-const search_limit = 64
-const skip_effort = 16
 
 // A period that holds for this many pairs of rows, and this many cycles, is unlikely to be chance.
 const convincing_pairs = 1024
@@ -26,6 +18,9 @@ const convincing_cycles = 64
 
 // `period` is the last search's answer, unless that looked like chance. It's tried until the next
 // search is due, so that a pattern is picked up again after it drifts or is interrupted.
+//
+// `next_search` and `next_draft` are the first rows at which it may search again, and draft that
+// period again. They keep it from going over the same rows too often, as effort.stet explains.
 pub type Searcher { period: Period? = none, next_search: Int = 0, next_draft: Int = 0 }
 
 pub fn Searcher.new() -> Searcher { Searcher {} }
@@ -45,14 +40,16 @@ pub fn Searcher.draft(
   if row < @next_search {
     if row < @next_draft { return none }
     pattern = drafter.draft(windows, try @period)
-    @next_draft = row + pattern.rows / 2
+    @next_draft = row + effort.rows_until_redraft(pattern.rows)
     return pattern
   }
 
   found = search(edit drafter, windows, rows_to_beat)
-  (@period, @next_search) = (none, row + found.comparisons / search_budget)
+  (@period, @next_search) = (none, row + effort.rows_until_search(found.comparisons))
   pattern = try found.pattern
-  @next_draft = max(@next_draft, row + pattern.rows / 2)
+
+  // A search that finds a short pattern mustn't cut short the wait after a long one.
+  @next_draft = max(@next_draft, row + effort.rows_until_redraft(pattern.rows))
   if found.is_promising or pattern.rows >= convincing_cycles * pattern.period {
     @period = pattern.period
   }
@@ -78,7 +75,7 @@ fn search(edit drafter: Drafter, windows: [TickWindow], rows_to_beat: Int) -> Se
   for period in 2..min(max_period, windows.size / 2) + 1 {
     invariant 0 <= comparisons <= (period - 2) * 4 * block_size
 
-    if comparisons + skip_effort * skips > search_limit * windows.size + block_size { break }
+    if comparisons + skip_effort * skips > effort.search_limit(windows.size) { break }
     most = min(convincing_pairs, windows.size - period)
     pairs = agreeing_pairs(windows[..most], windows[period..period + most])
     comparisons += pairs + 1
@@ -93,7 +90,7 @@ fn search(edit drafter: Drafter, windows: [TickWindow], rows_to_beat: Int) -> Se
     lasts = is_promising and trial.rows == sample.size
     fits_sample = lasts and trial.skips.is_empty()
     if fits_sample { trial = drafter.draft(windows, period) }
-    comparisons += 2 * trial.rows
+    comparisons += draft_effort * trial.rows
     skips += trial.skips.size
     if fits_sample and trial.skips.size * max_period < trial.rows {
       return Search { pattern: trial, is_promising, comparisons }
@@ -111,7 +108,7 @@ fn search(edit drafter: Drafter, windows: [TickWindow], rows_to_beat: Int) -> Se
 
   period = best else return Search { pattern: none, is_promising: false, comparisons }
   pattern = drafter.draft(windows, period)
-  comparisons = max(comparisons, 2 * pattern.rows)
+  comparisons = max(comparisons, draft_effort * pattern.rows)
   Search { pattern, is_promising: is_best_promising, comparisons }
 }
 

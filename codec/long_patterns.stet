@@ -9,6 +9,7 @@ must only panic explicitly
 
 import ./costs { Ranking }
 import ./drafting { Draft, Drafter, rare_skip_rows }
+import ./effort { follow_effort }
 import ./local_patterns { agreeing_pairs }
 import ./pieces { Period, block_size, max_period }
 import ./windows { TickWindow }
@@ -22,12 +23,6 @@ const anchor_rows = 2048
 // A pattern is long if it has this many rows, and this many cycles more, or else half of its block.
 const long_rows = 4096
 const long_cycles = 32
-
-// Probing stops after this many comparisons for each row, as if a block were at least half full.
-const budget_per_row = 10
-
-// Following a row counts as this many comparisons.
-const follow_effort = 4
 
 // A pattern whose draft starts at this row of its block.
 pub data LongPattern { row: Size, draft: Draft }
@@ -53,8 +48,7 @@ pub fn survey(windows: [TickWindow]) -> List<LongPattern> {
   claim never panics
   claim terminates
 
-  budget = budget_per_row * max(windows.size, block_size / 2)
-  var surveyor = Surveyor { drafter: Drafter.new(), budget }
+  var surveyor = Surveyor { drafter: Drafter.new(), budget: effort.survey_budget(windows.size) }
 
   // Probes get further apart while they fail, so other traffic only pays for a few.
   first_stride = 1 + windows.size / 64
