@@ -13,6 +13,9 @@ import ./windows { TickWindow }
 // in microseconds that's 6 days.
 const max_span = 1 << 39
 
+// The first gate of a lane that has no row yet. It's a cycle early, and every line passes it.
+const anywhere = Gate { x: -1.0, floor: F64(-2 * max_span), ceiling: F64(2 * max_span) }
+
 // Times are rounded down, so a line may pass almost a tick above a window's last tick.
 const headroom = 1.0 - 1.0 / 1024.0
 
@@ -48,21 +51,7 @@ pub fn Drafter.draft(edit self, windows: [TickWindow], period: Period) -> Draft 
   claim result.period == period and result.is_sound(windows)
   claim never panics
 
-  (@period, @base) = (period, windows[0].earliest)
-  var draft = Draft { period, rows: 0, slots: 0, steps: any_step, skips: [] }
-  for lane, window in windows.first_items(period) {
-    invariant @period == period and @base == windows[0].earliest and lane <= @lanes.size
-    invariant draft.period == period
-      and draft.rows == lane
-      and draft.slots == lane
-      and draft.skips.is_empty()
-    invariant every row in 0..lane { is_near(windows, row) }
-
-    if not @is_in_span(window) { return draft }
-    @start_lane(lane, @gate(window, 0))
-    (draft.rows, draft.slots) = (lane + 1, lane + 1)
-  }
-
+  var draft = @begin(windows, period, known_lanes: period)
   if draft.rows < period { return draft }
 
   loop {
@@ -84,10 +73,32 @@ pub fn Drafter.draft(edit self, windows: [TickWindow], period: Period) -> Draft 
   draft
 }
 
-inline fn Drafter.start_lane(edit self, lane: Size, first: Gate) {
-  proved require lane <= @lanes.size
+// Sets up the lanes, and returns a draft whose rows start the first `known_lanes` of them. It has
+// fewer if the windows or the span run out. The other lanes may start anywhere, until they get
+// rows.
+inline fn Drafter.begin(
+  edit self,
+  windows: [TickWindow],
+  period: Period,
+  known_lanes: Period,
+) -> Draft {
+  proved require 1 <= windows.size <= block_size and known_lanes <= period
+  claim @is_drafting(windows, result) and result.period == period
 
-  if lane < @lanes.size { @lanes[lane].restart(first) } else { @lanes.push(Corridor.new(first)) }
+  (@period, @base) = (period, windows[0].earliest)
+  var rows = 0
+  for lane in 0..period {
+    invariant @period == period and @base == windows[0].earliest and lane <= @lanes.size
+    invariant min(lane, 1) <= rows <= min(lane, windows.size)
+    invariant every row in 0..rows { is_near(windows, row) }
+
+    is_known = lane == rows and lane < min(known_lanes, windows.size) and @is_in_span(windows[lane])
+    first = if is_known { @gate(windows[lane], 0) } else { anywhere }
+    if lane < @lanes.size { @lanes[lane].restart(first) } else { @lanes.push(Corridor.new(first)) }
+    rows += Int(is_known)
+  }
+
+  Draft { period, rows, slots: rows, steps: any_step, skips: [] }
 }
 
 // Adds up to `count` more rows to the draft, as long as they fit and leave steps of `min_width`.

@@ -35,7 +35,7 @@ pub fn Drafter.follow(edit self, windows: [TickWindow], period: Period) -> Draft
   claim result.period == period and result.is_sound(windows)
   claim never panics
 
-  var draft = @begin(windows, period)
+  var draft = @begin(windows, period, known_lanes: 1)
   @follow_on(windows, edit draft)
   draft
 }
@@ -47,7 +47,7 @@ pub fn Drafter.retrace(edit self, windows: [TickWindow], back: Draft) -> Draft {
   claim result.is_sound(windows)
   claim never panics
 
-  var draft = @begin(windows, back.period), end = back.rows
+  var draft = @begin(windows, back.period, known_lanes: 1), end = back.rows
   for skip in reverse back.skips {
     @add_rows(windows, end - (skip.at + skip.rows) - 1, edit draft)
     if not @add_skip(windows, skip, edit draft) { return draft }
@@ -57,22 +57,6 @@ pub fn Drafter.retrace(edit self, windows: [TickWindow], back: Draft) -> Draft {
   @add_rows(windows, end - 1, edit draft)
   @follow_on(windows, edit draft)
   draft
-}
-
-// Returns a draft of one row. The other lanes may start anywhere, until they get rows of their own.
-fn Drafter.begin(edit self, windows: [TickWindow], period: Period) -> Draft {
-  proved require 1 <= windows.size <= block_size
-  claim @is_drafting(windows, result) and result.period == period
-
-  (@period, @base) = (period, windows[0].earliest)
-  anywhere = Gate { x: -1.0, floor: F64(-2 * max_span), ceiling: F64(2 * max_span) }
-  for lane in 0..period {
-    invariant @period == period and @base == windows[0].earliest and lane <= @lanes.size
-
-    @start_lane(lane, if lane == 0 { @gate(windows[0], 0) } else { anywhere })
-  }
-
-  Draft { period, rows: 1, slots: 1, steps: any_step, skips: [] }
 }
 
 fn Drafter.follow_on(edit self, windows: [TickWindow], edit draft: Draft) {
