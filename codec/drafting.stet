@@ -45,8 +45,9 @@ pub type Drafter { lanes: List<Corridor>, period: Period, base: MomentInTicks }
 
 pub fn Drafter.new() -> Drafter { Drafter { lanes: [], period: 1, base: 0 } }
 
-// Drafts the run with this many lanes that starts at the first of the windows.
-pub fn Drafter.draft(edit self, windows: [TickWindow], period: Period) -> Draft {
+// Drafts the run with this many lanes that starts at the first of the windows. It's inline because
+// the fitter calls it for nearly every loose event.
+pub inline fn Drafter.draft(edit self, windows: [TickWindow], period: Period) -> Draft {
   proved require 1 <= windows.size <= block_size
   claim result.period == period and result.is_sound(windows)
   claim never panics
@@ -87,18 +88,28 @@ inline fn Drafter.begin(
 
   (@period, @base) = (period, windows[0].earliest)
   var rows = 0
-  for lane in 0..period {
-    invariant @period == period and @base == windows[0].earliest and lane <= @lanes.size
-    invariant min(lane, 1) <= rows <= min(lane, windows.size)
+  for lane, window in windows.first_items(known_lanes) {
+    invariant @period == period and @base == windows[0].earliest and rows == lane <= @lanes.size
     invariant every row in 0..rows { is_near(windows, row) }
 
-    is_known = lane == rows and lane < min(known_lanes, windows.size) and @is_in_span(windows[lane])
-    first = if is_known { @gate(windows[lane], 0) } else { anywhere }
-    if lane < @lanes.size { @lanes[lane].restart(first) } else { @lanes.push(Corridor.new(first)) }
-    rows += Int(is_known)
+    if not @is_in_span(window) { break }
+    @start_lane(lane, @gate(window, 0))
+    rows += 1
+  }
+
+  for lane in rows..period {
+    invariant @period == period and @base == windows[0].earliest and lane <= @lanes.size
+
+    @start_lane(lane, anywhere)
   }
 
   Draft { period, rows, slots: rows, steps: any_step, skips: [] }
+}
+
+inline fn Drafter.start_lane(edit self, lane: Size, first: Gate) {
+  proved require lane <= @lanes.size
+
+  if lane < @lanes.size { @lanes[lane].restart(first) } else { @lanes.push(Corridor.new(first)) }
 }
 
 // Adds up to `count` more rows to the draft, as long as they fit and leave steps of `min_width`.

@@ -104,7 +104,7 @@ fn Chooser.cheaper_pattern(edit self, windows: [TickWindow], row: Size, steady: 
 
 // Makes a run of a draft that starts at the next row. If that isn't worth having, it leaves the
 // first of the draft's events loose.
-fn Cover.add(edit self, windows: [TickWindow], draft: Draft) {
+inline fn Cover.add(edit self, windows: [TickWindow], draft: Draft) {
   proved require @fits(windows) and draft.is_sound(windows[@rows..])
   claim @fits(windows) and old @rows < @rows <= old @rows + draft.rows
   claim never panics
