@@ -1,4 +1,5 @@
 import random
+import ./block { max_merged_bytes }
 
 const no_leeway = windows.Leeway { tolerance: 0s, interval: 1m }
 

@@ -2,17 +2,6 @@
 
 part of stream
 
-proof fn all_within(ticks: [Int], last: Int, tick: Int) {
-  require tick >= 1, last == max_micros / tick
-  claim are_moments(ticks, tick)
-    == (number_before(ticks, last + 1) - number_before(ticks, -last) == ticks.size)
-}
-
-proof fn count_in_micros(ticks: [Int], tick: Int, micros: Int) {
-  require tick >= 1
-  claim number_before(in_micros(ticks, tick), micros) == number_before(ticks, micros.ceil_div(tick))
-}
-
 proof fn micros_size(blocks: [Frozen<Block>], count: Int) {
   require 0 <= count <= blocks.size
   decreases count
