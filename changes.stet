@@ -272,7 +272,8 @@ pub fn Archive.remove(self, kinds: [Kind], rows: [Int]) -> Archive fails KindMis
 
   is_gone = mark(rows, kinds.size)
   by_kind = split_by_kind(is_gone, kinds)
-  streams = List.filled_by(container.stream_count, at => @streams[at].without(by_kind[at]))
+  streams =
+    List.filled_by(container.stream_count, at => trimming.without(@streams[at], by_kind[at]))
   left = Archive.of(@unit, streams)
   proof remaining_rows(self, kinds, is_gone, left)
   left

@@ -6,18 +6,15 @@ must only panic explicitly
 part proofs/stream
 
 import parallel
-import ./block {
-  Block, block_micros, count_in_micros, in_micros, is_readable, number_between, write_block,
-}
+import ./block { Block, block_micros, count_in_micros, is_readable, number_between, write_block }
 import ./buckets { are_within }
-import ./container { OpenError, PackedBlock, count_events, events_in, is_stream, tick_sizes }
-import ./pieces { are_decoded, block_size, number_before, times_of }
-import ./trimming { kept }
+import ./container { OpenError, PackedBlock, events_in, is_stream, tick_sizes }
+import ./pieces { block_size, number_before }
 import ./units { Micros, TickSize }
 import ./windows { Window }
 
 // A changed archive shares the blocks that it didn't change with the one that it came from.
-pub type Stream { pub readonly size: Size, blocks: List<Frozen<Block>> }
+pub type Stream { pub readonly size: Size, pub readonly blocks: List<Frozen<Block>> }
   claim @size == size_of(@blocks)
 
 // The times of the stream's events in microseconds, in the order of their rows.
@@ -29,8 +26,8 @@ pub spec fn Stream.micros(self) -> [Int] {
   micros_of(@blocks)
 }
 
-spec fn micros_of(blocks: [Frozen<Block>]) -> [Int] { blocks.flat_map(block => block.micros()) }
-spec fn size_of(blocks: [Frozen<Block>]) -> Int { blocks.sum(block => block.packed.size) }
+pub spec fn micros_of(blocks: [Frozen<Block>]) -> [Int] { blocks.flat_map(block => block.micros()) }
+pub spec fn size_of(blocks: [Frozen<Block>]) -> Int { blocks.sum(block => block.packed.size) }
 
 // Packs the events whose windows are at `rows` of `allowed`.
 pub fn write(rows: [Size], allowed: [Window], tick: TickSize) -> List<PackedBlock> {
@@ -75,7 +72,22 @@ pub fn Stream.read(packed: [PackedBlock]) -> Stream fails OpenError {
 
   blocks = parallel.map(packed, block => Frozen.of(Block.read(block)))
   proof same_blocks(blocks, packed, packed.size)
-  Stream { size: count_events(packed), blocks }
+  Stream.of(blocks)
+}
+
+pub fn Stream.of(take blocks: List<Frozen<Block>>) -> Stream {
+  proved require size_of(blocks) <= Size.largest()
+  claim result.blocks == old blocks
+
+  var size = 0
+  for at, block in blocks {
+    invariant size == size_of(blocks[..at]) and size >= 0
+
+    proof next_block(blocks, at)
+    size += block.packed.size
+  }
+
+  Stream { size, blocks }
 }
 
 // The blocks to save.
@@ -113,79 +125,6 @@ pub fn Stream.join(self, other: Stream) -> Stream {
 }
 
 pub fn too_many_blocks() -> never { panic("no machine can hold that many blocks") }
-
-// Drops the events that `is_gone` marks. Only the blocks that lose some of theirs are rewritten.
-pub fn Stream.without(self, is_gone: [Bool]) -> Stream {
-  proved require is_gone.size == @size
-  claim result.micros() == kept(@micros(), is_gone)
-  claim every unit: TickSize {
-    if @is_in_unit(unit) { result.is_in_unit(unit) }
-  }
-
-  bounds = @bounds()
-  left = parallel.filled_by(@blocks.size, at => {
-    what_is_left(@blocks[at], is_gone[bounds[at]..bounds[at + 1]])
-  })
-
-  var blocks = List<Frozen<Block>>(), size = 0
-  for at, rest in left {
-    invariant micros_of(blocks) == kept(micros_of(@blocks[..at]), is_gone[..bounds[at]])
-    invariant size == size_of(blocks) and 0 <= size <= bounds[at]
-
-    proof next_block(@blocks, at)
-    spec marks = is_gone[bounds[at]..bounds[at + 1]]
-    prove is_gone[..bounds[at + 1]] == is_gone[..bounds[at]] + marks
-    proof trimming.kept_join(
-      micros_of(@blocks[..at]),
-      is_gone[..bounds[at]],
-      @blocks[at].micros(),
-      marks,
-    )
-    prove is_rest(@blocks[at], marks, rest)
-    if rest is some(block) {
-      blocks.push(block)
-      size += block.packed.size
-    }
-  }
-
-  Stream { size, blocks }
-}
-
-fn what_is_left(block: Frozen<Block>, is_gone: [Bool]) -> Frozen<Block>? {
-  proved require is_gone.size == block.packed.size
-  claim is_rest(block, is_gone, result)
-
-  proof trimming.kept_all_or_none(block.micros(), is_gone)
-  if not is_gone.has(true) { return block }
-  if not is_gone.has(false) { return none }
-  Frozen.of(without_rows(block, is_gone))
-}
-
-// Trimming the old runs usually takes the fewest bytes, but fitting the times afresh can find new
-// ones, as when every other row goes. Trimming is only trusted once its block has been read back.
-fn without_rows(block: Block, is_gone: [Bool]) -> Block {
-  proved require is_gone.size == block.packed.size and is_gone.has(false)
-  claim result.packed.tick == block.packed.tick and result.micros() == kept(block.micros(), is_gone)
-
-  tick = block.packed.tick
-  all = block.times()
-  times = trimming.keep(all, is_gone)
-  proof kept_times(all, block.ticks(), tick, is_gone)
-  proof trimming.kept_all_or_none(all, is_gone)
-  refitted = Block.exactly(times, tick)
-  prove every at, piece in block.pieces { trimming.are_tick_times(piece.times()) } by {
-    prove block.ticks()
-      == times_of(block.pieces[..at]) + piece.times() + times_of(block.pieces[at + 1..])
-  }
-
-  if Block.of(trimming.without(block.pieces, is_gone), tick) is some(trimmed)
-      and trimmed.packed.bytes.size <= refitted.packed.bytes.size
-      and trimmed.times() == times {
-    return trimmed
-  }
-
-  refitted
-}
 
 // Returns the number of events that are before a time in microseconds.
 pub fn Stream.count_before(self, micros: Int) -> Size {
@@ -285,7 +224,7 @@ fn block_of(bounds: [Int], position: Size) -> Size {
 }
 
 // Returns the number of events before each block, and then the number in them all.
-fn Stream.bounds(self) -> List<Int> {
+pub fn Stream.bounds(self) -> List<Int> {
   claim result.size == @blocks.size + 1 and result[0] == 0 and result[@blocks.size] == @size
   claim every at in 0..=@blocks.size { result[at] == size_of(@blocks[..at]) }
   claim every at, block in @blocks {

@@ -1,13 +1,20 @@
-// Takes rows out of a block's pieces, and leaves the rest on the lines that they were on. A few
-// rows become missing events, and a long stretch cuts its run in two.
+// Removes rows from a stream. Each block that loses some is either trimmed or fitted afresh.
+//
+// Trimming leaves the rest of a run on the lines that they were on. A few rows become missing
+// events, and a long stretch cuts the run in two.
 
 must only panic explicitly
 
 part proofs/trimming
 
+import parallel
+import ./block { Block, in_micros }
 import ./line { Line, one_tick }
-import ./pieces { Change, Exception, Piece, Run, are_ordered, lane_size, push_piece, times_of }
-import ./units { TickTime, is_tick_time }
+import ./pieces {
+  Change, Exception, Piece, Run, are_decoded, are_ordered, lane_size, push_piece, times_of,
+}
+import ./stream { Stream, micros_of, next_block, size_of }
+import ./units { TickSize, TickTime, is_tick_time }
 
 // A gap of more cycles than this costs more as missing events than a new run does.
 const max_gap_cycles = 16
@@ -15,7 +22,78 @@ const max_gap_cycles = 16
 // Where a run keeps one of its events. There's no change if the event has its slot's own time.
 data Seat { slot: Size, change: Change? }
 
-pub fn without(pieces: [Piece], is_gone: [Bool]) -> List<Piece> {
+// Drops the events that `is_gone` marks. Only the blocks that lose some of theirs are rewritten.
+pub fn without(whole: Stream, is_gone: [Bool]) -> Stream {
+  proved require is_gone.size == whole.size
+  claim result.micros() == kept(whole.micros(), is_gone)
+  claim every unit: TickSize {
+    if whole.is_in_unit(unit) { result.is_in_unit(unit) }
+  }
+
+  bounds = whole.bounds()
+  left = parallel.filled_by(whole.blocks.size, at => {
+    what_is_left(whole.blocks[at], is_gone[bounds[at]..bounds[at + 1]])
+  })
+
+  var blocks = List<Frozen<Block>>()
+  for at, rest in left {
+    invariant micros_of(blocks) == kept(micros_of(whole.blocks[..at]), is_gone[..bounds[at]])
+    invariant size_of(blocks) <= bounds[at]
+
+    proof next_block(whole.blocks, at)
+    spec marks = is_gone[bounds[at]..bounds[at + 1]]
+    prove is_gone[..bounds[at + 1]] == is_gone[..bounds[at]] + marks
+    proof kept_join(
+      micros_of(whole.blocks[..at]),
+      is_gone[..bounds[at]],
+      whole.blocks[at].micros(),
+      marks,
+    )
+    prove is_rest(whole.blocks[at], marks, rest)
+    if rest is some(block) { blocks.push(block) }
+  }
+
+  Stream.of(blocks)
+}
+
+fn what_is_left(block: Frozen<Block>, is_gone: [Bool]) -> Frozen<Block>? {
+  proved require is_gone.size == block.packed.size
+  claim is_rest(block, is_gone, result)
+
+  proof kept_all_or_none(block.micros(), is_gone)
+  if not is_gone.has(true) { return block }
+  if not is_gone.has(false) { return none }
+  Frozen.of(without_rows(block, is_gone))
+}
+
+// Trimming the old runs usually takes the fewest bytes, but fitting the times afresh can find new
+// ones, as when every other row goes. Trimming is only trusted once its block has been read back.
+fn without_rows(block: Block, is_gone: [Bool]) -> Block {
+  proved require is_gone.size == block.packed.size and is_gone.has(false)
+  claim result.packed.tick == block.packed.tick and result.micros() == kept(block.micros(), is_gone)
+
+  tick = block.packed.tick
+  all = block.times()
+  times = keep(all, is_gone)
+  proof kept_times(all, block.ticks(), tick, is_gone)
+  proof kept_all_or_none(all, is_gone)
+  refitted = Block.exactly(times, tick)
+  prove every at, piece in block.pieces { are_tick_times(piece.times()) } by {
+    prove block.ticks()
+      == times_of(block.pieces[..at]) + piece.times() + times_of(block.pieces[at + 1..])
+  }
+
+  if Block.of(trim(block.pieces, is_gone), tick) is some(trimmed)
+      and trimmed.packed.bytes.size <= refitted.packed.bytes.size
+      and trimmed.times() == times {
+    return trimmed
+  }
+
+  refitted
+}
+
+// Returns what's left of each piece, on the lines that it was on.
+fn trim(pieces: [Piece], is_gone: [Bool]) -> List<Piece> {
   proved require is_gone.size == times_of(pieces).size
   proved require every piece in pieces { piece.is_ordered() and are_tick_times(piece.times()) }
   claim never panics
@@ -37,10 +115,6 @@ pub fn without(pieces: [Piece], is_gone: [Bool]) -> List<Piece> {
   left
 }
 
-pub spec fn are_tick_times(times: [Int]) -> Bool {
-  every time in times { is_tick_time(time) }
-}
-
 // The items that `is_gone` doesn't mark, in order.
 pub spec fn kept<T: Exact>(items: [T], is_gone: [Bool]) -> [T] {
   decreases items.size
@@ -52,7 +126,7 @@ pub spec fn kept<T: Exact>(items: [T], is_gone: [Bool]) -> [T] {
   if is_gone[last] { before } else { before + [items[last]] }
 }
 
-pub fn keep<T: Copy + Owned>(items: [T], is_gone: [Bool]) -> List<T> {
+fn keep<T: Copy + Owned>(items: [T], is_gone: [Bool]) -> List<T> {
   proved require items.size == is_gone.size
   claim identical(result, kept(items, is_gone))
 

@@ -17,19 +17,19 @@ fn decoded(pieces: [Piece]) -> List<Moment> {
 }
 
 test "a run is shortened at either end, and cut in two by a long gap" {
-  expect without([steady(0, 100)], marking(0, 3)) == [steady(30, 97)]
-  expect without([steady(0, 100)], marking(98, 100)) == [steady(0, 98)]
-  expect without([steady(0, 100)], marking(20, 70)) == [steady(0, 20), steady(700, 30)]
-  expect without([steady(0, 100)], marking(0, 100)) == []
+  expect trim([steady(0, 100)], marking(0, 3)) == [steady(30, 97)]
+  expect trim([steady(0, 100)], marking(98, 100)) == [steady(0, 98)]
+  expect trim([steady(0, 100)], marking(20, 70)) == [steady(0, 20), steady(700, 30)]
+  expect trim([steady(0, 100)], marking(0, 100)) == []
 }
 
 test "a row that goes from the middle of a run is a missing event" {
-  expect without([steady(0, 100)], marking(7, 8))
+  expect trim([steady(0, 100)], marking(7, 8))
     == [steady(0, 100, [Exception { slot: 7, change: :missing }])]
 }
 
 test "the last few events of a run are left loose" {
-  expect without([steady(0, 100)], marking(1, 99)) == [:loose([0, 990])]
+  expect trim([steady(0, 100)], marking(1, 99)) == [:loose([0, 990])]
 }
 
 // A block falls back on refitting if its trimmed pieces are wrong, so only this test would notice.
@@ -56,7 +56,7 @@ test "trimmed pieces can be written, and have the times that were left" (
   })
 
   whole = fitting.fit(exact_windows(ticks))
-  left = without(whole, is_gone)
+  left = trim(whole, is_gone)
   expect left.all(piece => piece.can_be_written())
   expect decoded(left) == keep(decoded(whole), is_gone)
 }

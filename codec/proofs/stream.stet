@@ -28,7 +28,7 @@ proof fn same_blocks(blocks: [Frozen<Block>], packed: [PackedBlock], count: Int)
   if count > 0 { same_blocks(blocks, packed, count - 1) }
 }
 
-proof fn next_block(blocks: [Frozen<Block>], at: Int) {
+pub proof fn next_block(blocks: [Frozen<Block>], at: Int) {
   require 0 <= at < blocks.size
   claim micros_of(blocks[..at + 1]) == micros_of(blocks[..at]) + blocks[at].micros()
   claim micros_of(blocks[..at + 1]).is_prefix_of(micros_of(blocks))
@@ -50,26 +50,4 @@ proof fn full_blocks(blocks: [PackedBlock], size: Int, count: Int) {
   }
 
   if count > 0 { full_blocks(blocks, size, count - 1) }
-}
-
-spec fn is_rest(block: Block, is_gone: [Bool], rest: Frozen<Block>?) -> Bool {
-  opaque
-
-  if rest is some(left) {
-    left.packed.tick == block.packed.tick and left.micros() == kept(block.micros(), is_gone)
-  } else {
-    kept(block.micros(), is_gone).size == 0
-  }
-}
-
-proof fn kept_times(times: [Moment], ticks: [Int], tick: Int, is_gone: [Bool]) {
-  require tick >= 1, are_decoded(times, ticks, tick), is_gone.size == times.size
-  decreases times.size
-  claim kept(times, is_gone).map(time => time.micros()) == kept(in_micros(ticks, tick), is_gone)
-  claim every time in kept(times, is_gone) { time.micros() % tick == 0 }
-
-  last = times.size - 1
-  if last >= 0 {
-    kept_times(times[..last], ticks[..last], tick, is_gone[..last])
-  }
 }

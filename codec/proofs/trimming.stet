@@ -2,6 +2,10 @@
 
 part of trimming
 
+spec fn are_tick_times(times: [Int]) -> Bool {
+  every time in times { is_tick_time(time) }
+}
+
 spec fn are_seats(seats: [Seat], run: Run) -> Bool {
   every j, seat in seats {
     seat.slot < run.slots
@@ -22,7 +26,7 @@ proof fn slots_are_ticks(run: Run, count: Int) {
   if count < run.exceptions.size { pieces.times_start_with(run, count + 1, run.exceptions.size) }
 }
 
-pub proof fn kept_join<T: Exact>(a: [T], gone_from_a: [Bool], b: [T], gone_from_b: [Bool]) {
+proof fn kept_join<T: Exact>(a: [T], gone_from_a: [Bool], b: [T], gone_from_b: [Bool]) {
   require a.size == gone_from_a.size, b.size == gone_from_b.size
   decreases b.size
   claim identical(
@@ -34,7 +38,7 @@ pub proof fn kept_join<T: Exact>(a: [T], gone_from_a: [Bool], b: [T], gone_from_
   if last >= 0 { kept_join(a, gone_from_a, b[..last], gone_from_b[..last]) }
 }
 
-pub proof fn kept_all_or_none<T: Exact>(items: [T], is_gone: [Bool]) {
+proof fn kept_all_or_none<T: Exact>(items: [T], is_gone: [Bool]) {
   require items.size == is_gone.size
   decreases items.size
   claim is_gone.has(true) or identical(kept(items, is_gone), items)
@@ -42,4 +46,26 @@ pub proof fn kept_all_or_none<T: Exact>(items: [T], is_gone: [Bool]) {
 
   last = items.size - 1
   if last >= 0 { kept_all_or_none(items[..last], is_gone[..last]) }
+}
+
+spec fn is_rest(block: Block, is_gone: [Bool], rest: Frozen<Block>?) -> Bool {
+  opaque
+
+  if rest is some(left) {
+    left.packed.tick == block.packed.tick and left.micros() == kept(block.micros(), is_gone)
+  } else {
+    kept(block.micros(), is_gone).size == 0
+  }
+}
+
+proof fn kept_times(times: [Moment], ticks: [Int], tick: Int, is_gone: [Bool]) {
+  require tick >= 1, are_decoded(times, ticks, tick), is_gone.size == times.size
+  decreases times.size
+  claim kept(times, is_gone).map(time => time.micros()) == kept(in_micros(ticks, tick), is_gone)
+  claim every time in kept(times, is_gone) { time.micros() % tick == 0 }
+
+  last = times.size - 1
+  if last >= 0 {
+    kept_times(times[..last], ticks[..last], tick, is_gone[..last])
+  }
 }
