@@ -9,7 +9,7 @@ part proofs/trimming
 
 import parallel
 import ./block { Block, in_micros }
-import ./line { Line, one_tick }
+import ./line { Line, LineSize, one_tick }
 import ./pieces {
   Change, Exception, Piece, Run, are_decoded, are_ordered, lane_size, push_piece, times_of,
 }
@@ -183,14 +183,7 @@ fn as_run(run: Run, seats: [Seat]) -> Piece? {
   (first, end) = (seats[0].slot, seats[seats.size - 1].slot + 1)
   if end - first < period { return none }
 
-  var lanes = List<Line>()
-  for at in 0..period {
-    invariant lanes.size == at
-    invariant every done in 0..at { lanes[done].size == (end - first - done).ceil_div(period) }
-
-    lanes.push(try lane_from(run, first + at, lane_size(end - first, period, at)))
-  }
-
+  var part = try run_from(run, first, end - first)
   var exceptions = List<Exception>(), next = first
   for seat in seats {
     add_missing(edit exceptions, next - first, seat.slot - first)
@@ -202,12 +195,29 @@ fn as_run(run: Run, seats: [Seat]) -> Piece? {
   }
 
   add_missing(edit exceptions, next - first, end - first)
-  piece: Piece = :run(Run { slots: end - first, lanes, exceptions })
+  part.exceptions = exceptions
+  piece: Piece = :run(part)
   if piece.can_be_written() { piece } else { none }
 }
 
+// Returns a run with no exceptions, on `slots` of this one's slots from `first` on.
+fn run_from(run: Run, first: Size, slots: LineSize) -> Run? {
+  proved require run.lanes.size <= slots and first + slots <= run.slots
+
+  period = run.lanes.size
+  var lanes = List<Line>()
+  for at in 0..period {
+    invariant lanes.size == at
+    invariant every done in 0..at { lanes[done].size == (slots - done).ceil_div(period) }
+
+    lanes.push(try lane_from(run, first + at, lane_size(slots, period, at)))
+  }
+
+  Run { slots, lanes, exceptions: [] }
+}
+
 // Returns the line that starts at one of the run's slots, and goes on as that slot's lane does.
-fn lane_from(run: Run, slot: Size, size: line.LineSize) -> Line? {
+fn lane_from(run: Run, slot: Size, size: LineSize) -> Line? {
   proved require slot < run.slots
   claim if result is some(lane) { lane.size == size }
 

@@ -1,7 +1,7 @@
 import ./fitting
 import ./helpers { exact_windows }
 
-fn steady(first: TickTime, slots: line.LineSize, exceptions: [Exception] = []) -> Piece {
+fn steady(first: TickTime, slots: LineSize, exceptions: [Exception] = []) -> Piece {
   lanes: List<Line> = [Line { first, phase: 0, step: 10 * one_tick, size: slots }]
   :run(Run { slots, lanes, exceptions })
 }
