@@ -1,5 +1,7 @@
-// Shows that a count over whole reporting intervals is that of the originals that remain. Packing
-// leaves each row in its interval, each change keeps it there, and that's all that a count needs.
+// Shows that a count over whole intervals is that of the originals that remain. Packing leaves each
+// row in its interval, each change keeps it there, and that's all that a count needs.
+//
+// A minute is just one more interval, which `pack` and `add` keep whichever other they're given.
 
 part of mailtimes
 
@@ -20,6 +22,10 @@ spec fn starts_interval(time: Moment, interval: Duration) -> Bool {
   interval > 0s and time.micros().floor_mod(interval.micros()) == 0
 }
 
+spec fn number_in_period(events: [Event], kind: Kind, from: Moment, until: Moment) -> Int {
+  events.count(event => event.kind == kind and from <= event.time < until)
+}
+
 pub proof fn whole_intervals_count_what_remains(
   archive: Archive,
   events: [Event],
@@ -30,10 +36,11 @@ pub proof fn whole_intervals_count_what_remains(
 ) {
   require archive.is_true_to(events, interval)
   require starts_interval(from, interval), starts_interval(until, interval)
-  claim archive.count(kind, from, until)
-    == events.count(event => event.kind == kind and from <= event.time < until)
+  claim archive.count(kind, from, until) == number_in_period(events, kind, from, until)
 
-  same_intervals(events, archive.micros(kind), kind, interval, from, until, events.size)
+  micros = archive.row_micros(kinds_of(events))
+  whole_stream(archive, kinds_of(events), kind)
+  same_counts(micros, events, interval, kind, from, until)
 }
 
 pub proof fn pack_keeps_intervals(
@@ -43,7 +50,7 @@ pub proof fn pack_keeps_intervals(
   interval: Duration,
 ) {
   claim if pack(events, links, tolerance, interval) returns archive {
-    archive.is_true_to(events, interval)
+    archive.is_true_to(events, interval) and archive.is_true_to(events, 1m)
   }
 
   if pack(events, links, tolerance, interval) returns archive {
@@ -59,9 +66,11 @@ pub proof fn add_keeps_intervals(
   tolerance: Duration,
   interval: Duration,
 ) {
-  require archive.is_true_to(events, interval)
-  claim if archive.add(kinds_of(events), batch, links, tolerance, interval) returns grown {
-    grown.is_true_to(events + batch, interval)
+  claim every length in [interval, 1m] {
+    if archive.is_true_to(events, length)
+        and archive.add(kinds_of(events), batch, links, tolerance, interval) returns grown {
+      grown.is_true_to(events + batch, length)
+    }
   }
 
   prove kinds_of(events + batch) == kinds_of(events) + kinds_of(batch)
@@ -95,4 +104,80 @@ pub proof fn removal_keeps_intervals(
   claim left.is_true_to(kept(events, is_gone), interval)
 
   kept_in_intervals(whole.row_micros(kinds_of(events)), events, is_gone, interval)
+}
+
+// These two are the steps above, put together for a minute. Callers' own proofs may cite them.
+pub proof fn whole_minutes_count_what_remains(
+  archive: Archive,
+  events: [Event],
+  kind: Kind,
+  from: Moment,
+  until: Moment,
+) {
+  require archive.is_true_to(events, 1m), starts_interval(from, 1m), starts_interval(until, 1m)
+  claim archive.count(kind, from, until) == number_in_period(events, kind, from, until)
+
+  whole_intervals_count_what_remains(archive, events, 1m, kind, from, until)
+}
+
+pub proof fn whole_minutes_count_the_originals(
+  events: [Event],
+  links: [Link],
+  tolerance: Duration,
+  interval: Duration,
+  kind: Kind,
+  from: Moment,
+  until: Moment,
+) {
+  require starts_interval(from, 1m), starts_interval(until, 1m)
+  claim if pack(events, links, tolerance, interval) returns archive {
+    archive.count(kind, from, until) == number_in_period(events, kind, from, until)
+  }
+
+  pack_keeps_intervals(events, links, tolerance, interval)
+  if pack(events, links, tolerance, interval) returns archive {
+    whole_intervals_count_what_remains(archive, events, 1m, kind, from, until)
+  }
+}
+
+// The rest of this file is lemmas for the claims above.
+
+proof fn same_counts(
+  micros: [Int],
+  events: [Event],
+  interval: Duration,
+  kind: Kind,
+  from: Moment,
+  until: Moment,
+) {
+  require are_in_intervals(micros, events, interval)
+  require starts_interval(from, interval), starts_interval(until, interval)
+  decreases events.size
+  claim of_kind(micros, kinds_of(events), kind)
+      .count(time => from.micros() <= time < until.micros())
+    == number_in_period(events, kind, from, until)
+
+  last = events.size - 1
+  if last >= 0 {
+    same_counts(micros[..last], events[..last], interval, kind, from, until)
+    same_side(events[last].time.micros(), micros[last], interval, from)
+    same_side(events[last].time.micros(), micros[last], interval, until)
+  }
+}
+
+proof fn same_side(a: Int, b: Int, interval: Duration, edge: Moment) {
+  require is_same_interval(a, b, interval), starts_interval(edge, interval)
+  claim (a < edge.micros()) == (b < edge.micros())
+}
+
+proof fn kept_in_intervals(micros: [Int], events: [Event], is_gone: [Bool], interval: Duration) {
+  require are_in_intervals(micros, events, interval), is_gone.size == events.size
+  decreases events.size
+  claim kinds_of(kept(events, is_gone)) == kept(kinds_of(events), is_gone)
+  claim are_in_intervals(kept(micros, is_gone), kept(events, is_gone), interval)
+
+  last = events.size - 1
+  if last >= 0 {
+    kept_in_intervals(micros[..last], events[..last], is_gone[..last], interval)
+  }
 }

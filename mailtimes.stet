@@ -63,13 +63,6 @@ pub fn pack(events: [Event], links: [Link], tolerance: Duration, interval: Durat
     is_packed(events, links, Leeway { tolerance, interval }, moved)
   }
 
-  // Each kind's stream has that kind's events, each in its own minute.
-  claim if succeeds {
-    every kind: Kind {
-      keeps_intervals(events, result.streams[Int(kind)].micros(), kind, 1m)
-    }
-  }
-
   // The saved bytes open as this very archive, under any limit that has room for the events.
   claim if succeeds { result.reopens(events.size) }
   claim if succeeds { result.unit == unit_of(events.map(event => event.time)) }
@@ -85,12 +78,6 @@ pub fn pack(events: [Event], links: [Link], tolerance: Duration, interval: Durat
   tick = coarsest_tick(times)
 
   archive = write_checked(encode(kinds, allowed, tick), kinds, allowed)
-  prove every kind: Kind {
-    keeps_intervals(events, archive.streams[Int(kind)].micros(), kind, 1m)
-  } by {
-    safe_windows_keep_minutes(archive, events, allowed, leeway, kind)
-  }
-
   prove every row, time in archive.unpack(kinds) {
     is_close(events[row].time.micros(), time.micros(), leeway)
   } by {
@@ -111,27 +98,6 @@ fn check_log(rows: Int, links: [Link], tolerance: Duration, interval: Duration) 
   if interval <= 0s { fail :nonpositive_interval }
   if links.find_where(link => max(link.earlier, link.later) >= rows) is some(at) {
     fail :no_such_row(at)
-  }
-}
-
-// A report by the minute, the hour or the day can't tell that the events were packed.
-pub proof fn whole_minutes_count_the_originals(
-  events: [Event],
-  links: [Link],
-  tolerance: Duration,
-  interval: Duration,
-  kind: Kind,
-  from: Moment,
-  until: Moment,
-) {
-  require from.micros() % micros_per_minute == 0, until.micros() % micros_per_minute == 0
-  claim if pack(events, links, tolerance, interval) returns archive {
-    archive.count(kind, from, until)
-      == events.count(event => event.kind == kind and from <= event.time < until)
-  }
-
-  if pack(events, links, tolerance, interval) returns archive {
-    same_intervals(events, archive.streams[Int(kind)].micros(), kind, 1m, from, until, events.size)
   }
 }
 
@@ -385,28 +351,4 @@ pub proof fn unpack_gives_row_micros(archive: Archive, kinds: [Kind]) {
     times.size == kinds.size
       and every row, time in times { time.micros() == archive.row_micros(kinds)[row] }
   }
-}
-
-// However an archive has been changed, its rows are in their original minutes, and that's all that
-// a report by the minute needs. `events` has the originals of the rows that remain.
-pub proof fn whole_minutes_count_what_remains(
-  archive: Archive,
-  events: [Event],
-  kind: Kind,
-  from: Moment,
-  until: Moment,
-) {
-  spec kinds = events.map(event => event.kind)
-
-  require from.micros() % micros_per_minute == 0, until.micros() % micros_per_minute == 0
-  require archive.has_totals(kinds)
-  require every row, event in events {
-    archive.row_micros(kinds)[row].floor_div(micros_per_minute)
-      == event.time.micros().floor_div(micros_per_minute)
-  }
-
-  claim archive.count(kind, from, until)
-    == events.count(event => event.kind == kind and from <= event.time < until)
-
-  same_intervals(events, archive.micros(kind), kind, 1m, from, until, events.size)
 }

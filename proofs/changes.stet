@@ -1,4 +1,4 @@
-// Terms and lemmas that only the proofs of changes.stet use.
+// Terms and lemmas about rows and their streams, for changes.stet and intervals.stet.
 
 part of mailtimes
 
@@ -116,18 +116,6 @@ proof fn kept_of_kind(items: [Int], kinds: [Kind], is_gone: [Bool], kind: Kind) 
   last = items.size - 1
   if last >= 0 {
     kept_of_kind(items[..last], kinds[..last], is_gone[..last], kind)
-  }
-}
-
-proof fn kept_in_intervals(micros: [Int], events: [Event], is_gone: [Bool], interval: Duration) {
-  require are_in_intervals(micros, events, interval), is_gone.size == events.size
-  decreases events.size
-  claim kinds_of(kept(events, is_gone)) == kept(kinds_of(events), is_gone)
-  claim are_in_intervals(kept(micros, is_gone), kept(events, is_gone), interval)
-
-  last = events.size - 1
-  if last >= 0 {
-    kept_in_intervals(micros[..last], events[..last], is_gone[..last], interval)
   }
 }
 

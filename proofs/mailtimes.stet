@@ -52,61 +52,3 @@ spec fn Archive.is_inside(self, kinds: [Kind], allowed: [Window]) -> Bool {
         and allowed[row].earliest <= time <= allowed[row].latest
     }
 }
-
-// Whether `micros` has a time for each event of the kind, in order, that's in the event's interval.
-spec fn keeps_intervals(events: [Event], micros: [Int], kind: Kind, interval: Duration) -> Bool {
-  opaque
-
-  kinds = events.map(event => event.kind)
-  micros.size == rows_of(kinds, kind) and every row, event in events {
-    if event.kind == kind {
-      micros.get(rows_of(kinds[..row], kind)) is some(time)
-        and is_same_interval(event.time.micros(), time, interval)
-    }
-  }
-}
-
-proof fn safe_windows_keep_minutes(
-  archive: Archive,
-  events: [Event],
-  allowed: [Window],
-  leeway: Leeway,
-  kind: Kind,
-) {
-  require archive.is_inside(events.map(event => event.kind), allowed)
-  require every row, event in events { windows.is_safe(allowed[row], event.time, leeway) }
-  claim keeps_intervals(events, archive.streams[Int(kind)].micros(), kind, 1m)
-}
-
-proof fn same_intervals(
-  events: [Event],
-  micros: [Int],
-  kind: Kind,
-  interval: Duration,
-  from: Moment,
-  until: Moment,
-  count: Int,
-) {
-  require starts_interval(from, interval), starts_interval(until, interval)
-  require keeps_intervals(events, micros, kind, interval), 0 <= count <= events.size
-  decreases count
-
-  spec taken = rows_of(events.map(event => event.kind)[..count], kind)
-  claim taken <= micros.size and (count < events.size or taken == micros.size)
-  claim micros[..taken].count(time => from.micros() <= time < until.micros())
-    == events[..count].count(event => event.kind == kind and from <= event.time < until)
-
-  if count > 0 {
-    same_intervals(events, micros, kind, interval, from, until, count - 1)
-    last = events[count - 1]
-    if last.kind == kind {
-      same_side(last.time.micros(), micros[taken - 1], interval, from)
-      same_side(last.time.micros(), micros[taken - 1], interval, until)
-    }
-  }
-}
-
-proof fn same_side(a: Int, b: Int, interval: Duration, edge: Moment) {
-  require is_same_interval(a, b, interval), starts_interval(edge, interval)
-  claim (a < edge.micros()) == (b < edge.micros())
-}
