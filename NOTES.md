@@ -33,8 +33,6 @@ There are no open questions.
 
 ## Other rules
 - A minute is a minute of Unix time. It includes its first instant and not the next minute's.
-- A negative tolerance is reported before a bad interval, and a link to a row that doesn't exist
-  after it.
 - Events that aren't linked may swap places in time.
 - A link whose `later` event has the earlier time is accepted, and the recorded order is kept.
 - A link from an event to itself, a repeated link and a cycle of links are all accepted, unless
@@ -43,7 +41,6 @@ There are no open questions.
 - If any of a batch's links needs the archive's finer unit, the whole batch uses it.
 - A stray event that's finer than the rest of its log changes the log's unit, and that can cost more
   than rule 13's few bytes.
-- A row that's listed twice for removal goes once.
+- A row that's listed twice for removal goes once. The wrong totals of kinds are reported before a
+  row that doesn't exist, and of those rows the first that's listed is named.
 - A period that ends before it starts has no events.
-- A retry schedule is only a run while its messages start steadily, to within about the tolerance.
-  Six tries, starting every 2 s on average, take 8 bits an event within 1 s, and 0.3 within 5 s.
