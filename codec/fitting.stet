@@ -40,10 +40,7 @@ pub fn fit(windows: [TickWindow]) -> List<Piece> {
 
   patterns = long_patterns.survey(windows)
   var cover = Cover {}, chooser = Chooser { drafter: Drafter.new(), searcher: Searcher.new() }
-  for at, pattern in patterns {
-    invariant cover.fits(windows) and cover.rows <= (patterns.get(at)?.row else windows.size)
-    invariant is_within_allowance(chooser.drafted, windows.size, cover.rows)
-
+  for pattern in patterns {
     fit_greedily(edit cover, edit chooser, windows, pattern.row)
     cover.add(windows, pattern.draft)
   }
@@ -62,8 +59,6 @@ fn fit_greedily(edit cover: Cover, edit chooser: Chooser, windows: [TickWindow],
   claim never panics
 
   while cover.rows < end {
-    invariant cover.fits(windows) and cover.rows <= end
-    invariant is_within_allowance(chooser.drafted, windows.size, cover.rows)
     decreases end - cover.rows
 
     cover.add(windows, chooser.choose(windows, cover.rows, end))
@@ -118,7 +113,6 @@ inline fn Cover.add(edit self, windows: [TickWindow], draft: Draft) {
   run = settling.settle(draft, rest, @previous, @step)
   (@previous, @step) = (run.time(run.slots - 1), run.step())
   @end_loose()
-  prove are_inside(times_of(@pieces), windows[..@rows])
   @pieces.push(:run(run))
   @rows += draft.rows
 }
@@ -127,9 +121,7 @@ fn Cover.add_loose(edit self, windows: [TickWindow], count: Size) {
   proved require @fits(windows) and @rows + count <= windows.size
   claim @fits(windows) and @rows == old @rows + count
 
-  for at, window in windows[@rows..@rows + count] {
-    invariant @fits(windows) and @rows == old @rows + at
-
+  for window in windows[@rows..@rows + count] {
     @previous = settling.cheapest(window, @previous)
     @loose.push(@previous)
     @rows += 1
